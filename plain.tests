@@ -13,3 +13,16 @@ pub fn repeats(draws: [F64]) -> Int {
 pub fn nonfinite(draws: [F64]) -> Int {
   draws.count(draw => draw.is_nan() or draw.abs() == F64.infinity())
 }
+
+pub fn mean(draws: [F64]) -> F64 {
+  var total = 0.0
+  for draw in draws { total += draw }
+  total / F64(draws.size)
+}
+
+pub fn variance(draws: [F64]) -> F64 {
+  center = mean(draws)
+  var total = 0.0
+  for draw in draws { total += (draw - center) * (draw - center) }
+  total / F64(draws.size - 1)
+}

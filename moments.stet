@@ -1,0 +1,122 @@
+// The mean and variance of a run of finite draws.
+
+import ./rows { lanes }
+
+// Each sum is kept in this many rows, so that an addition doesn't wait for the one before it.
+const streams = 4
+const step = streams * lanes
+
+// Any smaller, and 2^-exponent would overflow.
+const lowest_exponent = -1023
+
+// The floats are in units of 2^exponent, which is about the size of the largest draw. So no square
+// overflows or vanishes, whatever units the draws are in.
+pub data Moments {
+  exponent: Int,
+  // The mean is center + offset. The offset keeps the digits that don't fit in the center, which
+  // matter when the draws are far from zero and close to each other.
+  center: F64,
+  offset: F64,
+  scaled_variance: F64,
+}
+
+pub fn Moments.mean(self) -> F64 { (@center + @offset).ldexp(@exponent) }
+
+// The sample variance, which divides by one less than the number of draws.
+pub fn Moments.variance(self) -> F64 { @scaled_variance.ldexp(2 * @exponent) }
+
+// What to multiply a draw by, to put it in these units.
+pub fn Moments.scale(self) -> F64 { scale_for(@exponent) }
+
+fn scale_for(exponent: Int) -> F64 { F64(1).ldexp(-exponent) }
+
+// Uses the corrected two-pass method: a rough mean first, and then deviations from it, whose sum
+// says how far off it was.
+pub fn measure(draws: [F64]) -> Moments {
+  require draws.size >= 2
+
+  size = F64(draws.size)
+  (unscaled_sum, largest) = sum_and_largest(draws, 1.0)
+  exponent = max(largest.frexp().1, lowest_exponent)
+  scale = scale_for(exponent)
+  sum = if unscaled_sum.is_finite() {
+    unscaled_sum * scale
+  } else {
+    sum_and_largest(draws, scale).0
+  }
+
+  center = draws[0] * scale + sum / size
+
+  (deviations, squares) = sum_deviations(draws, scale, center)
+  offset = deviations / size
+  scaled_variance = (squares - deviations * offset) / (size - 1.0)
+  Moments { exponent, center, offset, scaled_variance }
+}
+
+// Returns the scaled sum of each draw less the first, and the largest magnitude of a draw.
+simd fn sum_and_largest(draws: [F64], scale: F64) -> (F64, F64) {
+  require draws.size >= 1
+
+  origin = draws[0] * scale
+  var sums = [rows.zeros; streams], peaks = [rows.zeros; streams], at: Size = 0
+  while at + step <= draws.size {
+    for stream in 0..streams {
+      row = rows.load(draws, at + stream * lanes)
+      for k in 0..lanes {
+        sums[stream][k] += row[k].mul_add(scale, -origin)
+        peaks[stream][k] = larger(row[k].abs(), peaks[stream][k])
+      }
+    }
+
+    at += step
+  }
+
+  var sum = 0.0, largest = 0.0
+  for stream in 0..streams {
+    sum += rows.total(sums[stream])
+    for k in 0..lanes { largest = larger(peaks[stream][k], largest) }
+  }
+
+  for draw in draws[at..] {
+    sum += draw.mul_add(scale, -origin)
+    largest = larger(draw.abs(), largest)
+  }
+
+  (sum, largest)
+}
+
+// Unlike `max`, this has no case for a NaN, and is one instruction.
+inline fn larger(a: F64, b: F64) -> F64 {
+  if a > b { a } else { b }
+}
+
+// Returns the sum of the scaled draws' deviations from the center, and the sum of their squares.
+simd fn sum_deviations(draws: [F64], scale: F64, center: F64) -> (F64, F64) {
+  var sums = [rows.zeros; streams], square_sums = [rows.zeros; streams], at: Size = 0
+  while at + step <= draws.size {
+    for stream in 0..streams {
+      row = rows.load(draws, at + stream * lanes)
+      for k in 0..lanes {
+        deviation = row[k].mul_add(scale, -center)
+        sums[stream][k] += deviation
+        square_sums[stream][k] = deviation.mul_add(deviation, square_sums[stream][k])
+      }
+    }
+
+    at += step
+  }
+
+  var sum = 0.0, squares = 0.0
+  for stream in 0..streams {
+    sum += rows.total(sums[stream])
+    squares += rows.total(square_sums[stream])
+  }
+
+  for draw in draws[at..] {
+    deviation = draw.mul_add(scale, -center)
+    sum += deviation
+    squares = deviation.mul_add(deviation, squares)
+  }
+
+  (sum, squares)
+}

@@ -1,0 +1,21 @@
+// Chains for the tests to look at.
+
+import random
+
+// A walk with mean 0 and variance 1, whose draws have this correlation with their neighbors. Its n
+// draws are worth n * (1 - correlation) / (1 + correlation) independent ones.
+pub fn walk(seed: Int, length: Size, correlation: F64 = 0.0) -> List<F64> {
+  var rng = random.new(seed), draws = List<F64>()
+  var position = rng.normal()
+  for _ in 0..length {
+    draws.push(position)
+    position = correlation * position + (1.0 - correlation * correlation).sqrt() * rng.normal()
+  }
+
+  draws
+}
+
+// Whether two answers differ only by rounding.
+pub fn is_close(actual: F64, expected: F64) -> Bool {
+  (actual - expected).abs() <= 1e-10 * max(expected.abs(), 1.0)
+}
