@@ -28,6 +28,17 @@ pub fn Moments.variance(self) -> F64 { @scaled_variance.ldexp(2 * @exponent) }
 // What to multiply a draw by, to put it in these units.
 pub fn Moments.scale(self) -> F64 { scale_for(@exponent) }
 
+// The same moments in units of 2^exponent.
+pub fn Moments.in_units(self, exponent: Int) -> Moments {
+  shift = @exponent - exponent
+  Moments {
+    exponent,
+    center: @center.ldexp(shift),
+    offset: @offset.ldexp(shift),
+    scaled_variance: @scaled_variance.ldexp(2 * shift),
+  }
+}
+
 fn scale_for(exponent: Int) -> F64 { F64(1).ldexp(-exponent) }
 
 // Uses the corrected two-pass method: a rough mean first, and then deviations from it, whose sum

@@ -26,3 +26,31 @@ pub fn variance(draws: [F64]) -> F64 {
   for draw in draws { total += (draw - center) * (draw - center) }
   total / F64(draws.size - 1)
 }
+
+pub fn split(chains: [List<F64>]) -> List<List<F64>> {
+  var halves = List<List<F64>>()
+  for chain in chains {
+    halves.push(copy chain.first_items(chain.size / 2))
+    halves.push(copy chain.last_items(chain.size / 2))
+  }
+
+  halves
+}
+
+fn within(halves: [List<F64>]) -> F64 { mean(halves.map(half => variance(half))) }
+
+fn total_variance(halves: [List<F64>]) -> F64 {
+  n = F64(halves[0].size)
+  between = n * variance(halves.map(half => mean(half)))
+  (n - 1.0) / n * within(halves) + between / n
+}
+
+pub fn rhat(chains: [List<F64>]) -> F64 {
+  halves = split(chains)
+  (total_variance(halves) / within(halves)).sqrt()
+}
+
+pub fn spread_ratio(chains: [List<F64>]) -> F64 {
+  deviations = split(chains).map(half => variance(half).sqrt()).sorted_by(deviation => deviation)
+  deviations[deviations.size - 1] / deviations[0]
+}

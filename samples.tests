@@ -15,6 +15,10 @@ pub fn walk(seed: Int, length: Size, correlation: F64 = 0.0) -> List<F64> {
   draws
 }
 
+pub fn walks(seed: Int, count: Size, length: Size, correlation: F64 = 0.0) -> List<List<F64>> {
+  List.filled_by(count, chain => walk(seed * 1000 + chain, length, correlation))
+}
+
 // Whether two answers differ only by rounding.
 pub fn is_close(actual: F64, expected: F64) -> Bool {
   (actual - expected).abs() <= 1e-10 * max(expected.abs(), 1.0)

@@ -1,0 +1,58 @@
+// Cuts each chain in two, and compares the halves. A chain that's still drifting then disagrees
+// with itself.
+
+import math
+import ./moments { Moments }
+
+// If a chain's length is odd, its middle draw is in neither half.
+pub fn first_half(chain: [F64]) -> [F64] { chain[..chain.size / 2] }
+
+pub fn second_half(chain: [F64]) -> [F64] { chain[chain.size - chain.size / 2..] }
+
+// All the halves of one parameter, in the same units.
+pub type Pool {
+  pub readonly half_length: Size,
+  // Each chain's first half and then its second.
+  pub readonly halves: List<Moments>,
+  // The mean of the halves' variances.
+  pub readonly within: F64,
+  // The variance of the halves' means.
+  between: F64,
+}
+
+// The halves have to be finite and not frozen, or the scores mean nothing.
+pub fn Pool.new(measured: [Moments], half_length: Size) -> Pool {
+  require measured.size >= 2, half_length >= 2
+
+  var exponent = measured[0].exponent
+  for half in measured { exponent = max(exponent, half.exponent) }
+  halves = measured.map(half => half.in_units(exponent))
+
+  // Subtracting the first center keeps the digits in which the means differ.
+  means = halves.map(half => (half.center - halves[0].center) + half.offset)
+  count = F64(halves.size)
+  grand_mean = math.sum(means) / count
+  between = math.sum_of(means, mean => (mean - grand_mean) * (mean - grand_mean)) / (count - 1.0)
+  within = math.sum_of(halves, half => half.scaled_variance) / count
+  Pool { half_length, halves, within, between }
+}
+
+// Estimates the variance of the distribution, from both kinds of variation.
+pub fn Pool.total_variance(self) -> F64 {
+  @within * F64(@half_length - 1) / F64(@half_length) + @between
+}
+
+// Split R-hat, from Gelman and others, Bayesian Data Analysis, third edition, section 11.4.
+pub fn Pool.rhat(self) -> F64 { (@total_variance() / @within).sqrt() }
+
+// The widest half's standard deviation over the narrowest's. R-hat only compares means, so it
+// misses a chain that barely moves from the middle, and a few wild draws at the start.
+pub fn Pool.spread_ratio(self) -> F64 {
+  var widest = 0.0, narrowest = F64.infinity()
+  for half in @halves {
+    widest = max(widest, half.scaled_variance)
+    narrowest = min(narrowest, half.scaled_variance)
+  }
+
+  (widest / narrowest).sqrt()
+}
