@@ -54,3 +54,11 @@ pub fn spread_ratio(chains: [List<F64>]) -> F64 {
   deviations = split(chains).map(half => variance(half).sqrt()).sorted_by(deviation => deviation)
   deviations[deviations.size - 1] / deviations[0]
 }
+
+// The sum of the products of deviations from the mean that are `lag` apart.
+pub fn lagged_products(draws: [F64], lag: Size) -> F64 {
+  center = mean(draws)
+  var total = 0.0
+  for i in lag..draws.size { total += (draws[i - lag] - center) * (draws[i] - center) }
+  total
+}
