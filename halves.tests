@@ -1,9 +1,5 @@
 import ./plain
-import ./samples { is_close, walks }
-
-fn pool_of(chains: [List<F64>]) -> Pool {
-  Pool.new(plain.split(chains).map(half => moments.measure(half)), chains[0].size / 2)
-}
+import ./samples { is_close, pool_of, walks }
 
 expect first_half([1.0, 2.0, 3.0, 4.0, 5.0]) == [1.0, 2.0]
 expect second_half([1.0, 2.0, 3.0, 4.0, 5.0]) == [4.0, 5.0]

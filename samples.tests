@@ -1,6 +1,9 @@
 // Chains for the tests to look at.
 
 import random
+import ./halves { Pool }
+import ./moments
+import ./plain
 
 // A walk with mean 0 and variance 1, whose draws have this correlation with their neighbors. Its n
 // draws are worth n * (1 - correlation) / (1 + correlation) independent ones.
@@ -22,4 +25,10 @@ pub fn walks(seed: Int, count: Size, length: Size, correlation: F64 = 0.0) -> Li
 // Whether two answers differ only by rounding.
 pub fn is_close(actual: F64, expected: F64) -> Bool {
   (actual - expected).abs() <= 1e-10 * max(expected.abs(), 1.0)
+}
+
+pub fn borrowed(chains: [List<F64>]) -> List<[F64]> { chains.map(chain => chain[..]) }
+
+pub fn pool_of(chains: [List<F64>]) -> Pool {
+  Pool.new(plain.split(chains).map(half => moments.measure(half)), chains[0].size / 2)
 }
