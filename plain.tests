@@ -62,3 +62,29 @@ pub fn lagged_products(draws: [F64], lag: Size) -> F64 {
   for i in lag..draws.size { total += (draws[i - lag] - center) * (draws[i] - center) }
   total
 }
+
+pub fn effective_size(chains: [List<F64>]) -> F64 {
+  halves = split(chains)
+  n = halves[0].size
+  (w, total) = (within(halves), total_variance(halves))
+  var pairs = List<F64>(), leftover = 0.0
+  while 2 * pairs.size + 1 < n {
+    lag = 2 * pairs.size
+    even = if lag == 0 { 1.0 } else { 1.0 - (w - covariance(halves, lag)) / total }
+    odd = 1.0 - (w - covariance(halves, lag + 1)) / total
+    if even + odd <= 0.0 {
+      leftover = max(even, 0.0)
+      break
+    }
+
+    pairs.push(even + odd)
+  }
+
+  for i in 1..pairs.size { pairs[i] = min(pairs[i], pairs[i - 1]) }
+  draws = F64(n * halves.size)
+  min(draws * draws.log10(), draws / max(2.0 * pairs.sum() - 1.0 + leftover, 0.0))
+}
+
+fn covariance(halves: [List<F64>], lag: Size) -> F64 {
+  mean(halves.map(half => lagged_products(half, lag) / F64(half.size)))
+}
