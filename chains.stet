@@ -1,0 +1,91 @@
+// What can be said of one chain by itself.
+
+part of chaincheck
+
+// Each half needs two draws to have a variance.
+pub const min_draws = 4
+
+// The first of these that applies. A healthy chain may still disagree with the others.
+pub type Health =
+  // It has a NaN or an infinity.
+  | nonfinite
+  // It has fewer than min_draws draws.
+  | too_short
+  // One of its halves holds the same value throughout.
+  | frozen
+  | healthy
+
+// The variance divides by one less than the number of draws. It's infinite if it's too large for an
+// F64, and 0 if it's too small, but the scores aren't affected by that.
+pub type Half { pub readonly mean: F64, pub readonly variance: F64, measured: Moments }
+
+pub Half is Equal
+
+pub data ChainSummary {
+  draws: Size,
+  // Draws that equal the one just before them.
+  repeats: Size,
+  // NaNs and infinities.
+  nonfinite: Size,
+  health: Health,
+  // The first half and the second, or neither if the chain is nonfinite or too short. If its length
+  // is odd, the middle draw is in neither.
+  halves: List<Half>,
+}
+
+pub fn summarize(chain: [F64]) -> ChainSummary {
+  claim has_exact_counts(result, chain)
+  claim (result.health is :healthy) == is_sound(chain)
+
+  // The harm: however the halves are cut, a chain that never moved isn't healthy.
+  claim if every draw in chain { draw == chain[0] } { result.health is not :healthy }
+
+  found = counts.count(chain)
+  health: Health = if found.nonfinite > 0 {
+    :nonfinite
+  } else if chain.size < min_draws {
+    :too_short
+  } else if is_frozen(first_half(chain)) or is_frozen(second_half(chain)) {
+    :frozen
+  } else {
+    :healthy
+  }
+
+  measured: List<Half> = match health {
+    :nonfinite | :too_short => []
+    :frozen | :healthy => [measure_half(first_half(chain)), measure_half(second_half(chain))]
+  }
+
+  ChainSummary {
+    draws: found.draws,
+    repeats: found.repeats,
+    nonfinite: found.nonfinite,
+    health,
+    halves: measured,
+  }
+}
+
+fn is_frozen(draws: [F64]) -> Bool { draws.all(draw => draw == draws[0]) }
+
+fn measure_half(draws: [F64]) -> Half {
+  measured = moments.measure(draws)
+  Half { mean: measured.mean(), variance: measured.variance(), measured }
+}
+
+spec fn has_exact_counts(summary: ChainSummary, chain: [F64]) -> Bool {
+  summary.draws == chain.size
+    and summary.repeats == counts.plain_repeats(chain, chain.size)
+    and summary.nonfinite == chain.count(draw => not draw.is_finite())
+}
+
+// Every draw is finite, and the chain moves in both of its halves.
+spec fn is_sound(chain: [F64]) -> Bool {
+  chain.size >= 4
+    and (every draw in chain { draw.is_finite() })
+    and moves(chain[..chain.size / 2])
+    and moves(chain[chain.size - chain.size / 2..])
+}
+
+spec fn moves(draws: [F64]) -> Bool {
+  any draw in draws { draw != draws[0] }
+}

@@ -1,0 +1,44 @@
+import chaincheck { summarize }
+import ../plain
+import ../samples { walk }
+
+test "a chain's summary has its counts, and each half's moments" {
+  summary = summarize([1.0, 3.0, 3.0, 3.0, 7.0])
+  expect (summary.draws, summary.repeats, summary.nonfinite) == (5, 2, 0)
+  expect summary.health == :healthy
+  expect summary.halves.map(half => (half.mean, half.variance)) == [(2.0, 2.0), (5.0, 8.0)]
+}
+
+test "a chain needs four draws" {
+  length = each(0..6)
+  expect summarize(walk(1, length)).health == if length < 4 { :too_short } else { :healthy }
+}
+
+test "a nonfinite draw is found anywhere, even in the middle, which is in neither half" {
+  var chain = walk(1, 37)
+  chain[each(0..37)] = each(F64.nan(), F64.infinity(), -F64.infinity())
+  summary = summarize(chain)
+  expect summary.health == :nonfinite and summary.nonfinite == 1 and summary.halves.is_empty()
+}
+
+test "a chain is frozen if either half is" {
+  stuck = List.filled(50, 0.1)
+  expect summarize(stuck + stuck).health == :frozen
+  expect summarize(stuck + walk(1, 50)).health == :frozen
+  expect summarize(walk(1, 50) + stuck).health == :frozen
+  expect summarize(stuck + [9.0] + stuck).health == :frozen
+  expect summarize(stuck + List.filled(50, 0.2)).health == :frozen
+  expect summarize([0.0, -0.0, 0.0, -0.0]).health == :frozen
+}
+
+test "a sampler that rejects most proposals isn't frozen" {
+  chain = walk(1, 20).flat_map(draw => List.filled(10, draw))
+  expect summarize(chain).health == :healthy and summarize(chain).repeats == 180
+}
+
+test "any floats at all are counted exactly" (chain: List<F64>) {
+  summary = summarize(chain)
+  expect summary.draws == chain.size
+  expect summary.repeats == plain.repeats(chain) and summary.nonfinite == plain.nonfinite(chain)
+  expect summary.halves.all(half => half.mean.is_finite() and half.variance >= 0.0)
+}
