@@ -2,8 +2,97 @@
 
 pub module
 
-part chains
+part chains, parameters
 
 import ./counts
-import ./halves { first_half, second_half }
+import ./effective_size
+import ./halves { Pool, first_half, second_half }
 import ./moments { Moments }
+
+pub type Advice = stop | keep_sampling
+
+pub data Report {
+  advice: Advice,
+  // One for each parameter, watched or not, in the order that they were given.
+  parameters: List<Diagnosis>,
+}
+
+pub type Problem =
+  // Every target would be met at once, whatever the chains held.
+  | nothing_watched
+  | no_chains(Text)
+  // The scores need chains of one length, and trimming the others could hide their trouble.
+  | unequal_lengths(Mismatch)
+
+pub data Mismatch { parameter: Text, chain: Size, length: Size, expected: Size }
+
+Problem is Shown {
+  fn text(self) -> Text {
+    match self {
+      :nothing_watched => "no parameter is watched"
+      :no_chains(name) => "{name} has no chains"
+      :unequal_lengths(found) =>
+        "chain {found.chain} of {found.parameter} has {found.length} draws, not {found.expected}"
+    }
+  }
+}
+
+// Diagnoses each parameter, leaving out the first `discard` draws of every chain, and says what to
+// do next.
+pub fn diagnose(parameters: [Parameter], targets: Targets = Targets {}, discard: Size = 0) -> Report
+    fails Problem {
+  claim succeeds == is_one_run(parameters)
+  claim if succeeds {
+    result.parameters.size == parameters.size and every i, parameter in parameters {
+      describes(result.parameters[i], parameter, targets, discard)
+    }
+  }
+
+  claim if succeeds {
+    (result.advice is :stop) == every i, parameter in parameters {
+      if parameter.is_watched { meets(result.parameters[i].scores, targets) }
+    }
+  }
+
+  // The harm: a run never ends on a watched chain that is frozen or has a nonfinite draw.
+  claim if succeeds and result.advice is :stop {
+    every parameter in parameters {
+      if parameter.is_watched {
+        every chain in parameter.chains { is_sound(kept(chain, discard)) }
+      }
+    }
+  }
+
+  _ = chain_length(parameters)
+  diagnoses = parameters.map(parameter => parameter.diagnose(targets, discard))
+  is_done = diagnoses.all(diagnosis => not diagnosis.is_watched or diagnosis.verdict is :ready)
+  Report { advice: if is_done { :stop } else { :keep_sampling }, parameters: diagnoses }
+}
+
+// Checks that the parameters can be diagnosed, and returns the length that all their chains have.
+fn chain_length(parameters: [Parameter]) -> Size fails Problem {
+  claim succeeds == is_one_run(parameters)
+
+  if not parameters.any(parameter => parameter.is_watched) { fail :nothing_watched }
+  if parameters.first_where(parameter => parameter.chains.is_empty()) is some(empty) {
+    fail :no_chains(empty.name)
+  }
+
+  expected = parameters[0].chains[0].size
+  for parameter in parameters {
+    if parameter.chains.find_where(draws => draws.size != expected) is some(chain) {
+      length = parameter.chains[chain].size
+      fail :unequal_lengths(Mismatch { parameter: parameter.name, chain, length, expected })
+    }
+  }
+
+  expected
+}
+
+spec fn is_one_run(parameters: [Parameter]) -> Bool {
+  (any parameter in parameters { parameter.is_watched })
+    and (every parameter in parameters { parameter.chains.size > 0 })
+    and every parameter in parameters {
+      every chain in parameter.chains { chain.size == parameters[0].chains[0].size }
+    }
+}

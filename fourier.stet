@@ -71,45 +71,33 @@ pub fn Transform.new(size: Size) -> Transform {
 pub simd fn Transform.apply(self, edit data: [ComplexRow]) {
   require data.size == @size
 
-  if @size.trailing_zeros() % 2 == 0 { return @finish_block(edit data, 0) }
-
-  // The size isn't a power of four, so the first split is in two.
-  half = @size / 2
-  for i in 0..half {
-    (data[i], data[half + i]) = sum_and_difference(data[i], data[half + i])
+  // If the size isn't a power of four, the first split is in two.
+  var largest = @size
+  if @size.trailing_zeros() % 2 == 1 {
+    largest = @size / 2
+    for i in 0..largest {
+      (data[i], data[largest + i]) = sum_and_difference(data[i], data[largest + i])
+    }
   }
 
-  @finish_block(edit data[..half], 0)
-  @finish_block(edit data[half..], 1)
+  // This goes depth first, so that once a block fits in a cache, all its levels are done there.
+  stretch = min(largest, cached_rows)
+  for start in 0..@size by stretch {
+    var size = largest
+    while size >= 4 {
+      // At each level, split the blocks that begin in this stretch.
+      for number in start.ceil_div(size)..(start + stretch).ceil_div(size) {
+        split_in_four(edit data[number * size..(number + 1) * size], @roots[number])
+      }
+
+      size /= 4
+    }
+  }
 }
 
 // Reverses the bits of the frequency.
 pub inline fn Transform.position(self, frequency: Size) -> Size {
   Int(u64(frequency).reverse_bits() >> (64 - @size.trailing_zeros()))
-}
-
-// Goes depth first, so that once a block fits in a cache, all its levels are done there.
-simd fn Transform.finish_block(self, edit block: [ComplexRow], number: Size) {
-  max_depth 32
-
-  if block.size > cached_rows {
-    split_in_four(edit block, @roots[number])
-    quarter = block.size / 4
-    for i in 0..4 {
-      @finish_block(edit block[i * quarter..(i + 1) * quarter], 4 * number + i)
-    }
-
-    return
-  }
-
-  var size = block.size, count = 1
-  while size >= 4 {
-    for i in 0..count {
-      split_in_four(edit block[i * size..(i + 1) * size], @roots[number * count + i])
-    }
-
-    (size, count) = (size / 4, count * 4)
-  }
 }
 
 inline fn split_in_four(edit block: [ComplexRow], root: Complex) {

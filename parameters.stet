@@ -1,0 +1,121 @@
+// Scores one parameter's chains, and holds the scores up to the targets.
+
+part of chaincheck
+
+// One parameter's draws, which it borrows. Only a watched parameter affects the advice.
+pub data Parameter { name: Str, chains: List<[F64]>, is_watched: Bool = true }
+
+pub fn Parameter.new(name: Str, chains: [List<F64>], is_watched: Bool = true) -> Parameter {
+  Parameter { name, chains: chains.map(chain => chain[..]), is_watched }
+}
+
+// The defaults for R-hat and the size are those that Vehtari and others (2021) give for four
+// chains.
+pub data Targets {
+  max_rhat: F64 where it >= 1.0 = 1.01,
+  max_spread_ratio: F64 where it >= 1.0 = 2.0,
+  min_effective_size: F64 where it >= 0.0 = 400.0,
+}
+
+pub data Scores {
+  // Split R-hat, which is near 1 if the halves' means agree, and grows as they differ.
+  rhat: F64,
+  // The widest half's standard deviation over the narrowest's.
+  spread_ratio: F64,
+  // How many independent draws would estimate the mean as well as all these chains do.
+  effective_size: F64,
+}
+
+// The first of these that applies.
+pub type Verdict =
+  // Some chain isn't healthy, and its summary says why.
+  | unhealthy
+  // R-hat or the spread ratio is over its target.
+  | disagrees
+  // The effective size is under its target.
+  | needs_draws
+  | ready
+
+pub data Diagnosis {
+  name: Text,
+  is_watched: Bool,
+  verdict: Verdict,
+  // There are scores only if every chain is healthy.
+  scores: Scores?,
+  chains: List<ChainSummary>,
+}
+
+fn Parameter.diagnose(self, targets: Targets, discard: Size) -> Diagnosis {
+  claim describes(result, self, targets, discard)
+
+  chains = @chains.map(chain => kept(chain, discard))
+  summaries = chains.map(chain => summarize(chain))
+  scores: Scores? = if summaries.all(summary => summary.health is :healthy) {
+    score(chains, pool_of(summaries))
+  } else {
+    none
+  }
+
+  Diagnosis {
+    name: @name,
+    is_watched: @is_watched,
+    verdict: judge(scores, targets),
+    scores,
+    chains: summaries,
+  }
+}
+
+// A chain that's still within its warm-up has no draws to keep.
+fn kept(chain: [F64], discard: Size) -> [F64] {
+  claim identical(result, if discard <= chain.size { chain[discard..] } else { [] })
+
+  chain[min(discard, chain.size)..]
+}
+
+fn pool_of(summaries: [ChainSummary]) -> Pool {
+  measured = summaries.flat_map(summary => summary.halves.map(half => half.measured))
+  Pool.new(measured, summaries[0].draws / 2)
+}
+
+fn score(chains: [[F64]], pool: Pool) -> Scores {
+  Scores {
+    rhat: pool.rhat(),
+    spread_ratio: pool.spread_ratio(),
+    effective_size: effective_size.estimate(chains, pool),
+  }
+}
+
+// Each test asks whether a target is met, so that a NaN would meet none.
+fn judge(scores: Scores?, targets: Targets) -> Verdict {
+  found = scores else return :unhealthy
+  if not targets.are_agreed(found.rhat, found.spread_ratio) { return :disagrees }
+  if found.effective_size >= targets.min_effective_size { :ready } else { :needs_draws }
+}
+
+fn Targets.are_agreed(self, rhat: F64, spread_ratio: F64) -> Bool {
+  rhat <= @max_rhat and spread_ratio <= @max_spread_ratio
+}
+
+spec fn meets(scores: Scores?, targets: Targets) -> Bool {
+  scores is some(found)
+    and found.rhat <= targets.max_rhat
+    and found.spread_ratio <= targets.max_spread_ratio
+    and found.effective_size >= targets.min_effective_size
+}
+
+spec fn describes(
+  diagnosis: Diagnosis,
+  parameter: Parameter,
+  targets: Targets,
+  discard: Size,
+) -> Bool {
+  diagnosis.is_watched == parameter.is_watched
+    and (diagnosis.verdict is :ready) == meets(diagnosis.scores, targets)
+    and (diagnosis.scores is not none)
+      == diagnosis.chains.all(summary => summary.health is :healthy)
+    and diagnosis.chains.size == parameter.chains.size
+    and every i, chain in parameter.chains {
+      has_exact_counts(diagnosis.chains[i], kept(chain, discard))
+        and (diagnosis.chains[i].health is :healthy) == is_sound(kept(chain, discard))
+    }
+}

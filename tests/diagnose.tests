@@ -1,0 +1,92 @@
+import chaincheck { Mismatch, Parameter, Scores, Targets, Verdict, diagnose }
+import ../plain
+import ../samples { is_close, walk, walks }
+
+fn scores_of(chains: [List<F64>]) -> Scores {
+  diagnose([Parameter("x", chains)]).parameters[0].scores else panic("the chains are healthy")
+}
+
+test "chains that mix well can stop" {
+  report = diagnose([Parameter("a", walks(1, 4, 1000)), Parameter("b", walks(2, 4, 1000, 0.5))])
+  expect report.advice == :stop
+  expect report.parameters.map(found => (found.name, found.verdict))
+    == [("a", :ready), ("b", :ready)]
+}
+
+test "each target is met at its limit, and missed just past it" {
+  chains = walks(2, 4, 300, 0.8)
+  found = scores_of(chains)
+  exact = Targets {
+    max_rhat: found.rhat,
+    max_spread_ratio: found.spread_ratio,
+    min_effective_size: found.effective_size,
+  }
+
+  (targets, verdict) = each<(Targets, Verdict)>(
+    (exact, :ready),
+    (Targets { ..exact, max_rhat: found.rhat.nextafter(0.0) }, :disagrees),
+    (Targets { ..exact, max_spread_ratio: found.spread_ratio.nextafter(0.0) }, :disagrees),
+    (Targets { ..exact, min_effective_size: found.effective_size.nextafter(1e9) }, :needs_draws),
+  )
+
+  report = diagnose([Parameter("x", chains)], targets)
+  expect report.parameters[0].verdict == verdict
+  expect (report.advice is :stop) == (verdict is :ready)
+}
+
+test "one bad chain of one parameter holds up the run, unless that parameter isn't watched" {
+  good = walks(1, 4, 500)
+  var bad = walks(2, 4, 500)
+  bad[2] = each(
+    List.filled(500, 0.0),
+    walk(3, 499) + [F64.nan()],
+    walk(3, 500).map(draw => draw + 1.0),
+    walk(3, 500).map(draw => draw * 0.001),
+  )
+
+  expect diagnose([Parameter("good", good), Parameter("bad", bad)]).advice == :keep_sampling
+  report = diagnose([Parameter("bad", bad, is_watched: false), Parameter("good", good)])
+  expect report.advice == :stop and report.parameters[0].verdict != :ready
+}
+
+test "discarded draws are left out of everything" {
+  chains = walks(1, 4, 500)
+  warmed = chains.map(chain => [F64.nan(), 1e9, 1e9] + chain)
+  expect diagnose([Parameter("x", warmed)], discard: 3) == diagnose([Parameter("x", chains)])
+}
+
+test "a run that has barely begun keeps sampling" {
+  report = diagnose([Parameter("x", walks(1, 4, each(0, 3, 13)))], discard: 10)
+  expect report.advice == :keep_sampling
+  expect report.parameters[0].chains.all(chain => chain.health is :too_short)
+}
+
+test "the scores are the plain version's, whatever the units and the origin" {
+  // These draws have few digits, so that moving them far from zero doesn't round them.
+  chains = walks(5, 3, 601, 0.9).map(chain => chain.map(draw => (draw * 64.0).round()))
+  (unit, origin) = each((1.0, 0.0), (5e305, 0.0), (-1e-300, 0.0), (5e-324, 0.0), (1.0, 4e15))
+  found = scores_of(chains.map(chain => chain.map(draw => draw * unit + origin)))
+  expect is_close(found.rhat, plain.rhat(chains))
+  expect is_close(found.spread_ratio, plain.spread_ratio(chains))
+  expect is_close(found.effective_size, plain.effective_size(chains))
+}
+
+test "any floats at all give scores that are numbers" (rows: List<(F64, F64)>, discard: u8) {
+  chains: List<List<F64>> = [rows.map(row => row.0), rows.map(row => row.1)]
+  report = diagnose([Parameter("x", chains)], discard: discard % 4)
+  if report.parameters[0].scores is some(found) {
+    expect found.rhat.is_finite() and found.rhat > 0.7 and found.spread_ratio >= 1.0
+    expect found.effective_size.is_finite() and found.effective_size > 0.0
+  }
+}
+
+test "what isn't one run is refused" {
+  chains = walks(1, 2, 10)
+  expect diagnose([]) fails :nothing_watched
+  expect diagnose([Parameter("x", chains, is_watched: false)]) fails :nothing_watched
+  expect diagnose([Parameter("x", chains), Parameter("y", [])]) fails :no_chains("y")
+  expect diagnose([
+    Parameter("x", chains),
+    Parameter("y", [walk(1, 10), walk(2, 9)]),
+  ]) fails :unequal_lengths(Mismatch { parameter: "y", chain: 1, length: 9, expected: 10 })
+}
