@@ -2,14 +2,20 @@
 
 pub module
 
-part chains, parameters
+part chains, parameters, warm_up
 
 import ./counts
 import ./effective_size
 import ./halves { Pool, first_half, second_half }
 import ./moments { Moments }
 
-pub type Advice = stop | keep_sampling
+pub type Advice =
+  // Every watched parameter meets every target.
+  | stop
+  // The watched chains agree without this many draws at their start. It includes those that were
+  // already discarded, so pass it as `discard` from now on.
+  | discard(Size)
+  | keep_sampling
 
 pub data Report {
   advice: Advice,
@@ -63,15 +69,28 @@ pub fn diagnose(parameters: [Parameter], targets: Targets = Targets {}, discard:
     }
   }
 
-  _ = chain_length(parameters)
+  claim if succeeds and result.advice is :discard(total) {
+    is_fair_discard(parameters, targets, discard, parameters[0].chains[0].size, total)
+  }
+
+  length = chain_length(parameters)
   diagnoses = parameters.map(parameter => parameter.diagnose(targets, discard))
   is_done = diagnoses.all(diagnosis => not diagnosis.is_watched or diagnosis.verdict is :ready)
-  Report { advice: if is_done { :stop } else { :keep_sampling }, parameters: diagnoses }
+  advice: Advice = if is_done {
+    :stop
+  } else if helpful_discard(parameters, diagnoses, targets, discard, length) is some(total) {
+    :discard(total)
+  } else {
+    :keep_sampling
+  }
+
+  Report { advice, parameters: diagnoses }
 }
 
 // Checks that the parameters can be diagnosed, and returns the length that all their chains have.
 fn chain_length(parameters: [Parameter]) -> Size fails Problem {
   claim succeeds == is_one_run(parameters)
+  claim if succeeds { result == parameters[0].chains[0].size }
 
   if not parameters.any(parameter => parameter.is_watched) { fail :nothing_watched }
   if parameters.first_where(parameter => parameter.chains.is_empty()) is some(empty) {

@@ -1,0 +1,77 @@
+import chaincheck { Advice, Parameter, Targets, diagnose }
+import ../samples { walks }
+
+fn advice_for(chains: [List<F64>], discard: Size = 0) -> Advice {
+  diagnose([Parameter("x", chains)], discard: discard).advice
+}
+
+// Four chains of 1,000 draws, whose first `count` are moved by `shift`.
+fn late_starters(count: Size, shift: F64) -> List<List<F64>> {
+  var chains = walks(1, 4, 1000)
+  for edit chain in chains {
+    for i in 0..count { chain[i] += shift }
+  }
+
+  chains
+}
+
+test "a drift at the start is discarded, and then the run can stop" {
+  chains = late_starters(290, 3.0)
+  expect advice_for(chains) == :discard(300)
+  expect advice_for(chains, 300) == :stop
+}
+
+test "the advice includes what was already discarded" {
+  // A tenth of the 800 that are kept leaves ten moved draws, which only matter if they're far out.
+  expect advice_for(late_starters(290, 3.0), 200) == :discard(280)
+  expect advice_for(late_starters(290, 30.0), 200) == :discard(360)
+}
+
+test "half is the most that's discarded" {
+  expect advice_for(late_starters(500, 9.0)) == :discard(500)
+  expect advice_for(late_starters(520, 9.0)) == :keep_sampling
+}
+
+test "a wild first draw is discarded, although R-hat and the size look fine" {
+  report = diagnose([Parameter("x", late_starters(1, 1e6))])
+  expect report.parameters[0].scores is some(found)
+    and found.rhat < 1.01
+    and found.effective_size > 400.0
+  expect report.advice == :discard(100)
+}
+
+test "a NaN or a frozen stretch at the start is discarded" {
+  expect advice_for(late_starters(1, F64.nan())) == :discard(100)
+  var chains = walks(1, 4, 1000)
+  chains[0][..500].fill(5.0)
+  expect advice_for(chains) == :discard(500)
+}
+
+test "nothing is discarded if another watched parameter would still disagree" {
+  drifting = late_starters(290, 3.0)
+  var apart = walks(2, 4, 1000)
+  apart[0] = apart[0].map(draw => draw + 5.0)
+  is_watched = each(true, false)
+  report = diagnose([Parameter("x", drifting), Parameter("y", apart, is_watched)])
+  expect report.advice == if is_watched { :keep_sampling } else { :discard(300) }
+}
+
+test "chains that agree and are only short keep all their draws" {
+  report = diagnose([Parameter("x", walks(1, 4, 1000))], Targets { min_effective_size: 1e4 })
+  expect report.advice == :keep_sampling and report.parameters[0].verdict == :needs_draws
+}
+
+test "slow chains with no drift are seldom told to discard" {
+  advice = List.filled_by(40, seed => advice_for(walks(seed, 4, 400, 0.7)))
+  expect advice.count(given => given is :keep_sampling) >= 10
+  expect advice.count(given => given is :discard(_)) <= 1
+}
+
+test "after a discard that was advised, the chains agree" (count: u8, shift: i8, discard: u8) {
+  chains = late_starters(2 * Int(count), F64(shift))
+  if advice_for(chains, discard) is :discard(total) {
+    again = diagnose([Parameter("x", chains)], discard: total)
+    expect again.parameters[0].verdict is :ready | :needs_draws
+    expect again.advice is not :discard(_)
+  }
+}
