@@ -1,0 +1,53 @@
+// Times `diagnose` on runs of several shapes. Only an optimized build gives useful times.
+
+import chaincheck { Parameter, diagnose }
+import random
+import extra/timing
+
+data Shape {
+  name: Str,
+  parameters: Size = 1,
+  length: Size,
+  correlation: F64 = 0.5,
+  // How far apart the last parameter's chains are. Chains that never meet need every lag.
+  gap: F64 = 0.0,
+}
+
+const chain_count = 4
+
+fn chains_of(shape: Shape, parameter: Size, edit rng: random.Rng) -> List<List<F64>> {
+  gap = if parameter == shape.parameters - 1 { shape.gap } else { 0.0 }
+  step = (1.0 - shape.correlation * shape.correlation).sqrt()
+  List.filled_by(chain_count, chain => {
+    var position = rng.normal()
+    List.filled_by(shape.length, _ => {
+      position = shape.correlation * position + step * rng.normal()
+      position + gap * F64(chain)
+    })
+  })
+}
+
+fn main() {
+  shapes = [
+    Shape { name: "4 x 1,000, mixing well", length: 1000 },
+    Shape { name: "4 x 1,000, never meeting", length: 1000, gap: 5.0 },
+    Shape { name: "4 x 1,000, 1,000 parameters", parameters: 1000, length: 1000 },
+    Shape { name: "the same, with one that's apart", parameters: 1000, length: 1000, gap: 5.0 },
+    Shape { name: "4 x 1,000,000, mixing well", length: 1_000_000 },
+    Shape { name: "4 x 1,000,000, mixing slowly", length: 1_000_000, correlation: 0.95 },
+    Shape { name: "4 x 1,000,000, never meeting", length: 1_000_000, gap: 5.0 },
+  ]
+
+  var rng = random.new(1)
+  runs = shapes.map(shape => List.filled_by(shape.parameters, i => chains_of(shape, i, edit rng)))
+  report = timing.run(timing.Options { rounds: 20 }, (edit bench) => {
+    for i, shape in shapes {
+      parameters = runs[i].map(chains => Parameter("x", chains))
+      bench.time(shape.name, timing.inputs([0]), discard => {
+        diagnose(parameters, discard: discard).advice
+      })
+    }
+  })
+
+  Console.print(report.text())
+}
