@@ -4,6 +4,7 @@ pub module
 
 part chains, parameters, warm_up
 
+import parallel
 import ./counts
 import ./effective_size
 import ./halves { Pool, first_half, second_half }
@@ -74,7 +75,7 @@ pub fn diagnose(parameters: [Parameter], targets: Targets = Targets {}, discard:
   }
 
   length = chain_length(parameters)
-  diagnoses = parameters.map(parameter => parameter.diagnose(targets, discard))
+  diagnoses = parallel.map(parameters, parameter => parameter.diagnose(targets, discard))
   is_done = diagnoses.all(diagnosis => not diagnosis.is_watched or diagnosis.verdict is :ready)
   advice: Advice = if is_done {
     :stop
