@@ -2,6 +2,11 @@
 
 part of chaincheck
 
+// The scores of a short run are noisy, so some cut often passes by luck. But a lucky cut leaves
+// draws that are worth about the same or less, and one that removes a real drift leaves them worth
+// more. So a cut has to raise the smallest effective size by this factor.
+const min_gain = 1.25
+
 // Tries leaving out one tenth of the kept draws, then two, and so on up to half. Returns the first
 // total to discard after which every watched parameter agrees, if that's a real gain.
 fn helpful_discard(
@@ -11,39 +16,40 @@ fn helpful_discard(
   discard: Size,
   length: Size,
 ) -> Size? {
+  require diagnoses.size == parameters.size
   claim if result is some(total) { is_fair_discard(parameters, targets, discard, length, total) }
 
-  if not diagnoses.any(found => found.is_watched and found.verdict is :unhealthy | :disagrees) {
-    return none
-  }
+  // The parameters that are likeliest to rule a cut out are tried first.
+  order = List
+    .filled_by(parameters.size, i => i)
+    .filter(i => parameters[i].is_watched)
+    .sorted_by(i => (diagnoses[i].verdict is :ready, diagnoses[i].scores?.effective_size else 0.0))
+  better = Targets { ..targets, min_effective_size: min_gain * trusted_size(diagnoses, targets) }
 
-  watched = parameters.filter(parameter => parameter.is_watched)
-  size_now = trusted_size(diagnoses, targets)
   for tenths in 1..=5 {
     total = discard + (length - discard) * tenths / 10
-    if total <= discard { continue }
-    if not watched.all(parameter => parameter.agrees(targets, total)) { continue }
-
-    // R-hat is noisy in a short run, so some cut often passes by luck. But a lucky cut leaves draws
-    // that are worth less than before, and one that removes a real drift leaves them worth more.
-    if watched.all(parameter => parameter.is_worth_more(size_now, total)) { return total }
+    if total > discard and order.all(i => parameters[i].would_meet(better, total)) { return total }
   }
 
   none
 }
 
-// The smallest watched size. It's none if a chain is unhealthy or the spreads differ, since a few
-// wild draws make a parameter seem to be worth far more than it is.
-fn trusted_size(diagnoses: [Diagnosis], targets: Targets) -> F64? {
+// The smallest watched size. It's 0 if a chain is unhealthy or the spreads differ, since a few wild
+// draws make a parameter seem to be worth far more than it is.
+fn trusted_size(diagnoses: [Diagnosis], targets: Targets) -> F64 {
   var smallest = F64.infinity()
   for diagnosis in diagnoses {
     if not diagnosis.is_watched { continue }
-    scores = try diagnosis.scores
-    if scores.spread_ratio > targets.max_spread_ratio { return none }
+    scores = diagnosis.scores else return 0.0
+    if scores.spread_ratio > targets.max_spread_ratio { return 0.0 }
     smallest = min(smallest, scores.effective_size)
   }
 
   smallest
+}
+
+fn Parameter.would_meet(self, targets: Targets, discard: Size) -> Bool {
+  @agrees(targets, discard) and @diagnose(targets, discard).verdict is :ready
 }
 
 // This needs no lagged products, so it costs far less than a diagnosis.
@@ -58,11 +64,6 @@ fn Parameter.agrees(self, targets: Targets, discard: Size) -> Bool {
   targets.are_agreed(pool.rhat(), pool.spread_ratio())
 }
 
-fn Parameter.is_worth_more(self, size_now: F64?, discard: Size) -> Bool {
-  size = size_now else return true
-  @diagnose(Targets {}, discard).scores is some(scores) and scores.effective_size > size
-}
-
 spec fn is_fair_discard(
   parameters: [Parameter],
   targets: Targets,
@@ -71,6 +72,9 @@ spec fn is_fair_discard(
   total: Size,
 ) -> Bool {
   discard < total and 2 * (total - discard) <= length - discard and every parameter in parameters {
-    if parameter.is_watched { parameter.agrees(targets, total) }
+    if parameter.is_watched {
+      parameter.agrees(targets, total)
+        and every chain in parameter.chains { is_sound(kept(chain, total)) }
+    }
   }
 }

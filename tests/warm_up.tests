@@ -72,6 +72,14 @@ test "after a discard that was advised, the chains agree" (count: u8, shift: i8,
   if advice_for(chains, discard) is :discard(total) {
     again = diagnose([Parameter("x", chains)], discard: total)
     expect again.parameters[0].verdict is :ready | :needs_draws
-    expect again.advice is not :discard(_)
   }
+}
+
+test "a drift that R-hat lets through is discarded if it costs many effective draws" {
+  (drifting, slower) = (late_starters(100, 1.3), walks(3, 4, 1000, 0.6))
+  parameters = [Parameter("slower", slower), Parameter("drifting", drifting)]
+  report = diagnose(parameters)
+  expect report.parameters.map(found => found.verdict) == [:ready, :needs_draws]
+  expect report.advice == :discard(100)
+  expect diagnose(parameters, discard: 100).advice == :stop
 }
