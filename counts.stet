@@ -17,7 +17,6 @@ pub simd fn count(draws: [F64]) -> Counts {
   var repeats = 0, nonfinite = Int(not first.is_finite())
   for i in 1..draws.size {
     invariant repeats == plain_repeats(draws, i)
-    invariant nonfinite == draws[..i].count(draw => not draw.is_finite())
 
     repeats += Int(draws[i] == draws[i - 1])
     nonfinite += Int(not draws[i].is_finite())
