@@ -1,115 +1,186 @@
-// A fast Fourier transform that works on four sequences at once, one in each lane.
+// A fast Fourier transform, for products of spectra. Point p is in lane p % 8 of row p / 8. The
+// frequencies come out in an order of their own, which the inverse expects.
+//
+// It splits the data into ever smaller blocks. Block n's halves are blocks 2n and 2n + 1, and each
+// block needs just one root of unity, which depends only on its number.
 
-import math { pi }
+import ./butterflies { Complex, ComplexRow, Eight, Roots }
 import ./rows { Row, lanes }
 
-pub data Complex { re: F64, im: F64 }
+// A block of eight rows is a leaf, whose six levels are all done in registers.
+const leaf_rows = 8
+pub const min_points = leaf_rows * lanes
 
-// The point that is this many clockwise turns round the unit circle.
-pub fn Complex.root(turns: F64) -> Complex {
-  angle = -2.0 * pi * turns
-  Complex { re: angle.cos(), im: angle.sin() }
+pub type Transform {
+  pub readonly points: Size,
+  // Block n's root.
+  roots: List<Complex>,
+  // Block 32n's root, for leaf n.
+  leaf_roots: List<Complex>,
 }
 
-inline fn Complex.times(self, other: Complex) -> Complex {
-  Complex { re: @re * other.re - @im * other.im, im: @re * other.im + @im * other.re }
+pub fn Transform.new(points: Size) -> Transform {
+  require points >= min_points, points.is_power_of_two()
+
+  leaves = points / min_points
+  Transform { points, roots: roots_of(4 * leaves, 1), leaf_roots: roots_of(leaves, 32) }
 }
 
-inline fn Complex.in_every_lane(self) -> ComplexRow {
-  ComplexRow { re: [@re; lanes], im: [@im; lanes] }
-}
-
-pub data ComplexRow { re: Row = rows.zeros, im: Row = rows.zeros }
-
-pub inline fn ComplexRow.times(self, other: ComplexRow) -> ComplexRow {
-  var re = rows.zeros, im = rows.zeros
-  for k in 0..lanes {
-    re[k] = @re[k].mul_add(other.re[k], -(@im[k] * other.im[k]))
-    im[k] = @re[k].mul_add(other.im[k], @im[k] * other.re[k])
+// The roots of blocks 0, step, 2 * step and so on. Each bit of a block's number adds its own angle.
+fn roots_of(count: Size, step: Size) -> List<Complex> {
+  var roots = List.filled(count, Complex { re: 1.0, im: 0.0 }), known = 1
+  while known < count {
+    turn = Complex.root(1.0 / F64(4 * step * known))
+    for i in 0..known { roots[known + i] = roots[i].times(turn) }
+    known *= 2
   }
 
-  ComplexRow { re, im }
+  roots
 }
 
-inline fn sum_and_difference(a: ComplexRow, b: ComplexRow) -> (ComplexRow, ComplexRow) {
-  var sum = ComplexRow {}, difference = ComplexRow {}
-  for k in 0..lanes {
-    (sum.re[k], difference.re[k]) = (a.re[k] + b.re[k], a.re[k] - b.re[k])
-    (sum.im[k], difference.im[k]) = (a.im[k] + b.im[k], a.im[k] - b.im[k])
+// Block 4k's root in lane k.
+const lane_roots = in_lanes(roots_of(lanes, 4))
+
+const eighth_turn = Complex.root(0.125)
+
+fn in_lanes(points: [Complex]) -> ComplexRow {
+  var row = ComplexRow {}
+  for k in 0..lanes { (row.re[k], row.im[k]) = (points[k].re, points[k].im) }
+  row
+}
+
+inline fn Transform.roots_for(self, number: Size) -> Roots {
+  [
+    @roots[number].in_every_lane(),
+    @roots[2 * number].in_every_lane(),
+    @roots[4 * number].in_every_lane(),
+    @roots[4 * number + 2].in_every_lane(),
+  ]
+}
+
+// The roots for splitting a leaf's row k, in lane k.
+inline fn Transform.roots_within(self, leaf: Size) -> Roots {
+  third = @leaf_roots[leaf].in_every_lane().times(lane_roots)
+  second = third.times(third)
+  [second.times(second), second, third, third.times(eighth_turn.in_every_lane())]
+}
+
+// Adds each frequency's squared magnitude to `power`, and leaves scratch in `data`.
+pub fn Transform.add_power(self, edit data: [ComplexRow], edit power: [Row]) {
+  require data.size * lanes == @points, power.size == data.size
+
+  @descend(edit data, 0, (leaves, first) => {
+    @add_leaves_power(leaves, first, edit power[first * leaf_rows..][..leaves.size])
+  })
+}
+
+// Splits a block down to its leaves, and passes them to `finish` a few at a time, with the number
+// of the first. It goes depth first, so that once a block fits in a cache, all its levels are done
+// there.
+fn Transform.descend(self, edit block: [ComplexRow], number: Size, finish: fn([ComplexRow], Size)) {
+  leaves = block.size / leaf_rows
+  match leaves {
+    1 => {}
+    2 => @split<2>(edit block, number)
+    4 => @split<4>(edit block, number)
+    else => @split<8>(edit block, number)
   }
 
-  (sum, difference)
-}
-
-inline fn ComplexRow.times_minus_i(self) -> ComplexRow {
-  var im = rows.zeros
-  for k in 0..lanes { im[k] = -@re[k] }
-  ComplexRow { re: @im, im }
-}
-
-// A block of this many rows fits in the nearest cache.
-const cached_rows = 256
-
-// A transform of one size. It splits the data into ever smaller blocks, and each block needs just
-// one root of unity, which is roots[its number] at any level.
-pub type Transform { pub readonly size: Size, roots: List<Complex> }
-
-pub fn Transform.new(size: Size) -> Transform {
-  require size >= 4, size.is_power_of_two()
-
-  var roots: List<Complex> = [Complex { re: 1.0, im: 0.0 }]
-  while roots.size < size / 4 {
-    known = roots.size
-    turn = Complex.root(1.0 / F64(8 * known))
-    for i in 0..known { roots.push(roots[i].times(turn)) }
-  }
-
-  Transform { size, roots }
-}
-
-// Replaces each lane with its transform, leaving frequency f at `position(f)`.
-pub simd fn Transform.apply(self, edit data: [ComplexRow]) {
-  require data.size == @size
-
-  // If the size isn't a power of four, the first split is in two.
-  var largest = @size
-  if @size.trailing_zeros() % 2 == 1 {
-    largest = @size / 2
-    for i in 0..largest {
-      (data[i], data[largest + i]) = sum_and_difference(data[i], data[largest + i])
+  if leaves <= 8 {
+    finish(block, number * leaves)
+  } else {
+    size = block.size / 8
+    for i in 0..8 {
+      @descend(edit block[i * size..(i + 1) * size], 8 * number + i, finish)
     }
   }
+}
 
-  // This goes depth first, so that once a block fits in a cache, all its levels are done there.
-  stretch = min(largest, cached_rows)
-  for start in 0..@size by stretch {
-    var size = largest
-    while size >= 4 {
-      // At each level, split the blocks that begin in this stretch.
-      for number in start.ceil_div(size)..(start + stretch).ceil_div(size) {
-        split_in_four(edit data[number * size..(number + 1) * size], @roots[number])
+simd fn Transform.split<ways>(self, edit block: [ComplexRow], number: Size) {
+  roots = @roots_for(number)
+  size = block.size / ways
+  for at in 0..size {
+    var points = [ComplexRow {}; ways]
+    for i in 0..ways { points[i] = block[at + i * size] }
+    butterflies.split(edit points, roots)
+    for i in 0..ways { block[at + i * size] = points[i] }
+  }
+}
+
+inline fn Transform.frequencies(self, leaf: [ComplexRow], number: Size) -> Eight {
+  require leaf.size == leaf_rows
+
+  var points = [ComplexRow {}; 8]
+  for i in 0..8 { points[i] = leaf[i] }
+  butterflies.split(edit points, @roots_for(number))
+  points = butterflies.transposed(points)
+  butterflies.split(edit points, @roots_within(number))
+  points
+}
+
+simd fn Transform.add_leaves_power(self, leaves: [ComplexRow], first: Size, edit power: [Row]) {
+  require power.size == leaves.size
+
+  for leaf in 0..leaves.size / leaf_rows {
+    at = leaf * leaf_rows
+    points = @frequencies(leaves[at..at + leaf_rows], first + leaf)
+    for i in 0..8 {
+      var sum = copy power[at + i]
+      for k in 0..lanes {
+        (re, im) = (points[i].re[k], points[i].im[k])
+        sum[k] = re.mul_add(re, im.mul_add(im, sum[k]))
       }
 
-      size /= 4
+      power[at + i] = sum
     }
   }
 }
 
-// Reverses the bits of the frequency.
-pub inline fn Transform.position(self, frequency: Size) -> Size {
-  Int(u64(frequency).reverse_bits() >> (64 - @size.trailing_zeros()))
+// Turns frequencies back into points, multiplied by the number of them.
+pub fn Transform.invert(self, edit data: [ComplexRow]) {
+  require data.size * lanes == @points
+
+  @ascend(edit data, 0)
 }
 
-inline fn split_in_four(edit block: [ComplexRow], root: Complex) {
-  squared = root.times(root)
-  (root1, root2) = (root.in_every_lane(), squared.in_every_lane())
-  root3 = squared.times(root).in_every_lane()
-  quarter = block.size / 4
-  for a in 0..quarter {
-    (b, c, d) = (a + quarter, a + 2 * quarter, a + 3 * quarter)
-    (even_sum, even_difference) = sum_and_difference(block[a], block[c].times(root2))
-    (odd_sum, odd_difference) = sum_and_difference(block[b].times(root1), block[d].times(root3))
-    (block[a], block[b]) = sum_and_difference(even_sum, odd_sum)
-    (block[c], block[d]) = sum_and_difference(even_difference, odd_difference.times_minus_i())
+fn Transform.ascend(self, edit block: [ComplexRow], number: Size) {
+  leaves = block.size / leaf_rows
+  if leaves <= 8 {
+    @join_leaves(edit block, number * leaves)
+  } else {
+    size = block.size / 8
+    for i in 0..8 {
+      @ascend(edit block[i * size..(i + 1) * size], 8 * number + i)
+    }
+  }
+
+  match leaves {
+    1 => {}
+    2 => @join<2>(edit block, number)
+    4 => @join<4>(edit block, number)
+    else => @join<8>(edit block, number)
+  }
+}
+
+simd fn Transform.join<ways>(self, edit block: [ComplexRow], number: Size) {
+  roots = @roots_for(number)
+  size = block.size / ways
+  for at in 0..size {
+    var points = [ComplexRow {}; ways]
+    for i in 0..ways { points[i] = block[at + i * size] }
+    butterflies.join(edit points, roots)
+    for i in 0..ways { block[at + i * size] = points[i] }
+  }
+}
+
+simd fn Transform.join_leaves(self, edit leaves: [ComplexRow], first: Size) {
+  for leaf in 0..leaves.size / leaf_rows {
+    at = leaf * leaf_rows
+    var points = [ComplexRow {}; 8]
+    for i in 0..8 { points[i] = leaves[at + i] }
+    butterflies.join(edit points, @roots_within(first + leaf))
+    points = butterflies.transposed(points)
+    butterflies.join(edit points, @roots_for(first + leaf))
+    for i in 0..8 { leaves[at + i] = points[i] }
   }
 }

@@ -1,28 +1,63 @@
+import math { pi }
 import ./samples { is_close, walk }
 
-test "each lane gets the transform that the definition gives" {
-  size = 1 << each(2..12)
-  noise = walk(size, size * 2 * lanes)
-  input = List.filled_by(size, i => ComplexRow {
-    re: rows.load(noise, 2 * lanes * i),
-    im: rows.load(noise, 2 * lanes * i + lanes),
+fn noise(points: Size) -> List<ComplexRow> {
+  values = walk(points, 2 * points)
+  List.filled_by(points / lanes, i => ComplexRow {
+    re: rows.load(values, 2 * lanes * i),
+    im: rows.load(values, 2 * lanes * i + lanes),
   })
+}
 
-  var output = copy input
-  transform = Transform.new(size)
-  transform.apply(edit output)
+fn point(data: [ComplexRow], at: Size) -> Complex {
+  Complex { re: data[at / lanes].re[at % lanes], im: data[at / lanes].im[at % lanes] }
+}
 
-  // The definition is slow, so large sizes are tried at a spread of frequencies.
-  for frequency in 0..size by size / 32 + 1 {
-    lane = frequency % lanes
-    var re = 0.0, im = 0.0
-    for i, row in input {
-      angle = 2.0 * pi * F64(i * frequency % size) / F64(size)
-      re += row.re[lane] * angle.cos() + row.im[lane] * angle.sin()
-      im += row.im[lane] * angle.cos() - row.re[lane] * angle.sin()
-    }
+// Where a frequency ends up: its bits are reversed, and then each leaf is transposed.
+fn position(frequency: Size, points: Size) -> Size {
+  reversed = Int(u64(frequency).reverse_bits() >> (64 - points.trailing_zeros()))
+  reversed / 64 * 64 + reversed % 8 * 8 + reversed / 8 % 8
+}
 
-    found = output[transform.position(frequency)]
-    expect is_close(found.re[lane], re) and is_close(found.im[lane], im)
+fn by_definition(data: [ComplexRow], frequency: Int) -> Complex {
+  points = data.size * lanes
+  var re = 0.0, im = 0.0
+  for i in 0..points {
+    angle = 2.0 * pi * F64(i * frequency % points) / F64(points)
+    re += point(data, i).re * angle.cos() + point(data, i).im * angle.sin()
+    im += point(data, i).im * angle.cos() - point(data, i).re * angle.sin()
+  }
+
+  Complex { re, im }
+}
+
+// The definition is slow, so these try a spread of frequencies or points.
+test "the power is what the definition gives" {
+  points = 1 << each(6..15)
+  input = noise(points)
+  var data = copy input, power = List.filled(input.size, [1.0; lanes])
+  Transform.new(points).add_power(edit data, edit power)
+  for frequency in 0..points by points / 32 + 1 {
+    expected = by_definition(input, frequency)
+    at = position(frequency, points)
+    found = power[at / lanes][at % lanes]
+    expect is_close(found, 1.0 + expected.re * expected.re + expected.im * expected.im)
+  }
+}
+
+test "the inverse is what the definition gives" {
+  points = 1 << each(6..15)
+  input = noise(points)
+  var data = copy input
+  for frequency in 0..points {
+    at = position(frequency, points)
+    data[at / lanes].re[at % lanes] = point(input, frequency).re
+    data[at / lanes].im[at % lanes] = point(input, frequency).im
+  }
+
+  Transform.new(points).invert(edit data)
+  for at in 0..points by points / 32 + 1 {
+    expected = by_definition(input, -at)
+    expect is_close(point(data, at).re, expected.re) and is_close(point(data, at).im, expected.im)
   }
 }

@@ -3,13 +3,13 @@
 import ./moments { Moments }
 import ./rows { lanes }
 
-// One pass keeps a row of sums for each of its lags. Twelve, and the rows that feed them, fill the
-// 16 vector registers.
+// One pass keeps a row of sums for each of its lags. Twenty-four, and the rows that feed them, fill
+// the vector registers.
 const early_rows = 3
 pub const lags_per_pass = early_rows * lanes
 
 // Past about this lag, it's quicker to get all the rest from spectrum.stet.
-pub const max_lags = 16 * lags_per_pass
+pub const max_lags = 8 * lags_per_pass
 
 // The draws are centered a tile at a time, into a buffer that stays in the nearest cache.
 const tile = 1024
@@ -32,7 +32,7 @@ pub simd fn add_products(draws: [F64], half: Moments, first_lag: Size, edit sums
   }
 }
 
-// Multiplies each of three early rows by each of four late ones, which gives twelve lags for seven
+// Multiplies each of three early rows by each of eight late ones, which gives 24 lags for eleven
 // loads. The early rows are a whole row apart, and the late ones a single draw.
 inline fn add_pass(deviations: [F64], width: Size, first_lag: Size, edit sums: [F64]) {
   require sums.size == lags_per_pass

@@ -12,7 +12,7 @@ fn expect_plain_products(length: Size, first_lag: Size, count: Size) {
 }
 
 test "short runs, where some lags are past the end" {
-  expect_plain_products(each(2..40), each(0, 12), 24)
+  expect_plain_products(each(2..40), each(0, 24), 48)
 }
 
 test "no product is lost or doubled at the edge of a tile" {

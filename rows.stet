@@ -1,8 +1,8 @@
 // The vector that the kernels work on.
 
-// Four F64s fill an AVX2 register. The width is the same on every processor, so that sums are added
-// in the same order, and round the same way, everywhere.
-pub const lanes = 4
+// Eight F64s fill one AVX-512 register, or two of AVX2's. The width is the same on every processor,
+// so that sums are added in the same order, and round the same way, everywhere.
+pub const lanes = 8
 
 pub type Row = [F64; lanes]
 
@@ -16,4 +16,29 @@ pub inline fn load(values: [F64], at: Size) -> Row {
   row
 }
 
-pub inline fn total(row: Row) -> F64 { (row[0] + row[1]) + (row[2] + row[3]) }
+pub inline fn total(row: Row) -> F64 {
+  ((row[0] + row[4]) + (row[2] + row[6])) + ((row[1] + row[5]) + (row[3] + row[7]))
+}
+
+// Each row that's built here is one shuffle instruction.
+pub inline fn transposed(square: [Row; lanes]) -> [Row; lanes] {
+  var woven = [zeros; lanes]
+  for i in 0..4 {
+    (a, b) = (square[2 * i], square[2 * i + 1])
+    woven[i] = [a[0], b[0], a[2], b[2], a[4], b[4], a[6], b[6]]
+    woven[i + 4] = [a[1], b[1], a[3], b[3], a[5], b[5], a[7], b[7]]
+  }
+
+  deal_pairs(deal_pairs(woven))
+}
+
+inline fn deal_pairs(square: [Row; lanes]) -> [Row; lanes] {
+  var dealt = [zeros; lanes]
+  for i in 0..4 {
+    (a, b) = (square[2 * i], square[2 * i + 1])
+    dealt[i] = [a[0], a[1], a[4], a[5], b[0], b[1], b[4], b[5]]
+    dealt[i + 4] = [a[2], a[3], a[6], a[7], b[2], b[3], b[6], b[7]]
+  }
+
+  dealt
+}
