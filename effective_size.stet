@@ -3,13 +3,16 @@
 // This is the estimate in Vehtari and others (2021), section 3.2, on the draws themselves and not
 // their ranks. It adds up correlations in pairs of lags, by Geyer's initial monotone sequence.
 
-import ./halves { Pool, first_half, second_half }
-import ./lagged { lags_per_pass, max_lags }
+import ./centered { Centered }
+import ./halves { Pool }
+import ./lagged { lags_per_pass }
 import ./spectrum
 
-// If the correlation is still this high after the first pass, the sum is likely to run past
-// max_lags. This only affects the time that it takes.
-const lasting_correlation = 0.8
+// The spectrum costs about as much as two or three direct passes. So it's used past this lag, or
+// sooner if a lag times its correlation is over `lasting`. These only affect the time that it
+// takes.
+const max_direct_lags = 5 * lags_per_pass
+const lasting = 9.0
 
 pub fn estimate(chains: [[F64]], pool: Pool) -> F64 {
   require pool.halves.size == 2 * chains.size
@@ -17,46 +20,93 @@ pub fn estimate(chains: [[F64]], pool: Pool) -> F64 {
   draws = F64(pool.halves.size) * F64(pool.half_length)
 
   // Draws that alternate can make the time 0 or less. The floor is the one that Stan uses.
-  draws / max(correlation_time(chains, pool), 1.0 / draws.log10())
+  draws / max(correlation_time(pool.centered(chains), pool), 1.0 / draws.log10())
 }
 
-// The number of draws that is worth one independent draw.
-fn correlation_time(chains: [[F64]], pool: Pool) -> F64 {
-  // Most sums end within a few lags, so products are only worked out as they're needed.
-  var products = List<F64>(), time = -1.0, smallest_pair = F64.infinity()
-  for lag in 0..pool.half_length - 1 by 2 {
-    if lag + 1 >= products.size { add_more_lags(chains, pool, edit products) }
-    even = correlation(pool, products, lag)
-    pair = even + correlation(pool, products, lag + 1)
-    if pair <= 0.0 { return time + max(even, 0.0) }
-    smallest_pair = min(smallest_pair, pair)
-    time += 2.0 * smallest_pair
+// The number of draws that is worth one independent draw. Most sums end within a few lags, so
+// products are only worked out as they're needed.
+fn correlation_time(halves: [Centered], pool: Pool) -> F64 {
+  var sum = Sum.new(pool)
+  while sum.lag < max_direct_lags and (sum.lag == 0 or sum.level() * F64(sum.lag) <= lasting) {
+    shifts = shifts_to_means(halves, pool, sum.lag + lags_per_pass)
+    for pair in lagged.pairs(halves, sum.lag) {
+      if sum.is_out_of_lags() { return sum.time }
+      if not sum.add(pair + shifts[sum.lag] + shifts[sum.lag + 1]) {
+        return sum.end(lagged.products(halves, sum.lag) + shifts[sum.lag])
+      }
+    }
   }
 
-  time
+  products = spectrum.all_products(halves)
+  shifts = shifts_to_means(halves, pool, products.size)
+  while not sum.is_out_of_lags() {
+    even = products[sum.lag] + shifts[sum.lag]
+    if not sum.add(even + products[sum.lag + 1] + shifts[sum.lag + 1]) { return sum.end(even) }
+  }
+
+  sum.time
 }
 
-// Differences between the halves' means count as correlation at every lag.
-fn correlation(pool: Pool, products: [F64], lag: Size) -> F64 {
-  if lag == 0 { return 1.0 }
-  covariance = products[lag] / (F64(pool.halves.size) * F64(pool.half_length))
-  1.0 - (pool.within - covariance) / pool.total_variance()
+// Geyer's sum, over the pairs before `lag`.
+type Sum {
+  half_length: Size,
+  // A lag's correlation is base + per_product * its total of products. Differences between the
+  // halves' means count as correlation at every lag.
+  base: F64,
+  per_product: F64,
+  lag: Size = 0,
+  time: F64 = -1.0,
+  smallest_pair: F64 = F64.infinity(),
 }
 
-// Doubles the number of lags whose products are known, or gets them all.
-fn add_more_lags(chains: [[F64]], pool: Pool, edit products: List<F64>) {
-  known = products.size
-  is_lasting = known > 0
-    and pool.half_length > max_lags
-    and correlation(pool, products, known - 1) > lasting_correlation
-  if known >= max_lags or is_lasting {
-    products = spectrum.all_products(chains, pool)
-    return
+fn Sum.new(pool: Pool) -> Sum {
+  Sum {
+    half_length: pool.half_length,
+    base: 1.0 - pool.within / pool.total_variance(),
+    per_product: 1.0 / (F64(pool.halves.size) * F64(pool.half_length) * pool.total_variance()),
+  }
+}
+
+fn Sum.is_out_of_lags(self) -> Bool { @lag + 1 >= @half_length }
+
+// About how high the correlation still is.
+fn Sum.level(self) -> F64 { @smallest_pair / 2.0 }
+
+// Takes the next two lags' total of products. Returns false, and adds nothing, if they end the sum.
+inline fn Sum.add(edit self, products: F64) -> Bool {
+  var pair = 2.0 * @base + @per_product * products
+
+  // Lag 0's correlation counts as 1, which the formula falls just short of.
+  if @lag == 0 { pair += (1.0 - @base) / F64(@half_length) }
+  if pair <= 0.0 { return false }
+  @smallest_pair = min(@smallest_pair, pair)
+  @time += 2.0 * @smallest_pair
+  @lag += 2
+  true
+}
+
+// Returns the time, given the products of the first lag of the pair that ended the sum.
+fn Sum.end(self, products: F64) -> F64 {
+  @time + if @lag == 0 { 1.0 } else { max(@base + @per_product * products, 0.0) }
+}
+
+// What to add to each lag's products of deviations from the centers, to get those from the means.
+// With a mean of m, that's m * (the first and last `lag` deviations) - m * m * (length + lag).
+simd fn shifts_to_means(halves: [Centered], pool: Pool, lags: Size) -> List<F64> {
+  length = pool.half_length
+  var shifts = List.filled(min(lags, length), 0.0), squares = 0.0
+  for i, half in halves {
+    mean = pool.halves[i].offset
+    squares += mean * mean
+    for at in 0..shifts.size {
+      shifts[at] += mean * (half.deviation(at) + half.deviation(length - 1 - at))
+    }
   }
 
-  products.grow_to(max(2 * known, lags_per_pass), 0.0)
-  for i, chain in chains {
-    lagged.add_products(first_half(chain), pool.halves[2 * i], known, edit products[known..])
-    lagged.add_products(second_half(chain), pool.halves[2 * i + 1], known, edit products[known..])
+  var ends = 0.0
+  for lag, edit shift in shifts {
+    (shift, ends) = (ends - squares * F64(length + lag), ends + shift)
   }
+
+  shifts
 }

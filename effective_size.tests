@@ -8,7 +8,7 @@ test "the size is the plain version's" (seed: u16, more_chains: u8, more_draws: 
   expect is_close(size_of(chains), plain.effective_size(chains))
 }
 
-// A small shift keeps the sum going past max_lags, and a large one sends it to the spectrum at
+// A small shift keeps the sum going for several passes, and a large one sends it to the spectrum at
 // once.
 test "the size is the plain version's when the sum runs to long lags" {
   var chains = walks(7, 2, each(384, 387, 1001), 0.3)

@@ -2,6 +2,7 @@
 // with itself.
 
 import math
+import ./centered { Centered }
 import ./moments { Moments }
 
 // If a chain's length is odd, its middle draw is in neither half.
@@ -35,6 +36,18 @@ pub fn Pool.new(measured: [Moments], half_length: Size) -> Pool {
   between = math.sum_of(means, mean => (mean - grand_mean) * (mean - grand_mean)) / (count - 1.0)
   within = math.sum_of(halves, half => half.scaled_variance) / count
   Pool { half_length, halves, within, between }
+}
+
+// The halves that this pool was measured from, in its units.
+pub fn Pool.centered(self, chains: [[F64]]) -> List<Centered> {
+  require @halves.size == 2 * chains.size
+
+  scale = @halves[0].scale()
+  List.filled_by(@halves.size, i => Centered {
+    draws: if i % 2 == 0 { first_half(chains[i / 2]) } else { second_half(chains[i / 2]) },
+    scale,
+    center: @halves[i].center,
+  })
 }
 
 // Estimates the variance of the distribution, from both kinds of variation.

@@ -1,59 +1,82 @@
 // Sums of lagged products, worked out directly. This is the fastest way to get the first few.
+//
+// The effective size needs the lags in pairs, 2k and 2k + 1. A pair's total is the sum of each
+// deviation times the sum of two earlier neighbors, so it costs no more than one lag.
 
-import ./moments { Moments }
-import ./rows { lanes }
+import ./centered { Centered }
+import ./rows { Row, lanes }
 
-// One pass keeps a row of sums for each of its lags. Twenty-four, and the rows that feed them, fill
-// the vector registers.
-const early_rows = 3
-pub const lags_per_pass = early_rows * lanes
+// Each step multiplies four early rows, which are a whole row apart, by four late ones, which are
+// two draws apart.
+const side = 4
+pub const pairs_per_pass = side * side
+pub const lags_per_pass = 2 * pairs_per_pass
 
-// Past about this lag, it's quicker to get all the rest from spectrum.stet.
-pub const max_lags = 8 * lags_per_pass
+// How far a step reads, from the start of its first late row.
+const reach = 2 * (side - 1) + lanes
 
-// The draws are centered a tile at a time, into a buffer that stays in the nearest cache.
-const tile = 1024
+pub type Pairs = [F64; pairs_per_pass]
 
-// How far the first of a pass's early rows is behind the last.
-const lead = lags_per_pass - lanes
+// What a pass keeps in registers.
+type Pass {
+  early: [Row; side] = [rows.zeros; side],
+  sums: [Row; pairs_per_pass] = [rows.zeros; pairs_per_pass],
+}
 
-// Adds to sums[i] the products of all pairs of scaled deviations that are first_lag + i apart.
-pub simd fn add_products(draws: [F64], half: Moments, first_lag: Size, edit sums: [F64]) {
-  require sums.size % lags_per_pass == 0, first_lag + sums.size <= max_lags
+// Returns the halves' total of products for lags first_lag + 2k and first_lag + 2k + 1, for each k.
+pub simd fn pairs(halves: [Centered], first_lag: Size) -> Pairs {
+  var pass = Pass {}
+  for half in halves {
+    pass.early = [rows.zeros; side]
+    pass.step(0, first_lag, start => half.padded_row(start))
+    var at: Size = lanes
+    while at + first_lag + reach <= half.draws.size {
+      pass.step(at, first_lag, start => half.row(start))
+      at += lanes
+    }
 
-  var buffer = [0.0; tile + max_lags]
-  for start in -lead..draws.size by tile {
-    width = min(tile, (draws.size - start).round_up(lanes))
-    edit deviations = buffer[..width + first_lag + sums.size]
-    half.write_deviations(draws, start, edit deviations)
-    for at in 0..sums.size by lags_per_pass {
-      add_pass(deviations, width, first_lag + at, edit sums[at..at + lags_per_pass])
+    while at + first_lag < half.draws.size {
+      pass.step(at, first_lag, start => half.padded_row(start))
+      at += lanes
+    }
+  }
+
+  var totals = [0.0; pairs_per_pass]
+  for i in 0..pairs_per_pass { totals[i] = rows.total(pass.sums[i]) }
+  totals
+}
+
+inline fn Pass.step(edit self, at: Size, first_lag: Size, row_at: fn(Int) -> Row) {
+  for behind in reverse 1..side { @early[behind] = @early[behind - 1] }
+  @early[0] = rows.sum(row_at(at - 1), row_at(at))
+  for ahead in 0..side {
+    late = row_at(at + first_lag + 2 * ahead)
+    for behind in 0..side {
+      pair = behind * side + ahead
+      @sums[pair] = rows.mul_add(@early[behind], late, @sums[pair])
     }
   }
 }
 
-// Multiplies each of three early rows by each of eight late ones, which gives 24 lags for eleven
-// loads. The early rows are a whole row apart, and the late ones a single draw.
-inline fn add_pass(deviations: [F64], width: Size, first_lag: Size, edit sums: [F64]) {
-  require sums.size == lags_per_pass
-
-  early = deviations[..width + lead]
-  late = deviations[first_lag + lead..first_lag + lead + width + lanes]
-  var products = [rows.zeros; lags_per_pass], at: Size = 0
-  while at + lanes <= width {
-    for ahead in 0..lanes {
-      late_row = rows.load(late, at + ahead)
-      for behind in 0..early_rows {
-        early_row = rows.load(early, at + lead - behind * lanes)
-        lag = behind * lanes + ahead
-        for k in 0..lanes {
-          products[lag][k] = early_row[k].mul_add(late_row[k], products[lag][k])
-        }
+// Returns the halves' total of products for one lag.
+pub simd fn products(halves: [Centered], lag: Size) -> F64 {
+  // An addition to one of these doesn't wait for the others.
+  var sums = [rows.zeros; 4]
+  for half in halves {
+    var at: Size = 0
+    while at + lag + 4 * lanes <= half.draws.size {
+      for i in 0..4 {
+        sums[i] = rows.mul_add(half.row(at + i * lanes), half.row(at + i * lanes + lag), sums[i])
       }
+
+      at += 4 * lanes
     }
 
-    at += lanes
+    while at + lag < half.draws.size {
+      sums[0] = rows.mul_add(half.padded_row(at), half.padded_row(at + lag), sums[0])
+      at += lanes
+    }
   }
 
-  for lag in 0..lags_per_pass { sums[lag] += rows.total(products[lag]) }
+  rows.total(rows.sum(rows.sum(sums[0], sums[1]), rows.sum(sums[2], sums[3])))
 }

@@ -1,22 +1,24 @@
 import ./plain
-import ./samples { is_close, walk }
+import ./samples { centered_on_mean, is_close, walks }
 
-fn expect_plain_products(length: Size, first_lag: Size, count: Size) {
-  draws = walk(length, length, 0.5).map(draw => draw + 3.0)
-  half = moments.measure(draws)
-  var sums = List.filled(count, 0.0)
-  add_products(draws, half, first_lag, edit sums)
-  for i, sum in sums {
-    expect is_close(sum.ldexp(2 * half.exponent), plain.lagged_products(draws, first_lag + i))
+fn expect_plain_products(length: Size, first_lag: Size) {
+  runs = walks(length, 2, length, 0.5).map(run => run.map(draw => draw + 3.0))
+  halves = runs.map(run => centered_on_mean(run))
+  expected = List.filled_by(lags_per_pass, i => {
+    runs.sum(run => plain.lagged_products(run, first_lag + i))
+  })
+
+  for i, pair in pairs(halves, first_lag) {
+    expect is_close(pair, expected[2 * i] + expected[2 * i + 1])
   }
+
+  for i, sum in expected { expect is_close(products(halves, first_lag + i), sum) }
 }
 
 test "short runs, where some lags are past the end" {
-  expect_plain_products(each(2..40), each(0, 24), 48)
+  expect_plain_products(each(2..80), each(0, lags_per_pass))
 }
 
-test "no product is lost or doubled at the edge of a tile" {
-  expect_plain_products(tile + each(-13..6), each(0, max_lags - lags_per_pass), lags_per_pass)
+test "no product is lost or doubled in the last rows of a long run" {
+  expect_plain_products(1024 + each(-13..6), each(0, 6 * lags_per_pass))
 }
-
-test "every lag, over several tiles" { expect_plain_products(2 * tile + 301, 0, max_lags) }

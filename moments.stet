@@ -39,21 +39,6 @@ pub fn Moments.in_units(self, exponent: Int) -> Moments {
   }
 }
 
-// Fills `out` with scaled deviations from the mean, starting with that of draws[start]. Positions
-// before the first draw or after the last get 0, which adds nothing to a sum of products.
-pub simd fn Moments.write_deviations(self, draws: [F64], start: Int, edit out: [F64]) {
-  from = (-start).clamp(0, out.size)
-  to = (draws.size - start).clamp(from, out.size)
-  out[..from].fill(0.0)
-  out[to..].fill(0.0)
-  if from == to { return }
-
-  (scale, center, offset) = (@scale(), @center, @offset)
-  source = draws[start + from..start + to]
-  edit target = out[from..to]
-  for i in 0..source.size { target[i] = source[i].mul_add(scale, -center) - offset }
-}
-
 fn scale_for(exponent: Int) -> F64 { F64(1).ldexp(-exponent) }
 
 // Uses the corrected two-pass method: a rough mean first, and then deviations from it, whose sum

@@ -16,6 +16,18 @@ pub inline fn load(values: [F64], at: Size) -> Row {
   row
 }
 
+pub inline fn sum(a: Row, b: Row) -> Row {
+  var row = zeros
+  for k in 0..lanes { row[k] = a[k] + b[k] }
+  row
+}
+
+pub inline fn mul_add(a: Row, b: Row, plus: Row) -> Row {
+  var row = zeros
+  for k in 0..lanes { row[k] = a[k].mul_add(b[k], plus[k]) }
+  row
+}
+
 pub inline fn total(row: Row) -> F64 {
   ((row[0] + row[4]) + (row[2] + row[6])) + ((row[1] + row[5]) + (row[3] + row[7]))
 }

@@ -1,6 +1,7 @@
 // Chains for the tests to look at.
 
 import random
+import ./centered { Centered }
 import ./halves { Pool }
 import ./moments
 import ./plain
@@ -31,4 +32,8 @@ pub fn borrowed(chains: [List<F64>]) -> List<[F64]> { chains.map(chain => chain[
 
 pub fn pool_of(chains: [List<F64>]) -> Pool {
   Pool.new(plain.split(chains).map(half => moments.measure(half)), chains[0].size / 2)
+}
+
+pub fn centered_on_mean(draws: [F64]) -> Centered {
+  Centered { draws, scale: 1.0, center: plain.mean(draws) }
 }
