@@ -6,13 +6,18 @@
 import ./centered { Centered }
 import ./halves { Pool }
 import ./lagged { lags_per_pass }
-import ./spectrum
+import ./spectrum { Products, cached_points, points_for }
 
-// The spectrum costs about as much as two or three direct passes. So it's used past this lag, or
-// sooner if a lag times its correlation is over `lasting`. These only affect the time that it
-// takes.
+// These limits only affect the time that it takes. The spectrum costs about as much as two or three
+// direct passes, so it's used past this lag, or sooner if a lag times its correlation is `lasting`.
 const max_direct_lags = 5 * lags_per_pass
 const lasting = 9.0
+
+// Longer halves don't stay in a cache between direct passes, and the spectrum reads them just once.
+const max_direct_length = 2 * cached_points
+
+// If this much of the variance is between the halves, the sum is likely to need every lag.
+const apart = 0.05
 
 pub fn estimate(chains: [[F64]], pool: Pool) -> F64 {
   require pool.halves.size == 2 * chains.size
@@ -27,7 +32,7 @@ pub fn estimate(chains: [[F64]], pool: Pool) -> F64 {
 // products are only worked out as they're needed.
 fn correlation_time(halves: [Centered], pool: Pool) -> F64 {
   var sum = Sum.new(pool)
-  while sum.lag < max_direct_lags and (sum.lag == 0 or sum.level() * F64(sum.lag) <= lasting) {
+  while pool.half_length <= max_direct_length and sum.may_end_soon() {
     shifts = shifts_to_means(halves, pool, sum.lag + lags_per_pass)
     for pair in lagged.pairs(halves, sum.lag) {
       if sum.is_out_of_lags() { return sum.time }
@@ -37,14 +42,16 @@ fn correlation_time(halves: [Centered], pool: Pool) -> F64 {
     }
   }
 
-  products = spectrum.all_products(halves)
-  shifts = shifts_to_means(halves, pool, products.size)
-  while not sum.is_out_of_lags() {
-    even = products[sum.lag] + shifts[sum.lag]
-    if not sum.add(even + products[sum.lag + 1] + shifts[sum.lag + 1]) { return sum.end(even) }
+  var points = if sum.base > apart {
+    points_for(2 * pool.half_length)
+  } else {
+    min(points_for(pool.half_length), cached_points)
   }
 
-  sum.time
+  loop {
+    if sum.finish(Products.new(halves, points), halves, pool) is some(time) { return time }
+    points = min(8 * points, points_for(2 * pool.half_length))
+  }
 }
 
 // Geyer's sum, over the pairs before `lag`.
@@ -69,8 +76,9 @@ fn Sum.new(pool: Pool) -> Sum {
 
 fn Sum.is_out_of_lags(self) -> Bool { @lag + 1 >= @half_length }
 
-// About how high the correlation still is.
-fn Sum.level(self) -> F64 { @smallest_pair / 2.0 }
+fn Sum.may_end_soon(self) -> Bool {
+  @lag == 0 or (@lag < max_direct_lags and @smallest_pair / 2.0 * F64(@lag) < lasting)
+}
 
 // Takes the next two lags' total of products. Returns false, and adds nothing, if they end the sum.
 inline fn Sum.add(edit self, products: F64) -> Bool {
@@ -88,6 +96,37 @@ inline fn Sum.add(edit self, products: F64) -> Bool {
 // Returns the time, given the products of the first lag of the pair that ended the sum.
 fn Sum.end(self, products: F64) -> F64 {
   @time + if @lag == 0 { 1.0 } else { max(@base + @per_product * products, 0.0) }
+}
+
+// Returns the time, or none if that seems to need more lags than these.
+fn Sum.finish(edit self, take products: Products, halves: [Centered], pool: Pool) -> F64? {
+  known = products.sums.size
+  while not @is_out_of_lags() {
+    end = @likely_end(products.sums, pool)
+    if end is none and known < @half_length { return none }
+
+    // The margin is for what mending will change.
+    wanted = min((end else known) * 9 / 8 + 2, known)
+    products.mend(halves, wanted)
+    shifts = shifts_to_means(halves, pool, wanted)
+    while @lag + 1 < wanted {
+      even = products.sums[@lag] + shifts[@lag]
+      if not @add(even + products.sums[@lag + 1] + shifts[@lag + 1]) { return @end(even) }
+    }
+  }
+
+  @time
+}
+
+// Where the sum would end if the sums had no seams, and needed only the larger part of their shift.
+fn Sum.likely_end(self, sums: [F64], pool: Pool) -> Size? {
+  squares = pool.halves.sum(half => half.offset * half.offset)
+  for lag in @lag..sums.size - 1 by 2 {
+    products = sums[lag] + sums[lag + 1] - 2.0 * squares * F64(@half_length + lag)
+    if 2.0 * @base + @per_product * products <= 0.0 { return lag }
+  }
+
+  none
 }
 
 // What to add to each lag's products of deviations from the centers, to get those from the means.

@@ -74,6 +74,15 @@ pub fn Transform.add_power(self, edit data: [ComplexRow], edit power: [Row]) {
   })
 }
 
+// Adds each frequency's square to `squares`, and leaves scratch in `data`.
+pub fn Transform.add_squares(self, edit data: [ComplexRow], edit squares: [ComplexRow]) {
+  require data.size * lanes == @points, squares.size == data.size
+
+  @descend(edit data, 0, (leaves, first) => {
+    @add_leaves_squares(leaves, first, edit squares[first * leaf_rows..][..leaves.size])
+  })
+}
+
 // Splits a block down to its leaves, and passes them to `finish` a few at a time, with the number
 // of the first. It goes depth first, so that once a block fits in a cache, all its levels are done
 // there.
@@ -132,6 +141,30 @@ simd fn Transform.add_leaves_power(self, leaves: [ComplexRow], first: Size, edit
       }
 
       power[at + i] = sum
+    }
+  }
+}
+
+simd fn Transform.add_leaves_squares(
+  self,
+  leaves: [ComplexRow],
+  first: Size,
+  edit squares: [ComplexRow],
+) {
+  require squares.size == leaves.size
+
+  for leaf in 0..leaves.size / leaf_rows {
+    at = leaf * leaf_rows
+    points = @frequencies(leaves[at..at + leaf_rows], first + leaf)
+    for i in 0..8 {
+      var sum = ComplexRow {}
+      for k in 0..lanes {
+        (re, im) = (points[i].re[k], points[i].im[k])
+        sum.re[k] = re.mul_add(re, (-im).mul_add(im, squares[at + i].re[k]))
+        sum.im[k] = (re + re).mul_add(im, squares[at + i].im[k])
+      }
+
+      squares[at + i] = sum
     }
   }
 }

@@ -61,3 +61,17 @@ test "the inverse is what the definition gives" {
     expect is_close(point(data, at).re, expected.re) and is_close(point(data, at).im, expected.im)
   }
 }
+
+test "the squares are what the definition gives" {
+  points = 1 << each(6..13)
+  input = noise(points)
+  var data = copy input
+  var squares = List.filled(input.size, Complex { re: 1.0, im: 2.0 }.in_every_lane())
+  Transform.new(points).add_squares(edit data, edit squares)
+  for frequency in 0..points by points / 32 + 1 {
+    expected = by_definition(input, frequency)
+    found = point(squares, position(frequency, points))
+    expect is_close(found.re, 1.0 + expected.re * expected.re - expected.im * expected.im)
+    expect is_close(found.im, 2.0 + 2.0 * expected.re * expected.im)
+  }
+}

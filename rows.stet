@@ -22,6 +22,12 @@ pub inline fn sum(a: Row, b: Row) -> Row {
   row
 }
 
+pub inline fn difference(a: Row, b: Row) -> Row {
+  var row = zeros
+  for k in 0..lanes { row[k] = a[k] - b[k] }
+  row
+}
+
 pub inline fn mul_add(a: Row, b: Row, plus: Row) -> Row {
   var row = zeros
   for k in 0..lanes { row[k] = a[k].mul_add(b[k], plus[k]) }
@@ -30,6 +36,10 @@ pub inline fn mul_add(a: Row, b: Row, plus: Row) -> Row {
 
 pub inline fn total(row: Row) -> F64 {
   ((row[0] + row[4]) + (row[2] + row[6])) + ((row[1] + row[5]) + (row[3] + row[7]))
+}
+
+pub inline fn reversed(row: Row) -> Row {
+  [row[7], row[6], row[5], row[4], row[3], row[2], row[1], row[0]]
 }
 
 // Each row that's built here is one shuffle instruction.

@@ -1,37 +1,158 @@
-// Sums of lagged products for every lag at once, in n log n time. They're the inverse transform of
-// the power spectrum, once the draws are padded with enough zeros that no lag wraps round.
+// Sums of lagged products for many lags at once. They're the inverse transform of the power
+// spectrum.
 //
 // Only their total over all halves is needed. So a chain's two halves go through one transform, as
-// its real and imaginary parts, and the chains' spectra are added before one inverse transform.
+// its real and imaginary parts, and all the spectra are added before one inverse transform.
+//
+// Long halves are cut into blocks that fit in a cache, with no padding. A block's transform then
+// pairs its last draws with its own first ones, where it should have the next block's. Those seams
+// are mended afterward, and only for the lags that turn out to be needed.
 
+import parallel
 import ./butterflies { ComplexRow }
 import ./centered { Centered }
 import ./fourier { Transform, min_points }
-import ./rows { lanes }
+import ./rows { Row, lanes }
 
-// Returns the halves' total of lagged products, for each lag that they have.
-pub fn all_products(halves: [Centered]) -> List<F64> {
-  length = halves[0].draws.size
-  var points = min_points
-  while points < 2 * length { points *= 2 }
-  transform = Transform.new(points)
+// A transform of this many points, and its power, take 768 KB.
+pub const cached_points = 32_768
 
-  var data = List.filled(points / lanes, ComplexRow {}), power = List.filled(data.size, rows.zeros)
-  for pair in halves.chunks(2) {
-    load(pair[0], pair[1], edit data)
-    transform.add_power(edit data, edit power)
-  }
+// Cores share a long job in at most this many parts, of at least this many points each.
+const max_parts = 8
+const part_points = 8 * cached_points
 
-  for at, edit row in data { row = ComplexRow { re: power[at] } }
-  transform.invert(edit data)
-  List.filled_by(length, lag => data[lag / lanes].re[lag % lanes] / F64(points))
+// The halves' total of products at each lag. Those from `exact` on are off by the seams.
+pub type Products {
+  pub readonly points: Size,
+  pub readonly sums: List<F64>,
+  pub readonly exact: Size,
 }
 
-simd fn load(first: Centered, second: Centered, edit data: [ComplexRow]) {
-  filled = min(first.draws.size.ceil_div(lanes), data.size)
-  for at in 0..filled {
-    data[at] = ComplexRow { re: first.padded_row(at * lanes), im: second.padded_row(at * lanes) }
+// The smallest transform that holds this many draws.
+pub fn points_for(draws: Size) -> Size { max(min_points, 1 << max(draws - 1, 0).bit_width()) }
+
+// Has sums for up to half as many lags as a block has points.
+pub fn Products.new(halves: [Centered], points: Size) -> Products {
+  length = halves[0].draws.size
+  blocks = length.ceil_div(points)
+  transform = Transform.new(points)
+  parts = in_parts(halves.size / 2 * blocks, points, (from, to) => {
+    var data = List.filled(points / lanes, ComplexRow {})
+    var power = List.filled(data.size, rows.zeros)
+    for job in from..to {
+      (chain, start) = (job / blocks, job % blocks * points)
+      load(halves[2 * chain], halves[2 * chain + 1], start, edit data)
+      transform.add_power(edit data, edit power)
+    }
+
+    power
+  })
+
+  var data = total_power(parts)
+  transform.invert(edit data)
+  sums = unpack(data, min(length, points / 2), 1.0 / F64(points), row => row.re)
+
+  // Lags that reach only into a lone block's padding don't wrap round.
+  Products { points, sums, exact: (points - length + 1).clamp(1, sums.size) }
+}
+
+// Makes at least this many lags exact.
+pub fn Products.mend(edit self, halves: [Centered], lags: Size) {
+  require lags <= @sums.size
+
+  if lags <= @exact { return }
+  points = points_for(2 * lags)
+  seams = seam_products(halves, @points, points)
+  end = min(points / 2, @sums.size)
+  for lag in @exact..end { @sums[lag] += seams[lag - 1] }
+  @exact = end
+}
+
+// What each lag from 1 on lacks. At a seam, that's the convolution of the block's last draws,
+// backward, with the next block's first draws less its own. With those as the real and imaginary
+// parts of a sequence, it's half the imaginary part of that sequence's convolution with itself.
+fn seam_products(halves: [Centered], block: Size, points: Size) -> List<F64> {
+  reach = points / 2
+  seams = (halves[0].draws.size + reach - 1) / block
+  transform = Transform.new(points)
+  parts = in_parts(halves.size * seams, points, (from, to) => {
+    var data = List.filled(points / lanes, ComplexRow {})
+    var squares = List.filled(data.size, ComplexRow {})
+    for job in from..to {
+      load_seam(halves[job / seams], job % seams * block, block, edit data)
+      transform.add_squares(edit data, edit squares)
+    }
+
+    squares
+  })
+
+  var data = total_squares(parts)
+  transform.invert(edit data)
+  unpack(data, reach, 0.5 / F64(points), row => row.im)
+}
+
+// Splits a number of transforms into ranges. The split doesn't depend on the number of cores, so
+// neither does the rounding. A very large transform isn't given buffers on each core.
+fn in_parts<T>(jobs: Size, points: Size, work: pure fn(Size, Size) -> T) -> List<T> {
+  parts = if points > part_points { 1 } else { (jobs * points / part_points).clamp(1, max_parts) }
+  parallel.filled_by(parts, part => work(jobs * part / parts, jobs * (part + 1) / parts))
+}
+
+simd fn load(first: Centered, second: Centered, start: Size, edit data: [ComplexRow]) {
+  filled = min((first.draws.size - start).ceil_div(lanes), data.size)
+  for i in 0..filled {
+    at = start + i * lanes
+    data[i] = ComplexRow { re: first.padded_row(at), im: second.padded_row(at) }
   }
 
   data[filled..].fill(ComplexRow {})
+}
+
+simd fn load_seam(half: Centered, start: Size, block: Size, edit data: [ComplexRow]) {
+  seam = start + block
+  for i in 0..data.size / 2 {
+    at = i * lanes
+    data[i] = ComplexRow {
+      re: rows.reversed(half.padded_row(seam - lanes - at)),
+      im: rows.difference(half.padded_row(seam + at), half.padded_row(start + at)),
+    }
+  }
+
+  data[data.size / 2..].fill(ComplexRow {})
+}
+
+simd fn total_power(parts: [List<Row>]) -> List<ComplexRow> {
+  var total = List.filled(parts[0].size, ComplexRow {})
+  for part in parts {
+    for i, row in part { total[i].re = rows.sum(total[i].re, row) }
+  }
+
+  total
+}
+
+simd fn total_squares(parts: [List<ComplexRow>]) -> List<ComplexRow> {
+  var total = List.filled(parts[0].size, ComplexRow {})
+  for part in parts {
+    for i, row in part {
+      total[i] = ComplexRow { re: rows.sum(total[i].re, row.re), im: rows.sum(total[i].im, row.im) }
+    }
+  }
+
+  total
+}
+
+simd fn unpack(
+  data: [ComplexRow],
+  count: Size,
+  scale: F64,
+  part: fn(ComplexRow) -> Row,
+) -> List<F64> {
+  var values = List.filled(count.round_up(lanes), 0.0)
+  for i in 0..values.size / lanes {
+    row = part(data[i])
+    for k in 0..lanes { values[i * lanes + k] = row[k] * scale }
+  }
+
+  values.truncate(count)
+  values
 }
