@@ -5,10 +5,11 @@ pub module
 part chains, parameters, warm_up
 
 import parallel
-import ./counts
+import ./counts { Counts }
 import ./effective_size
 import ./halves { Pool, first_half, second_half }
 import ./moments { Moments }
+import ./tally { Reading }
 
 pub type Advice =
   // Every watched parameter meets every target.
@@ -49,20 +50,20 @@ Problem is Shown {
 pub fn diagnose(parameters: [Parameter], targets: Targets = Targets {}, discard: Size = 0) -> Report
     fails Problem {
   claim succeeds == is_one_run(parameters)
-  claim if succeeds {
+  tested claim if succeeds {
     result.parameters.size == parameters.size and every i, parameter in parameters {
       describes(result.parameters[i], parameter, targets, discard)
     }
   }
 
-  claim if succeeds {
+  tested claim if succeeds {
     (result.advice is :stop) == every i, parameter in parameters {
       if parameter.is_watched { meets(result.parameters[i].scores, targets) }
     }
   }
 
   // The harm: a run never ends on a watched chain that is frozen or has a nonfinite draw.
-  claim if succeeds and result.advice is :stop {
+  tested claim if succeeds and result.advice is :stop {
     every parameter in parameters {
       if parameter.is_watched {
         every chain in parameter.chains { is_sound(kept(chain, discard)) }
@@ -70,7 +71,7 @@ pub fn diagnose(parameters: [Parameter], targets: Targets = Targets {}, discard:
     }
   }
 
-  claim if succeeds and result.advice is :discard(total) {
+  tested claim if succeeds and result.advice is :discard(total) {
     is_fair_discard(parameters, targets, discard, parameters[0].chains[0].size, total)
   }
 

@@ -34,13 +34,25 @@ pub data ChainSummary {
 }
 
 pub fn summarize(chain: [F64]) -> ChainSummary {
-  claim has_exact_counts(result, chain)
-  claim (result.health is :healthy) == is_sound(chain)
+  tested claim has_exact_counts(result, chain)
+  tested claim (result.health is :healthy) == is_sound(chain)
 
   // The harm: however the halves are cut, a chain that never moved isn't healthy.
-  claim if every draw in chain { draw == chain[0] } { result.health is not :healthy }
+  tested claim if every draw in chain { draw == chain[0] } { result.health is not :healthy }
 
-  found = counts.count(chain)
+  summary_from(chain, tally.read(first_half(chain)), tally.read(second_half(chain)))
+}
+
+// A half that has no reading is read again, the slow way.
+fn summary_from(chain: [F64], first: Reading?, second: Reading?) -> ChainSummary {
+  found = if first is some(before) and second is some(after) and chain.size >= min_draws {
+    // This runs from the first half's last draw to the second's first.
+    middle = counts.count(chain[chain.size / 2 - 1..chain.size - chain.size / 2 + 1])
+    Counts { ..middle, draws: chain.size, repeats: before.repeats + middle.repeats + after.repeats }
+  } else {
+    counts.count(chain)
+  }
+
   health: Health = if found.nonfinite > 0 {
     :nonfinite
   } else if chain.size < min_draws {
@@ -53,7 +65,10 @@ pub fn summarize(chain: [F64]) -> ChainSummary {
 
   measured: List<Half> = match health {
     :nonfinite | :too_short => []
-    :frozen | :healthy => [measure_half(first_half(chain)), measure_half(second_half(chain))]
+    :frozen | :healthy => [
+      measure_half(first_half(chain), first),
+      measure_half(second_half(chain), second),
+    ]
   }
 
   ChainSummary {
@@ -67,8 +82,8 @@ pub fn summarize(chain: [F64]) -> ChainSummary {
 
 fn is_frozen(draws: [F64]) -> Bool { draws.all(draw => draw == draws[0]) }
 
-fn measure_half(draws: [F64]) -> Half {
-  measured = moments.measure(draws)
+fn measure_half(draws: [F64], reading: Reading?) -> Half {
+  measured = reading?.moments else moments.measure(draws)
   Half { mean: measured.mean(), variance: measured.variance(), measured }
 }
 

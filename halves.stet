@@ -26,7 +26,11 @@ pub fn Pool.new(measured: [Moments], half_length: Size) -> Pool {
   require measured.size >= 2, half_length >= 2
 
   var exponent = measured[0].exponent
-  for half in measured { exponent = max(exponent, half.exponent) }
+  if measured.any(half => half.exponent != exponent) {
+    exponent = measured[0].natural_exponent()
+    for half in measured { exponent = max(exponent, half.natural_exponent()) }
+  }
+
   halves = measured.map(half => half.in_units(exponent))
 
   // Subtracting the first center keeps the digits in which the means differ.

@@ -9,8 +9,8 @@ const step = streams * lanes
 // Any smaller, and 2^-exponent would overflow.
 const lowest_exponent = -1023
 
-// The floats are in units of 2^exponent, which is about the size of the largest draw. So no square
-// overflows or vanishes, whatever units the draws are in.
+// The floats are in units of 2^exponent, which is close enough to the size of the draws that no
+// square overflows or vanishes, whatever units the draws are in.
 pub data Moments {
   exponent: Int,
   // The mean is center + offset. The offset keeps the digits that don't fit in the center, which
@@ -28,9 +28,15 @@ pub fn Moments.variance(self) -> F64 { @scaled_variance.ldexp(2 * @exponent) }
 // What to multiply a draw by, to put it in these units.
 pub fn Moments.scale(self) -> F64 { scale_for(@exponent) }
 
+// The exponent of about the size of the draws.
+pub fn Moments.natural_exponent(self) -> Int {
+  max(@exponent + (@center.abs() + @scaled_variance.sqrt()).frexp().1, lowest_exponent)
+}
+
 // The same moments in units of 2^exponent.
 pub fn Moments.in_units(self, exponent: Int) -> Moments {
   shift = @exponent - exponent
+  if shift == 0 { return self }
   Moments {
     exponent,
     center: @center.ldexp(shift),
@@ -39,10 +45,10 @@ pub fn Moments.in_units(self, exponent: Int) -> Moments {
   }
 }
 
-fn scale_for(exponent: Int) -> F64 { F64(1).ldexp(-exponent) }
+pub fn scale_for(exponent: Int) -> F64 { F64(1).ldexp(-exponent) }
 
 // Uses the corrected two-pass method: a rough mean first, and then deviations from it, whose sum
-// says how far off it was.
+// says how far off it was. Unlike a tally, it's accurate for any finite draws.
 pub fn measure(draws: [F64]) -> Moments {
   require draws.size >= 2
 

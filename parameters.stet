@@ -46,7 +46,7 @@ pub data Diagnosis {
 }
 
 fn Parameter.diagnose(self, targets: Targets, discard: Size) -> Diagnosis {
-  claim describes(result, self, targets, discard)
+  tested claim describes(result, self, targets, discard)
 
   chains = @chains.map(chain => kept(chain, discard))
   summaries = chains.map(chain => summarize(chain))

@@ -37,3 +37,13 @@ pub fn pool_of(chains: [List<F64>]) -> Pool {
 pub fn centered_on_mean(draws: [F64]) -> Centered {
   Centered { draws, scale: 1.0, center: plain.mean(draws) }
 }
+
+// A walk in which about half of the draws repeat the one before.
+pub fn sticky(seed: Int, length: Size, correlation: F64 = 0.0) -> List<F64> {
+  var rng = random.new(-seed), draws = walk(seed, length, correlation)
+  for i in 1..length {
+    if rng.chance(0.5) { draws[i] = draws[i - 1] }
+  }
+
+  draws
+}

@@ -17,7 +17,9 @@ fn helpful_discard(
   length: Size,
 ) -> Size? {
   require diagnoses.size == parameters.size
-  claim if result is some(total) { is_fair_discard(parameters, targets, discard, length, total) }
+  tested claim if result is some(total) {
+    is_fair_discard(parameters, targets, discard, length, total)
+  }
 
   // The parameters that are likeliest to rule a cut out are tried first.
   order = List
@@ -54,7 +56,7 @@ fn Parameter.would_meet(self, targets: Targets, discard: Size) -> Bool {
 
 // This needs no lagged products, so it costs far less than a diagnosis.
 fn Parameter.agrees(self, targets: Targets, discard: Size) -> Bool {
-  claim if result {
+  tested claim if result {
     every chain in @chains { is_sound(kept(chain, discard)) }
   }
 
