@@ -9,6 +9,7 @@ import ./counts { Counts }
 import ./effective_size
 import ./halves { Pool, first_half, second_half }
 import ./moments { Moments }
+import ./survey { Survey }
 import ./tally { Reading }
 
 pub type Advice =

@@ -5,52 +5,68 @@
 
 import ./centered { Centered }
 import ./halves { Pool }
-import ./lagged { lags_per_pass }
-import ./spectrum { Products, cached_points, points_for }
+import ./lagged { Pairs, lags_per_pass }
+import ./spectrum { Products, points_for }
+import ./survey { Survey }
+import ./tally { block }
 
 // These limits only affect the time that it takes. The spectrum costs about as much as two or three
 // direct passes, so it's used past this lag, or sooner if a lag times its correlation is `lasting`.
 const max_direct_lags = 5 * lags_per_pass
 const lasting = 9.0
 
-// Longer halves don't stay in a cache between direct passes, and the spectrum reads them just once.
-const max_direct_length = 2 * cached_points
-
 // If this much of the variance is between the halves, the sum is likely to need every lag.
 const apart = 0.05
 
-pub fn estimate(chains: [[F64]], pool: Pool) -> F64 {
-  require pool.halves.size == 2 * chains.size
+pub fn estimate(take survey: Survey, pool: Pool) -> F64 {
+  require pool.halves.size == survey.halves.size
 
   draws = F64(pool.halves.size) * F64(pool.half_length)
 
   // Draws that alternate can make the time 0 or less. The floor is the one that Stan uses.
-  draws / max(correlation_time(pool.centered(chains), pool), 1.0 / draws.log10())
+  draws / max(correlation_time(in_terms_of(pool, survey), pool), 1.0 / draws.log10())
+}
+
+// A survey's products are of use only if its guesses were good, and the pool has kept them.
+fn in_terms_of(pool: Pool, take survey: Survey) -> Survey {
+  scale = pool.halves[0].scale()
+  for i, half in survey.halves {
+    if half.scale != scale or half.center != pool.halves[i].center {
+      return Survey.new(List.filled_by(pool.halves.size, k => {
+        Centered { draws: survey.halves[k].draws, scale, center: pool.halves[k].center }
+      }))
+    }
+  }
+
+  survey
 }
 
 // The number of draws that is worth one independent draw. Most sums end within a few lags, so
 // products are only worked out as they're needed.
-fn correlation_time(halves: [Centered], pool: Pool) -> F64 {
-  var sum = Sum.new(pool)
-  while pool.half_length <= max_direct_length and sum.may_end_soon() {
-    shifts = shifts_to_means(halves, pool, sum.lag + lags_per_pass)
-    for pair in lagged.pairs(halves, sum.lag) {
-      if sum.is_out_of_lags() { return sum.time }
-      if not sum.add(pair + shifts[sum.lag] + shifts[sum.lag + 1]) {
-        return sum.end(lagged.products(halves, sum.lag) + shifts[sum.lag])
+fn correlation_time(take survey: Survey, pool: Pool) -> F64 {
+  Survey { halves, start, .. } = take survey
+  var sum = Sum.new(pool), points = min(points_for(pool.half_length), block)
+  match take start {
+    :pairs(first) => {
+      if sum.try_pairs(first, halves, pool) is some(time) { return time }
+      while sum.may_end_soon() {
+        if sum.try_pairs(lagged.pairs(halves, sum.lag), halves, pool) is some(time) { return time }
       }
+
+      points = max(points, points_for(8 * sum.lag))
+    }
+    :spectrum(products) => {
+      if sum.try_spectrum(products, halves, pool) is some(time) { return time }
+      points = 8 * block
     }
   }
 
-  var points = if sum.base > apart {
-    points_for(2 * pool.half_length)
-  } else {
-    min(points_for(pool.half_length), cached_points)
-  }
-
+  for_every_lag = points_for(2 * pool.half_length)
+  if sum.base > apart { points = for_every_lag }
   loop {
-    if sum.finish(Products.new(halves, points), halves, pool) is some(time) { return time }
-    points = min(8 * points, points_for(2 * pool.half_length))
+    products = Products.new(halves, min(points, for_every_lag))
+    if sum.try_spectrum(products, halves, pool) is some(time) { return time }
+    points *= 8
   }
 }
 
@@ -77,7 +93,7 @@ fn Sum.new(pool: Pool) -> Sum {
 fn Sum.is_out_of_lags(self) -> Bool { @lag + 1 >= @half_length }
 
 fn Sum.may_end_soon(self) -> Bool {
-  @lag == 0 or (@lag < max_direct_lags and @smallest_pair / 2.0 * F64(@lag) < lasting)
+  @lag < max_direct_lags and @smallest_pair / 2.0 * F64(@lag) < lasting
 }
 
 // Takes the next two lags' total of products. Returns false, and adds nothing, if they end the sum.
@@ -98,8 +114,21 @@ fn Sum.end(self, products: F64) -> F64 {
   @time + if @lag == 0 { 1.0 } else { max(@base + @per_product * products, 0.0) }
 }
 
+// Adds the next pairs, and returns the time if the sum ends among them.
+fn Sum.try_pairs(edit self, pairs: Pairs, halves: [Centered], pool: Pool) -> F64? {
+  shifts = shifts_to_means(halves, pool, @lag + lags_per_pass)
+  for pair in pairs {
+    if @is_out_of_lags() { return @time }
+    if not @add(pair + shifts[@lag] + shifts[@lag + 1]) {
+      return @end(lagged.products(halves, @lag) + shifts[@lag])
+    }
+  }
+
+  none
+}
+
 // Returns the time, or none if that seems to need more lags than these.
-fn Sum.finish(edit self, take products: Products, halves: [Centered], pool: Pool) -> F64? {
+fn Sum.try_spectrum(edit self, take products: Products, halves: [Centered], pool: Pool) -> F64? {
   known = products.sums.size
   while not @is_out_of_lags() {
     end = @likely_end(products.sums, pool)

@@ -1,7 +1,9 @@
 import ./plain
 import ./samples { borrowed, is_close, pool_of, walks }
 
-fn size_of(chains: [List<F64>]) -> F64 { estimate(borrowed(chains), pool_of(chains)) }
+fn size_of(chains: [List<F64>]) -> F64 {
+  estimate(Survey.of_chains(borrowed(chains)), pool_of(chains))
+}
 
 test "the size is the plain version's" (seed: u16, more_chains: u8, more_draws: u8, pull: i8) {
   chains = walks(seed, 1 + more_chains % 3, 4 + Int(more_draws), F64(pull) / 129.0)

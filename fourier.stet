@@ -43,6 +43,13 @@ const lane_roots = in_lanes(roots_of(lanes, 4))
 
 const eighth_turn = Complex.root(0.125)
 
+const top_roots: Roots = [
+  Complex.root(0.0).in_every_lane(),
+  Complex.root(0.0).in_every_lane(),
+  Complex.root(0.0).in_every_lane(),
+  eighth_turn.in_every_lane(),
+]
+
 fn in_lanes(points: [Complex]) -> ComplexRow {
   var row = ComplexRow {}
   for k in 0..lanes { (row.re[k], row.im[k]) = (points[k].re, points[k].im) }
@@ -73,6 +80,21 @@ pub fn Transform.add_power(self, edit data: [ComplexRow], edit power: [Row]) {
     @add_leaves_power(leaves, first, edit power[first * leaf_rows..][..leaves.size])
   })
 }
+
+// Like `add_power`, but for a caller that loads the data by `split_top`.
+pub fn Transform.add_power_below_top(self, edit data: [ComplexRow], edit power: [Row]) {
+  require data.size * lanes == @points, power.size == data.size, @points >= 8 * min_points
+
+  size = data.size / 8
+  for i in 0..8 {
+    @descend(edit data[i * size..(i + 1) * size], i, (leaves, first) => {
+      @add_leaves_power(leaves, first, edit power[first * leaf_rows..][..leaves.size])
+    })
+  }
+}
+
+// Does the first three levels, given the same row from each eighth of the data.
+pub inline fn split_top(edit points: Eight) { butterflies.split(edit points, top_roots) }
 
 // Adds each frequency's square to `squares`, and leaves scratch in `data`.
 pub fn Transform.add_squares(self, edit data: [ComplexRow], edit squares: [ComplexRow]) {

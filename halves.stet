@@ -2,13 +2,18 @@
 // with itself.
 
 import math
-import ./centered { Centered }
 import ./moments { Moments }
 
 // If a chain's length is odd, its middle draw is in neither half.
 pub fn first_half(chain: [F64]) -> [F64] { chain[..chain.size / 2] }
 
 pub fn second_half(chain: [F64]) -> [F64] { chain[chain.size - chain.size / 2..] }
+
+// Each chain's first half comes just before its second.
+pub fn half_of(chains: [[F64]], number: Size) -> [F64] {
+  chain = chains[number / 2]
+  if number % 2 == 0 { first_half(chain) } else { second_half(chain) }
+}
 
 // All the halves of one parameter, in the same units.
 pub type Pool {
@@ -40,18 +45,6 @@ pub fn Pool.new(measured: [Moments], half_length: Size) -> Pool {
   between = math.sum_of(means, mean => (mean - grand_mean) * (mean - grand_mean)) / (count - 1.0)
   within = math.sum_of(halves, half => half.scaled_variance) / count
   Pool { half_length, halves, within, between }
-}
-
-// The halves that this pool was measured from, in its units.
-pub fn Pool.centered(self, chains: [[F64]]) -> List<Centered> {
-  require @halves.size == 2 * chains.size
-
-  scale = @halves[0].scale()
-  List.filled_by(@halves.size, i => Centered {
-    draws: if i % 2 == 0 { first_half(chains[i / 2]) } else { second_half(chains[i / 2]) },
-    scale,
-    center: @halves[i].center,
-  })
 }
 
 // Estimates the variance of the distribution, from both kinds of variation.

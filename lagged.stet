@@ -4,7 +4,9 @@
 // deviation times the sum of two earlier neighbors, so it costs no more than one lag.
 
 import ./centered { Centered }
+import ./counts
 import ./rows { Row, lanes }
+import ./tally { Running, Tally }
 
 // Each step multiplies four early rows, which are a whole row apart, by four late ones, which are
 // two draws apart.
@@ -14,6 +16,9 @@ pub const lags_per_pass = 2 * pairs_per_pass
 
 // How far a step reads, from the start of its first late row.
 const reach = 2 * (side - 1) + lanes
+
+// How far ahead the first pass asks for draws from memory.
+const lookahead = 512
 
 pub type Pairs = [F64; pairs_per_pass]
 
@@ -27,22 +32,60 @@ type Pass {
 pub simd fn pairs(halves: [Centered], first_lag: Size) -> Pairs {
   var pass = Pass {}
   for half in halves {
-    pass.early = [rows.zeros; side]
-    pass.step(0, first_lag, start => half.padded_row(start))
-    var at: Size = lanes
-    while at + first_lag + reach <= half.draws.size {
-      pass.step(at, first_lag, start => half.row(start))
-      at += lanes
-    }
-
-    while at + first_lag < half.draws.size {
-      pass.step(at, first_lag, start => half.padded_row(start))
-      at += lanes
-    }
+    _ = pass.add_half(half, first_lag, (_, _) => {})
   }
 
+  pass.totals()
+}
+
+// Returns the pairs from lag 0, and each half's tally.
+pub simd fn first_pairs(halves: [Centered]) -> (Pairs, List<Tally>) {
+  var pass = Pass {}, tallies = List.filled(halves.size, Tally {})
+  for i, half in halves {
+    (draws, next) = (half.draws, halves[min(i + 1, halves.size - 1)].draws)
+    var running = Running.new()
+    end = pass.add_half(half, 0, (row, inner) => {
+      running.add(row)
+      at = inner else return
+      running.add_repeats(draws, at - 1)
+      ahead = at + lookahead
+      if ahead < draws.size { draws.prefetch(ahead) } else { next.prefetch(ahead - draws.size) }
+    })
+
+    (head, tail) = (draws.first_items(lanes), draws[min(end - 1, draws.size)..])
+    tallies[i] = running.finish(counts.count(head).repeats + counts.count(tail).repeats)
+  }
+
+  (pass.totals(), tallies)
+}
+
+// Gives `visit` each row of deviations, with its position if the step needs no padding. Those steps
+// start at the second row, and it returns where they end.
+inline fn Pass.add_half(edit self, half: Centered, first_lag: Size, visit: fn(Row, Size?)) -> Size {
+  @early = [rows.zeros; side]
+  visit(half.padded_row(0), none)
+  @step(0, first_lag, start => half.padded_row(start))
+
+  var at: Size = lanes
+  while at + first_lag + reach <= half.draws.size {
+    visit(half.row(at), at)
+    @step(at, first_lag, start => half.row(start))
+    at += lanes
+  }
+
+  end = at
+  while at + first_lag < half.draws.size {
+    visit(half.padded_row(at), none)
+    @step(at, first_lag, start => half.padded_row(start))
+    at += lanes
+  }
+
+  end
+}
+
+inline fn Pass.totals(self) -> Pairs {
   var totals = [0.0; pairs_per_pass]
-  for i in 0..pairs_per_pass { totals[i] = rows.total(pass.sums[i]) }
+  for i in 0..pairs_per_pass { totals[i] = rows.total(@sums[i]) }
   totals
 }
 

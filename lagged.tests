@@ -12,6 +12,7 @@ fn expect_plain_products(length: Size, first_lag: Size) {
     expect is_close(pair, expected[2 * i] + expected[2 * i + 1])
   }
 
+  expect first_pairs(halves).0 == pairs(halves, 0)
   for i, sum in expected { expect is_close(products(halves, first_lag + i), sum) }
 }
 

@@ -49,9 +49,13 @@ fn Parameter.diagnose(self, targets: Targets, discard: Size) -> Diagnosis {
   tested claim describes(result, self, targets, discard)
 
   chains = @chains.map(chain => kept(chain, discard))
-  summaries = chains.map(chain => summarize(chain))
+  survey = Survey.of_chains(chains)
+  summaries = List.filled_by(chains.size, i => {
+    summary_from(chains[i], survey.reading(2 * i), survey.reading(2 * i + 1))
+  })
+
   scores: Scores? = if summaries.all(summary => summary.health is :healthy) {
-    score(chains, pool_of(summaries))
+    score(survey, pool_of(summaries))
   } else {
     none
   }
@@ -77,11 +81,11 @@ fn pool_of(summaries: [ChainSummary]) -> Pool {
   Pool.new(measured, summaries[0].draws / 2)
 }
 
-fn score(chains: [[F64]], pool: Pool) -> Scores {
+fn score(take survey: Survey, pool: Pool) -> Scores {
   Scores {
     rhat: pool.rhat(),
     spread_ratio: pool.spread_ratio(),
-    effective_size: effective_size.estimate(chains, pool),
+    effective_size: effective_size.estimate(survey, pool),
   }
 }
 

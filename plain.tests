@@ -56,8 +56,9 @@ pub fn spread_ratio(chains: [List<F64>]) -> F64 {
 }
 
 // The sum of the products of deviations from the mean that are `lag` apart.
-pub fn lagged_products(draws: [F64], lag: Size) -> F64 {
-  center = mean(draws)
+pub fn lagged_products(draws: [F64], lag: Size) -> F64 { products_around(draws, mean(draws), lag) }
+
+pub fn products_around(draws: [F64], center: F64, lag: Size) -> F64 {
   var total = 0.0
   for i in lag..draws.size { total += (draws[i - lag] - center) * (draws[i] - center) }
   total

@@ -13,13 +13,14 @@ import ./butterflies { ComplexRow }
 import ./centered { Centered }
 import ./fourier { Transform, min_points }
 import ./rows { Row, lanes }
+import ./tally { Running, Tally, block, streams }
 
-// A transform of this many points, and its power, take 768 KB.
-pub const cached_points = 32_768
+// How far ahead each stream asks for draws from memory.
+const lookahead = 32
 
 // Cores share a long job in at most this many parts, of at least this many points each.
 const max_parts = 8
-const part_points = 8 * cached_points
+const part_points = 8 * block
 
 // The halves' total of products at each lag. Those from `exact` on are off by the seams.
 pub type Products {
@@ -48,6 +49,49 @@ pub fn Products.new(halves: [Centered], points: Size) -> Products {
     power
   })
 
+  Products.from_power(parts, transform, length)
+}
+
+// Has blocks of the tally's size, and tallies each half as it loads it.
+pub fn Products.with_tallies(halves: [Centered]) -> (Products, List<Tally>) {
+  length = halves[0].draws.size
+  blocks = length.ceil_div(block)
+  transform = Transform.new(block)
+  parts = in_parts(halves.size / 2 * blocks, block, (from, to) => {
+    var data = List.filled(block / lanes, ComplexRow {}), power = List.filled(data.size, rows.zeros)
+    var tallies = List<(Tally, Tally)>()
+    for job in from..to {
+      (chain, start) = (job / blocks, job % blocks * block)
+      (first, second) = (halves[2 * chain], halves[2 * chain + 1])
+      if tally.is_whole_block(first, start) {
+        tallies.push(load_and_split(first, second, start, edit data))
+        transform.add_power_below_top(edit data, edit power)
+      } else {
+        tallies.push((tally.of_rest(first, start), tally.of_rest(second, start)))
+        load(first, second, start, edit data)
+        transform.add_power(edit data, edit power)
+      }
+    }
+
+    (power, tallies)
+  })
+
+  var powers = List<List<Row>>(), of_blocks = List<(Tally, Tally)>(), tallies = List<Tally>()
+  for (power, found) in take parts {
+    powers.push(power)
+    of_blocks.extend(found)
+  }
+
+  for chain in of_blocks.chunks(blocks) {
+    tallies.push(tally.total(chain.map(both => both.0)))
+    tallies.push(tally.total(chain.map(both => both.1)))
+  }
+
+  (Products.from_power(powers, transform, length), tallies)
+}
+
+fn Products.from_power(parts: [List<Row>], transform: Transform, length: Size) -> Products {
+  points = transform.points
   var data = total_power(parts)
   transform.invert(edit data)
   sums = unpack(data, min(length, points / 2), 1.0 / F64(points), row => row.re)
@@ -71,15 +115,15 @@ pub fn Products.mend(edit self, halves: [Centered], lags: Size) {
 // What each lag from 1 on lacks. At a seam, that's the convolution of the block's last draws,
 // backward, with the next block's first draws less its own. With those as the real and imaginary
 // parts of a sequence, it's half the imaginary part of that sequence's convolution with itself.
-fn seam_products(halves: [Centered], block: Size, points: Size) -> List<F64> {
+fn seam_products(halves: [Centered], spacing: Size, points: Size) -> List<F64> {
   reach = points / 2
-  seams = (halves[0].draws.size + reach - 1) / block
+  seams = (halves[0].draws.size + reach - 1) / spacing
   transform = Transform.new(points)
   parts = in_parts(halves.size * seams, points, (from, to) => {
     var data = List.filled(points / lanes, ComplexRow {})
     var squares = List.filled(data.size, ComplexRow {})
     for job in from..to {
-      load_seam(halves[job / seams], job % seams * block, block, edit data)
+      load_seam(halves[job / seams], job % seams * spacing, spacing, edit data)
       transform.add_squares(edit data, edit squares)
     }
 
@@ -108,8 +152,40 @@ simd fn load(first: Centered, second: Centered, start: Size, edit data: [Complex
   data[filled..].fill(ComplexRow {})
 }
 
-simd fn load_seam(half: Centered, start: Size, block: Size, edit data: [ComplexRow]) {
-  seam = start + block
+// Does the transform's first levels while it waits for memory, and saves them a pass over the data.
+simd fn load_and_split(
+  first: Centered,
+  second: Centered,
+  start: Size,
+  edit data: [ComplexRow],
+) -> (Tally, Tally) {
+  require start + block < first.draws.size, start + block < second.draws.size
+  require data.size == block / lanes
+
+  size = block / streams / lanes
+  var of_first = Running.new(), of_second = Running.new()
+  for row in 0..size {
+    var points = [ComplexRow {}; streams]
+    for stream in 0..streams {
+      at = start + (stream * size + row) * lanes
+      first.draws.prefetch(at + lookahead)
+      second.draws.prefetch(at + lookahead)
+      points[stream] = ComplexRow { re: first.row(at), im: second.row(at) }
+      of_first.add(points[stream].re)
+      of_first.add_repeats(first.draws, at)
+      of_second.add(points[stream].im)
+      of_second.add_repeats(second.draws, at)
+    }
+
+    fourier.split_top(edit points)
+    for stream in 0..streams { data[stream * size + row] = points[stream] }
+  }
+
+  (of_first.finish(), of_second.finish())
+}
+
+simd fn load_seam(half: Centered, start: Size, spacing: Size, edit data: [ComplexRow]) {
+  seam = start + spacing
   for i in 0..data.size / 2 {
     at = i * lanes
     data[i] = ComplexRow {

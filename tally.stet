@@ -9,7 +9,8 @@ import ./moments { Moments }
 import ./rows { Row, lanes }
 
 // A half that's longer than two blocks is read a block at a time, in eight streams, which is how
-// the Fourier transform wants it. Every kernel adds in the same order, so they all round alike.
+// the Fourier transform wants it. A block's transform and its power take 768 KB, which fits in a
+// cache. Every kernel adds in the same order, so they all round alike.
 pub const block = 32_768
 pub const streams = 8
 

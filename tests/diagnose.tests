@@ -1,4 +1,4 @@
-import chaincheck { Mismatch, Parameter, Scores, Targets, Verdict, diagnose }
+import chaincheck { Mismatch, Parameter, Scores, Targets, Verdict, diagnose, summarize }
 import ../plain
 import ../samples { is_close, walk, walks }
 
@@ -69,6 +69,17 @@ test "the scores are the plain version's, whatever the units and the origin" {
   expect is_close(found.rhat, plain.rhat(chains))
   expect is_close(found.spread_ratio, plain.spread_ratio(chains))
   expect is_close(found.effective_size, plain.effective_size(chains))
+}
+
+test "the scores are the plain version's when a half ends on a wild draw" {
+  var chains = walks(6, 2, 601, 0.9)
+  chains[each(0, 1)][each(299, 600)] = each(30.0, 1e-200, 1e100)
+  found = diagnose([Parameter("x", chains)]).parameters[0]
+  expect found.chains == chains.map(chain => summarize(chain))
+  expect found.scores is some(scores)
+    and is_close(scores.rhat, plain.rhat(chains))
+    and is_close(scores.spread_ratio, plain.spread_ratio(chains))
+    and is_close(scores.effective_size, plain.effective_size(chains))
 }
 
 test "any floats at all give scores that are numbers" (rows: List<(F64, F64)>, discard: u8) {
