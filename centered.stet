@@ -16,13 +16,13 @@ pub inline fn Centered.row(self, at: Size) -> Row {
   row
 }
 
-// Positions before the first draw or after the last get 0, which adds nothing to a sum of products.
-pub inline fn Centered.padded_row(self, at: Int) -> Row {
-  if 0 <= at <= @draws.size - lanes { return @row(at) }
+// Positions after the last draw get 0, which adds nothing to a sum of products.
+pub inline fn Centered.padded_row(self, at: Size) -> Row {
+  last = @draws.size - lanes
+  if at <= last { return @row(at) }
+  if at >= @draws.size { return rows.zeros }
+  if last >= 0 { return rows.shifted_down(@row(last), at - last) }
   var row = rows.zeros
-  for k in 0..lanes {
-    if 0 <= at + k < @draws.size { row[k] = @deviation(at + k) }
-  }
-
+  for k in 0..@draws.size - at { row[k] = @deviation(at + k) }
   row
 }

@@ -63,20 +63,22 @@ pub simd fn first_pairs(halves: [Centered]) -> (Pairs, List<Tally>) {
 // start at the second row, and it returns where they end.
 inline fn Pass.add_half(edit self, half: Centered, first_lag: Size, visit: fn(Row, Size?)) -> Size {
   @early = [rows.zeros; side]
-  visit(half.padded_row(0), none)
-  @step(0, first_lag, start => half.padded_row(start))
+  first = half.padded_row(0)
+  visit(first, none)
+  @step(rows.shifted_up(first), first, ahead => half.padded_row(first_lag + ahead))
 
   var at: Size = lanes
   while at + first_lag + reach <= half.draws.size {
     visit(half.row(at), at)
-    @step(at, first_lag, start => half.row(start))
+    @step(half.row(at - 1), half.row(at), ahead => half.row(at + first_lag + ahead))
     at += lanes
   }
 
   end = at
   while at + first_lag < half.draws.size {
-    visit(half.padded_row(at), none)
-    @step(at, first_lag, start => half.padded_row(start))
+    row = half.padded_row(at)
+    visit(row, none)
+    @step(half.padded_row(at - 1), row, ahead => half.padded_row(at + first_lag + ahead))
     at += lanes
   }
 
@@ -89,11 +91,11 @@ inline fn Pass.totals(self) -> Pairs {
   totals
 }
 
-inline fn Pass.step(edit self, at: Size, first_lag: Size, row_at: fn(Int) -> Row) {
+inline fn Pass.step(edit self, before: Row, row: Row, late_row: fn(Size) -> Row) {
   for behind in reverse 1..side { @early[behind] = @early[behind - 1] }
-  @early[0] = rows.sum(row_at(at - 1), row_at(at))
+  @early[0] = rows.sum(before, row)
   for ahead in 0..side {
-    late = row_at(at + first_lag + 2 * ahead)
+    late = late_row(2 * ahead)
     for behind in 0..side {
       pair = behind * side + ahead
       @sums[pair] = rows.mul_add(@early[behind], late, @sums[pair])

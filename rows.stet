@@ -42,6 +42,22 @@ pub inline fn reversed(row: Row) -> Row {
   [row[7], row[6], row[5], row[4], row[3], row[2], row[1], row[0]]
 }
 
+// Drops the first `count` lanes, and fills the end with zeros, without going through memory.
+pub inline fn shifted_down(row: Row, count: Size) -> Row {
+  require count < lanes
+
+  var r = copy row
+  if count & 4 != 0 { r = [r[4], r[5], r[6], r[7], 0.0, 0.0, 0.0, 0.0] }
+  if count & 2 != 0 { r = [r[2], r[3], r[4], r[5], r[6], r[7], 0.0, 0.0] }
+  if count & 1 != 0 { r = [r[1], r[2], r[3], r[4], r[5], r[6], r[7], 0.0] }
+  r
+}
+
+// Puts a zero first, and drops the last lane.
+pub inline fn shifted_up(row: Row) -> Row {
+  [0.0, row[0], row[1], row[2], row[3], row[4], row[5], row[6]]
+}
+
 // Each row that's built here is one shuffle instruction.
 pub inline fn transposed(square: [Row; lanes]) -> [Row; lanes] {
   var woven = [zeros; lanes]

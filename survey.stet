@@ -14,6 +14,11 @@ pub type Start = pairs(Pairs) | spectrum(Products)
 pub data Survey { halves: List<Centered>, tallies: List<Tally>, start: Start }
 
 pub fn Survey.of_chains(chains: [[F64]]) -> Survey {
+  // The guesses would otherwise wait for memory one after another.
+  for chain in chains {
+    for at in [0, chain.size / 2 - 1, chain.size - 1] { chain.prefetch(at) }
+  }
+
   Survey.new(List.filled_by(2 * chains.size, i => tally.guess(half_of(chains, i))))
 }
 
