@@ -11,6 +11,8 @@ pub fn Complex.root(turns: F64) -> Complex {
   Complex { re: angle.cos(), im: angle.sin() }
 }
 
+pub const eighth_turn = Complex.root(0.125)
+
 pub inline fn Complex.times(self, other: Complex) -> Complex {
   Complex { re: @re * other.re - @im * other.im, im: @re * other.im + @im * other.re }
 }
@@ -59,6 +61,23 @@ pub inline fn split<ways>(edit points: [ComplexRow; ways], roots: Roots) {
   }
 }
 
+// Splits the whole data into 8. That's block 0, most of whose roots are 1.
+pub inline fn split_top(edit points: Eight) {
+  for at in 0..4 {
+    (points[at], points[at + 4]) = sum_and_difference(points[at], points[at + 4], false)
+  }
+
+  for at in 0..2 {
+    (points[at], points[at + 2]) = sum_and_difference(points[at], points[at + 2], false)
+    (points[at + 4], points[at + 6]) = sum_and_difference(points[at + 4], points[at + 6], true)
+  }
+
+  (points[0], points[1]) = sum_and_difference(points[0], points[1], false)
+  (points[2], points[3]) = sum_and_difference(points[2], points[3], true)
+  (points[4], points[5]) = butterfly(points[4], points[5], eighth_turn.in_every_lane(), false)
+  (points[6], points[7]) = butterfly(points[6], points[7], eighth_turn.in_every_lane(), true)
+}
+
 // Undoes `split`, and multiplies by `ways`.
 pub inline fn join<ways>(edit points: [ComplexRow; ways], roots: Roots) {
   for level in reverse 0..3 {
@@ -96,6 +115,25 @@ inline fn butterfly(
   }
 
   (sum, difference)
+}
+
+// A butterfly whose root is 1.
+inline fn sum_and_difference(
+  a: ComplexRow,
+  b: ComplexRow,
+  is_turned: Bool,
+) -> (ComplexRow, ComplexRow) {
+  if is_turned {
+    return (
+      ComplexRow { re: rows.sum(a.re, b.im), im: rows.difference(a.im, b.re) },
+      ComplexRow { re: rows.difference(a.re, b.im), im: rows.sum(a.im, b.re) },
+    )
+  }
+
+  (
+    ComplexRow { re: rows.sum(a.re, b.re), im: rows.sum(a.im, b.im) },
+    ComplexRow { re: rows.difference(a.re, b.re), im: rows.difference(a.im, b.im) },
+  )
 }
 
 inline fn inverse_butterfly(

@@ -4,7 +4,7 @@
 // It splits the data into ever smaller blocks. Block n's halves are blocks 2n and 2n + 1, and each
 // block needs just one root of unity, which depends only on its number.
 
-import ./butterflies { Complex, ComplexRow, Eight, Roots }
+import ./butterflies { Complex, ComplexRow, Eight, Roots, eighth_turn }
 import ./rows { Row, lanes }
 
 // A block of eight rows is a leaf, whose six levels are all done in registers.
@@ -41,15 +41,6 @@ fn roots_of(count: Size, step: Size) -> List<Complex> {
 // Block 4k's root in lane k.
 const lane_roots = in_lanes(roots_of(lanes, 4))
 
-const eighth_turn = Complex.root(0.125)
-
-const top_roots: Roots = [
-  Complex.root(0.0).in_every_lane(),
-  Complex.root(0.0).in_every_lane(),
-  Complex.root(0.0).in_every_lane(),
-  eighth_turn.in_every_lane(),
-]
-
 fn in_lanes(points: [Complex]) -> ComplexRow {
   var row = ComplexRow {}
   for k in 0..lanes { (row.re[k], row.im[k]) = (points[k].re, points[k].im) }
@@ -81,26 +72,20 @@ pub fn Transform.add_power(self, edit data: [ComplexRow], edit power: [Row]) {
   })
 }
 
-// Like `add_power`, but for a caller that loads the data by `split_top`.
+// Like `add_power`, but for a caller that does `butterflies.split_top` as it loads the data.
 pub fn Transform.add_power_below_top(self, edit data: [ComplexRow], edit power: [Row]) {
   require data.size * lanes == @points, power.size == data.size, @points >= 8 * min_points
 
-  size = data.size / 8
-  for i in 0..8 {
-    @descend(edit data[i * size..(i + 1) * size], i, (leaves, first) => {
-      @add_leaves_power(leaves, first, edit power[first * leaf_rows..][..leaves.size])
-    })
-  }
+  @descend_eighths(edit data, 0, (leaves, first) => {
+    @add_leaves_power(leaves, first, edit power[first * leaf_rows..][..leaves.size])
+  })
 }
 
-// Does the first three levels, given the same row from each eighth of the data.
-pub inline fn split_top(edit points: Eight) { butterflies.split(edit points, top_roots) }
+// The same, but it adds each frequency's square.
+pub fn Transform.add_squares_below_top(self, edit data: [ComplexRow], edit squares: [ComplexRow]) {
+  require data.size * lanes == @points, squares.size == data.size, @points >= 8 * min_points
 
-// Adds each frequency's square to `squares`, and leaves scratch in `data`.
-pub fn Transform.add_squares(self, edit data: [ComplexRow], edit squares: [ComplexRow]) {
-  require data.size * lanes == @points, squares.size == data.size
-
-  @descend(edit data, 0, (leaves, first) => {
+  @descend_eighths(edit data, 0, (leaves, first) => {
     @add_leaves_squares(leaves, first, edit squares[first * leaf_rows..][..leaves.size])
   })
 }
@@ -120,10 +105,19 @@ fn Transform.descend(self, edit block: [ComplexRow], number: Size, finish: fn([C
   if leaves <= 8 {
     finish(block, number * leaves)
   } else {
-    size = block.size / 8
-    for i in 0..8 {
-      @descend(edit block[i * size..(i + 1) * size], 8 * number + i, finish)
-    }
+    @descend_eighths(edit block, number, finish)
+  }
+}
+
+fn Transform.descend_eighths(
+  self,
+  edit block: [ComplexRow],
+  number: Size,
+  finish: fn([ComplexRow], Size),
+) {
+  size = block.size / 8
+  for i in 0..8 {
+    @descend(edit block[i * size..(i + 1) * size], 8 * number + i, finish)
   }
 }
 

@@ -31,6 +31,16 @@ fn by_definition(data: [ComplexRow], frequency: Int) -> Complex {
   Complex { re, im }
 }
 
+fn split_top(edit data: [ComplexRow]) {
+  size = data.size / 8
+  for row in 0..size {
+    var points = [ComplexRow {}; 8]
+    for i in 0..8 { points[i] = data[i * size + row] }
+    butterflies.split_top(edit points)
+    for i in 0..8 { data[i * size + row] = points[i] }
+  }
+}
+
 // The definition is slow, so these try a spread of frequencies or points.
 test "the power is what the definition gives" {
   points = 1 << each(6..15)
@@ -63,11 +73,12 @@ test "the inverse is what the definition gives" {
 }
 
 test "the squares are what the definition gives" {
-  points = 1 << each(6..13)
+  points = 1 << each(9..14)
   input = noise(points)
   var data = copy input
   var squares = List.filled(input.size, Complex { re: 1.0, im: 2.0 }.in_every_lane())
-  Transform.new(points).add_squares(edit data, edit squares)
+  split_top(edit data)
+  Transform.new(points).add_squares_below_top(edit data, edit squares)
   for frequency in 0..points by points / 32 + 1 {
     expected = by_definition(input, frequency)
     found = point(squares, position(frequency, points))

@@ -6,7 +6,7 @@
 import ./centered { Centered }
 import ./counts
 import ./rows { Row, lanes }
-import ./tally { Running, Tally }
+import ./tally { Running, Tally, lookahead }
 
 // Each step multiplies four early rows, which are a whole row apart, by four late ones, which are
 // two draws apart.
@@ -16,9 +16,6 @@ pub const lags_per_pass = 2 * pairs_per_pass
 
 // How far a step reads, from the start of its first late row.
 const reach = 2 * (side - 1) + lanes
-
-// How far ahead the first pass asks for draws from memory.
-const lookahead = 512
 
 pub type Pairs = [F64; pairs_per_pass]
 

@@ -18,9 +18,10 @@ import ./tally { Running, Tally, block, streams }
 // How far ahead each stream asks for draws from memory.
 const lookahead = 32
 
-// Cores share a long job in at most this many parts, of at least this many points each.
+// Cores share a long job in up to this many parts. Each has to clear its own buffers, so it's given
+// at least this many points to transform.
 const max_parts = 8
-const part_points = 8 * block
+const min_part_points = 16 * block
 
 // The halves' total of products at each lag. Those from `exact` on are off by the seams.
 pub type Products {
@@ -105,7 +106,7 @@ pub fn Products.mend(edit self, halves: [Centered], lags: Size) {
   require lags <= @sums.size
 
   if lags <= @exact { return }
-  points = points_for(2 * lags)
+  points = max(points_for(2 * lags), 8 * min_points)
   seams = seam_products(halves, @points, points)
   end = min(points / 2, @sums.size)
   for lag in @exact..end { @sums[lag] += seams[lag - 1] }
@@ -116,6 +117,8 @@ pub fn Products.mend(edit self, halves: [Centered], lags: Size) {
 // backward, with the next block's first draws less its own. With those as the real and imaginary
 // parts of a sequence, it's half the imaginary part of that sequence's convolution with itself.
 fn seam_products(halves: [Centered], spacing: Size, points: Size) -> List<F64> {
+  require points <= 2 * spacing
+
   reach = points / 2
   seams = (halves[0].draws.size + reach - 1) / spacing
   transform = Transform.new(points)
@@ -124,7 +127,7 @@ fn seam_products(halves: [Centered], spacing: Size, points: Size) -> List<F64> {
     var squares = List.filled(data.size, ComplexRow {})
     for job in from..to {
       load_seam(halves[job / seams], job % seams * spacing, spacing, edit data)
-      transform.add_squares(edit data, edit squares)
+      transform.add_squares_below_top(edit data, edit squares)
     }
 
     squares
@@ -138,7 +141,10 @@ fn seam_products(halves: [Centered], spacing: Size, points: Size) -> List<F64> {
 // Splits a number of transforms into ranges. The split doesn't depend on the number of cores, so
 // neither does the rounding. A very large transform isn't given buffers on each core.
 fn in_parts<T>(jobs: Size, points: Size, work: pure fn(Size, Size) -> T) -> List<T> {
-  parts = if points > part_points { 1 } else { (jobs * points / part_points).clamp(1, max_parts) }
+  most = if points < min_part_points { max_parts } else { 1 }
+
+  // A power of two divides evenly among most processors' cores.
+  parts = min(1 << (jobs * points / (2 * min_part_points)).bit_width(), most)
   parallel.filled_by(parts, part => work(jobs * part / parts, jobs * (part + 1) / parts))
 }
 
@@ -177,24 +183,47 @@ simd fn load_and_split(
       of_second.add_repeats(second.draws, at)
     }
 
-    fourier.split_top(edit points)
+    butterflies.split_top(edit points)
     for stream in 0..streams { data[stream * size + row] = points[stream] }
   }
 
   (of_first.finish(), of_second.finish())
 }
 
+// Also does the transform's first levels. The second half of its points are zeros.
 simd fn load_seam(half: Centered, start: Size, spacing: Size, edit data: [ComplexRow]) {
   seam = start + spacing
-  for i in 0..data.size / 2 {
-    at = i * lanes
-    data[i] = ComplexRow {
-      re: rows.reversed(half.padded_row(seam - lanes - at)),
-      im: rows.difference(half.padded_row(seam + at), half.padded_row(start + at)),
-    }
+  if seam + data.size / 2 * lanes <= half.draws.size {
+    split_seam(half.draws, start, seam, edit data, at => half.row(at))
+  } else {
+    split_seam(half.draws, start, seam, edit data, at => half.padded_row(at))
   }
+}
 
-  data[data.size / 2..].fill(ComplexRow {})
+inline fn split_seam(
+  draws: [F64],
+  start: Size,
+  seam: Size,
+  edit data: [ComplexRow],
+  row_at: fn(Size) -> Row,
+) {
+  size = data.size / 8
+  next_seam = 2 * seam - start
+  for row in 0..size {
+    var points = [ComplexRow {}; 8]
+    for i in 0..4 {
+      at = (i * size + row) * lanes
+      draws.prefetch(next_seam - lanes - at)
+      draws.prefetch(next_seam + at)
+      points[i] = ComplexRow {
+        re: rows.reversed(row_at(seam - lanes - at)),
+        im: rows.difference(row_at(seam + at), row_at(start + at)),
+      }
+    }
+
+    butterflies.split_top(edit points)
+    for i in 0..8 { data[i * size + row] = points[i] }
+  }
 }
 
 simd fn total_power(parts: [List<Row>]) -> List<ComplexRow> {

@@ -17,12 +17,30 @@ test "every lag's total is the plain version's" {
 }
 
 test "the seams are mended, wherever the last block ends" {
-  length = each(129, 192, 193, 224, 225, 255, 256, 257, 260, 480, 481, 511, 512, 513, 777)
+  length = each(
+    129,
+    255,
+    256,
+    257,
+    513,
+    768,
+    769,
+    1023,
+    1024,
+    1025,
+    1028,
+    1792,
+    1793,
+    2047,
+    2048,
+    2049,
+    3333,
+  )
   runs = walks(length, each(2, 4), length, 0.9)
   halves = runs.map(run => centered_on_mean(run))
-  var products = Products.new(halves, 256)
-  expect_plain_sums(products, runs)
-  for lags in [2, 33, 128] {
+  var products = Products.new(halves, each(256, 1024))
+  expect_plain_sums(products, runs, 17)
+  for lags in [2, 33, 128, products.sums.size] {
     products.mend(halves, lags)
     expect products.exact >= lags
   }
@@ -31,9 +49,9 @@ test "the seams are mended, wherever the last block ends" {
 }
 
 test "a job that's split into parts loses no block and no seam" {
-  runs = walks(1, 6, 180_001, 0.9)
+  runs = walks(1, 6, 360_001, 0.9)
   halves = runs.map(run => centered_on_mean(run))
   var products = Products.new(halves, 1024)
   products.mend(halves, 512)
-  expect_plain_sums(products, runs, 255)
+  expect_plain_sums(products, runs, 511)
 }

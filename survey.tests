@@ -18,7 +18,7 @@ test "a short half reads the same, to the last bit, as it does by itself" {
 test "so does a long one, and its products are the plain version's" {
   set_time_limit(120s)
 
-  (count, half_length) = each((1, 3 * block), (1, 3 * block + 1), (3, 5 * block + 77))
+  (count, half_length) = each((1, 3 * block), (1, 3 * block + 1), (3, 10 * block + 77))
   chains = List.filled_by(count, chain => sticky(chain, 2 * half_length + 1, 0.9))
   var survey = Survey.of_chains(borrowed(chains))
   expect_readings_alone(survey)

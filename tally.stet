@@ -16,6 +16,9 @@ pub const streams = 8
 
 pub fn is_long(length: Size) -> Bool { length > 2 * block }
 
+// How far ahead a kernel that reads one stream asks for draws from memory.
+pub const lookahead = 512
+
 // The variance is a difference that's smaller than the sum of squares, by more as the guess gets
 // worse. This allows a guess within about six standard deviations, which costs five bits.
 const max_cancellation = 32.0
@@ -131,6 +134,7 @@ simd fn of_block(half: Centered, start: Size) -> Tally {
 pub simd fn of_rest(half: Centered, start: Size) -> Tally {
   var running = Running.new(), at = start
   while at + lanes < half.draws.size {
+    half.draws.prefetch(at + lookahead)
     running.add(half.row(at))
     running.add_repeats(half.draws, at)
     at += lanes
