@@ -26,3 +26,11 @@ pub inline fn Centered.padded_row(self, at: Size) -> Row {
   for k in 0..@draws.size - at { row[k] = @deviation(at + k) }
   row
 }
+
+// A padded row of the draws in reverse.
+pub inline fn Centered.row_from_end(self, at: Size) -> Row {
+  if at + lanes <= @draws.size { return rows.reversed(@row(@draws.size - lanes - at)) }
+  var row = rows.zeros
+  for k in 0..@draws.size - at { row[k] = @deviation(@draws.size - 1 - at - k) }
+  row
+}

@@ -6,14 +6,17 @@
 import ./centered { Centered }
 import ./halves { Pool }
 import ./lagged { Pairs, lags_per_pass }
+import ./shifts { Shifts }
 import ./spectrum { Products, points_for }
 import ./survey { Survey }
 import ./tally { block }
 
 // These limits only affect the time that it takes. The spectrum costs about as much as two or three
-// direct passes, so it's used past this lag, or sooner if a lag times its correlation is `lasting`.
+// direct passes, so it's used past this lag, or sooner if the correlation is lasting. That's when a
+// lag times its correlation is high, or when half a pass has hardly lowered it.
 const max_direct_lags = 5 * lags_per_pass
-const lasting = 9.0
+const lasting_product = 9.0
+const lasting_ratio = 0.95
 
 // If this much of the variance is between the halves, the sum is likely to need every lag.
 const apart = 0.05
@@ -45,18 +48,18 @@ fn in_terms_of(pool: Pool, take survey: Survey) -> Survey {
 // products are only worked out as they're needed.
 fn correlation_time(take survey: Survey, pool: Pool) -> F64 {
   Survey { halves, start, .. } = take survey
-  var sum = Sum.new(pool), points = min(points_for(pool.half_length), block)
+  var sum = Sum.new(halves, pool), points = min(points_for(pool.half_length), block)
   match take start {
     :pairs(first) => {
-      if sum.try_pairs(first, halves, pool) is some(time) { return time }
+      if sum.try_pairs(first) is some(time) { return time }
       while sum.may_end_soon() {
-        if sum.try_pairs(lagged.pairs(halves, sum.lag), halves, pool) is some(time) { return time }
+        if sum.try_pairs(lagged.pairs(halves, sum.lag)) is some(time) { return time }
       }
 
       points = max(points, points_for(8 * sum.lag))
     }
     :spectrum(products) => {
-      if sum.try_spectrum(products, halves, pool) is some(time) { return time }
+      if sum.try_spectrum(products) is some(time) { return time }
       points = 8 * block
     }
   }
@@ -65,26 +68,32 @@ fn correlation_time(take survey: Survey, pool: Pool) -> F64 {
   if sum.base > apart { points = for_every_lag }
   loop {
     products = Products.new(halves, min(points, for_every_lag))
-    if sum.try_spectrum(products, halves, pool) is some(time) { return time }
+    if sum.try_spectrum(products) is some(time) { return time }
     points *= 8
   }
 }
 
 // Geyer's sum, over the pairs before `lag`.
 type Sum {
+  halves: [Centered],
   half_length: Size,
-  // A lag's correlation is base + per_product * its total of products. Differences between the
-  // halves' means count as correlation at every lag.
+  shifts: Shifts,
+  // A lag's correlation is base + per_product * its shifted total of products. Differences between
+  // the halves' means count as correlation at every lag.
   base: F64,
   per_product: F64,
   lag: Size = 0,
   time: F64 = -1.0,
   smallest_pair: F64 = F64.infinity(),
+  // What that was halfway through the last direct pass.
+  earlier_pair: F64 = F64.infinity(),
 }
 
-fn Sum.new(pool: Pool) -> Sum {
+fn Sum.new(halves: [Centered], pool: Pool) -> Sum {
   Sum {
+    halves,
     half_length: pool.half_length,
+    shifts: Shifts(halves, pool.halves.map(half => half.offset)),
     base: 1.0 - pool.within / pool.total_variance(),
     per_product: 1.0 / (F64(pool.halves.size) * F64(pool.half_length) * pool.total_variance()),
   }
@@ -93,88 +102,67 @@ fn Sum.new(pool: Pool) -> Sum {
 fn Sum.is_out_of_lags(self) -> Bool { @lag + 1 >= @half_length }
 
 fn Sum.may_end_soon(self) -> Bool {
-  @lag < max_direct_lags and @smallest_pair / 2.0 * F64(@lag) < lasting
+  is_lasting = @smallest_pair / 2.0 * F64(@lag) > lasting_product
+    or @smallest_pair > lasting_ratio * @earlier_pair
+  @half_length <= max_direct_lags or (@lag < max_direct_lags and not is_lasting)
+}
+
+// The correlations of a lag and the next, added together, given their total of products.
+inline fn Sum.pair(edit self, lag: Size, products: F64) -> F64 {
+  pair = 2.0 * @base + @per_product * (products + @shifts.at(lag) + @shifts.at(lag + 1))
+
+  // Lag 0's correlation counts as 1, which the formula falls just short of.
+  if lag == 0 { pair + (1.0 - @base) / F64(@half_length) } else { pair }
 }
 
 // Takes the next two lags' total of products. Returns false, and adds nothing, if they end the sum.
 inline fn Sum.add(edit self, products: F64) -> Bool {
-  var pair = 2.0 * @base + @per_product * products
-
-  // Lag 0's correlation counts as 1, which the formula falls just short of.
-  if @lag == 0 { pair += (1.0 - @base) / F64(@half_length) }
+  pair = @pair(@lag, products)
   if pair <= 0.0 { return false }
-  @smallest_pair = min(@smallest_pair, pair)
+  if pair < @smallest_pair { @smallest_pair = pair }
   @time += 2.0 * @smallest_pair
   @lag += 2
   true
 }
 
 // Returns the time, given the products of the first lag of the pair that ended the sum.
-fn Sum.end(self, products: F64) -> F64 {
-  @time + if @lag == 0 { 1.0 } else { max(@base + @per_product * products, 0.0) }
+fn Sum.end(edit self, products: F64) -> F64 {
+  even = if @lag == 0 { 1.0 } else { @base + @per_product * (products + @shifts.at(@lag)) }
+  @time + max(even, 0.0)
 }
 
 // Adds the next pairs, and returns the time if the sum ends among them.
-fn Sum.try_pairs(edit self, pairs: Pairs, halves: [Centered], pool: Pool) -> F64? {
-  shifts = shifts_to_means(halves, pool, @lag + lags_per_pass)
-  for pair in pairs {
+fn Sum.try_pairs(edit self, pairs: Pairs) -> F64? {
+  for i, products in pairs {
     if @is_out_of_lags() { return @time }
-    if not @add(pair + shifts[@lag] + shifts[@lag + 1]) {
-      return @end(lagged.products(halves, @lag) + shifts[@lag])
-    }
+    if not @add(products) { return @end(lagged.products(@halves, @lag)) }
+    if i + 1 == pairs.size / 2 { @earlier_pair = @smallest_pair }
   }
 
   none
 }
 
 // Returns the time, or none if that seems to need more lags than these.
-fn Sum.try_spectrum(edit self, take products: Products, halves: [Centered], pool: Pool) -> F64? {
-  known = products.sums.size
-  while not @is_out_of_lags() {
-    end = @likely_end(products.sums, pool)
-    if end is none and known < @half_length { return none }
+fn Sum.try_spectrum(edit self, take products: Products) -> F64? {
+  loop {
+    while @lag + 1 < products.exact {
+      even = products.sums[@lag]
+      if not @add(even + products.sums[@lag + 1]) { return @end(even) }
+    }
+
+    if @is_out_of_lags() { return @time }
 
     // The margin is for what mending will change.
-    wanted = min((end else known) * 9 / 8 + 2, known)
-    products.mend(halves, wanted)
-    shifts = shifts_to_means(halves, pool, wanted)
-    while @lag + 1 < wanted {
-      even = products.sums[@lag] + shifts[@lag]
-      if not @add(even + products.sums[@lag + 1] + shifts[@lag + 1]) { return @end(even) }
-    }
+    end = try @likely_end(products.sums)
+    products.mend(@halves, min(end * 9 / 8 + 2, products.sums.size))
   }
-
-  @time
 }
 
-// Where the sum would end if the sums had no seams, and needed only the larger part of their shift.
-fn Sum.likely_end(self, sums: [F64], pool: Pool) -> Size? {
-  squares = pool.halves.sum(half => half.offset * half.offset)
+// Where the sum would end if the seams made no difference.
+fn Sum.likely_end(edit self, sums: [F64]) -> Size? {
   for lag in @lag..sums.size - 1 by 2 {
-    products = sums[lag] + sums[lag + 1] - 2.0 * squares * F64(@half_length + lag)
-    if 2.0 * @base + @per_product * products <= 0.0 { return lag }
+    if @pair(lag, sums[lag] + sums[lag + 1]) <= 0.0 { return lag }
   }
 
   none
-}
-
-// What to add to each lag's products of deviations from the centers, to get those from the means.
-// With a mean of m, that's m * (the first and last `lag` deviations) - m * m * (length + lag).
-simd fn shifts_to_means(halves: [Centered], pool: Pool, lags: Size) -> List<F64> {
-  length = pool.half_length
-  var shifts = List.filled(min(lags, length), 0.0), squares = 0.0
-  for i, half in halves {
-    mean = pool.halves[i].offset
-    squares += mean * mean
-    for at in 0..shifts.size {
-      shifts[at] += mean * (half.deviation(at) + half.deviation(length - 1 - at))
-    }
-  }
-
-  var ends = 0.0
-  for lag, edit shift in shifts {
-    (shift, ends) = (ends - squares * F64(length + lag), ends + shift)
-  }
-
-  shifts
 }

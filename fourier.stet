@@ -9,7 +9,9 @@ import ./rows { Row, lanes }
 
 // A block of eight rows is a leaf, whose six levels are all done in registers.
 const leaf_rows = 8
-pub const min_points = leaf_rows * lanes
+
+// After the top split, each eighth has to hold a leaf.
+pub const min_points = 8 * leaf_rows * lanes
 
 pub type Transform {
   pub readonly points: Size,
@@ -22,7 +24,7 @@ pub type Transform {
 pub fn Transform.new(points: Size) -> Transform {
   require points >= min_points, points.is_power_of_two()
 
-  leaves = points / min_points
+  leaves = points / lanes / leaf_rows
   Transform { points, roots: roots_of(4 * leaves, 1), leaf_roots: roots_of(leaves, 32) }
 }
 
@@ -63,18 +65,10 @@ inline fn Transform.roots_within(self, leaf: Size) -> Roots {
   [second.times(second), second, third, third.times(eighth_turn.in_every_lane())]
 }
 
-// Adds each frequency's squared magnitude to `power`, and leaves scratch in `data`.
+// Adds each frequency's squared magnitude to `power`, and leaves scratch in `data`. The caller has
+// done `butterflies.split_top`, as it loaded the data.
 pub fn Transform.add_power(self, edit data: [ComplexRow], edit power: [Row]) {
   require data.size * lanes == @points, power.size == data.size
-
-  @descend(edit data, 0, (leaves, first) => {
-    @add_leaves_power(leaves, first, edit power[first * leaf_rows..][..leaves.size])
-  })
-}
-
-// Like `add_power`, but for a caller that does `butterflies.split_top` as it loads the data.
-pub fn Transform.add_power_below_top(self, edit data: [ComplexRow], edit power: [Row]) {
-  require data.size * lanes == @points, power.size == data.size, @points >= 8 * min_points
 
   @descend_eighths(edit data, 0, (leaves, first) => {
     @add_leaves_power(leaves, first, edit power[first * leaf_rows..][..leaves.size])
@@ -82,8 +76,8 @@ pub fn Transform.add_power_below_top(self, edit data: [ComplexRow], edit power: 
 }
 
 // The same, but it adds each frequency's square.
-pub fn Transform.add_squares_below_top(self, edit data: [ComplexRow], edit squares: [ComplexRow]) {
-  require data.size * lanes == @points, squares.size == data.size, @points >= 8 * min_points
+pub fn Transform.add_squares(self, edit data: [ComplexRow], edit squares: [ComplexRow]) {
+  require data.size * lanes == @points, squares.size == data.size
 
   @descend_eighths(edit data, 0, (leaves, first) => {
     @add_leaves_squares(leaves, first, edit squares[first * leaf_rows..][..leaves.size])

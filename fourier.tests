@@ -43,9 +43,10 @@ fn split_top(edit data: [ComplexRow]) {
 
 // The definition is slow, so these try a spread of frequencies or points.
 test "the power is what the definition gives" {
-  points = 1 << each(6..15)
+  points = 1 << each(9..16)
   input = noise(points)
   var data = copy input, power = List.filled(input.size, [1.0; lanes])
+  split_top(edit data)
   Transform.new(points).add_power(edit data, edit power)
   for frequency in 0..points by points / 32 + 1 {
     expected = by_definition(input, frequency)
@@ -56,7 +57,7 @@ test "the power is what the definition gives" {
 }
 
 test "the inverse is what the definition gives" {
-  points = 1 << each(6..15)
+  points = 1 << each(9..16)
   input = noise(points)
   var data = copy input
   for frequency in 0..points {
@@ -78,7 +79,7 @@ test "the squares are what the definition gives" {
   var data = copy input
   var squares = List.filled(input.size, Complex { re: 1.0, im: 2.0 }.in_every_lane())
   split_top(edit data)
-  Transform.new(points).add_squares_below_top(edit data, edit squares)
+  Transform.new(points).add_squares(edit data, edit squares)
   for frequency in 0..points by points / 32 + 1 {
     expected = by_definition(input, frequency)
     found = point(squares, position(frequency, points))

@@ -65,13 +65,13 @@ pub fn Products.with_tallies(halves: [Centered]) -> (Products, List<Tally>) {
       (chain, start) = (job / blocks, job % blocks * block)
       (first, second) = (halves[2 * chain], halves[2 * chain + 1])
       if tally.is_whole_block(first, start) {
-        tallies.push(load_and_split(first, second, start, edit data))
-        transform.add_power_below_top(edit data, edit power)
+        tallies.push(load_and_tally(first, second, start, edit data))
       } else {
         tallies.push((tally.of_rest(first, start), tally.of_rest(second, start)))
         load(first, second, start, edit data)
-        transform.add_power(edit data, edit power)
       }
+
+      transform.add_power(edit data, edit power)
     }
 
     (power, tallies)
@@ -106,7 +106,7 @@ pub fn Products.mend(edit self, halves: [Centered], lags: Size) {
   require lags <= @sums.size
 
   if lags <= @exact { return }
-  points = max(points_for(2 * lags), 8 * min_points)
+  points = points_for(2 * lags)
   seams = seam_products(halves, @points, points)
   end = min(points / 2, @sums.size)
   for lag in @exact..end { @sums[lag] += seams[lag - 1] }
@@ -117,8 +117,6 @@ pub fn Products.mend(edit self, halves: [Centered], lags: Size) {
 // backward, with the next block's first draws less its own. With those as the real and imaginary
 // parts of a sequence, it's half the imaginary part of that sequence's convolution with itself.
 fn seam_products(halves: [Centered], spacing: Size, points: Size) -> List<F64> {
-  require points <= 2 * spacing
-
   reach = points / 2
   seams = (halves[0].draws.size + reach - 1) / spacing
   transform = Transform.new(points)
@@ -127,7 +125,7 @@ fn seam_products(halves: [Centered], spacing: Size, points: Size) -> List<F64> {
     var squares = List.filled(data.size, ComplexRow {})
     for job in from..to {
       load_seam(halves[job / seams], job % seams * spacing, spacing, edit data)
-      transform.add_squares_below_top(edit data, edit squares)
+      transform.add_squares(edit data, edit squares)
     }
 
     squares
@@ -148,18 +146,30 @@ fn in_parts<T>(jobs: Size, points: Size, work: pure fn(Size, Size) -> T) -> List
   parallel.filled_by(parts, part => work(jobs * part / parts, jobs * (part + 1) / parts))
 }
 
+// Each of the loaders also does the transform's top split, which saves it a pass over the data.
 simd fn load(first: Centered, second: Centered, start: Size, edit data: [ComplexRow]) {
-  filled = min((first.draws.size - start).ceil_div(lanes), data.size)
-  for i in 0..filled {
-    at = start + i * lanes
-    data[i] = ComplexRow { re: first.padded_row(at), im: second.padded_row(at) }
-  }
+  require first.draws.size == second.draws.size
 
-  data[filled..].fill(ComplexRow {})
+  end = first.draws.size / lanes * lanes
+  last = ComplexRow { re: first.padded_row(end), im: second.padded_row(end) }
+  size = data.size / 8
+  for row in 0..size {
+    var points = [ComplexRow {}; 8]
+    for i in 0..8 {
+      at = start + (i * size + row) * lanes
+      if at + lanes <= end {
+        points[i] = ComplexRow { re: first.row(at), im: second.row(at) }
+      } else if at == end {
+        points[i] = last
+      }
+    }
+
+    butterflies.split_top(edit points)
+    for i in 0..8 { data[i * size + row] = points[i] }
+  }
 }
 
-// Does the transform's first levels while it waits for memory, and saves them a pass over the data.
-simd fn load_and_split(
+simd fn load_and_tally(
   first: Centered,
   second: Centered,
   start: Size,
@@ -190,7 +200,7 @@ simd fn load_and_split(
   (of_first.finish(), of_second.finish())
 }
 
-// Also does the transform's first levels. The second half of its points are zeros.
+// The second half of a seam's points are zeros.
 simd fn load_seam(half: Centered, start: Size, spacing: Size, edit data: [ComplexRow]) {
   seam = start + spacing
   if seam + data.size / 2 * lanes <= half.draws.size {
@@ -227,16 +237,15 @@ inline fn split_seam(
 }
 
 simd fn total_power(parts: [List<Row>]) -> List<ComplexRow> {
-  var total = List.filled(parts[0].size, ComplexRow {})
-  for part in parts {
-    for i, row in part { total[i].re = rows.sum(total[i].re, row) }
-  }
-
-  total
+  List.filled_by(parts[0].size, i => {
+    var total = rows.zeros
+    for part in parts { total = rows.sum(total, part[i]) }
+    ComplexRow { re: total }
+  })
 }
 
-simd fn total_squares(parts: [List<ComplexRow>]) -> List<ComplexRow> {
-  var total = List.filled(parts[0].size, ComplexRow {})
+simd fn total_squares(take parts: List<List<ComplexRow>>) -> List<ComplexRow> {
+  var total = parts.remove(0)
   for part in parts {
     for i, row in part {
       total[i] = ComplexRow { re: rows.sum(total[i].re, row.re), im: rows.sum(total[i].im, row.im) }

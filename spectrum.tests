@@ -7,9 +7,9 @@ fn expect_plain_sums(products: Products, runs: [List<F64>], step: Size = 1) {
   }
 }
 
-// The halves of 128 and 256 draws exactly fill their transforms, where a lag could wrap round.
+// The halves of 256 and 512 draws exactly fill their transforms, where a lag could wrap round.
 test "every lag's total is the plain version's" {
-  length = each(4, 7, 130, 256, 259, 512, 515, 2101)
+  length = each(4, 7, 130, 256, 259, 512, 515, 1024, 1027, 2101)
   runs = plain.split(walks(length, each(1, 3), length, 0.9))
   products = Products.new(runs.map(run => centered_on_mean(run)), points_for(2 * runs[0].size))
   expect products.sums.size == length / 2 and products.exact == length / 2
@@ -38,9 +38,9 @@ test "the seams are mended, wherever the last block ends" {
   )
   runs = walks(length, each(2, 4), length, 0.9)
   halves = runs.map(run => centered_on_mean(run))
-  var products = Products.new(halves, each(256, 1024))
+  var products = Products.new(halves, each(512, 1024))
   expect_plain_sums(products, runs, 17)
-  for lags in [2, 33, 128, products.sums.size] {
+  for lags in [2, 33, products.sums.size] {
     products.mend(halves, lags)
     expect products.exact >= lags
   }

@@ -1,0 +1,51 @@
+// The kernels multiply deviations from each half's center. This gives what to add to a lag's total
+// of products, to get that of deviations from the means. If a half's deviations have a mean of m,
+// that's m * (the sum of the first `lag` and the last `lag` of them) - m * m * (length + lag).
+
+import ./centered { Centered }
+import ./rows { lanes }
+
+// Lags are worked out this many at a time, as they're asked for.
+const batch = 4 * lanes
+
+pub type Shifts {
+  halves: [Centered],
+  means: List<F64>,
+  known: List<F64> = [],
+  // The first term of the next lag's shift.
+  ends: F64 = 0.0,
+}
+
+pub fn Shifts.new(halves: [Centered], take means: List<F64>) -> Shifts {
+  require means.size == halves.size
+
+  Shifts { halves, means }
+}
+
+pub inline fn Shifts.at(edit self, lag: Size) -> F64 {
+  while lag >= @known.size { @grow() }
+  @known[lag]
+}
+
+simd fn Shifts.grow(edit self) {
+  (first, length) = (@known.size, @halves[0].draws.size)
+  var steps = [rows.zeros; batch / lanes], squares = 0.0
+  for i, half in @halves {
+    mean = @means[i]
+    squares += mean * mean
+    for row in 0..batch / lanes {
+      at = first + row * lanes
+      both = rows.sum(half.padded_row(at), half.row_from_end(at))
+      steps[row] = rows.mul_add(both, [mean; lanes], steps[row])
+    }
+  }
+
+  var found = [0.0; batch], ends = @ends
+  for i in 0..batch {
+    found[i] = ends - squares * F64(length + first + i)
+    ends += steps[i / lanes][i % lanes]
+  }
+
+  @known.extend(found)
+  @ends = ends
+}
