@@ -30,10 +30,17 @@ fn helpful_discard(
 
   for tenths in 1..=5 {
     total = discard + (length - discard) * tenths / 10
-    if total > discard and order.all(i => parameters[i].would_meet(better, total)) { return total }
+    if total > discard and all_would_meet(parameters, order, better, total) { return total }
   }
 
   none
+}
+
+// The first parameter usually rules a cut out, so the others only go to the cores if it doesn't.
+fn all_would_meet(parameters: [Parameter], order: [Int], targets: Targets, discard: Size) -> Bool {
+  first = order.first() else return true
+  parameters[first].would_meet(targets, discard)
+    and parallel.find_where(order[1..], i => not parameters[i].would_meet(targets, discard)) is none
 }
 
 // The smallest watched size. It's 0 if a chain is unhealthy or the spreads differ, since a few wild
