@@ -60,7 +60,7 @@ fn correlation_time(take survey: Survey, pool: Pool) -> F64 {
     }
     :spectrum(products) => {
       if sum.try_spectrum(products) is some(time) { return time }
-      points = 8 * block
+      points = 4 * block
     }
   }
 
@@ -69,7 +69,7 @@ fn correlation_time(take survey: Survey, pool: Pool) -> F64 {
   loop {
     products = Products.new(halves, min(points, for_every_lag))
     if sum.try_spectrum(products) is some(time) { return time }
-    points *= 8
+    points *= 4
   }
 }
 

@@ -21,7 +21,7 @@ const lookahead = 32
 // Cores share a long job in up to this many parts. Each has to clear its own buffers, so it's given
 // at least this many points to transform.
 const max_parts = 8
-const min_part_points = 16 * block
+const min_part_points = 8 * block
 
 // The halves' total of products at each lag. Those from `exact` on are off by the seams.
 pub type Products {
