@@ -1,6 +1,6 @@
 import chaincheck { Mismatch, Parameter, Scores, Targets, Verdict, diagnose, summarize }
 import ../plain
-import ../samples { is_close, walk, walks }
+import ../samples { is_close, sticky, walk, walks }
 
 fn scores_of(chains: [List<F64>]) -> Scores {
   diagnose([Parameter("x", chains)]).parameters[0].scores else panic("the chains are healthy")
@@ -69,6 +69,39 @@ test "the scores are the plain version's, whatever the units and the origin" {
   expect is_close(found.rhat, plain.rhat(chains))
   expect is_close(found.spread_ratio, plain.spread_ratio(chains))
   expect is_close(found.effective_size, plain.effective_size(chains))
+}
+
+test "a report is the plain version's" (seed: u16, count: u8, more_draws: u8, pull: i8, start: i8) {
+  var chains = List.filled_by(1 + count % 4, chain => {
+    sticky(Int(seed) + chain, 4 + 3 * Int(more_draws), F64(pull) / 129.0)
+  })
+
+  chains[0][0] += F64(start)
+  found = diagnose([Parameter("x", chains)]).parameters[0]
+  halves = plain.split(chains)
+  for i, summary in found.chains {
+    expect summary.repeats == plain.repeats(chains[i]) and summary.nonfinite == 0
+    for k, half in summary.halves {
+      expect is_close(half.mean, plain.mean(halves[2 * i + k]))
+      expect is_close(half.variance, plain.variance(halves[2 * i + k]))
+    }
+  }
+
+  expect (found.scores is none) == halves.any(half => plain.repeats(half) == half.size - 1)
+  if found.scores is some(scores) {
+    expect is_close(scores.rhat, plain.rhat(chains))
+    expect is_close(scores.spread_ratio, plain.spread_ratio(chains))
+    expect is_close(scores.effective_size, plain.effective_size(chains))
+  }
+}
+
+test "a nonfinite draw is found anywhere in a run" {
+  length = each(61, 200_001)
+  at = if length == 61 { each(0..61) } else { each(0, 32_768, 99_999, 100_000, 150_000) }
+  var chain = walk(1, length)
+  chain[at] = each(F64.nan(), F64.infinity())
+  report = diagnose([Parameter("x", [chain])])
+  expect report.advice is not :stop and report.parameters[0].chains[0].nonfinite == 1
 }
 
 test "the scores are the plain version's when a half ends on a wild draw" {

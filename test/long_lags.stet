@@ -1,0 +1,105 @@
+// Compares long chains' answers with a plain version's, on sums that run to thousands of lags. That
+// would be too slow without an optimized build.
+
+import chaincheck { Parameter, diagnose, summarize }
+import math
+import parallel
+import random
+
+data Wrong { what: Text }
+
+fn mean(values: [F64]) -> F64 { math.sum(values) / F64(values.size) }
+
+fn deviations(values: [F64]) -> List<F64> {
+  center = mean(values)
+  values.map(value => value - center)
+}
+
+fn variance(values: [F64]) -> F64 {
+  around = deviations(values)
+  math.dot(around, around) / F64(values.size - 1)
+}
+
+// Returns R-hat and the effective size.
+fn plain_scores(chains: [List<F64>]) -> (F64, F64) {
+  n = chains[0].size / 2
+  halves = chains.flat_map(chain => [copy chain.first_items(n), copy chain.last_items(n)])
+  within = mean(halves.map(half => variance(half)))
+  total = within * F64(n - 1) / F64(n) + variance(halves.map(half => mean(half)))
+  around = halves.map(half => deviations(half))
+
+  var time = -1.0, smallest = F64.infinity()
+  for lag in 0..n - 1 by 2 {
+    even = if lag == 0 { 1.0 } else { 1.0 - (within - covariance(around, lag)) / total }
+    pair = even + 1.0 - (within - covariance(around, lag + 1)) / total
+    if pair <= 0.0 {
+      time += max(even, 0.0)
+      break
+    }
+
+    smallest = min(smallest, pair)
+    time += 2.0 * smallest
+  }
+
+  ((total / within).sqrt(), F64(n * halves.size) / time)
+}
+
+fn covariance(halves: [List<F64>], lag: Size) -> F64 {
+  mean(halves.map(half => math.dot(half[lag..], half[..half.size - lag]) / F64(half.size)))
+}
+
+data Case {
+  name: Str,
+  chains: Size = 1,
+  length: Size,
+  correlation: F64 = 0.5,
+  // A wave of this period is added, which ends the sum at about a quarter of it.
+  period: F64 = F64.infinity(),
+  // What's added to the second half, and to the last draw.
+  step: F64 = 0.0,
+  last: F64 = 0.0,
+  unit: F64 = 1.0,
+}
+
+fn Case.check(self) {
+  var rng = random.new(@length)
+  chains = List.filled_by(@chains, _ => {
+    var position = 20.0
+    List.filled_by(@length, i => {
+      position = @correlation * position + (1.0 - @correlation.powi(2)).sqrt() * rng.normal()
+      position
+        + 3.0 * (math.tau * F64(i) / @period).sin()
+        + (if 2 * i >= @length { @step } else { 0.0 })
+        + (if i == @length - 1 { @last } else { 0.0 })
+    })
+  })
+
+  in_units = chains.map(chain => chain.map(draw => draw * @unit))
+  found = diagnose([Parameter("x", in_units)]).parameters[0]
+  scores = found.scores else fail Wrong { what: "{@name}: the health" }
+  (rhat, size) = plain_scores(chains)
+  if not ((scores.rhat / rhat - 1.0).abs() < 1e-10
+      and (scores.effective_size / size - 1.0).abs() < 1e-10) {
+    fail Wrong { what: "{@name}: {scores.rhat} and {scores.effective_size}, not {rhat} and {size}" }
+  }
+
+  if found.chains != in_units.map(chain => summarize(chain)) {
+    fail Wrong { what: "{@name}: the summaries" }
+  }
+}
+
+fn main() {
+  cases = [
+    Case { name: "a few lags", chains: 4, length: 1_000_001 },
+    Case { name: "wide seams", chains: 3, length: 400_000, correlation: 0.999 },
+    Case { name: "short halves in two blocks", chains: 2, length: 100_000, correlation: 0.999 },
+    Case { name: "more lags than a block has", length: 280_000, period: 70_000.0 },
+    Case { name: "more lags than a short half's blocks have", length: 130_000, period: 90_000.0 },
+    Case { name: "every lag", length: 131_074, step: 5.0 },
+    Case { name: "a poor guess", chains: 2, length: 200_000, correlation: 0.99, last: 100.0 },
+    Case { name: "huge units", length: 200_000, correlation: 0.99, unit: 1e300 },
+    Case { name: "tiny units", length: 200_000, correlation: 0.99, unit: 1e-300 },
+  ]
+
+  _ = parallel.map(cases, case => case.check())
+}
