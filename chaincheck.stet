@@ -51,29 +51,32 @@ Problem is Shown {
 pub fn diagnose(parameters: [Parameter], targets: Targets = Targets {}, discard: Size = 0) -> Report
     fails Problem {
   claim succeeds == is_one_run(parameters)
-  tested claim if succeeds {
+  claim if succeeds {
     result.parameters.size == parameters.size and every i, parameter in parameters {
       describes(result.parameters[i], parameter, targets, discard)
     }
   }
 
   tested claim if succeeds {
+    every i, parameter in parameters { counts_exactly(result.parameters[i], parameter, discard) }
+  }
+
+  claim if succeeds {
     (result.advice is :stop) == every i, parameter in parameters {
       if parameter.is_watched { meets(result.parameters[i].scores, targets) }
     }
   }
 
   // The harm: a run never ends on a watched chain that is frozen or has a nonfinite draw.
-  tested claim if succeeds and result.advice is :stop {
-    every parameter in parameters {
-      if parameter.is_watched {
-        every chain in parameter.chains { is_sound(kept(chain, discard)) }
-      }
-    }
+  claim if succeeds and result.advice is :stop { are_watched_moving(parameters, discard) }
+  tested claim if succeeds and result.advice is :stop { are_watched_sound(parameters, discard) }
+
+  claim if succeeds and result.advice is :discard(total) {
+    is_fair_discard(parameters, targets, discard, parameters[0].chains[0].size, total)
   }
 
   tested claim if succeeds and result.advice is :discard(total) {
-    is_fair_discard(parameters, targets, discard, parameters[0].chains[0].size, total)
+    are_watched_sound(parameters, total)
   }
 
   length = chain_length(parameters)

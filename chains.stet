@@ -36,15 +36,18 @@ pub data ChainSummary {
 pub fn summarize(chain: [F64]) -> ChainSummary {
   tested claim has_exact_counts(result, chain)
   tested claim (result.health is :healthy) == is_sound(chain)
+  claim has_right_health(result, chain)
 
   // The harm: however the halves are cut, a chain that never moved isn't healthy.
-  tested claim if every draw in chain { draw == chain[0] } { result.health is not :healthy }
+  claim if every draw in chain { draw == chain[0] } { result.health is not :healthy }
 
   summary_from(chain, tally.read(first_half(chain)), tally.read(second_half(chain)))
 }
 
 // A half that has no reading is read again, the slow way.
 fn summary_from(chain: [F64], first: Reading?, second: Reading?) -> ChainSummary {
+  claim has_right_health(result, chain)
+
   found = if first is some(before) and second is some(after) and chain.size >= min_draws {
     // This runs from the first half's last draw to the second's first.
     middle = counts.count(chain[chain.size / 2 - 1..chain.size - chain.size / 2 + 1])
@@ -93,12 +96,19 @@ spec fn has_exact_counts(summary: ChainSummary, chain: [F64]) -> Bool {
     and summary.nonfinite == chain.count(draw => not draw.is_finite())
 }
 
-// Every draw is finite, and the chain moves in both of its halves.
+// This takes the summary's word for the number of nonfinite draws.
+spec fn has_right_health(summary: ChainSummary, chain: [F64]) -> Bool {
+  summary.draws == chain.size
+    and (summary.health is :healthy) == (summary.nonfinite == 0 and is_moving(chain))
+}
+
 spec fn is_sound(chain: [F64]) -> Bool {
-  chain.size >= 4
-    and (every draw in chain { draw.is_finite() })
-    and moves(chain[..chain.size / 2])
-    and moves(chain[chain.size - chain.size / 2..])
+  is_moving(chain) and every draw in chain { draw.is_finite() }
+}
+
+// The chain moves in both of its halves.
+spec fn is_moving(chain: [F64]) -> Bool {
+  chain.size >= 4 and moves(chain[..chain.size / 2]) and moves(chain[chain.size - chain.size / 2..])
 }
 
 spec fn moves(draws: [F64]) -> Bool {

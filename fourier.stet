@@ -88,6 +88,8 @@ pub fn Transform.add_squares(self, edit data: [ComplexRow], edit squares: [Compl
 // of the first. It goes depth first, so that once a block fits in a cache, all its levels are done
 // there.
 fn Transform.descend(self, edit block: [ComplexRow], number: Size, finish: fn([ComplexRow], Size)) {
+  decreases 2 * block.size + 1
+
   leaves = block.size / leaf_rows
   match leaves {
     1 => {}
@@ -99,6 +101,7 @@ fn Transform.descend(self, edit block: [ComplexRow], number: Size, finish: fn([C
   if leaves <= 8 {
     finish(block, number * leaves)
   } else {
+    // allow(deep-input): each level has an eighth as many rows.
     @descend_eighths(edit block, number, finish)
   }
 }
@@ -109,6 +112,9 @@ fn Transform.descend_eighths(
   number: Size,
   finish: fn([ComplexRow], Size),
 ) {
+  require block.size >= 8 * leaf_rows
+  decreases 2 * block.size
+
   size = block.size / 8
   for i in 0..8 {
     @descend(edit block[i * size..(i + 1) * size], 8 * number + i, finish)
@@ -187,12 +193,15 @@ pub fn Transform.invert(self, edit data: [ComplexRow]) {
 }
 
 fn Transform.ascend(self, edit block: [ComplexRow], number: Size) {
+  decreases block.size
+
   leaves = block.size / leaf_rows
   if leaves <= 8 {
     @join_leaves(edit block, number * leaves)
   } else {
     size = block.size / 8
     for i in 0..8 {
+      // allow(deep-input): each level has an eighth as many rows.
       @ascend(edit block[i * size..(i + 1) * size], 8 * number + i)
     }
   }

@@ -46,7 +46,8 @@ pub data Diagnosis {
 }
 
 fn Parameter.diagnose(self, targets: Targets, discard: Size) -> Diagnosis {
-  tested claim describes(result, self, targets, discard)
+  claim describes(result, self, targets, discard)
+  tested claim counts_exactly(result, self, discard)
 
   chains = @chains.map(chain => kept(chain, discard))
   survey = Survey.of_chains(chains)
@@ -119,7 +120,29 @@ spec fn describes(
       == diagnosis.chains.all(summary => summary.health is :healthy)
     and diagnosis.chains.size == parameter.chains.size
     and every i, chain in parameter.chains {
-      has_exact_counts(diagnosis.chains[i], kept(chain, discard))
-        and (diagnosis.chains[i].health is :healthy) == is_sound(kept(chain, discard))
+      has_right_health(diagnosis.chains[i], kept(chain, discard))
     }
+}
+
+spec fn counts_exactly(diagnosis: Diagnosis, parameter: Parameter, discard: Size) -> Bool {
+  every i, chain in parameter.chains {
+    has_exact_counts(diagnosis.chains[i], kept(chain, discard))
+      and (diagnosis.chains[i].health is :healthy) == is_sound(kept(chain, discard))
+  }
+}
+
+spec fn are_watched_moving(parameters: [Parameter], discard: Size) -> Bool {
+  every parameter in parameters {
+    if parameter.is_watched {
+      every chain in parameter.chains { is_moving(kept(chain, discard)) }
+    }
+  }
+}
+
+spec fn are_watched_sound(parameters: [Parameter], discard: Size) -> Bool {
+  every parameter in parameters {
+    if parameter.is_watched {
+      every chain in parameter.chains { is_sound(kept(chain, discard)) }
+    }
+  }
 }

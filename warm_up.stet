@@ -17,9 +17,7 @@ fn helpful_discard(
   length: Size,
 ) -> Size? {
   require diagnoses.size == parameters.size
-  tested claim if result is some(total) {
-    is_fair_discard(parameters, targets, discard, length, total)
-  }
+  claim if result is some(total) { is_fair_discard(parameters, targets, discard, length, total) }
 
   // The parameters that are likeliest to rule a cut out are tried first.
   order = List
@@ -38,6 +36,12 @@ fn helpful_discard(
 
 // The first parameter usually rules a cut out, so the others only go to the cores if it doesn't.
 fn all_would_meet(parameters: [Parameter], order: [Int], targets: Targets, discard: Size) -> Bool {
+  claim if result {
+    every i, parameter in parameters {
+      if order.has(i) { parameter.agrees(targets, discard) }
+    }
+  }
+
   first = order.first() else return true
   parameters[first].would_meet(targets, discard)
     and parallel.find_where(order[1..], i => not parameters[i].would_meet(targets, discard)) is none
@@ -58,11 +62,17 @@ fn trusted_size(diagnoses: [Diagnosis], targets: Targets) -> F64 {
 }
 
 fn Parameter.would_meet(self, targets: Targets, discard: Size) -> Bool {
+  claim if result { @agrees(targets, discard) }
+
   @agrees(targets, discard) and @diagnose(targets, discard).verdict is :ready
 }
 
 // This needs no lagged products, so it costs far less than a diagnosis.
 fn Parameter.agrees(self, targets: Targets, discard: Size) -> Bool {
+  claim if result {
+    every chain in @chains { is_moving(kept(chain, discard)) }
+  }
+
   tested claim if result {
     every chain in @chains { is_sound(kept(chain, discard)) }
   }
@@ -83,7 +93,7 @@ spec fn is_fair_discard(
   discard < total and 2 * (total - discard) <= length - discard and every parameter in parameters {
     if parameter.is_watched {
       parameter.agrees(targets, total)
-        and every chain in parameter.chains { is_sound(kept(chain, total)) }
+        and every chain in parameter.chains { is_moving(kept(chain, total)) }
     }
   }
 }
