@@ -19,29 +19,29 @@ const reach = 2 * (side - 1) + lanes
 
 pub type Pairs = [F64; pairs_per_pass]
 
-// What a pass keeps in registers.
-type Pass {
-  early: [Row; side] = [rows.zeros; side],
-  sums: [Row; pairs_per_pass] = [rows.zeros; pairs_per_pass],
-}
+type Sums = [Row; pairs_per_pass]
+
+// What a pass over one half keeps in registers. Each half starts from zero, so that rounding errors
+// don't grow with the number of chains.
+type Pass { early: [Row; side] = [rows.zeros; side], sums: Sums = [rows.zeros; pairs_per_pass] }
 
 // Returns the halves' total of products for lags first_lag + 2k and first_lag + 2k + 1, for each k.
 pub simd fn pairs(halves: [Centered], first_lag: Size) -> Pairs {
-  var pass = Pass {}
+  var sums = [rows.zeros; pairs_per_pass]
   for half in halves {
-    _ = pass.add_half(half, first_lag, (_, _) => {})
+    _ = add_half(edit sums, half, first_lag, (_, _) => {})
   }
 
-  pass.totals()
+  totals(sums)
 }
 
 // Returns the pairs from lag 0, and each half's tally.
 pub simd fn first_pairs(halves: [Centered]) -> (Pairs, List<Tally>) {
-  var pass = Pass {}, tallies = List.filled(halves.size, Tally {})
+  var sums = [rows.zeros; pairs_per_pass], tallies = List.filled(halves.size, Tally {})
   for i, half in halves {
     (draws, next) = (half.draws, halves[min(i + 1, halves.size - 1)].draws)
     var running = Running.new()
-    end = pass.add_half(half, 0, (row, inner) => {
+    end = add_half(edit sums, half, 0, (row, inner) => {
       running.add(row)
       at = inner else return
       running.add_repeats(draws, at - 1)
@@ -53,21 +53,26 @@ pub simd fn first_pairs(halves: [Centered]) -> (Pairs, List<Tally>) {
     tallies[i] = running.finish(counts.count(head).repeats + counts.count(tail).repeats)
   }
 
-  (pass.totals(), tallies)
+  (totals(sums), tallies)
 }
 
 // Gives `visit` each row of deviations, with its position if the step needs no padding. Those steps
 // start at the second row, and it returns where they end.
-inline fn Pass.add_half(edit self, half: Centered, first_lag: Size, visit: fn(Row, Size?)) -> Size {
-  @early = [rows.zeros; side]
+inline fn add_half(
+  edit sums: Sums,
+  half: Centered,
+  first_lag: Size,
+  visit: fn(Row, Size?),
+) -> Size {
+  var pass = Pass {}
   first = half.padded_row(0)
   visit(first, none)
-  @step(rows.shifted_up(first), first, ahead => half.padded_row(first_lag + ahead))
+  pass.step(rows.shifted_up(first), first, ahead => half.padded_row(first_lag + ahead))
 
   var at: Size = lanes
   while at + first_lag + reach <= half.draws.size {
     visit(half.row(at), at)
-    @step(half.row(at - 1), half.row(at), ahead => half.row(at + first_lag + ahead))
+    pass.step(half.row(at - 1), half.row(at), ahead => half.row(at + first_lag + ahead))
     at += lanes
   }
 
@@ -75,17 +80,18 @@ inline fn Pass.add_half(edit self, half: Centered, first_lag: Size, visit: fn(Ro
   while at + first_lag < half.draws.size {
     row = half.padded_row(at)
     visit(row, none)
-    @step(half.padded_row(at - 1), row, ahead => half.padded_row(at + first_lag + ahead))
+    pass.step(half.padded_row(at - 1), row, ahead => half.padded_row(at + first_lag + ahead))
     at += lanes
   }
 
+  for i in 0..pairs_per_pass { sums[i] = rows.sum(sums[i], pass.sums[i]) }
   end
 }
 
-inline fn Pass.totals(self) -> Pairs {
-  var totals = [0.0; pairs_per_pass]
-  for i in 0..pairs_per_pass { totals[i] = rows.total(@sums[i]) }
-  totals
+inline fn totals(sums: Sums) -> Pairs {
+  var found = [0.0; pairs_per_pass]
+  for i in 0..pairs_per_pass { found[i] = rows.total(sums[i]) }
+  found
 }
 
 inline fn Pass.step(edit self, before: Row, row: Row, late_row: fn(Size) -> Row) {
@@ -102,10 +108,10 @@ inline fn Pass.step(edit self, before: Row, row: Row, late_row: fn(Size) -> Row)
 
 // Returns the halves' total of products for one lag.
 pub simd fn products(halves: [Centered], lag: Size) -> F64 {
-  // An addition to one of these doesn't wait for the others.
-  var sums = [rows.zeros; 4]
+  var total = rows.zeros
   for half in halves {
-    var at: Size = 0
+    // An addition to one of these doesn't wait for the others.
+    var sums = [rows.zeros; 4], at: Size = 0
     while at + lag + 4 * lanes <= half.draws.size {
       for i in 0..4 {
         sums[i] = rows.mul_add(half.row(at + i * lanes), half.row(at + i * lanes + lag), sums[i])
@@ -118,7 +124,9 @@ pub simd fn products(halves: [Centered], lag: Size) -> F64 {
       sums[0] = rows.mul_add(half.padded_row(at), half.padded_row(at + lag), sums[0])
       at += lanes
     }
+
+    for i in 0..4 { total = rows.sum(total, sums[i]) }
   }
 
-  rows.total(rows.sum(rows.sum(sums[0], sums[1]), rows.sum(sums[2], sums[3])))
+  rows.total(total)
 }

@@ -1,7 +1,7 @@
 // Compares long chains' answers with a plain version's, on sums that run to thousands of lags. That
 // would be too slow without an optimized build.
 
-import chaincheck { Parameter, diagnose, summarize }
+import chaincheck { Parameter, Scores, diagnose, summarize }
 import math
 import parallel
 import random
@@ -20,12 +20,13 @@ fn variance(values: [F64]) -> F64 {
   math.dot(around, around) / F64(values.size - 1)
 }
 
-// Returns R-hat and the effective size.
-fn plain_scores(chains: [List<F64>]) -> (F64, F64) {
+// Returns R-hat and the effective size, for this many copies of each chain.
+fn plain_scores(chains: [List<F64>], copies: Size = 1) -> (F64, F64) {
   n = chains[0].size / 2
   halves = chains.flat_map(chain => [copy chain.first_items(n), copy chain.last_items(n)])
   within = mean(halves.map(half => variance(half)))
-  total = within * F64(n - 1) / F64(n) + variance(halves.map(half => mean(half)))
+  total = within * F64(n - 1) / F64(n)
+    + variance(halves.flat_map(half => List.filled(copies, mean(half))))
   around = halves.map(half => deviations(half))
 
   var time = -1.0, smallest = F64.infinity()
@@ -41,11 +42,38 @@ fn plain_scores(chains: [List<F64>]) -> (F64, F64) {
     time += 2.0 * smallest
   }
 
-  ((total / within).sqrt(), F64(n * halves.size) / time)
+  ((total / within).sqrt(), F64(n * halves.size * copies) / time)
 }
 
 fn covariance(halves: [List<F64>], lag: Size) -> F64 {
   mean(halves.map(half => math.dot(half[lag..], half[..half.size - lag]) / F64(half.size)))
+}
+
+fn compare(name: Str, scores: Scores, expected: (F64, F64)) {
+  (rhat, size) = expected
+  errors = [scores.rhat / rhat - 1.0, scores.effective_size / size - 1.0]
+  if not errors.all(error => error.abs() < 1e-10) {
+    fail Wrong { what: "{name}: {scores.rhat} and {scores.effective_size}, not {rhat} and {size}" }
+  }
+}
+
+// Draws with few values round the same way again and again, so their errors add up.
+fn check_many_chains() {
+  var rng = random.new(1), position = 0.1
+  var chain = List.filled_by(100_000, _ => {
+    if rng.chance(0.3) {
+      position = if rng.chance(0.1) { 0.7 } else { 0.1 }
+    }
+
+    position
+  })
+
+  // Each half ends on the rarer value, which makes its deviations large.
+  (chain[49_999], chain[99_999]) = (0.7, 0.7)
+  copies = 2000
+  found = diagnose([Parameter { name: "x", chains: List.filled(copies, chain[..]) }]).parameters[0]
+  scores = found.scores else fail Wrong { what: "many chains: the health" }
+  compare("many chains", scores, plain_scores([chain], copies))
 }
 
 data Case {
@@ -77,12 +105,7 @@ fn Case.check(self) {
   in_units = chains.map(chain => chain.map(draw => draw * @unit))
   found = diagnose([Parameter("x", in_units)]).parameters[0]
   scores = found.scores else fail Wrong { what: "{@name}: the health" }
-  (rhat, size) = plain_scores(chains)
-  if not ((scores.rhat / rhat - 1.0).abs() < 1e-10
-      and (scores.effective_size / size - 1.0).abs() < 1e-10) {
-    fail Wrong { what: "{@name}: {scores.rhat} and {scores.effective_size}, not {rhat} and {size}" }
-  }
-
+  compare(@name, scores, plain_scores(chains))
   if found.chains != in_units.map(chain => summarize(chain)) {
     fail Wrong { what: "{@name}: the summaries" }
   }
@@ -102,4 +125,5 @@ fn main() {
   ]
 
   _ = parallel.map(cases, case => case.check())
+  check_many_chains()
 }
