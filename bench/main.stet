@@ -11,6 +11,8 @@ data Shape {
   correlation: F64 = 0.5,
   // How far apart the last parameter's chains are. Chains that never meet need every lag.
   gap: F64 = 0.0,
+  // What's added to each chain's last draw. A wild one makes the package read the chain again.
+  last: F64 = 0.0,
 }
 
 const chain_count = 4
@@ -20,22 +22,25 @@ fn chains_of(shape: Shape, parameter: Size, edit rng: random.Rng) -> List<List<F
   step = (1.0 - shape.correlation * shape.correlation).sqrt()
   List.filled_by(chain_count, chain => {
     var position = rng.normal()
-    List.filled_by(shape.length, _ => {
+    List.filled_by(shape.length, i => {
       position = shape.correlation * position + step * rng.normal()
-      position + gap * F64(chain)
+      position + gap * F64(chain) + if i == shape.length - 1 { shape.last } else { 0.0 }
     })
   })
 }
 
 fn main() {
   shapes = [
+    Shape { name: "4 x 10", length: 10 },
     Shape { name: "4 x 1,000, mixing well", length: 1000 },
     Shape { name: "4 x 1,000, never meeting", length: 1000, gap: 5.0 },
+    Shape { name: "4 x 1,000, ending wildly", length: 1000, last: 30.0 },
     Shape { name: "4 x 1,000, 1,000 parameters", parameters: 1000, length: 1000 },
     Shape { name: "the same, with one that's apart", parameters: 1000, length: 1000, gap: 5.0 },
     Shape { name: "4 x 1,000,000, mixing well", length: 1_000_000 },
     Shape { name: "4 x 1,000,000, mixing slowly", length: 1_000_000, correlation: 0.95 },
     Shape { name: "4 x 1,000,000, never meeting", length: 1_000_000, gap: 5.0 },
+    Shape { name: "4 x 1,000,000, ending wildly", length: 1_000_000, last: 30.0 },
   ]
 
   var rng = random.new(1)
