@@ -48,27 +48,32 @@ Each chain gets its counts of `draws`, `repeats` (draws that equal the one befor
 The scores compare moments and not ranks, so they need a parameter whose variance is finite. They assume that each chain has its own seed, and can't see a region that no chain has visited.
 
 ## Speed
-Means, variances and lagged products are vector code. Lags are worked out only as far as they're needed, and long ones come from a Fourier transform, so the worst case takes n log n time. That case allocates about four to seven times the size of one chain, for each parameter that's being worked on. Parameters are spread over the cores.
+A parameter's draws are usually read from memory once, by vector code that gets their counts, moments and first lagged products together. More lags are worked out only as far as they're needed, and long ones come from a Fourier transform in blocks that fit in a cache. Parameters are spread over the cores, and so are the blocks of long chains.
 
-These times are from bench/main.stet, on four x86-64 cores with AVX2.
+That takes a few MB for each core. The worst case, where the chains never meet and every lag is needed, takes n log n time, and allocates about four to seven times the size of one chain for each parameter that's being worked on. A parameter is read again if it has a nonfinite draw, or if a half ends about six standard deviations or more from its mean.
+
+These times are from bench/main.stet, on four x86-64 cores with AVX-512. With only AVX2, they're about twice as long.
 
 | Chains and draws | Mixing well | Never meeting |
 |-|-|-|
-| 4 x 1,000 | 5 µs | 30 µs |
-| 4 x 1,000, for 1,000 parameters | 2 ms | 2 ms, if just one is apart |
-| 4 x 1,000,000 | 7 ms | 45 ms (and 65 ms when mixing slowly) |
+| 4 x 1,000 | 3.4 µs | 15 µs |
+| 4 x 1,000, for 1,000 parameters | 1.2 ms | 1.2 ms, if just one is apart |
+| 4 x 1,000,000 | 1.6 ms (and 1.7 ms when mixing slowly) | 32 ms |
+
+bench/load.stet has two samplers that ask after each of 20 batches. All the asking takes 0.4 s for 2,000 parameters that grow to 4 x 10,000 draws, and 0.55 s for 10 slow ones that grow to 4 x 2,000,000.
 
 ## What's proved
 These hold for every call that returns.
-- The counts of draws, repeats and nonfinite values are exactly those of a plain count.
-- A chain is called healthy exactly when it has at least four draws, all finite, and moves in both halves. Discarded draws don't count.
-- The advice is to stop exactly when every watched parameter has scores, and those that are reported meet all three targets. So it's never given while a watched chain is frozen or has a nonfinite draw.
-- An advised discard drops at least one more draw and at most half of those kept, and leaves every watched chain healthy.
+- The count of draws is exact.
+- A chain is called healthy exactly when it has at least four draws, moves in both halves, and is reported to have no nonfinite draws. Discarded draws don't count. Finding the nonfinite ones is only tested.
+- The advice is to stop exactly when every watched parameter has scores, and those that are reported meet all three targets. It's never given while a watched chain is frozen, or is reported to have a nonfinite draw.
+- An advised discard drops at least one more draw and at most half of those kept, and leaves no watched chain frozen or too short.
 - `diagnose` fails only in the three cases above.
 
-Before a discard is advised, the watched chains' agreement without those draws is checked, on every call.
+Before a discard is advised, the watched chains' health and agreement without those draws are checked, on every call.
 
 ## What's only tested
-- The means, variances, lagged products and scores themselves. They're compared with the plain versions in plain.tests to ten digits, from the smallest floats to the largest, and with theory on up to a million draws a chain.
+- That the counts of repeats and nonfinite values are exactly those of a plain count. So it's also only tested that a chain with a NaN or an infinity is never called healthy, and that no stop or discard leaves one in a watched chain.
+- The means, variances, lagged products and scores themselves. They're compared with the plain versions in plain.tests and test/long_lags.stet to ten digits, from the smallest floats to the largest, and with theory on up to a million draws a chain.
 - That a discard is advised when it would help, and seldom otherwise.
-- That no draws cause a panic. Indexes are checked at run time. So are the targets: a NaN, a negative size or another target below 1 panics where it's written.
+- That every call ends, and no draws cause a panic. Indexes are checked at run time. So are the targets: a NaN, a negative size or another target below 1 panics where it's written.
