@@ -4,16 +4,26 @@ import ./rows { Row, lanes }
 
 // A draw's deviation is draw * scale - center. The center only has to be near the scaled mean,
 // since sums of products are corrected afterward for the difference.
+//
+// The scale is a power of two, so `mul_add` would round no better. It isn't used, because the
+// prover can't follow a NaN or an infinity through it.
 pub data Centered { draws: [F64], scale: F64, center: F64 }
 
-pub inline fn Centered.deviation(self, at: Size) -> F64 { @draws[at].mul_add(@scale, -@center) }
+pub inline fn Centered.deviation(self, at: Size) -> F64 { @draws[at] * @scale - @center }
 
 pub inline fn Centered.row(self, at: Size) -> Row {
   require at + lanes <= @draws.size
 
   var row = rows.load(@draws, at)
-  for k in 0..lanes { row[k] = row[k].mul_add(@scale, -@center) }
+  for k in 0..lanes { row[k] = row[k] * @scale - @center }
   row
+}
+
+// The same row in one operation, for the usual scale of 1.
+pub inline fn Centered.unscaled_row(self, at: Size) -> Row {
+  require at + lanes <= @draws.size
+
+  rows.difference(rows.load(@draws, at), [@center; lanes])
 }
 
 // Positions after the last draw get 0, which adds nothing to a sum of products.

@@ -28,9 +28,7 @@ type Pass { early: [Row; side] = [rows.zeros; side], sums: Sums = [rows.zeros; p
 // Returns the halves' total of products for lags first_lag + 2k and first_lag + 2k + 1, for each k.
 pub simd fn pairs(halves: [Centered], first_lag: Size) -> Pairs {
   var sums = [rows.zeros; pairs_per_pass]
-  for half in halves {
-    _ = add_half(edit sums, half, first_lag, (_, _) => {})
-  }
+  for half in halves { _ = add_half(edit sums, half, first_lag, none) }
 
   totals(sums)
 }
@@ -39,53 +37,64 @@ pub simd fn pairs(halves: [Centered], first_lag: Size) -> Pairs {
 pub simd fn first_pairs(halves: [Centered]) -> (Pairs, List<Tally>) {
   var sums = [rows.zeros; pairs_per_pass], tallies = List.filled(halves.size, Tally {})
   for i, half in halves {
-    (draws, next) = (half.draws, halves[min(i + 1, halves.size - 1)].draws)
-    var running = Running.new()
-    end = add_half(edit sums, half, 0, (row, inner) => {
-      running.add(row)
-      at = inner else return
-      running.add_repeats(draws, at - 1)
-      ahead = at + lookahead
-      if ahead < draws.size { draws.prefetch(ahead) } else { next.prefetch(ahead - draws.size) }
-    })
-
-    (head, tail) = (draws.first_items(lanes), draws[min(end - 1, draws.size)..])
-    tallies[i] = running.finish(counts.count(head).repeats + counts.count(tail).repeats)
+    tallies[i] = add_half(edit sums, half, 0, halves[min(i + 1, halves.size - 1)].draws)
   }
 
   (totals(sums), tallies)
 }
 
-// Gives `visit` each row of deviations, with its position if the step needs no padding. Those steps
-// start at the second row, and it returns where they end.
-inline fn add_half(
-  edit sums: Sums,
-  half: Centered,
-  first_lag: Size,
-  visit: fn(Row, Size?),
-) -> Size {
-  var pass = Pass {}
+// The pass from lag 0 is the one that waits for memory, so it's told which draws come `next`. Only
+// that pass tallies the half.
+inline fn add_half(edit sums: Sums, half: Centered, first_lag: Size, next: [F64]?) -> Tally {
+  draws = half.draws
+  var pass = Pass {}, running = Running.new()
   first = half.padded_row(0)
-  visit(first, none)
+  running.add(first)
   pass.step(rows.shifted_up(first), first, ahead => half.padded_row(first_lag + ahead))
 
-  var at: Size = lanes
-  while at + first_lag + reach <= half.draws.size {
-    visit(half.row(at), at)
-    pass.step(half.row(at - 1), half.row(at), ahead => half.row(at + first_lag + ahead))
-    at += lanes
+  var at = if half.scale == 1.0 {
+    pass.whole_steps(edit running, draws, first_lag, next, i => half.unscaled_row(i))
+  } else {
+    pass.whole_steps(edit running, draws, first_lag, next, i => half.row(i))
   }
 
-  end = at
-  while at + first_lag < half.draws.size {
+  uncounted = min(at - 1, draws.size)
+  while at + first_lag < draws.size {
     row = half.padded_row(at)
-    visit(row, none)
+    running.add(row)
     pass.step(half.padded_row(at - 1), row, ahead => half.padded_row(at + first_lag + ahead))
     at += lanes
   }
 
   for i in 0..pairs_per_pass { sums[i] = rows.sum(sums[i], pass.sums[i]) }
-  end
+  if next is none { return Tally {} }
+  (head, tail) = (draws.first_items(lanes), draws[uncounted..])
+  running.finish(counts.count(head).repeats + counts.count(tail).repeats)
+}
+
+// Takes the steps that need no padding, from the second row on, and returns where they end.
+inline fn Pass.whole_steps(
+  edit self,
+  edit running: Running,
+  draws: [F64],
+  first_lag: Size,
+  next: [F64]?,
+  row_at: fn(Size) -> Row,
+) -> Size {
+  var at: Size = lanes
+  while at + first_lag + reach <= draws.size {
+    if next is some(later) {
+      running.add(row_at(at))
+      running.add_repeats(draws, at - 1)
+      wanted = at + lookahead
+      if wanted < draws.size { draws.prefetch(wanted) } else { later.prefetch(wanted - draws.size) }
+    }
+
+    @step(row_at(at - 1), row_at(at), ahead => row_at(at + first_lag + ahead))
+    at += lanes
+  }
+
+  at
 }
 
 inline fn totals(sums: Sums) -> Pairs {

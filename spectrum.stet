@@ -13,10 +13,7 @@ import ./butterflies { ComplexRow }
 import ./centered { Centered }
 import ./fourier { Transform, min_points }
 import ./rows { Row, lanes }
-import ./tally { Running, Tally, block, streams }
-
-// How far ahead each stream asks for draws from memory.
-const lookahead = 32
+import ./tally { Running, Tally, block, stream_rows, streams }
 
 // Cores share a long job in up to this many parts. Each has to clear its own buffers, so it's given
 // at least this many points to transform.
@@ -178,23 +175,17 @@ simd fn load_and_tally(
   require start + block < first.draws.size, start + block < second.draws.size
   require data.size == block / lanes
 
-  size = block / streams / lanes
   var of_first = Running.new(), of_second = Running.new()
-  for row in 0..size {
+  for row in 0..stream_rows {
+    re = of_first.add_streams(first, start, row)
+    im = of_second.add_streams(second, start, row)
     var points = [ComplexRow {}; streams]
     for stream in 0..streams {
-      at = start + (stream * size + row) * lanes
-      first.draws.prefetch(at + lookahead)
-      second.draws.prefetch(at + lookahead)
-      points[stream] = ComplexRow { re: first.row(at), im: second.row(at) }
-      of_first.add(points[stream].re)
-      of_first.add_repeats(first.draws, at)
-      of_second.add(points[stream].im)
-      of_second.add_repeats(second.draws, at)
+      points[stream] = ComplexRow { re: re[stream], im: im[stream] }
     }
 
     butterflies.split_top(edit points)
-    for stream in 0..streams { data[stream * size + row] = points[stream] }
+    for stream in 0..streams { data[stream * stream_rows + row] = points[stream] }
   }
 
   (of_first.finish(), of_second.finish())

@@ -13,11 +13,13 @@ import ./rows { Row, lanes }
 // cache. Every kernel adds in the same order, so they all round alike.
 pub const block = 32_768
 pub const streams = 8
+pub const stream_rows = block / streams / lanes
 
 pub fn is_long(length: Size) -> Bool { length > 2 * block }
 
-// How far ahead a kernel that reads one stream asks for draws from memory.
+// How far ahead a kernel asks for draws from memory, if it reads one stream and if it reads eight.
 pub const lookahead = 512
+const stream_lookahead = 32
 
 // The variance is a difference that's smaller than the sum of squares, by more as the guess gets
 // worse. This allows a guess within about six standard deviations, which costs five bits.
@@ -44,9 +46,9 @@ pub data Tally { sum: F64 = 0.0, squares: F64 = 0.0, repeats: Size = 0 }
 // What's known of a half whose draws are all finite.
 pub data Reading { repeats: Size, moments: Moments }
 
-// Returns none if the totals for this guess can't be trusted, as they can't with a NaN in them.
+// Returns none if a draw isn't finite, or the totals for this guess can't be trusted.
 pub fn Tally.reading(self, half: Centered) -> Reading? {
-  if half.draws.size < 2 { return none }
+  if half.draws.size < 2 or not @sum.is_finite() { return none }
   size = F64(half.draws.size)
   offset = @sum / size
   spread = @squares - @sum * offset
@@ -93,6 +95,27 @@ pub inline fn Running.add_repeats(edit self, draws: [F64], at: Size) {
   @repeats += found.count_ones()
 }
 
+// Adds and counts one row of each of a block's streams, and returns their deviations.
+pub inline fn Running.add_streams(
+  edit self,
+  half: Centered,
+  start: Size,
+  row: Size,
+) -> [Row; streams] {
+  require start + block < half.draws.size, row < stream_rows
+
+  var found = [rows.zeros; streams]
+  for stream in 0..streams {
+    at = start + (stream * stream_rows + row) * lanes
+    half.draws.prefetch(at + stream_lookahead)
+    found[stream] = half.row(at)
+    @add(found[stream])
+    @add_repeats(half.draws, at)
+  }
+
+  found
+}
+
 // Adds the repeats that weren't counted by rows.
 pub inline fn Running.finish(self, other_repeats: Size = 0) -> Tally {
   Tally { sum: rows.total(@sums), squares: rows.total(@squares), repeats: @repeats + other_repeats }
@@ -120,14 +143,7 @@ simd fn of_block(half: Centered, start: Size) -> Tally {
   require start + block < half.draws.size
 
   var running = Running.new()
-  for row in 0..block / streams / lanes {
-    for stream in 0..streams {
-      at = start + stream * (block / streams) + row * lanes
-      running.add(half.row(at))
-      running.add_repeats(half.draws, at)
-    }
-  }
-
+  for row in 0..stream_rows { _ = running.add_streams(half, start, row) }
   running.finish()
 }
 
