@@ -34,8 +34,8 @@ pub data ChainSummary {
 }
 
 pub fn summarize(chain: [F64]) -> ChainSummary {
-  tested claim has_exact_counts(result, chain)
-  tested claim (result.health is :healthy) == is_sound(chain)
+  claim has_exact_counts(result, chain)
+  claim (result.health is :healthy) == is_sound(chain)
   claim has_right_health(result, chain)
 
   // The harm: however the halves are cut, a chain that never moved isn't healthy.
@@ -47,9 +47,16 @@ pub fn summarize(chain: [F64]) -> ChainSummary {
 // A half that has no reading is read again, the slow way.
 fn summary_from(chain: [F64], first: Reading?, second: Reading?) -> ChainSummary {
   claim has_right_health(result, chain)
+  claim if tally.is_reading_of(first, first_half(chain))
+      and tally.is_reading_of(second, second_half(chain)) {
+    has_exact_counts(result, chain)
+  }
 
+  proof counts.repeats_of_slice(chain, 0, chain.size / 2)
+  proof counts.repeats_of_slice(chain, chain.size - chain.size / 2, chain.size)
   found = if first is some(before) and second is some(after) and chain.size >= min_draws {
     // This runs from the first half's last draw to the second's first.
+    proof counts.repeats_of_slice(chain, chain.size / 2 - 1, chain.size - chain.size / 2 + 1)
     middle = counts.count(chain[chain.size / 2 - 1..chain.size - chain.size / 2 + 1])
     Counts { ..middle, draws: chain.size, repeats: before.repeats + middle.repeats + after.repeats }
   } else {

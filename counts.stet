@@ -35,3 +35,18 @@ pub spec fn plain_repeats(draws: [F64], end: Int) -> Int {
   if end <= 1 { return 0 }
   plain_repeats(draws, end - 1) + if draws[end - 1] == draws[end - 2] { 1 } else { 0 }
 }
+
+// How many of the draws in from..to the next one repeats. The range may run past the last draw.
+pub spec fn repeats_in(draws: [F64], from: Int, to: Int) -> Int {
+  plain_repeats(draws, min(to + 1, draws.size)) - plain_repeats(draws, min(from + 1, draws.size))
+}
+
+// A slice has the repeats of all its draws but the last.
+pub proof fn repeats_of_slice(draws: [F64], from: Int, to: Int) {
+  require 0 <= from <= to <= draws.size
+  claim plain_repeats(draws[from..to], to - from) == repeats_in(draws, from, max(to - 1, from))
+
+  prove every end in from..to + 1 {
+    plain_repeats(draws[from..to], end - from) == repeats_in(draws, from, max(end - 1, from))
+  }
+}

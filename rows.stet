@@ -10,6 +10,7 @@ pub const zeros: Row = [0.0; lanes]
 
 pub inline fn load(values: [F64], at: Size) -> Row {
   require at + lanes <= values.size
+  claim every k in 0..lanes { identical(result[k], values[at + k]) }
 
   var row = zeros
   for k in 0..lanes { row[k] = values[at + k] }
@@ -17,12 +18,16 @@ pub inline fn load(values: [F64], at: Size) -> Row {
 }
 
 pub inline fn sum(a: Row, b: Row) -> Row {
+  claim every k in 0..lanes { identical(result[k], a[k] + b[k]) }
+
   var row = zeros
   for k in 0..lanes { row[k] = a[k] + b[k] }
   row
 }
 
 pub inline fn difference(a: Row, b: Row) -> Row {
+  claim every k in 0..lanes { identical(result[k], a[k] - b[k]) }
+
   var row = zeros
   for k in 0..lanes { row[k] = a[k] - b[k] }
   row

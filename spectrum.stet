@@ -80,9 +80,14 @@ pub fn Products.with_tallies(halves: [Centered]) -> (Products, List<Tally>) {
     of_blocks.extend(found)
   }
 
-  for chain in of_blocks.chunks(blocks) {
-    tallies.push(tally.total(chain.map(both => both.0)))
-    tallies.push(tally.total(chain.map(both => both.1)))
+  for i, half in halves {
+    of_chain = of_blocks[i / 2 * blocks..][..blocks]
+    tallies.push(
+      tally.total(
+        of_chain.map(both => if i % 2 == 0 { both.0 } else { both.1 }),
+        proof_only(half.draws),
+      )
+    )
   }
 
   (Products.from_power(powers, transform, length), tallies)

@@ -4,7 +4,7 @@
 
 import parallel
 import ./centered { Centered }
-import ./counts
+import ./counts { repeats_in }
 import ./moments { Moments }
 import ./rows { Row, lanes }
 
@@ -43,11 +43,33 @@ fn rough_exponent(draw: F64) -> Int { (draw.frexp().1 / 256 * 256).clamp(-1000, 
 // Totals over some deviations.
 pub data Tally { sum: F64 = 0.0, squares: F64 = 0.0, repeats: Size = 0 }
 
+// The tally has exactly the repeats of the draws in from..to, and shows if one of them isn't
+// finite.
+pub spec fn Tally.covers(self, draws: [F64], from: Int, to: Int) -> Bool {
+  @repeats == repeats_in(draws, from, to)
+    and if @sum.is_finite() { are_finite(draws, from, to) } else { true }
+}
+
+pub spec fn are_finite(draws: [F64], from: Int, to: Int) -> Bool {
+  every i in max(from, 0)..min(to, draws.size) { draws[i].is_finite() }
+}
+
 // What's known of a half whose draws are all finite.
 pub data Reading { repeats: Size, moments: Moments }
 
+pub spec fn is_reading_of(reading: Reading?, draws: [F64]) -> Bool {
+  if reading is some(found) {
+    found.repeats == counts.plain_repeats(draws, draws.size)
+      and every draw in draws { draw.is_finite() }
+  } else {
+    true
+  }
+}
+
 // Returns none if a draw isn't finite, or the totals for this guess can't be trusted.
 pub fn Tally.reading(self, half: Centered) -> Reading? {
+  claim if @covers(half.draws, 0, half.draws.size) { is_reading_of(result, half.draws) }
+
   if half.draws.size < 2 or not @sum.is_finite() { return none }
   size = F64(half.draws.size)
   offset = @sum / size
@@ -65,20 +87,42 @@ pub fn Tally.reading(self, half: Centered) -> Reading? {
 }
 
 // Adds up the tallies of a half's blocks.
-pub fn total(parts: [Tally]) -> Tally {
-  Tally {
-    sum: parts.sum(part => part.sum),
-    squares: parts.sum(part => part.squares),
-    repeats: parts.sum(part => part.repeats),
+pub fn total(parts: [Tally], draws: ProofOnly<[F64]>) -> Tally {
+  spec are_blocks = every i, part in parts { part.covers(draws, i * block, (i + 1) * block) }
+
+  claim if are_blocks { result.covers(draws, 0, parts.size * block) }
+
+  var found = Tally {}
+  for i, part in parts {
+    invariant if are_blocks { found.covers(draws, 0, i * block) }
+
+    found.sum += part.sum
+    found.squares += part.squares
+    found.repeats += part.repeats
   }
+
+  found
 }
 
 // A tally that a kernel keeps in registers.
-pub type Running { sums: Row = rows.zeros, squares: Row = rows.zeros, repeats: Size = 0 }
+pub type Running {
+  pub readonly sums: Row = rows.zeros,
+  pub readonly squares: Row = rows.zeros,
+  pub readonly repeats: Size = 0,
+}
+
+pub spec fn Running.is_finite(self) -> Bool {
+  every k in 0..lanes { @sums[k].is_finite() }
+}
 
 pub inline fn Running.new() -> Running { Running {} }
 
 pub inline fn Running.add(edit self, deviations: Row) {
+  claim @repeats == old @repeats
+  claim if @is_finite() {
+    (old self).is_finite() and every k in 0..lanes { deviations[k].is_finite() }
+  }
+
   @sums = rows.sum(@sums, deviations)
   @squares = rows.mul_add(deviations, deviations, @squares)
 }
@@ -86,6 +130,8 @@ pub inline fn Running.add(edit self, deviations: Row) {
 // Counts the draws in this row that the next one repeats.
 pub inline fn Running.add_repeats(edit self, draws: [F64], at: Size) {
   require at + lanes < draws.size
+  claim @repeats == old @repeats + repeats_in(draws, at, at + lanes)
+  claim identical(@sums, old @sums) and identical(@squares, old @squares)
 
   var found: u8 = 0
   for k in 0..lanes {
@@ -93,6 +139,28 @@ pub inline fn Running.add_repeats(edit self, draws: [F64], at: Size) {
   }
 
   @repeats += found.count_ones()
+}
+
+spec fn row_start(start: Int, stream: Int, row: Int) -> Int {
+  start + (stream * stream_rows + row) * lanes
+}
+
+// The repeats in the first few rows of each of a block's streams.
+pub spec fn repeats_in_streams(draws: [F64], start: Int, row_count: Int) -> Int {
+  range_list(0, streams).sum(
+    stream => repeats_in(draws, row_start(start, stream, 0), row_start(start, stream, row_count))
+  )
+}
+
+pub spec fn Running.covers_streams(self, draws: [F64], start: Int, row_count: Int) -> Bool {
+  @repeats == repeats_in_streams(draws, start, row_count)
+    and if @is_finite() {
+      every stream in 0..streams {
+        are_finite(draws, row_start(start, stream, 0), row_start(start, stream, row_count))
+      }
+    } else {
+      true
+    }
 }
 
 // Adds and counts one row of each of a block's streams, and returns their deviations.
@@ -103,6 +171,13 @@ pub inline fn Running.add_streams(
   row: Size,
 ) -> [Row; streams] {
   require start + block < half.draws.size, row < stream_rows
+  claim @repeats - repeats_in_streams(half.draws, start, row + 1)
+    == old @repeats - repeats_in_streams(half.draws, start, row)
+  claim if @is_finite() {
+    (old self).is_finite() and every stream in 0..streams {
+      are_finite(half.draws, row_start(start, stream, row), row_start(start, stream, row + 1))
+    }
+  }
 
   var found = [rows.zeros; streams]
   for stream in 0..streams {
@@ -118,11 +193,16 @@ pub inline fn Running.add_streams(
 
 // Adds the repeats that weren't counted by rows.
 pub inline fn Running.finish(self, other_repeats: Size = 0) -> Tally {
+  claim result.repeats == @repeats + other_repeats
+  claim if result.sum.is_finite() { @is_finite() }
+
   Tally { sum: rows.total(@sums), squares: rows.total(@squares), repeats: @repeats + other_repeats }
 }
 
 // Reads a half by itself.
 pub fn read(draws: [F64]) -> Reading? {
+  claim is_reading_of(result, draws)
+
   half = guess(draws)
   if not is_long(draws.size) { return of_rest(half, 0).reading(half) }
   blocks = parallel.filled_by(draws.size.ceil_div(block), i => {
@@ -133,7 +213,7 @@ pub fn read(draws: [F64]) -> Reading? {
     }
   })
 
-  total(blocks).reading(half)
+  total(blocks, proof_only(draws)).reading(half)
 }
 
 // A block's tally covers a repeat of its last draw, so there has to be one more.
@@ -141,15 +221,27 @@ pub fn is_whole_block(half: Centered, start: Size) -> Bool { start + block < hal
 
 simd fn of_block(half: Centered, start: Size) -> Tally {
   require start + block < half.draws.size
+  claim result.covers(half.draws, start, start + block)
 
   var running = Running.new()
-  for row in 0..stream_rows { _ = running.add_streams(half, start, row) }
+  for row in 0..stream_rows {
+    invariant running.covers_streams(half.draws, start, row)
+
+    _ = running.add_streams(half, start, row)
+  }
+
   running.finish()
 }
 
 pub simd fn of_rest(half: Centered, start: Size) -> Tally {
+  require start <= half.draws.size
+  claim result.covers(half.draws, start, half.draws.size)
+
   var running = Running.new(), at = start
   while at + lanes < half.draws.size {
+    invariant running.repeats == repeats_in(half.draws, start, at)
+    invariant if running.is_finite() { are_finite(half.draws, start, at) }
+
     half.draws.prefetch(at + lookahead)
     running.add(half.row(at))
     running.add_repeats(half.draws, at)
@@ -157,5 +249,10 @@ pub simd fn of_rest(half: Centered, start: Size) -> Tally {
   }
 
   running.add(half.padded_row(at))
+  prove if running.is_finite() {
+    every i in at..half.draws.size { half.padded(i).is_finite() }
+  }
+
+  proof counts.repeats_of_slice(half.draws, at, half.draws.size)
   running.finish(counts.count(half.draws[at..]).repeats)
 }

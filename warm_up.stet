@@ -73,7 +73,7 @@ fn Parameter.agrees(self, targets: Targets, discard: Size) -> Bool {
     every chain in @chains { is_moving(kept(chain, discard)) }
   }
 
-  tested claim if result {
+  claim if result {
     every chain in @chains { is_sound(kept(chain, discard)) }
   }
 
