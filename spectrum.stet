@@ -12,13 +12,9 @@ import parallel
 import ./butterflies { ComplexRow }
 import ./centered { Centered }
 import ./fourier { Transform, min_points }
+import ./jobs { Job }
 import ./rows { Row, lanes }
 import ./tally { Running, Tally, block, stream_rows, streams }
-
-// Cores share a long job in up to this many parts. Each has to clear its own buffers, so it's given
-// at least this many points to transform.
-const max_parts = 8
-const min_part_points = 8 * block
 
 // The halves' total of products at each lag. Those from `exact` on are off by the seams.
 pub type Products {
@@ -33,64 +29,69 @@ pub fn points_for(draws: Size) -> Size { max(min_points, 1 << max(draws - 1, 0).
 // Has sums for up to half as many lags as a block has points.
 pub fn Products.new(halves: [Centered], points: Size) -> Products {
   length = halves[0].draws.size
-  blocks = length.ceil_div(points)
   transform = Transform.new(points)
-  parts = in_parts(halves.size / 2 * blocks, points, (from, to) => {
-    var data = List.filled(points / lanes, ComplexRow {})
-    var power = List.filled(data.size, rows.zeros)
-    for job in from..to {
-      (chain, start) = (job / blocks, job % blocks * points)
-      load(halves[2 * chain], halves[2 * chain + 1], start, edit data)
-      transform.add_power(edit data, edit power)
-    }
-
-    power
-  })
-
+  blocks = jobs.list(halves.size / 2, length.ceil_div(points), points)
+  parts = parallel.map(jobs.in_parts(blocks, points), part => power_of(halves, part, transform))
   Products.from_power(parts, transform, length)
+}
+
+fn power_of(halves: [Centered], blocks: [Job], transform: Transform) -> List<Row> {
+  var data = List.filled(transform.points / lanes, ComplexRow {})
+  var power = List.filled(data.size, rows.zeros)
+  for job in blocks {
+    load(halves[2 * job.source], halves[2 * job.source + 1], job.start, edit data)
+    transform.add_power(edit data, edit power)
+  }
+
+  power
 }
 
 // Has blocks of the tally's size, and tallies each half as it loads it.
 pub fn Products.with_tallies(halves: [Centered]) -> (Products, List<Tally>) {
   length = halves[0].draws.size
-  blocks = length.ceil_div(block)
+  count = length.ceil_div(block)
   transform = Transform.new(block)
-  parts = in_parts(halves.size / 2 * blocks, block, (from, to) => {
-    var data = List.filled(block / lanes, ComplexRow {}), power = List.filled(data.size, rows.zeros)
-    var tallies = List<(Tally, Tally)>()
-    for job in from..to {
-      (chain, start) = (job / blocks, job % blocks * block)
-      (first, second) = (halves[2 * chain], halves[2 * chain + 1])
-      if tally.is_whole_block(first, start) {
-        tallies.push(load_and_tally(first, second, start, edit data))
-      } else {
-        tallies.push((tally.of_rest(first, start), tally.of_rest(second, start)))
-        load(first, second, start, edit data)
-      }
+  blocks = jobs.list(halves.size / 2, count, block)
+  parts =
+    parallel.map(jobs.in_parts(blocks, block), part => power_and_tallies(halves, part, transform))
 
-      transform.add_power(edit data, edit power)
-    }
-
-    (power, tallies)
-  })
-
-  var powers = List<List<Row>>(), of_blocks = List<(Tally, Tally)>(), tallies = List<Tally>()
+  var powers = List<List<Row>>(), of_blocks = List<(Tally, Tally)>()
   for (power, found) in take parts {
     powers.push(power)
     of_blocks.extend(found)
   }
 
+  var tallies = List<Tally>()
   for i, half in halves {
-    of_chain = of_blocks[i / 2 * blocks..][..blocks]
-    tallies.push(
-      tally.total(
-        of_chain.map(both => if i % 2 == 0 { both.0 } else { both.1 }),
-        proof_only(half.draws),
-      )
-    )
+    of_chain = of_blocks[i / 2 * count..][..count]
+    of_half = of_chain.map(both => if i % 2 == 0 { both.0 } else { both.1 })
+    tallies.push(tally.total(of_half, proof_only(half.draws)))
   }
 
   (Products.from_power(powers, transform, length), tallies)
+}
+
+// Each block gets a tally for its chain's first half, and one for the second.
+fn power_and_tallies(
+  halves: [Centered],
+  blocks: [Job],
+  transform: Transform,
+) -> (List<Row>, List<(Tally, Tally)>) {
+  var data = List.filled(block / lanes, ComplexRow {}), power = List.filled(data.size, rows.zeros)
+  var tallies = List<(Tally, Tally)>()
+  for job in blocks {
+    (first, second) = (halves[2 * job.source], halves[2 * job.source + 1])
+    if tally.is_whole_block(first, job.start) {
+      tallies.push(load_and_tally(first, second, job.start, edit data))
+    } else {
+      tallies.push((tally.of_rest(first, job.start), tally.of_rest(second, job.start)))
+      load(first, second, job.start, edit data)
+    }
+
+    transform.add_power(edit data, edit power)
+  }
+
+  (power, tallies)
 }
 
 fn Products.from_power(parts: [List<Row>], transform: Transform, length: Size) -> Products {
@@ -120,32 +121,29 @@ pub fn Products.mend(edit self, halves: [Centered], lags: Size) {
 // parts of a sequence, it's half the imaginary part of that sequence's convolution with itself.
 fn seam_products(halves: [Centered], spacing: Size, points: Size) -> List<F64> {
   reach = points / 2
-  seams = (halves[0].draws.size + reach - 1) / spacing
   transform = Transform.new(points)
-  parts = in_parts(halves.size * seams, points, (from, to) => {
-    var data = List.filled(points / lanes, ComplexRow {})
-    var squares = List.filled(data.size, ComplexRow {})
-    for job in from..to {
-      load_seam(halves[job / seams], job % seams * spacing, spacing, edit data)
-      transform.add_squares(edit data, edit squares)
-    }
-
-    squares
-  })
-
+  seams = jobs.list(halves.size, (halves[0].draws.size + reach - 1) / spacing, spacing)
+  parts =
+    parallel.map(jobs.in_parts(seams, points), part => squares_of(halves, part, spacing, transform))
   var data = total_squares(parts)
   transform.invert(edit data)
   unpack(data, reach, 0.5 / F64(points), row => row.im)
 }
 
-// Splits a number of transforms into ranges. The split doesn't depend on the number of cores, so
-// neither does the rounding. A very large transform isn't given buffers on each core.
-fn in_parts<T>(jobs: Size, points: Size, work: pure fn(Size, Size) -> T) -> List<T> {
-  most = if points < min_part_points { max_parts } else { 1 }
+fn squares_of(
+  halves: [Centered],
+  seams: [Job],
+  spacing: Size,
+  transform: Transform,
+) -> List<ComplexRow> {
+  var data = List.filled(transform.points / lanes, ComplexRow {})
+  var squares = List.filled(data.size, ComplexRow {})
+  for job in seams {
+    load_seam(halves[job.source], job.start, spacing, edit data)
+    transform.add_squares(edit data, edit squares)
+  }
 
-  // A power of two divides evenly among most processors' cores.
-  parts = min(1 << (jobs * points / (2 * min_part_points)).bit_width(), most)
-  parallel.filled_by(parts, part => work(jobs * part / parts, jobs * (part + 1) / parts))
+  squares
 }
 
 // Each of the loaders also does the transform's top split, which saves it a pass over the data.
