@@ -21,23 +21,20 @@ pub spec fn Centered.has_row(self, at: Int, row: Row) -> Bool {
   every k in 0..lanes { identical(row[k], @padded(at + k)) }
 }
 
-pub inline fn Centered.row(self, at: Size) -> Row {
+// A kernel can save the multiplication where it knows that the scale is 1, as it usually is.
+pub inline fn Centered.row(self, at: Size, is_scaled: Bool = true) -> Row {
   require at + lanes <= @draws.size
+  proved require is_scaled or @scale == 1.0
   claim @has_row(at, result)
 
   var row = rows.load(@draws, at)
-  for k in 0..lanes { row[k] = row[k] * @scale - @center }
+  prove if not is_scaled { identical(@scale, 1.0) }
+  prove every k in 0..lanes { identical(row[k] * 1.0, row[k]) }
+  for k in 0..lanes {
+    row[k] = if is_scaled { row[k] * @scale - @center } else { row[k] - @center }
+  }
+
   row
-}
-
-// The same row in one operation, for the usual scale of 1.
-pub inline fn Centered.unscaled_row(self, at: Size) -> Row {
-  require at + lanes <= @draws.size
-  claim if @scale == 1.0 { @has_row(at, result) }
-
-  prove every k in 0..lanes { identical(@draws[at + k] * 1.0, @draws[at + k]) }
-  prove if @scale == 1.0 { identical(@scale, 1.0) }
-  rows.difference(rows.load(@draws, at), [@center; lanes])
 }
 
 // Positions after the last draw get 0, which adds nothing to a sum of products.
@@ -59,4 +56,11 @@ pub inline fn Centered.row_from_end(self, at: Size) -> Row {
   var row = rows.zeros
   for k in 0..@draws.size - at { row[k] = @deviation(@draws.size - 1 - at - k) }
   row
+}
+
+// These are the halves of one or more chains, and all have one length.
+pub spec fn are_halves(halves: [Centered]) -> Bool {
+  halves.size >= 2
+    and halves.size % 2 == 0
+    and every half in halves { half.draws.size == halves[0].draws.size }
 }

@@ -5,9 +5,10 @@ pub module
 part chains, parameters, warm_up
 
 import parallel
+import ./centered { are_halves }
 import ./counts { Counts }
 import ./effective_size
-import ./halves { Pool, first_half, second_half }
+import ./halves { Pool, are_chains, first_half, second_half }
 import ./moments { Moments }
 import ./survey { Survey }
 import ./tally { Reading }
@@ -57,7 +58,7 @@ pub fn diagnose(parameters: [Parameter], targets: Targets = Targets {}, discard:
     }
   }
 
-  tested claim if succeeds {
+  claim if succeeds {
     every i, parameter in parameters { counts_exactly(result.parameters[i], parameter, discard) }
   }
 
@@ -69,15 +70,13 @@ pub fn diagnose(parameters: [Parameter], targets: Targets = Targets {}, discard:
 
   // The harm: a run never ends on a watched chain that is frozen or has a nonfinite draw.
   claim if succeeds and result.advice is :stop { are_watched_moving(parameters, discard) }
-  tested claim if succeeds and result.advice is :stop { are_watched_sound(parameters, discard) }
+  claim if succeeds and result.advice is :stop { are_watched_sound(parameters, discard) }
 
   claim if succeeds and result.advice is :discard(total) {
     is_fair_discard(parameters, targets, discard, parameters[0].chains[0].size, total)
   }
 
-  tested claim if succeeds and result.advice is :discard(total) {
-    are_watched_sound(parameters, total)
-  }
+  claim if succeeds and result.advice is :discard(total) { are_watched_sound(parameters, total) }
 
   length = chain_length(parameters)
   diagnoses = parallel.map(parameters, parameter => parameter.diagnose(targets, discard))

@@ -3,7 +3,7 @@
 // This is the estimate in Vehtari and others (2021), section 3.2, on the draws themselves and not
 // their ranks. It adds up correlations in pairs of lags, by Geyer's initial monotone sequence.
 
-import ./centered { Centered }
+import ./centered { Centered, are_halves }
 import ./halves { Pool }
 import ./lagged { Pairs, lags_per_pass }
 import ./shifts { Shifts }
@@ -23,6 +23,7 @@ const apart = 0.05
 
 pub fn estimate(take survey: Survey, pool: Pool) -> F64 {
   require pool.halves.size == survey.halves.size
+  proved require are_halves(survey.halves)
 
   draws = F64(pool.halves.size) * F64(pool.half_length)
 
@@ -32,6 +33,8 @@ pub fn estimate(take survey: Survey, pool: Pool) -> F64 {
 
 // A survey's products are of use only if its guesses were good, and the pool has kept them.
 fn in_terms_of(pool: Pool, take survey: Survey) -> Survey {
+  proved require are_halves(survey.halves), pool.halves.size == survey.halves.size
+
   scale = pool.halves[0].scale()
   for i, half in survey.halves {
     if half.scale != scale or half.center != pool.halves[i].center {

@@ -15,6 +15,11 @@ pub fn half_of(chains: [[F64]], number: Size) -> [F64] {
   if number % 2 == 0 { first_half(chain) } else { second_half(chain) }
 }
 
+// There's a chain, and they all have one length.
+pub spec fn are_chains(chains: [[F64]]) -> Bool {
+  chains.size > 0 and every chain in chains { chain.size == chains[0].size }
+}
+
 // All the halves of one parameter, in the same units.
 pub type Pool {
   pub readonly half_length: Size,

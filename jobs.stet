@@ -20,6 +20,8 @@ pub fn list(sources: Size, count: Size, spacing: Size) -> List<Job> {
     }
   }
 
+  claim every job in result { job.source < sources and job.start <= (count - 1) * spacing }
+
   var jobs = List<Job>()
   for source in 0..sources {
     for i in 0..count { jobs.push(Job { source, start: i * spacing }) }
@@ -34,6 +36,9 @@ pub fn in_parts(jobs: [Job], points: Size) -> List<[Job]> {
   require points > 0
   claim result.size > 0
   claim result.flat_map(part => part) == jobs
+  claim every part in result {
+    every job in part { jobs.has(job) }
+  }
 
   if points >= min_part_points { return [jobs] }
 

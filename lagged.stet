@@ -4,9 +4,9 @@
 // deviation times the sum of two earlier neighbors, so it costs no more than one lag.
 
 import ./centered { Centered }
-import ./counts
+import ./counts { repeats_in }
 import ./rows { Row, lanes }
-import ./tally { Running, Tally, lookahead }
+import ./tally { Running, Tally, are_finite, lookahead }
 
 // Each step multiplies four early rows, which are a whole row apart, by four late ones, which are
 // two draws apart.
@@ -35,8 +35,13 @@ pub simd fn pairs(halves: [Centered], first_lag: Size) -> Pairs {
 
 // Returns the pairs from lag 0, and each half's tally.
 pub simd fn first_pairs(halves: [Centered]) -> (Pairs, List<Tally>) {
+  claim tally.cover_halves(result.1, halves)
+
   var sums = [rows.zeros; pairs_per_pass], tallies = List.filled(halves.size, Tally {})
   for i, half in halves {
+    invariant tallies.size == halves.size
+    invariant every j in 0..i { tallies[j].covers(halves[j].draws, 0, halves[j].draws.size) }
+
     tallies[i] = add_half(edit sums, half, 0, halves[min(i + 1, halves.size - 1)].draws)
   }
 
@@ -46,6 +51,8 @@ pub simd fn first_pairs(halves: [Centered]) -> (Pairs, List<Tally>) {
 // The pass from lag 0 is the one that waits for memory, so it's told which draws come `next`. Only
 // that pass tallies the half.
 inline fn add_half(edit sums: Sums, half: Centered, first_lag: Size, next: [F64]?) -> Tally {
+  claim if next is not none and first_lag == 0 { result.covers(half.draws, 0, half.draws.size) }
+
   draws = half.draws
   var pass = Pass {}, running = Running.new()
   first = half.padded_row(0)
@@ -53,14 +60,19 @@ inline fn add_half(edit sums: Sums, half: Centered, first_lag: Size, next: [F64]
   pass.step(rows.shifted_up(first), first, ahead => half.padded_row(first_lag + ahead))
 
   var at = if half.scale == 1.0 {
-    pass.whole_steps(edit running, draws, first_lag, next, i => half.unscaled_row(i))
+    pass.whole_steps(edit running, half, first_lag, next, is_scaled: false)
   } else {
-    pass.whole_steps(edit running, draws, first_lag, next, i => half.row(i))
+    pass.whole_steps(edit running, half, first_lag, next, is_scaled: true)
   }
 
   uncounted = min(at - 1, draws.size)
+  spec counted = running.repeats
   while at + first_lag < draws.size {
+    invariant running.repeats == counted
+    invariant if next is not none and running.is_finite() { are_finite(draws, 0, at) }
+
     row = half.padded_row(at)
+    proof tally.finite_row(half, at, row)
     running.add(row)
     pass.step(half.padded_row(at - 1), row, ahead => half.padded_row(at + first_lag + ahead))
     at += lanes
@@ -69,6 +81,8 @@ inline fn add_half(edit sums: Sums, half: Centered, first_lag: Size, next: [F64]
   for i in 0..pairs_per_pass { sums[i] = rows.sum(sums[i], pass.sums[i]) }
   if next is none { return Tally {} }
   (head, tail) = (draws.first_items(lanes), draws[uncounted..])
+  proof counts.repeats_of_slice(draws, 0, head.size)
+  proof counts.repeats_of_slice(draws, uncounted, draws.size)
   running.finish(counts.count(head).repeats + counts.count(tail).repeats)
 }
 
@@ -76,21 +90,42 @@ inline fn add_half(edit sums: Sums, half: Centered, first_lag: Size, next: [F64]
 inline fn Pass.whole_steps(
   edit self,
   edit running: Running,
-  draws: [F64],
+  half: Centered,
   first_lag: Size,
   next: [F64]?,
-  row_at: fn(Size) -> Row,
+  is_scaled: Bool,
 ) -> Size {
+  proved require is_scaled or half.scale == 1.0
+  spec is_tallied = next is not none
+  claim result == lanes or lanes < result < half.draws.size
+  claim if is_tallied {
+    running.repeats == old running.repeats + repeats_in(half.draws, lanes - 1, result - 1)
+  }
+
+  claim if is_tallied and running.is_finite() {
+    (old running).is_finite() and are_finite(half.draws, lanes, result)
+  }
+
+  draws = half.draws
   var at: Size = lanes
   while at + first_lag + reach <= draws.size {
+    invariant if is_tallied {
+      running.repeats == old running.repeats + repeats_in(draws, lanes - 1, at - 1)
+    }
+
+    invariant if is_tallied and running.is_finite() {
+      (old running).is_finite() and are_finite(draws, lanes, at)
+    }
+
+    row = half.row(at, is_scaled)
     if next is some(later) {
-      running.add(row_at(at))
+      running.add(row)
       running.add_repeats(draws, at - 1)
       wanted = at + lookahead
       if wanted < draws.size { draws.prefetch(wanted) } else { later.prefetch(wanted - draws.size) }
     }
 
-    @step(row_at(at - 1), row_at(at), ahead => row_at(at + first_lag + ahead))
+    @step(half.row(at - 1, is_scaled), row, ahead => half.row(at + first_lag + ahead, is_scaled))
     at += lanes
   }
 

@@ -46,15 +46,13 @@ pub data Diagnosis {
 }
 
 fn Parameter.diagnose(self, targets: Targets, discard: Size) -> Diagnosis {
+  proved require are_chains(@chains)
   claim describes(result, self, targets, discard)
-  tested claim counts_exactly(result, self, discard)
+  claim counts_exactly(result, self, discard)
 
   chains = @chains.map(chain => kept(chain, discard))
   survey = Survey.of_chains(chains)
-  summaries = List.filled_by(chains.size, i => {
-    summary_from(chains[i], survey.reading(2 * i), survey.reading(2 * i + 1))
-  })
-
+  summaries = summaries_from(chains, survey)
   scores: Scores? = if summaries.all(summary => summary.health is :healthy) {
     score(survey, pool_of(summaries))
   } else {
@@ -70,6 +68,18 @@ fn Parameter.diagnose(self, targets: Targets, discard: Size) -> Diagnosis {
   }
 }
 
+fn summaries_from(chains: [[F64]], survey: Survey) -> List<ChainSummary> {
+  proved require survey.is_of(chains)
+  claim result.size == chains.size
+  claim every i, chain in chains {
+    has_exact_counts(result[i], chain) and has_right_health(result[i], chain)
+  }
+
+  List.filled_by(chains.size, i => {
+    summary_from(chains[i], survey.reading(2 * i), survey.reading(2 * i + 1))
+  })
+}
+
 // A chain that's still within its warm-up has no draws to keep.
 fn kept(chain: [F64], discard: Size) -> [F64] {
   claim identical(result, if discard <= chain.size { chain[discard..] } else { [] })
@@ -83,6 +93,8 @@ fn pool_of(summaries: [ChainSummary]) -> Pool {
 }
 
 fn score(take survey: Survey, pool: Pool) -> Scores {
+  proved require are_halves(survey.halves)
+
   Scores {
     rhat: pool.rhat(),
     spread_ratio: pool.spread_ratio(),

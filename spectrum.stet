@@ -10,7 +10,7 @@
 
 import parallel
 import ./butterflies { ComplexRow }
-import ./centered { Centered }
+import ./centered { Centered, are_halves }
 import ./fourier { Transform, min_points }
 import ./jobs { Job }
 import ./rows { Row, lanes }
@@ -48,24 +48,39 @@ fn power_of(halves: [Centered], blocks: [Job], transform: Transform) -> List<Row
 
 // Has blocks of the tally's size, and tallies each half as it loads it.
 pub fn Products.with_tallies(halves: [Centered]) -> (Products, List<Tally>) {
+  proved require are_halves(halves)
+  claim tally.cover_halves(result.1, halves)
+
   length = halves[0].draws.size
   count = length.ceil_div(block)
   transform = Transform.new(block)
   blocks = jobs.list(halves.size / 2, count, block)
-  parts =
-    parallel.map(jobs.in_parts(blocks, block), part => power_and_tallies(halves, part, transform))
+  runs = jobs.in_parts(blocks, block)
+  parts = parallel.map(runs, run => power_and_tallies(halves, run, transform))
 
   var powers = List<List<Row>>(), of_blocks = List<(Tally, Tally)>()
-  for (power, found) in take parts {
+  for i, (power, found) in take parts {
+    invariant cover_blocks(of_blocks, halves, runs[..i].flat_map(run => run))
+
     powers.push(power)
     of_blocks.extend(found)
   }
 
+  prove cover_blocks(of_blocks, halves, blocks)
   var tallies = List<Tally>()
-  for i, half in halves {
-    of_chain = of_blocks[i / 2 * count..][..count]
-    of_half = of_chain.map(both => if i % 2 == 0 { both.0 } else { both.1 })
-    tallies.push(tally.total(of_half, proof_only(half.draws)))
+  for chain in 0..halves.size / 2 {
+    invariant tally.cover_halves(tallies, halves[..2 * chain])
+
+    (first, second) = (halves[2 * chain].draws, halves[2 * chain + 1].draws)
+    of_chain = of_blocks[chain * count..][..count]
+    prove every i in 0..count {
+      blocks[chain * count + i].source == chain and blocks[chain * count + i].start == i * block
+    }
+
+    prove every i, both in of_chain { both.0.covers(first, i * block, (i + 1) * block) }
+    prove every i, both in of_chain { both.1.covers(second, i * block, (i + 1) * block) }
+    tallies.push(tally.total(of_chain.map(both => both.0), proof_only(first)))
+    tallies.push(tally.total(of_chain.map(both => both.1), proof_only(second)))
   }
 
   (Products.from_power(powers, transform, length), tallies)
@@ -77,9 +92,14 @@ fn power_and_tallies(
   blocks: [Job],
   transform: Transform,
 ) -> (List<Row>, List<(Tally, Tally)>) {
+  proved require are_halves(halves), are_within(blocks, halves)
+  claim cover_blocks(result.1, halves, blocks)
+
   var data = List.filled(block / lanes, ComplexRow {}), power = List.filled(data.size, rows.zeros)
   var tallies = List<(Tally, Tally)>()
-  for job in blocks {
+  for done, job in blocks {
+    invariant cover_blocks(tallies, halves, blocks[..done])
+
     (first, second) = (halves[2 * job.source], halves[2 * job.source + 1])
     if tally.is_whole_block(first, job.start) {
       tallies.push(load_and_tally(first, second, job.start, edit data))
@@ -92,6 +112,21 @@ fn power_and_tallies(
   }
 
   (power, tallies)
+}
+
+// Each job starts within a chain's halves.
+spec fn are_within(blocks: [Job], halves: [Centered]) -> Bool {
+  every job in blocks {
+    2 * job.source + 1 < halves.size and job.start < halves[0].draws.size
+  }
+}
+
+spec fn cover_blocks(tallies: [(Tally, Tally)], halves: [Centered], blocks: [Job]) -> Bool {
+  tallies.size == blocks.size and every i, job in blocks {
+    2 * job.source + 1 < halves.size
+      and tallies[i].0.covers(halves[2 * job.source].draws, job.start, job.start + block)
+      and tallies[i].1.covers(halves[2 * job.source + 1].draws, job.start, job.start + block)
+  }
 }
 
 fn Products.from_power(parts: [List<Row>], transform: Transform, length: Size) -> Products {
@@ -177,9 +212,14 @@ simd fn load_and_tally(
 ) -> (Tally, Tally) {
   require start + block < first.draws.size, start + block < second.draws.size
   require data.size == block / lanes
+  claim result.0.covers(first.draws, start, start + block)
+  claim result.1.covers(second.draws, start, start + block)
 
   var of_first = Running.new(), of_second = Running.new()
   for row in 0..stream_rows {
+    invariant of_first.covers_streams(first.draws, start, row)
+    invariant of_second.covers_streams(second.draws, start, row)
+
     re = of_first.add_streams(first, start, row)
     im = of_second.add_streams(second, start, row)
     var points = [ComplexRow {}; streams]
@@ -191,6 +231,8 @@ simd fn load_and_tally(
     for stream in 0..streams { data[stream * stream_rows + row] = points[stream] }
   }
 
+  proof tally.streams_fill_block(of_first, first.draws, start)
+  proof tally.streams_fill_block(of_second, second.draws, start)
   (of_first.finish(), of_second.finish())
 }
 

@@ -1,8 +1,8 @@
 // The first pass over a parameter's draws, and usually the only one that waits for memory. It
 // tallies each half, and makes a start on the lagged products, in case the chains are healthy.
 
-import ./centered { Centered }
-import ./halves { half_of }
+import ./centered { Centered, are_halves }
+import ./halves { are_chains, first_half, half_of, second_half }
 import ./lagged { Pairs }
 import ./spectrum { Products }
 import ./tally { Reading, Tally }
@@ -14,6 +14,9 @@ pub type Start = pairs(Pairs) | spectrum(Products)
 pub data Survey { halves: List<Centered>, tallies: List<Tally>, start: Start }
 
 pub fn Survey.of_chains(chains: [[F64]]) -> Survey {
+  proved require are_chains(chains)
+  claim result.is_of(chains) and are_halves(result.halves)
+
   // The guesses would otherwise wait for memory one after another.
   for chain in chains {
     for at in [0, chain.size / 2 - 1, chain.size - 1] { chain.prefetch(at) }
@@ -23,6 +26,9 @@ pub fn Survey.of_chains(chains: [[F64]]) -> Survey {
 }
 
 pub fn Survey.new(take halves: List<Centered>) -> Survey {
+  proved require are_halves(halves)
+  claim identical(result.halves, halves) and tally.cover_halves(result.tallies, halves)
+
   if tally.is_long(halves[0].draws.size) {
     (products, tallies) = Products.with_tallies(halves)
     Survey { halves, tallies, start: :spectrum(products) }
@@ -33,3 +39,12 @@ pub fn Survey.new(take halves: List<Centered>) -> Survey {
 }
 
 pub fn Survey.reading(self, half: Size) -> Reading? { @tallies[half].reading(@halves[half]) }
+
+pub spec fn Survey.is_of(self, chains: [[F64]]) -> Bool {
+  @halves.size == 2 * chains.size
+    and tally.cover_halves(@tallies, @halves)
+    and every i, chain in chains {
+      identical(@halves[2 * i].draws, first_half(chain))
+        and identical(@halves[2 * i + 1].draws, second_half(chain))
+    }
+}

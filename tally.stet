@@ -2,6 +2,8 @@
 // for lagged products can make that pass as they go. If the guess was poor, or a draw isn't finite,
 // the totals show it, and counts.stet and moments.stet do the job in several passes.
 
+part proofs/tally
+
 import parallel
 import ./centered { Centered }
 import ./counts { repeats_in }
@@ -32,6 +34,8 @@ const max_squares = F64(1).ldexp(800)
 
 // Centers a half on its last draw, which is the furthest from where the chain started.
 pub fn guess(draws: [F64]) -> Centered {
+  claim identical(result.draws, draws)
+
   last = draws.last() else 0.0
   scale = moments.scale_for(rough_exponent(last))
   Centered { draws, scale, center: last * scale }
@@ -48,6 +52,12 @@ pub data Tally { sum: F64 = 0.0, squares: F64 = 0.0, repeats: Size = 0 }
 pub spec fn Tally.covers(self, draws: [F64], from: Int, to: Int) -> Bool {
   @repeats == repeats_in(draws, from, to)
     and if @sum.is_finite() { are_finite(draws, from, to) } else { true }
+}
+
+// Each half has a tally that covers all its draws.
+pub spec fn cover_halves(tallies: [Tally], halves: [Centered]) -> Bool {
+  tallies.size == halves.size
+    and every i, half in halves { tallies[i].covers(half.draws, 0, half.draws.size) }
 }
 
 pub spec fn are_finite(draws: [F64], from: Int, to: Int) -> Bool {
@@ -230,6 +240,7 @@ simd fn of_block(half: Centered, start: Size) -> Tally {
     _ = running.add_streams(half, start, row)
   }
 
+  proof streams_fill_block(running, half.draws, start)
   running.finish()
 }
 

@@ -17,6 +17,7 @@ fn helpful_discard(
   length: Size,
 ) -> Size? {
   require diagnoses.size == parameters.size
+  proved require is_one_run(parameters)
   claim if result is some(total) { is_fair_discard(parameters, targets, discard, length, total) }
 
   // The parameters that are likeliest to rule a cut out are tried first.
@@ -36,6 +37,7 @@ fn helpful_discard(
 
 // The first parameter usually rules a cut out, so the others only go to the cores if it doesn't.
 fn all_would_meet(parameters: [Parameter], order: [Int], targets: Targets, discard: Size) -> Bool {
+  proved require is_one_run(parameters)
   claim if result {
     every i, parameter in parameters {
       if order.has(i) { parameter.agrees(targets, discard) }
@@ -62,6 +64,7 @@ fn trusted_size(diagnoses: [Diagnosis], targets: Targets) -> F64 {
 }
 
 fn Parameter.would_meet(self, targets: Targets, discard: Size) -> Bool {
+  proved require are_chains(@chains)
   claim if result { @agrees(targets, discard) }
 
   @agrees(targets, discard) and @diagnose(targets, discard).verdict is :ready
