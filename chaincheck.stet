@@ -11,7 +11,7 @@ import ./effective_size
 import ./halves { Pool, are_chains, first_half, second_half }
 import ./moments { Moments }
 import ./survey { Survey }
-import ./tally { Reading }
+import ./tally { Reading, is_reading_of }
 
 pub type Advice =
   // Every watched parameter meets every target.
@@ -59,17 +59,12 @@ pub fn diagnose(parameters: [Parameter], targets: Targets = Targets {}, discard:
   }
 
   claim if succeeds {
-    every i, parameter in parameters { counts_exactly(result.parameters[i], parameter, discard) }
-  }
-
-  claim if succeeds {
     (result.advice is :stop) == every i, parameter in parameters {
       if parameter.is_watched { meets(result.parameters[i].scores, targets) }
     }
   }
 
   // The harm: a run never ends on a watched chain that is frozen or has a nonfinite draw.
-  claim if succeeds and result.advice is :stop { are_watched_moving(parameters, discard) }
   claim if succeeds and result.advice is :stop { are_watched_sound(parameters, discard) }
 
   claim if succeeds and result.advice is :discard(total) {

@@ -34,9 +34,8 @@ pub data ChainSummary {
 }
 
 pub fn summarize(chain: [F64]) -> ChainSummary {
-  claim has_exact_counts(result, chain)
+  claim is_summary_of(result, chain)
   claim (result.health is :healthy) == is_sound(chain)
-  claim has_right_health(result, chain)
 
   // The harm: however the halves are cut, a chain that never moved isn't healthy.
   claim if every draw in chain { draw == chain[0] } { result.health is not :healthy }
@@ -46,11 +45,8 @@ pub fn summarize(chain: [F64]) -> ChainSummary {
 
 // A half that has no reading is read again, the slow way.
 fn summary_from(chain: [F64], first: Reading?, second: Reading?) -> ChainSummary {
-  claim has_right_health(result, chain)
-  claim if tally.is_reading_of(first, first_half(chain))
-      and tally.is_reading_of(second, second_half(chain)) {
-    has_exact_counts(result, chain)
-  }
+  proved require is_reading_of(first, first_half(chain)), is_reading_of(second, second_half(chain))
+  claim is_summary_of(result, chain)
 
   proof counts.repeats_of_slice(chain, 0, chain.size / 2)
   proof counts.repeats_of_slice(chain, chain.size - chain.size / 2, chain.size)
@@ -97,16 +93,22 @@ fn measure_half(draws: [F64], reading: Reading?) -> Half {
   Half { mean: measured.mean(), variance: measured.variance(), measured }
 }
 
+spec fn is_summary_of(summary: ChainSummary, chain: [F64]) -> Bool {
+  has_exact_counts(summary, chain)
+    and summary.health == health_of(chain)
+    and summary.halves.size == if summary.health is :frozen | :healthy { 2 } else { 0 }
+}
+
 spec fn has_exact_counts(summary: ChainSummary, chain: [F64]) -> Bool {
   summary.draws == chain.size
     and summary.repeats == counts.plain_repeats(chain, chain.size)
     and summary.nonfinite == chain.count(draw => not draw.is_finite())
 }
 
-// This takes the summary's word for the number of nonfinite draws.
-spec fn has_right_health(summary: ChainSummary, chain: [F64]) -> Bool {
-  summary.draws == chain.size
-    and (summary.health is :healthy) == (summary.nonfinite == 0 and is_moving(chain))
+spec fn health_of(chain: [F64]) -> Health {
+  if any draw in chain { not draw.is_finite() } { return :nonfinite }
+  if chain.size < 4 { return :too_short }
+  if is_moving(chain) { :healthy } else { :frozen }
 }
 
 spec fn is_sound(chain: [F64]) -> Bool {

@@ -48,7 +48,6 @@ pub data Diagnosis {
 fn Parameter.diagnose(self, targets: Targets, discard: Size) -> Diagnosis {
   proved require are_chains(@chains)
   claim describes(result, self, targets, discard)
-  claim counts_exactly(result, self, discard)
 
   chains = @chains.map(chain => kept(chain, discard))
   survey = Survey.of_chains(chains)
@@ -71,9 +70,7 @@ fn Parameter.diagnose(self, targets: Targets, discard: Size) -> Diagnosis {
 fn summaries_from(chains: [[F64]], survey: Survey) -> List<ChainSummary> {
   proved require survey.is_of(chains)
   claim result.size == chains.size
-  claim every i, chain in chains {
-    has_exact_counts(result[i], chain) and has_right_health(result[i], chain)
-  }
+  claim every i, chain in chains { is_summary_of(result[i], chain) }
 
   List.filled_by(chains.size, i => {
     summary_from(chains[i], survey.reading(2 * i), survey.reading(2 * i + 1))
@@ -113,10 +110,15 @@ fn Targets.are_agreed(self, rhat: F64, spread_ratio: F64) -> Bool {
   rhat <= @max_rhat and spread_ratio <= @max_spread_ratio
 }
 
-spec fn meets(scores: Scores?, targets: Targets) -> Bool {
+spec fn agree(scores: Scores?, targets: Targets) -> Bool {
   scores is some(found)
     and found.rhat <= targets.max_rhat
     and found.spread_ratio <= targets.max_spread_ratio
+}
+
+spec fn meets(scores: Scores?, targets: Targets) -> Bool {
+  agree(scores, targets)
+    and scores is some(found)
     and found.effective_size >= targets.min_effective_size
 }
 
@@ -126,35 +128,31 @@ spec fn describes(
   targets: Targets,
   discard: Size,
 ) -> Bool {
-  diagnosis.is_watched == parameter.is_watched
-    and (diagnosis.verdict is :ready) == meets(diagnosis.scores, targets)
-    and (diagnosis.scores is not none)
-      == diagnosis.chains.all(summary => summary.health is :healthy)
+  diagnosis.name == parameter.name
+    and diagnosis.is_watched == parameter.is_watched
+    and has_right_verdict(diagnosis, targets)
+    and (diagnosis.scores is not none) == parameter.is_sound(discard)
     and diagnosis.chains.size == parameter.chains.size
     and every i, chain in parameter.chains {
-      has_right_health(diagnosis.chains[i], kept(chain, discard))
+      is_summary_of(diagnosis.chains[i], kept(chain, discard))
     }
 }
 
-spec fn counts_exactly(diagnosis: Diagnosis, parameter: Parameter, discard: Size) -> Bool {
-  every i, chain in parameter.chains {
-    has_exact_counts(diagnosis.chains[i], kept(chain, discard))
-      and (diagnosis.chains[i].health is :healthy) == is_sound(kept(chain, discard))
+spec fn has_right_verdict(diagnosis: Diagnosis, targets: Targets) -> Bool {
+  match diagnosis.verdict {
+    :unhealthy => diagnosis.scores is none
+    :disagrees => diagnosis.scores is not none and not agree(diagnosis.scores, targets)
+    :needs_draws => agree(diagnosis.scores, targets) and not meets(diagnosis.scores, targets)
+    :ready => meets(diagnosis.scores, targets)
   }
 }
 
-spec fn are_watched_moving(parameters: [Parameter], discard: Size) -> Bool {
-  every parameter in parameters {
-    if parameter.is_watched {
-      every chain in parameter.chains { is_moving(kept(chain, discard)) }
-    }
-  }
+spec fn Parameter.is_sound(self, discard: Size) -> Bool {
+  every chain in @chains { is_sound(kept(chain, discard)) }
 }
 
 spec fn are_watched_sound(parameters: [Parameter], discard: Size) -> Bool {
   every parameter in parameters {
-    if parameter.is_watched {
-      every chain in parameter.chains { is_sound(kept(chain, discard)) }
-    }
+    if parameter.is_watched { parameter.is_sound(discard) }
   }
 }

@@ -72,13 +72,7 @@ fn Parameter.would_meet(self, targets: Targets, discard: Size) -> Bool {
 
 // This needs no lagged products, so it costs far less than a diagnosis.
 fn Parameter.agrees(self, targets: Targets, discard: Size) -> Bool {
-  claim if result {
-    every chain in @chains { is_moving(kept(chain, discard)) }
-  }
-
-  claim if result {
-    every chain in @chains { is_sound(kept(chain, discard)) }
-  }
+  claim if result { @is_sound(discard) }
 
   summaries = @chains.map(chain => summarize(kept(chain, discard)))
   if not summaries.all(summary => summary.health is :healthy) { return false }
@@ -95,8 +89,7 @@ spec fn is_fair_discard(
 ) -> Bool {
   discard < total and 2 * (total - discard) <= length - discard and every parameter in parameters {
     if parameter.is_watched {
-      parameter.agrees(targets, total)
-        and every chain in parameter.chains { is_moving(kept(chain, total)) }
+      parameter.agrees(targets, total) and parameter.is_sound(total)
     }
   }
 }
