@@ -68,10 +68,20 @@ pub fn diagnose(parameters: [Parameter], targets: Targets = Targets {}, discard:
   claim if succeeds and result.advice is :stop { are_watched_sound(parameters, discard) }
 
   claim if succeeds and result.advice is :discard(total) {
-    is_fair_discard(parameters, targets, discard, parameters[0].chains[0].size, total)
+    is_fair_discard(discard, parameters[0].chains[0].size, total)
+      and are_watched_sound(parameters, total)
   }
 
-  claim if succeeds and result.advice is :discard(total) { are_watched_sound(parameters, total) }
+  // With these two, proved.stet shows that the report after a discard meets the agreement targets.
+  claim if succeeds {
+    every i, parameter in parameters { parameter.has_scores(discard, result.parameters[i].scores) }
+  }
+
+  claim if succeeds and result.advice is :discard(total) {
+    every parameter in parameters {
+      if parameter.is_watched { parameter.agrees(targets, total) }
+    }
+  }
 
   length = chain_length(parameters)
   diagnoses = parallel.map(parameters, parameter => parameter.diagnose(targets, discard))

@@ -45,9 +45,29 @@ pub data Diagnosis {
   chains: List<ChainSummary>,
 }
 
+// What the draws show, whatever the targets are.
+data Findings { scores: Scores?, chains: List<ChainSummary> }
+
 fn Parameter.diagnose(self, targets: Targets, discard: Size) -> Diagnosis {
   proved require are_chains(@chains)
   claim describes(result, self, targets, discard)
+  claim @has_scores(discard, result.scores)
+
+  Findings { scores, chains } = @examine(discard)
+  Diagnosis {
+    name: @name,
+    is_watched: @is_watched,
+    verdict: judge(scores, targets),
+    scores,
+    chains,
+  }
+}
+
+fn Parameter.examine(self, discard: Size) -> Findings {
+  proved require are_chains(@chains)
+  claim (result.scores is not none) == @is_sound(discard)
+  claim result.chains.size == @chains.size
+  claim every i, chain in @chains { is_summary_of(result.chains[i], kept(chain, discard)) }
 
   chains = @chains.map(chain => kept(chain, discard))
   survey = Survey.of_chains(chains)
@@ -58,13 +78,7 @@ fn Parameter.diagnose(self, targets: Targets, discard: Size) -> Diagnosis {
     none
   }
 
-  Diagnosis {
-    name: @name,
-    is_watched: @is_watched,
-    verdict: judge(scores, targets),
-    scores,
-    chains: summaries,
-  }
+  Findings { scores, chains: summaries }
 }
 
 fn summaries_from(chains: [[F64]], survey: Survey) -> List<ChainSummary> {
@@ -144,6 +158,23 @@ spec fn has_right_verdict(diagnosis: Diagnosis, targets: Targets) -> Bool {
     :disagrees => diagnosis.scores is not none and not agree(diagnosis.scores, targets)
     :needs_draws => agree(diagnosis.scores, targets) and not meets(diagnosis.scores, targets)
     :ready => meets(diagnosis.scores, targets)
+  }
+}
+
+// These are the scores of its draws without the first `discard`.
+spec fn Parameter.has_scores(self, discard: Size, scores: Scores?) -> Bool {
+  opaque
+
+  are_chains(@chains)
+    and @examine(discard) returns _
+    and identical(@examine(discard).scores, scores)
+}
+
+// Without the first `discard` draws, its chains are sound and its scores meet the agreement
+// targets.
+spec fn Parameter.agrees(self, targets: Targets, discard: Size) -> Bool {
+  @is_sound(discard) and every scores: Scores? {
+    if @has_scores(discard, scores) { agree(scores, targets) }
   }
 }
 

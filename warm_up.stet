@@ -18,25 +18,38 @@ fn helpful_discard(
 ) -> Size? {
   require diagnoses.size == parameters.size
   proved require is_one_run(parameters)
-  claim if result is some(total) { is_fair_discard(parameters, targets, discard, length, total) }
+  claim if result is some(total) { is_fair_discard(discard, length, total) }
+  claim if result is some(total) {
+    every parameter in parameters {
+      if parameter.is_watched { parameter.agrees(targets, total) }
+    }
+  }
 
   // The parameters that are likeliest to rule a cut out are tried first.
   order = List
     .filled_by(parameters.size, i => i)
     .filter(i => parameters[i].is_watched)
     .sorted_by(i => (diagnoses[i].verdict is :ready, diagnoses[i].scores?.effective_size else 0.0))
-  better = Targets { ..targets, min_effective_size: min_gain * trusted_size(diagnoses, targets) }
+  min_size = min_gain * trusted_size(diagnoses, targets)
 
   for tenths in 1..=5 {
     total = discard + (length - discard) * tenths / 10
-    if total > discard and all_would_meet(parameters, order, better, total) { return total }
+    if total > discard and all_would_meet(parameters, order, targets, min_size, total) {
+      return total
+    }
   }
 
   none
 }
 
 // The first parameter usually rules a cut out, so the others only go to the cores if it doesn't.
-fn all_would_meet(parameters: [Parameter], order: [Int], targets: Targets, discard: Size) -> Bool {
+fn all_would_meet(
+  parameters: [Parameter],
+  order: [Int],
+  targets: Targets,
+  min_size: F64,
+  discard: Size,
+) -> Bool {
   proved require is_one_run(parameters)
   claim if result {
     every i, parameter in parameters {
@@ -45,8 +58,11 @@ fn all_would_meet(parameters: [Parameter], order: [Int], targets: Targets, disca
   }
 
   first = order.first() else return true
-  parameters[first].would_meet(targets, discard)
-    and parallel.find_where(order[1..], i => not parameters[i].would_meet(targets, discard)) is none
+  parameters[first].would_meet(targets, min_size, discard)
+    and parallel.find_where(
+      order[1..],
+      i => not parameters[i].would_meet(targets, min_size, discard),
+    ) is none
 }
 
 // The smallest watched size. It's 0 if a chain is unhealthy or the spreads differ, since a few wild
@@ -63,33 +79,25 @@ fn trusted_size(diagnoses: [Diagnosis], targets: Targets) -> F64 {
   smallest
 }
 
-fn Parameter.would_meet(self, targets: Targets, discard: Size) -> Bool {
+// Whether the report without these draws would have chains that agree, and are worth this many.
+fn Parameter.would_meet(self, targets: Targets, min_size: F64, discard: Size) -> Bool {
   proved require are_chains(@chains)
   claim if result { @agrees(targets, discard) }
 
-  @agrees(targets, discard) and @diagnose(targets, discard).verdict is :ready
+  if not @seems_to_agree(targets, discard) { return false }
+  found = @examine(discard).scores else return false
+  targets.are_agreed(found.rhat, found.spread_ratio) and found.effective_size >= min_size
 }
 
-// This needs no lagged products, so it costs far less than a diagnosis.
-fn Parameter.agrees(self, targets: Targets, discard: Size) -> Bool {
-  claim if result { @is_sound(discard) }
-
+// This needs no lagged products, so it rules out most cuts for far less than a diagnosis costs.
+fn Parameter.seems_to_agree(self, targets: Targets, discard: Size) -> Bool {
   summaries = @chains.map(chain => summarize(kept(chain, discard)))
   if not summaries.all(summary => summary.health is :healthy) { return false }
   pool = pool_of(summaries)
   targets.are_agreed(pool.rhat(), pool.spread_ratio())
 }
 
-spec fn is_fair_discard(
-  parameters: [Parameter],
-  targets: Targets,
-  discard: Size,
-  length: Size,
-  total: Size,
-) -> Bool {
-  discard < total and 2 * (total - discard) <= length - discard and every parameter in parameters {
-    if parameter.is_watched {
-      parameter.agrees(targets, total) and parameter.is_sound(total)
-    }
-  }
+// It drops at least one more draw, and at most half of those that are kept.
+spec fn is_fair_discard(discard: Size, length: Size, total: Size) -> Bool {
+  discard < total and 2 * (total - discard) <= length - discard
 }
