@@ -4,6 +4,8 @@
 // It splits the data into ever smaller blocks. Block n's halves are blocks 2n and 2n + 1, and each
 // block needs just one root of unity, which depends only on its number.
 
+must not panic
+
 import ./butterflies { Complex, ComplexRow, Eight, Roots, eighth_turn }
 import ./rows { Row, lanes }
 
@@ -13,16 +15,19 @@ const leaf_rows = 8
 // After the top split, each eighth has to hold a leaf.
 pub const min_points = 8 * leaf_rows * lanes
 
+pub type Points = Size where it >= min_points and it.is_power_of_two()
+
 pub type Transform {
-  pub readonly points: Size,
+  pub readonly points: Points,
   // Block n's root.
   roots: List<Complex>,
   // Block 32n's root, for leaf n.
   leaf_roots: List<Complex>,
 }
+  claim @leaf_roots.size * leaf_rows * lanes == @points and @roots.size == 4 * @leaf_roots.size
 
-pub fn Transform.new(points: Size) -> Transform {
-  require points >= min_points, points.is_power_of_two()
+pub fn Transform.new(points: Points) -> Transform {
+  claim result.points == points
 
   leaves = points / lanes / leaf_rows
   Transform { points, roots: roots_of(4 * leaves, 1), leaf_roots: roots_of(leaves, 32) }
@@ -30,8 +35,14 @@ pub fn Transform.new(points: Size) -> Transform {
 
 // The roots of blocks 0, step, 2 * step and so on. Each bit of a block's number adds its own angle.
 fn roots_of(count: Size, step: Size) -> List<Complex> {
+  require count.is_power_of_two(), step <= 32
+  claim result.size == count
+
   var roots = List.filled(count, Complex { re: 1.0, im: 0.0 }), known = 1
   while known < count {
+    invariant known.is_power_of_two() and roots.size == count
+
+    prove 2 * known <= count
     turn = Complex.root(1.0 / F64(4 * step * known))
     for i in 0..known { roots[known + i] = roots[i].times(turn) }
     known *= 2
@@ -44,6 +55,8 @@ fn roots_of(count: Size, step: Size) -> List<Complex> {
 const lane_roots = in_lanes(roots_of(lanes, 4))
 
 fn in_lanes(points: [Complex]) -> ComplexRow {
+  require points.size == lanes
+
   var row = ComplexRow {}
   for k in 0..lanes { (row.re[k], row.im[k]) = (points[k].re, points[k].im) }
   row
@@ -70,25 +83,33 @@ inline fn Transform.roots_within(self, leaf: Size) -> Roots {
 pub fn Transform.add_power(self, edit data: [ComplexRow], edit power: [Row]) {
   require data.size * lanes == @points, power.size == data.size
 
-  @descend_eighths(edit data, 0, (leaves, first) => {
-    @add_leaves_power(leaves, first, edit power[first * leaf_rows..][..leaves.size])
-  })
+  @descend_eighths(edit data, 0, edit power, plus_power)
 }
 
 // The same, but it adds each frequency's square.
 pub fn Transform.add_squares(self, edit data: [ComplexRow], edit squares: [ComplexRow]) {
   require data.size * lanes == @points, squares.size == data.size
 
-  @descend_eighths(edit data, 0, (leaves, first) => {
-    @add_leaves_squares(leaves, first, edit squares[first * leaf_rows..][..leaves.size])
-  })
+  @descend_eighths(edit data, 0, edit squares, plus_square)
 }
 
-// Splits a block down to its leaves, and passes them to `finish` a few at a time, with the number
-// of the first. It goes depth first, so that once a block fits in a cache, all its levels are done
-// there.
-fn Transform.descend(self, edit block: [ComplexRow], number: Size, finish: fn([ComplexRow], Size)) {
-  decreases 2 * block.size + 1
+// The block with this number, among those of this many rows, is within the data.
+spec fn Transform.has_block(self, number: Int, size: Int) -> Bool {
+  size >= leaf_rows and (number + 1) * size * lanes <= @points
+}
+
+// Splits a block down to its leaves, and adds their frequencies to the block's `totals`. It goes
+// depth first, so that once a block fits in a cache, all its levels are done there.
+fn Transform.descend<T: Plain>(
+  self,
+  edit block: [ComplexRow],
+  number: Size,
+  edit totals: [T],
+  plus: fn(T, ComplexRow) -> T,
+) {
+  require totals.size == block.size
+  proved require @has_block(number, block.size)
+  decreases 2 * block.size.bit_width() + 1
 
   leaves = block.size / leaf_rows
   match leaves {
@@ -99,29 +120,34 @@ fn Transform.descend(self, edit block: [ComplexRow], number: Size, finish: fn([C
   }
 
   if leaves <= 8 {
-    finish(block, number * leaves)
+    @add_leaves(block, number * leaves, edit totals, plus)
   } else {
     // allow(deep-input): each level has an eighth as many rows.
-    @descend_eighths(edit block, number, finish)
+    @descend_eighths(edit block, number, edit totals, plus)
   }
 }
 
-fn Transform.descend_eighths(
+fn Transform.descend_eighths<T: Plain>(
   self,
   edit block: [ComplexRow],
   number: Size,
-  finish: fn([ComplexRow], Size),
+  edit totals: [T],
+  plus: fn(T, ComplexRow) -> T,
 ) {
-  require block.size >= 8 * leaf_rows
-  decreases 2 * block.size
+  require block.size >= 8 * leaf_rows, totals.size == block.size
+  proved require @has_block(number, block.size)
+  decreases 2 * block.size.bit_width()
 
   size = block.size / 8
   for i in 0..8 {
-    @descend(edit block[i * size..(i + 1) * size], 8 * number + i, finish)
+    (from, to) = (i * size, (i + 1) * size)
+    @descend(edit block[from..to], 8 * number + i, edit totals[from..to], plus)
   }
 }
 
 simd fn Transform.split<ways>(self, edit block: [ComplexRow], number: Size) {
+  proved require number < @leaf_roots.size
+
   roots = @roots_for(number)
   size = block.size / ways
   for at in 0..size {
@@ -143,46 +169,36 @@ inline fn Transform.frequencies(self, leaf: [ComplexRow], number: Size) -> Eight
   points
 }
 
-simd fn Transform.add_leaves_power(self, leaves: [ComplexRow], first: Size, edit power: [Row]) {
-  require power.size == leaves.size
-
-  for leaf in 0..leaves.size / leaf_rows {
-    at = leaf * leaf_rows
-    points = @frequencies(leaves[at..at + leaf_rows], first + leaf)
-    for i in 0..8 {
-      var sum = copy power[at + i]
-      for k in 0..lanes {
-        (re, im) = (points[i].re[k], points[i].im[k])
-        sum[k] = re.mul_add(re, im.mul_add(im, sum[k]))
-      }
-
-      power[at + i] = sum
-    }
-  }
-}
-
-simd fn Transform.add_leaves_squares(
+simd fn Transform.add_leaves<T: Plain>(
   self,
   leaves: [ComplexRow],
   first: Size,
-  edit squares: [ComplexRow],
+  edit totals: [T],
+  plus: fn(T, ComplexRow) -> T,
 ) {
-  require squares.size == leaves.size
+  require totals.size == leaves.size
+  proved require first + leaves.size / leaf_rows <= @leaf_roots.size
 
   for leaf in 0..leaves.size / leaf_rows {
     at = leaf * leaf_rows
     points = @frequencies(leaves[at..at + leaf_rows], first + leaf)
-    for i in 0..8 {
-      var sum = ComplexRow {}
-      for k in 0..lanes {
-        (re, im) = (points[i].re[k], points[i].im[k])
-        sum.re[k] = re.mul_add(re, (-im).mul_add(im, squares[at + i].re[k]))
-        sum.im[k] = (re + re).mul_add(im, squares[at + i].im[k])
-      }
-
-      squares[at + i] = sum
-    }
+    for i in 0..8 { totals[at + i] = plus(totals[at + i], points[i]) }
   }
+}
+
+inline fn plus_power(total: Row, points: ComplexRow) -> Row {
+  rows.mul_add(points.re, points.re, rows.mul_add(points.im, points.im, total))
+}
+
+inline fn plus_square(total: ComplexRow, points: ComplexRow) -> ComplexRow {
+  var sum = ComplexRow {}
+  for k in 0..lanes {
+    (re, im) = (points.re[k], points.im[k])
+    sum.re[k] = re.mul_add(re, (-im).mul_add(im, total.re[k]))
+    sum.im[k] = (re + re).mul_add(im, total.im[k])
+  }
+
+  sum
 }
 
 // Turns frequencies back into points, multiplied by the number of them.
@@ -193,7 +209,8 @@ pub fn Transform.invert(self, edit data: [ComplexRow]) {
 }
 
 fn Transform.ascend(self, edit block: [ComplexRow], number: Size) {
-  decreases block.size
+  proved require @has_block(number, block.size)
+  decreases block.size.bit_width()
 
   leaves = block.size / leaf_rows
   if leaves <= 8 {
@@ -215,6 +232,8 @@ fn Transform.ascend(self, edit block: [ComplexRow], number: Size) {
 }
 
 simd fn Transform.join<ways>(self, edit block: [ComplexRow], number: Size) {
+  proved require number < @leaf_roots.size
+
   roots = @roots_for(number)
   size = block.size / ways
   for at in 0..size {
@@ -226,6 +245,8 @@ simd fn Transform.join<ways>(self, edit block: [ComplexRow], number: Size) {
 }
 
 simd fn Transform.join_leaves(self, edit leaves: [ComplexRow], first: Size) {
+  proved require first + leaves.size / leaf_rows <= @leaf_roots.size
+
   for leaf in 0..leaves.size / leaf_rows {
     at = leaf * leaf_rows
     var points = [ComplexRow {}; 8]
