@@ -2,10 +2,13 @@
 
 pub module
 
+must not panic
+must terminate
+must be proved
+
 part chains, parameters, warm_up
 
 import parallel
-import ./centered { are_halves }
 import ./counts { Counts }
 import ./effective_size
 import ./halves { Pool, are_chains, first_half, second_half }

@@ -89,6 +89,8 @@ fn summary_from(chain: [F64], first: Reading?, second: Reading?) -> ChainSummary
 fn is_frozen(draws: [F64]) -> Bool { draws.all(draw => draw == draws[0]) }
 
 fn measure_half(draws: [F64], reading: Reading?) -> Half {
+  require draws.size >= 2
+
   measured = reading?.moments else moments.measure(draws)
   Half { mean: measured.mean(), variance: measured.variance(), measured }
 }

@@ -38,6 +38,8 @@ pub spec fn plain_repeats(draws: [F64], end: Int) -> Int {
 
 // How many of the draws in from..to the next one repeats. The range may run past the last draw.
 pub spec fn repeats_in(draws: [F64], from: Int, to: Int) -> Int {
+  claim result <= draws.size
+
   plain_repeats(draws, min(to + 1, draws.size)) - plain_repeats(draws, min(from + 1, draws.size))
 }
 

@@ -4,6 +4,7 @@
 // their ranks. It adds up correlations in pairs of lags, by Geyer's initial monotone sequence.
 
 import ./centered { Centered, are_halves }
+import ./fourier { min_points }
 import ./halves { Pool }
 import ./lagged { Pairs, lags_per_pass }
 import ./shifts { Shifts }
@@ -23,7 +24,7 @@ const apart = 0.05
 
 pub fn estimate(take survey: Survey, pool: Pool) -> F64 {
   require pool.halves.size == survey.halves.size
-  proved require are_halves(survey.halves)
+  proved require survey.fits(pool.half_length), pool.half_length > 0
 
   draws = F64(pool.halves.size) * F64(pool.half_length)
 
@@ -33,7 +34,8 @@ pub fn estimate(take survey: Survey, pool: Pool) -> F64 {
 
 // A survey's products are of use only if its guesses were good, and the pool has kept them.
 fn in_terms_of(pool: Pool, take survey: Survey) -> Survey {
-  proved require are_halves(survey.halves), pool.halves.size == survey.halves.size
+  proved require survey.fits(pool.half_length), pool.halves.size == survey.halves.size
+  claim result.fits(pool.half_length) and result.halves.size == pool.halves.size
 
   scale = pool.halves[0].scale()
   for i, half in survey.halves {
@@ -50,12 +52,17 @@ fn in_terms_of(pool: Pool, take survey: Survey) -> Survey {
 // The number of draws that is worth one independent draw. Most sums end within a few lags, so
 // products are only worked out as they're needed.
 fn correlation_time(take survey: Survey, pool: Pool) -> F64 {
+  proved require survey.fits(pool.half_length), pool.halves.size == survey.halves.size
+  proved require pool.half_length > 0
+
   Survey { halves, start, .. } = take survey
   var sum = Sum.new(halves, pool), points = min(points_for(pool.half_length), block)
   match take start {
     :pairs(first) => {
       if sum.try_pairs(first) is some(time) { return time }
       while sum.may_end_soon() {
+        decreases sum.half_length - sum.lag
+
         if sum.try_pairs(lagged.pairs(halves, sum.lag)) is some(time) { return time }
       }
 
@@ -70,6 +77,9 @@ fn correlation_time(take survey: Survey, pool: Pool) -> F64 {
   for_every_lag = points_for(2 * pool.half_length)
   if sum.base > apart { points = for_every_lag }
   loop {
+    invariant points >= min_points and points.is_power_of_two()
+    decreases max(for_every_lag - points, 0)
+
     products = Products.new(halves, min(points, for_every_lag))
     if sum.try_spectrum(products) is some(time) { return time }
     points *= 4
@@ -91,8 +101,15 @@ type Sum {
   // What that was halfway through the last direct pass.
   earlier_pair: F64 = F64.infinity(),
 }
+  claim are_halves(@halves) and @lag <= @half_length == @halves[0].draws.size
+  claim every method { @half_length == old @half_length and @lag >= old @lag }
 
 fn Sum.new(halves: [Centered], pool: Pool) -> Sum {
+  proved require are_halves(halves),
+    halves.size == pool.halves.size,
+    halves[0].draws.size == pool.half_length
+  claim result.half_length == pool.half_length
+
   Sum {
     halves,
     half_length: pool.half_length,
@@ -112,6 +129,9 @@ fn Sum.may_end_soon(self) -> Bool {
 
 // The correlations of a lag and the next, added together, given their total of products.
 inline fn Sum.pair(edit self, lag: Size, products: F64) -> F64 {
+  proved require lag < @half_length
+  claim @lag == old @lag
+
   pair = 2.0 * @base + @per_product * (products + @shifts.at(lag) + @shifts.at(lag + 1))
 
   // Lag 0's correlation counts as 1, which the formula falls just short of.
@@ -120,6 +140,9 @@ inline fn Sum.pair(edit self, lag: Size, products: F64) -> F64 {
 
 // Takes the next two lags' total of products. Returns false, and adds nothing, if they end the sum.
 inline fn Sum.add(edit self, products: F64) -> Bool {
+  proved require @lag + 1 < @half_length
+  claim if result { @lag == old @lag + 2 }
+
   pair = @pair(@lag, products)
   if pair <= 0.0 { return false }
   if pair < @smallest_pair { @smallest_pair = pair }
@@ -136,6 +159,9 @@ fn Sum.end(edit self, products: F64) -> F64 {
 
 // Adds the next pairs, and returns the time if the sum ends among them.
 fn Sum.try_pairs(edit self, pairs: Pairs) -> F64? {
+  claim if result is none { @lag > old @lag }
+  claim @lag <= old @lag + lags_per_pass
+
   for i, products in pairs {
     if @is_out_of_lags() { return @time }
     if not @add(products) { return @end(lagged.products(@halves, @lag)) }
@@ -147,7 +173,12 @@ fn Sum.try_pairs(edit self, pairs: Pairs) -> F64? {
 
 // Returns the time, or none if that seems to need more lags than these.
 fn Sum.try_spectrum(edit self, take products: Products) -> F64? {
+  proved require products.sums.size <= @half_length
+  claim if (old products).exact == @half_length { result is not none }
+
   loop {
+    decreases products.sums.size - products.exact
+
     while @lag + 1 < products.exact {
       even = products.sums[@lag]
       if not @add(even + products.sums[@lag + 1]) { return @end(even) }
@@ -163,6 +194,10 @@ fn Sum.try_spectrum(edit self, take products: Products) -> F64? {
 
 // Where the sum would end if the seams made no difference.
 fn Sum.likely_end(edit self, sums: [F64]) -> Size? {
+  proved require sums.size <= @half_length
+  claim @lag == old @lag
+  claim if result is some(end) { @lag <= end < sums.size - 1 }
+
   for lag in @lag..sums.size - 1 by 2 {
     if @pair(lag, sums[lag] + sums[lag + 1]) <= 0.0 { return lag }
   }

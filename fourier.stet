@@ -4,8 +4,6 @@
 // It splits the data into ever smaller blocks. Block n's halves are blocks 2n and 2n + 1, and each
 // block needs just one root of unity, which depends only on its number.
 
-must not panic
-
 import ./butterflies { Complex, ComplexRow, Eight, Roots, eighth_turn }
 import ./rows { Row, lanes }
 

@@ -11,6 +11,8 @@ pub fn second_half(chain: [F64]) -> [F64] { chain[chain.size - chain.size / 2..]
 
 // Each chain's first half comes just before its second.
 pub fn half_of(chains: [[F64]], number: Size) -> [F64] {
+  require number < 2 * chains.size
+
   chain = chains[number / 2]
   if number % 2 == 0 { first_half(chain) } else { second_half(chain) }
 }
@@ -34,6 +36,7 @@ pub type Pool {
 // The halves have to be finite and not frozen, or the scores mean nothing.
 pub fn Pool.new(measured: [Moments], half_length: Size) -> Pool {
   require measured.size >= 2, half_length >= 2
+  claim result.halves.size == measured.size and result.half_length == half_length
 
   var exponent = measured[0].exponent
   if measured.any(half => half.exponent != exponent) {

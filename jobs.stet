@@ -12,6 +12,7 @@ pub data Job { source: Size, start: Size }
 
 // Lists `count` jobs for each source in turn, which start `spacing` apart.
 pub fn list(sources: Size, count: Size, spacing: Size) -> List<Job> {
+  require count * spacing <= 1 << 56
   claim result.size == sources * count
   claim every source in 0..sources {
     every i in 0..count {

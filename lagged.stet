@@ -27,6 +27,8 @@ type Pass { early: [Row; side] = [rows.zeros; side], sums: Sums = [rows.zeros; p
 
 // Returns the halves' total of products for lags first_lag + 2k and first_lag + 2k + 1, for each k.
 pub simd fn pairs(halves: [Centered], first_lag: Size) -> Pairs {
+  require first_lag <= 1 << 48
+
   var sums = [rows.zeros; pairs_per_pass]
   for half in halves { _ = add_half(edit sums, half, first_lag, none) }
 

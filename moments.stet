@@ -6,13 +6,16 @@ import ./rows { lanes }
 const streams = 4
 const step = streams * lanes
 
-// Any smaller, and 2^-exponent would overflow.
+// Beyond these, 2^-exponent would overflow or vanish.
 const lowest_exponent = -1023
+const highest_exponent = 1074
+
+pub type Exponent = Int where lowest_exponent <= it <= highest_exponent
 
 // The floats are in units of 2^exponent, which is close enough to the size of the draws that no
 // square overflows or vanishes, whatever units the draws are in.
 pub data Moments {
-  exponent: Int,
+  exponent: Exponent,
   // The mean is center + offset. The offset keeps the digits that don't fit in the center, which
   // matter when the draws are far from zero and close to each other.
   center: F64,
@@ -29,12 +32,14 @@ pub fn Moments.variance(self) -> F64 { @scaled_variance.ldexp(2 * @exponent) }
 pub fn Moments.scale(self) -> F64 { scale_for(@exponent) }
 
 // The exponent of about the size of the draws.
-pub fn Moments.natural_exponent(self) -> Int {
-  max(@exponent + (@center.abs() + @scaled_variance.sqrt()).frexp().1, lowest_exponent)
+pub fn Moments.natural_exponent(self) -> Exponent {
+  nearest_exponent(@exponent + (@center.abs() + @scaled_variance.sqrt()).frexp().1)
 }
 
+fn nearest_exponent(wanted: Int) -> Exponent { wanted.clamp(lowest_exponent, highest_exponent) }
+
 // The same moments in units of 2^exponent.
-pub fn Moments.in_units(self, exponent: Int) -> Moments {
+pub fn Moments.in_units(self, exponent: Exponent) -> Moments {
   shift = @exponent - exponent
   if shift == 0 { return self }
   Moments {
@@ -45,7 +50,7 @@ pub fn Moments.in_units(self, exponent: Int) -> Moments {
   }
 }
 
-pub fn scale_for(exponent: Int) -> F64 { F64(1).ldexp(-exponent) }
+pub fn scale_for(exponent: Exponent) -> F64 { F64(1).ldexp(-exponent) }
 
 // Uses the corrected two-pass method: a rough mean first, and then deviations from it, whose sum
 // says how far off it was. Unlike a tally, it's accurate for any finite draws.
@@ -54,7 +59,7 @@ pub fn measure(draws: [F64]) -> Moments {
 
   size = F64(draws.size)
   (unscaled_sum, largest) = sum_and_largest(draws, 1.0)
-  exponent = max(largest.frexp().1, lowest_exponent)
+  exponent = nearest_exponent(largest.frexp().1)
   scale = scale_for(exponent)
   sum = if unscaled_sum.is_finite() {
     unscaled_sum * scale

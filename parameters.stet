@@ -99,12 +99,17 @@ fn kept(chain: [F64], discard: Size) -> [F64] {
 }
 
 fn pool_of(summaries: [ChainSummary]) -> Pool {
+  proved require summaries.size > 0, summaries[0].draws >= min_draws
+  proved require every summary in summaries { summary.halves.size == 2 }
+  claim result.halves.size == 2 * summaries.size and result.half_length == summaries[0].draws / 2
+
   measured = summaries.flat_map(summary => summary.halves.map(half => half.measured))
   Pool.new(measured, summaries[0].draws / 2)
 }
 
 fn score(take survey: Survey, pool: Pool) -> Scores {
-  proved require are_halves(survey.halves)
+  proved require survey.fits(pool.half_length), pool.halves.size == survey.halves.size
+  proved require pool.half_length > 0
 
   Scores {
     rhat: pool.rhat(),

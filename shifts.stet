@@ -15,19 +15,27 @@ pub type Shifts {
   // The first term of the next lag's shift.
   ends: F64 = 0.0,
 }
+  claim @means.size == @halves.size > 0
 
 pub fn Shifts.new(halves: [Centered], take means: List<F64>) -> Shifts {
-  require means.size == halves.size
+  require means.size == halves.size > 0
 
   Shifts { halves, means }
 }
 
 pub inline fn Shifts.at(edit self, lag: Size) -> F64 {
-  while lag >= @known.size { @grow() }
+  while lag >= @known.size {
+    decreases lag - @known.size
+
+    @grow()
+  }
+
   @known[lag]
 }
 
 simd fn Shifts.grow(edit self) {
+  claim @known.size > old @known.size
+
   (first, length) = (@known.size, @halves[0].draws.size)
   var steps = [rows.zeros; batch / lanes], squares = 0.0
   for i, half in @halves {

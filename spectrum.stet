@@ -11,23 +11,38 @@
 import parallel
 import ./butterflies { ComplexRow }
 import ./centered { Centered, are_halves }
-import ./fourier { Transform, min_points }
+import ./fourier { Points, Transform, min_points }
 import ./jobs { Job }
 import ./rows { Row, lanes }
 import ./tally { Running, Tally, block, stream_rows, streams }
 
+// No slice has more than 2^48 draws, and a transform for every lag has twice as many points.
+pub const max_points = 1 << 49
+
 // The halves' total of products at each lag. Those from `exact` on are off by the seams.
 pub type Products {
-  pub readonly points: Size,
+  pub readonly points: Points,
   pub readonly sums: List<F64>,
   pub readonly exact: Size,
 }
+  claim 1 <= @exact <= @sums.size <= @points / 2 and @points <= max_points
 
 // The smallest transform that holds this many draws.
-pub fn points_for(draws: Size) -> Size { max(min_points, 1 << max(draws - 1, 0).bit_width()) }
+pub fn points_for(draws: Size) -> Points {
+  require draws <= max_points
+  claim draws <= result <= max_points
+  claim result == min_points or result < 2 * draws
+
+  max(min_points, 1 << max(draws - 1, 0).bit_width())
+}
 
 // Has sums for up to half as many lags as a block has points.
-pub fn Products.new(halves: [Centered], points: Size) -> Products {
+pub fn Products.new(halves: [Centered], points: Points) -> Products {
+  proved require are_halves(halves), halves[0].draws.size > 0, points <= max_points
+  spec size = halves[0].draws.size
+  claim result.sums.size <= size
+  claim if points >= 2 * size { result.exact == size }
+
   length = halves[0].draws.size
   transform = Transform.new(points)
   blocks = jobs.list(halves.size / 2, length.ceil_div(points), points)
@@ -36,6 +51,9 @@ pub fn Products.new(halves: [Centered], points: Size) -> Products {
 }
 
 fn power_of(halves: [Centered], blocks: [Job], transform: Transform) -> List<Row> {
+  proved require are_halves(halves), are_within(blocks, halves)
+  claim result.size * lanes == transform.points
+
   var data = List.filled(transform.points / lanes, ComplexRow {})
   var power = List.filled(data.size, rows.zeros)
   for job in blocks {
@@ -48,7 +66,8 @@ fn power_of(halves: [Centered], blocks: [Job], transform: Transform) -> List<Row
 
 // Has blocks of the tally's size, and tallies each half as it loads it.
 pub fn Products.with_tallies(halves: [Centered]) -> (Products, List<Tally>) {
-  proved require are_halves(halves)
+  proved require are_halves(halves), halves[0].draws.size > 0
+  claim result.0.sums.size <= halves[0].draws.size
   claim tally.cover_halves(result.1, halves)
 
   length = halves[0].draws.size
@@ -61,6 +80,7 @@ pub fn Products.with_tallies(halves: [Centered]) -> (Products, List<Tally>) {
   var powers = List<List<Row>>(), of_blocks = List<(Tally, Tally)>()
   for i, (power, found) in take parts {
     invariant cover_blocks(of_blocks, halves, runs[..i].flat_map(run => run))
+    invariant powers.size == i and every earlier in powers { earlier.size * lanes == block }
 
     powers.push(power)
     of_blocks.extend(found)
@@ -92,7 +112,8 @@ fn power_and_tallies(
   blocks: [Job],
   transform: Transform,
 ) -> (List<Row>, List<(Tally, Tally)>) {
-  proved require are_halves(halves), are_within(blocks, halves)
+  proved require are_halves(halves), are_within(blocks, halves), transform.points == block
+  claim result.0.size * lanes == block
   claim cover_blocks(result.1, halves, blocks)
 
   var data = List.filled(block / lanes, ComplexRow {}), power = List.filled(data.size, rows.zeros)
@@ -130,6 +151,11 @@ spec fn cover_blocks(tallies: [(Tally, Tally)], halves: [Centered], blocks: [Job
 }
 
 fn Products.from_power(parts: [List<Row>], transform: Transform, length: Size) -> Products {
+  proved require length > 0, transform.points <= max_points
+  proved require parts.size > 0, every part in parts { part.size * lanes == transform.points }
+  claim result.sums.size <= length
+  claim if transform.points >= 2 * length { result.exact == length }
+
   points = transform.points
   var data = total_power(parts)
   transform.invert(edit data)
@@ -142,6 +168,8 @@ fn Products.from_power(parts: [List<Row>], transform: Transform, length: Size) -
 // Makes at least this many lags exact.
 pub fn Products.mend(edit self, halves: [Centered], lags: Size) {
   require lags <= @sums.size
+  proved require are_halves(halves)
+  claim @exact >= lags and @sums.size == old @sums.size
 
   if lags <= @exact { return }
   points = points_for(2 * lags)
@@ -154,7 +182,10 @@ pub fn Products.mend(edit self, halves: [Centered], lags: Size) {
 // What each lag from 1 on lacks. At a seam, that's the convolution of the block's last draws,
 // backward, with the next block's first draws less its own. With those as the real and imaginary
 // parts of a sequence, it's half the imaginary part of that sequence's convolution with itself.
-fn seam_products(halves: [Centered], spacing: Size, points: Size) -> List<F64> {
+fn seam_products(halves: [Centered], spacing: Points, points: Points) -> List<F64> {
+  proved require are_halves(halves), points / 2 <= spacing <= max_points
+  claim result.size == points / 2
+
   reach = points / 2
   transform = Transform.new(points)
   seams = jobs.list(halves.size, (halves[0].draws.size + reach - 1) / spacing, spacing)
@@ -171,6 +202,10 @@ fn squares_of(
   spacing: Size,
   transform: Transform,
 ) -> List<ComplexRow> {
+  proved require transform.points / 2 <= spacing <= max_points
+  proved require every job in seams { job.source < halves.size and job.start <= 2 * max_points }
+  claim result.size * lanes == transform.points
+
   var data = List.filled(transform.points / lanes, ComplexRow {})
   var squares = List.filled(data.size, ComplexRow {})
   for job in seams {
@@ -238,6 +273,8 @@ simd fn load_and_tally(
 
 // The second half of a seam's points are zeros.
 simd fn load_seam(half: Centered, start: Size, spacing: Size, edit data: [ComplexRow]) {
+  require data.size / 2 * lanes <= spacing <= max_points, start <= 2 * max_points
+
   seam = start + spacing
   if seam + data.size / 2 * lanes <= half.draws.size {
     split_seam(half.draws, start, seam, edit data, at => half.row(at))
@@ -273,6 +310,9 @@ inline fn split_seam(
 }
 
 simd fn total_power(parts: [List<Row>]) -> List<ComplexRow> {
+  proved require parts.size > 0, every part in parts { part.size == parts[0].size }
+  claim result.size == parts[0].size
+
   List.filled_by(parts[0].size, i => {
     var total = rows.zeros
     for part in parts { total = rows.sum(total, part[i]) }
@@ -281,6 +321,9 @@ simd fn total_power(parts: [List<Row>]) -> List<ComplexRow> {
 }
 
 simd fn total_squares(take parts: List<List<ComplexRow>>) -> List<ComplexRow> {
+  proved require parts.size > 0, every part in parts { part.size == parts[0].size }
+  claim result.size == (old parts)[0].size
+
   var total = parts.remove(0)
   for part in parts {
     for i, row in part {
@@ -297,6 +340,9 @@ simd fn unpack(
   scale: F64,
   part: fn(ComplexRow) -> Row,
 ) -> List<F64> {
+  require count <= data.size * lanes
+  claim result.size == count
+
   var values = List.filled(count.round_up(lanes), 0.0)
   for i in 0..values.size / lanes {
     row = part(data[i])

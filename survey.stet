@@ -15,7 +15,7 @@ pub data Survey { halves: List<Centered>, tallies: List<Tally>, start: Start }
 
 pub fn Survey.of_chains(chains: [[F64]]) -> Survey {
   proved require are_chains(chains)
-  claim result.is_of(chains) and are_halves(result.halves)
+  claim result.is_of(chains) and result.fits(chains[0].size / 2)
 
   // The guesses would otherwise wait for memory one after another.
   for chain in chains {
@@ -28,6 +28,7 @@ pub fn Survey.of_chains(chains: [[F64]]) -> Survey {
 pub fn Survey.new(take halves: List<Centered>) -> Survey {
   proved require are_halves(halves)
   claim identical(result.halves, halves) and tally.cover_halves(result.tallies, halves)
+  claim result.fits(halves[0].draws.size)
 
   if tally.is_long(halves[0].draws.size) {
     (products, tallies) = Products.with_tallies(halves)
@@ -38,7 +39,19 @@ pub fn Survey.new(take halves: List<Centered>) -> Survey {
   }
 }
 
-pub fn Survey.reading(self, half: Size) -> Reading? { @tallies[half].reading(@halves[half]) }
+pub fn Survey.reading(self, half: Size) -> Reading? {
+  proved require half < @halves.size, half < @tallies.size
+
+  @tallies[half].reading(@halves[half])
+}
+
+// Its halves have this length, and it has no sums for a longer lag.
+pub spec fn Survey.fits(self, length: Int) -> Bool {
+  are_halves(@halves) and @halves[0].draws.size == length and match @start {
+    :pairs(_) => true
+    :spectrum(products) => products.sums.size <= length
+  }
+}
 
 pub spec fn Survey.is_of(self, chains: [[F64]]) -> Bool {
   @halves.size == 2 * chains.size

@@ -98,13 +98,13 @@ pub fn Tally.reading(self, half: Centered) -> Reading? {
 
 // Adds up the tallies of a half's blocks.
 pub fn total(parts: [Tally], draws: ProofOnly<[F64]>) -> Tally {
-  spec are_blocks = every i, part in parts { part.covers(draws, i * block, (i + 1) * block) }
-
-  claim if are_blocks { result.covers(draws, 0, parts.size * block) }
+  proved require draws.size <= 1 << 48
+  proved require every i, part in parts { part.covers(draws, i * block, (i + 1) * block) }
+  claim result.covers(draws, 0, parts.size * block)
 
   var found = Tally {}
   for i, part in parts {
-    invariant if are_blocks { found.covers(draws, 0, i * block) }
+    invariant found.covers(draws, 0, i * block)
 
     found.sum += part.sum
     found.squares += part.squares
@@ -203,6 +203,7 @@ pub inline fn Running.add_streams(
 
 // Adds the repeats that weren't counted by rows.
 pub inline fn Running.finish(self, other_repeats: Size = 0) -> Tally {
+  proved require @repeats + other_repeats <= 1 << 48
   claim result.repeats == @repeats + other_repeats
   claim if result.sum.is_finite() { @is_finite() }
 

@@ -50,7 +50,7 @@ fn all_would_meet(
   min_size: F64,
   discard: Size,
 ) -> Bool {
-  proved require is_one_run(parameters)
+  proved require is_one_run(parameters), every i in order { 0 <= i < parameters.size }
   claim if result {
     every i, parameter in parameters {
       if order.has(i) { parameter.agrees(targets, discard) }
@@ -91,6 +91,8 @@ fn Parameter.would_meet(self, targets: Targets, min_size: F64, discard: Size) ->
 
 // This needs no lagged products, so it rules out most cuts for far less than a diagnosis costs.
 fn Parameter.seems_to_agree(self, targets: Targets, discard: Size) -> Bool {
+  proved require @chains.size > 0
+
   summaries = @chains.map(chain => summarize(kept(chain, discard)))
   if not summaries.all(summary => summary.health is :healthy) { return false }
   pool = pool_of(summaries)
