@@ -5,6 +5,7 @@
 
 import ./centered { Centered }
 import ./counts { repeats_in }
+import ./plain_sums { Walk, rest_totals, rows_for }
 import ./rows { Row, lanes }
 import ./tally { Running, Tally, are_finite, lookahead }
 
@@ -37,12 +38,13 @@ pub simd fn pairs(halves: [Centered], first_lag: Size) -> Pairs {
 
 // Returns the pairs from lag 0, and each half's tally.
 pub simd fn first_pairs(halves: [Centered]) -> (Pairs, List<Tally>) {
+  proved require every half in halves { half.draws.size <= 2 * tally.block }
   claim tally.cover_halves(result.1, halves)
 
   var sums = [rows.zeros; pairs_per_pass], tallies = List.filled(halves.size, Tally {})
   for i, half in halves {
     invariant tallies.size == halves.size
-    invariant every j in 0..i { tallies[j].covers(halves[j].draws, 0, halves[j].draws.size) }
+    invariant every j in 0..i { tallies[j].is_of(halves[j]) }
 
     tallies[i] = add_half(edit sums, half, 0, halves[min(i + 1, halves.size - 1)].draws)
   }
@@ -53,7 +55,9 @@ pub simd fn first_pairs(halves: [Centered]) -> (Pairs, List<Tally>) {
 // The pass from lag 0 is the one that waits for memory, so it's told which draws come `next`. Only
 // that pass tallies the half.
 inline fn add_half(edit sums: Sums, half: Centered, first_lag: Size, next: [F64]?) -> Tally {
-  claim if next is not none and first_lag == 0 { result.covers(half.draws, 0, half.draws.size) }
+  claim if next is not none and first_lag == 0 {
+    result.covers(half.draws, 0, half.draws.size) and result.has(rest_totals(half, 0))
+  }
 
   draws = half.draws
   var pass = Pass {}, running = Running.new()
@@ -70,6 +74,8 @@ inline fn add_half(edit sums: Sums, half: Centered, first_lag: Size, next: [F64]
   uncounted = min(at - 1, draws.size)
   spec counted = running.repeats
   while at + first_lag < draws.size {
+    invariant at % lanes == 0 and at / lanes <= rows_for(draws.size - first_lag)
+    invariant if next is not none { running.has_walked(half, Walk.straight(0), at / lanes) }
     invariant running.repeats == counted
     invariant if next is not none and running.is_finite() { are_finite(draws, 0, at) }
 
@@ -99,7 +105,9 @@ inline fn Pass.whole_steps(
 ) -> Size {
   proved require is_scaled or half.scale == 1.0
   spec is_tallied = next is not none
-  claim result == lanes or lanes < result < half.draws.size
+  proved require running.has_walked(half, Walk.straight(0), 1)
+  claim result % lanes == 0 and (result == lanes or lanes < result < half.draws.size - first_lag)
+  claim if is_tallied { running.has_walked(half, Walk.straight(0), result / lanes) }
   claim if is_tallied {
     running.repeats == old running.repeats + repeats_in(half.draws, lanes - 1, result - 1)
   }
@@ -111,6 +119,8 @@ inline fn Pass.whole_steps(
   draws = half.draws
   var at: Size = lanes
   while at + first_lag + reach <= draws.size {
+    invariant at % lanes == 0
+    invariant if is_tallied { running.has_walked(half, Walk.straight(0), at / lanes) }
     invariant if is_tallied {
       running.repeats == old running.repeats + repeats_in(draws, lanes - 1, at - 1)
     }

@@ -34,6 +34,8 @@ pub inline fn difference(a: Row, b: Row) -> Row {
 }
 
 pub inline fn mul_add(a: Row, b: Row, plus: Row) -> Row {
+  claim every k in 0..lanes { identical(result[k], a[k].mul_add(b[k], plus[k])) }
+
   var row = zeros
   for k in 0..lanes { row[k] = a[k].mul_add(b[k], plus[k]) }
   row

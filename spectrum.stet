@@ -13,6 +13,7 @@ import ./butterflies { ComplexRow }
 import ./centered { Centered, are_halves }
 import ./fourier { Points, Transform, min_points }
 import ./jobs { Job }
+import ./plain_sums { Walk }
 import ./rows { Row, lanes }
 import ./tally { Running, Tally, block, stream_rows, streams }
 
@@ -66,7 +67,7 @@ fn power_of(halves: [Centered], blocks: [Job], transform: Transform) -> List<Row
 
 // Has blocks of the tally's size, and tallies each half as it loads it.
 pub fn Products.with_tallies(halves: [Centered]) -> (Products, List<Tally>) {
-  proved require are_halves(halves), halves[0].draws.size > 0
+  proved require are_halves(halves), halves[0].draws.size > 2 * block
   claim result.0.sums.size <= halves[0].draws.size
   claim tally.cover_halves(result.1, halves)
 
@@ -91,14 +92,14 @@ pub fn Products.with_tallies(halves: [Centered]) -> (Products, List<Tally>) {
   for chain in 0..halves.size / 2 {
     invariant tally.cover_halves(tallies, halves[..2 * chain])
 
-    (first, second) = (halves[2 * chain].draws, halves[2 * chain + 1].draws)
+    (first, second) = (halves[2 * chain], halves[2 * chain + 1])
     of_chain = of_blocks[chain * count..][..count]
     prove every i in 0..count {
       blocks[chain * count + i].source == chain and blocks[chain * count + i].start == i * block
     }
 
-    prove every i, both in of_chain { both.0.covers(first, i * block, (i + 1) * block) }
-    prove every i, both in of_chain { both.1.covers(second, i * block, (i + 1) * block) }
+    prove every i, both in of_chain { both.0.is_of_block(first, i * block) }
+    prove every i, both in of_chain { both.1.is_of_block(second, i * block) }
     tallies.push(tally.total(of_chain.map(both => both.0), proof_only(first)))
     tallies.push(tally.total(of_chain.map(both => both.1), proof_only(second)))
   }
@@ -145,8 +146,8 @@ spec fn are_within(blocks: [Job], halves: [Centered]) -> Bool {
 spec fn cover_blocks(tallies: [(Tally, Tally)], halves: [Centered], blocks: [Job]) -> Bool {
   tallies.size == blocks.size and every i, job in blocks {
     2 * job.source + 1 < halves.size
-      and tallies[i].0.covers(halves[2 * job.source].draws, job.start, job.start + block)
-      and tallies[i].1.covers(halves[2 * job.source + 1].draws, job.start, job.start + block)
+      and tallies[i].0.is_of_block(halves[2 * job.source], job.start)
+      and tallies[i].1.is_of_block(halves[2 * job.source + 1], job.start)
   }
 }
 
@@ -247,13 +248,15 @@ simd fn load_and_tally(
 ) -> (Tally, Tally) {
   require start + block < first.draws.size, start + block < second.draws.size
   require data.size == block / lanes
-  claim result.0.covers(first.draws, start, start + block)
-  claim result.1.covers(second.draws, start, start + block)
+  claim result.0.is_of_block(first, start) and result.1.is_of_block(second, start)
 
+  spec walk = Walk.streamed(start)
   var of_first = Running.new(), of_second = Running.new()
   for row in 0..stream_rows {
     invariant of_first.covers_streams(first.draws, start, row)
     invariant of_second.covers_streams(second.draws, start, row)
+    invariant of_first.has_walked(first, walk, row * streams)
+    invariant of_second.has_walked(second, walk, row * streams)
 
     re = of_first.add_streams(first, start, row)
     im = of_second.add_streams(second, start, row)

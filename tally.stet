@@ -8,6 +8,7 @@ import parallel
 import ./centered { Centered }
 import ./counts { repeats_in }
 import ./moments { Moments }
+import ./plain_sums { Totals, Walk, block_totals, half_totals, lane_totals, rest_totals }
 import ./rows { Row, lanes }
 
 // A half that's longer than two blocks is read a block at a time, in eight streams, which is how
@@ -54,10 +55,21 @@ pub spec fn Tally.covers(self, draws: [F64], from: Int, to: Int) -> Bool {
     and if @sum.is_finite() { are_finite(draws, from, to) } else { true }
 }
 
+pub spec fn Tally.has(self, totals: Totals) -> Bool {
+  identical(@sum, totals.sum) and identical(@squares, totals.squares)
+}
+
+pub spec fn Tally.is_of_block(self, half: Centered, start: Int) -> Bool {
+  @covers(half.draws, start, start + block) and @has(block_totals(half, start))
+}
+
+pub spec fn Tally.is_of(self, half: Centered) -> Bool {
+  @covers(half.draws, 0, half.draws.size) and @has(half_totals(half))
+}
+
 // Each half has a tally that covers all its draws.
 pub spec fn cover_halves(tallies: [Tally], halves: [Centered]) -> Bool {
-  tallies.size == halves.size
-    and every i, half in halves { tallies[i].covers(half.draws, 0, half.draws.size) }
+  tallies.size == halves.size and every i, half in halves { tallies[i].is_of(half) }
 }
 
 pub spec fn are_finite(draws: [F64], from: Int, to: Int) -> Bool {
@@ -97,14 +109,16 @@ pub fn Tally.reading(self, half: Centered) -> Reading? {
 }
 
 // Adds up the tallies of a half's blocks.
-pub fn total(parts: [Tally], draws: ProofOnly<[F64]>) -> Tally {
-  proved require draws.size <= 1 << 48
-  proved require every i, part in parts { part.covers(draws, i * block, (i + 1) * block) }
-  claim result.covers(draws, 0, parts.size * block)
+pub fn total(parts: [Tally], half: ProofOnly<Centered>) -> Tally {
+  proved require 2 * block < half.draws.size <= 1 << 48,
+    parts.size == half.draws.size.ceil_div(block)
+  proved require every i, part in parts { part.is_of_block(half, i * block) }
+  claim result.is_of(half)
 
   var found = Tally {}
   for i, part in parts {
-    invariant found.covers(draws, 0, i * block)
+    invariant found.covers(half.draws, 0, i * block)
+    invariant found.has(plain_sums.totals_of_blocks(half, i))
 
     found.sum += part.sum
     found.squares += part.squares
@@ -125,10 +139,23 @@ pub spec fn Running.is_finite(self) -> Bool {
   every k in 0..lanes { @sums[k].is_finite() }
 }
 
+// It has added the rows of this many steps of the walk.
+pub spec fn Running.has_walked(self, half: Centered, walk: Walk, steps: Int) -> Bool {
+  every k in 0..lanes {
+    identical(@sums[k], lane_totals(half, walk, steps, k).sum)
+      and identical(@squares[k], lane_totals(half, walk, steps, k).squares)
+  }
+}
+
 pub inline fn Running.new() -> Running { Running {} }
 
 pub inline fn Running.add(edit self, deviations: Row) {
   claim @repeats == old @repeats
+  claim every k in 0..lanes {
+    identical(@sums[k], (old @sums)[k] + deviations[k])
+      and identical(@squares[k], deviations[k].mul_add(deviations[k], (old @squares)[k]))
+  }
+
   claim if @is_finite() {
     (old self).is_finite() and every k in 0..lanes { deviations[k].is_finite() }
   }
@@ -181,6 +208,10 @@ pub inline fn Running.add_streams(
   row: Size,
 ) -> [Row; streams] {
   require start + block < half.draws.size, row < stream_rows
+  spec walk = Walk.streamed(start)
+  proved require @has_walked(half, walk, row * streams)
+  claim @has_walked(half, walk, (row + 1) * streams)
+  claim every stream in 0..streams { half.has_row(row_start(start, stream, row), result[stream]) }
   claim @repeats - repeats_in_streams(half.draws, start, row + 1)
     == old @repeats - repeats_in_streams(half.draws, start, row)
   claim if @is_finite() {
@@ -191,6 +222,8 @@ pub inline fn Running.add_streams(
 
   var found = [rows.zeros; streams]
   for stream in 0..streams {
+    invariant @has_walked(half, walk, row * streams + stream)
+
     at = start + (stream * stream_rows + row) * lanes
     half.draws.prefetch(at + stream_lookahead)
     found[stream] = half.row(at)
@@ -205,6 +238,8 @@ pub inline fn Running.add_streams(
 pub inline fn Running.finish(self, other_repeats: Size = 0) -> Tally {
   proved require @repeats + other_repeats <= 1 << 48
   claim result.repeats == @repeats + other_repeats
+  claim identical(result.sum, plain_sums.across_lanes(k => @sums[k]))
+  claim identical(result.squares, plain_sums.across_lanes(k => @squares[k]))
   claim if result.sum.is_finite() { @is_finite() }
 
   Tally { sum: rows.total(@sums), squares: rows.total(@squares), repeats: @repeats + other_repeats }
@@ -215,8 +250,14 @@ pub fn read(draws: [F64]) -> Reading? {
   claim is_reading_of(result, draws)
 
   half = guess(draws)
-  if not is_long(draws.size) { return of_rest(half, 0).reading(half) }
-  blocks = parallel.filled_by(draws.size.ceil_div(block), i => {
+  of_half(half).reading(half)
+}
+
+fn of_half(half: Centered) -> Tally {
+  claim result.is_of(half)
+
+  if not is_long(half.draws.size) { return of_rest(half, 0) }
+  blocks = parallel.filled_by(half.draws.size.ceil_div(block), i => {
     if is_whole_block(half, i * block) {
       of_block(half, i * block)
     } else {
@@ -224,7 +265,7 @@ pub fn read(draws: [F64]) -> Reading? {
     }
   })
 
-  total(blocks, proof_only(draws)).reading(half)
+  total(blocks, proof_only(half))
 }
 
 // A block's tally covers a repeat of its last draw, so there has to be one more.
@@ -232,11 +273,12 @@ pub fn is_whole_block(half: Centered, start: Size) -> Bool { start + block < hal
 
 simd fn of_block(half: Centered, start: Size) -> Tally {
   require start + block < half.draws.size
-  claim result.covers(half.draws, start, start + block)
+  claim result.is_of_block(half, start)
 
   var running = Running.new()
   for row in 0..stream_rows {
     invariant running.covers_streams(half.draws, start, row)
+    invariant running.has_walked(half, Walk.streamed(start), row * streams)
 
     _ = running.add_streams(half, start, row)
   }
@@ -247,10 +289,12 @@ simd fn of_block(half: Centered, start: Size) -> Tally {
 
 pub simd fn of_rest(half: Centered, start: Size) -> Tally {
   require start <= half.draws.size
-  claim result.covers(half.draws, start, half.draws.size)
+  claim result.covers(half.draws, start, half.draws.size) and result.has(rest_totals(half, start))
 
+  spec walk = Walk.straight(start)
   var running = Running.new(), at = start
   while at + lanes < half.draws.size {
+    invariant (at - start) % lanes == 0 and running.has_walked(half, walk, (at - start) / lanes)
     invariant running.repeats == repeats_in(half.draws, start, at)
     invariant if running.is_finite() { are_finite(half.draws, start, at) }
 
@@ -261,6 +305,7 @@ pub simd fn of_rest(half: Centered, start: Size) -> Tally {
   }
 
   running.add(half.padded_row(at))
+  prove running.has_walked(half, walk, plain_sums.rows_for(half.draws.size - start))
   prove if running.is_finite() {
     every i in at..half.draws.size { half.padded(i).is_finite() }
   }

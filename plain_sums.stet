@@ -1,0 +1,85 @@
+// What the kernels' sums are, to the last bit, as plain recursions that take one term at a time.
+// Only claims use this.
+//
+// Rounding depends on the order, so each sum follows its kernel's: a total for each lane, which are
+// added at the end. A position outside a half has a deviation of 0.
+
+import ./centered { Centered }
+import ./rows { lanes }
+import ./tally { block, stream_rows, streams }
+
+pub spec fn across_lanes(lane: fn(Int) -> F64) -> F64 {
+  ((lane(0) + lane(4)) + (lane(2) + lane(6))) + ((lane(1) + lane(5)) + (lane(3) + lane(7)))
+}
+
+// How many rows it takes to reach past this many draws. A kernel always takes one.
+pub spec fn rows_for(draws: Int) -> Int {
+  claim result >= 1 and result * lanes >= draws
+
+  max((draws + lanes - 1) / lanes, 1)
+}
+
+// The order in which a tally takes its rows: one after another, or one from each stream in turn.
+pub spec type Walk = straight(Int) | streamed(Int)
+
+pub spec fn Walk.row_start(self, step: Int) -> Int {
+  match self {
+    :straight(start) => start + step * lanes
+    :streamed(start) => start + (step % streams * stream_rows + step / streams) * lanes
+  }
+}
+
+// Each draw of a block is in the row of exactly one step, and no draw outside it is in any.
+pub proof fn streams_take_each_draw_once(start: Int, at: Int) {
+  spec row = (at - start) / lanes
+  spec its_step = row % stream_rows * streams + row / stream_rows
+  spec is_inside = start <= at < start + block
+
+  claim if is_inside { 0 <= its_step < block / lanes }
+  claim every step in 0..block / lanes {
+    (0 <= at - Walk.streamed(start).row_start(step) < lanes) == (is_inside and step == its_step)
+  }
+}
+
+// The sum of some deviations, and of their squares.
+pub spec data Totals { sum: F64, squares: F64 }
+
+pub spec fn lane_totals(half: Centered, walk: Walk, steps: Int, lane: Int) -> Totals {
+  if steps <= 0 { return Totals { sum: 0.0, squares: 0.0 } }
+  before = lane_totals(half, walk, steps - 1, lane)
+  deviation = half.padded(walk.row_start(steps - 1) + lane)
+  Totals { sum: before.sum + deviation, squares: deviation.mul_add(deviation, before.squares) }
+}
+
+pub spec fn walk_totals(half: Centered, walk: Walk, steps: Int) -> Totals {
+  Totals {
+    sum: across_lanes(lane => lane_totals(half, walk, steps, lane).sum),
+    squares: across_lanes(lane => lane_totals(half, walk, steps, lane).squares),
+  }
+}
+
+// The totals of every draw from `start` on.
+pub spec fn rest_totals(half: Centered, start: Int) -> Totals {
+  opaque
+
+  walk_totals(half, Walk.straight(start), rows_for(half.draws.size - start))
+}
+
+// The totals of a block, or of what's left if it's the last.
+pub spec fn block_totals(half: Centered, start: Int) -> Totals {
+  opaque
+
+  if start + block >= half.draws.size { return rest_totals(half, start) }
+  walk_totals(half, Walk.streamed(start), block / lanes)
+}
+
+pub spec fn totals_of_blocks(half: Centered, count: Int) -> Totals {
+  if count <= 0 { return Totals { sum: 0.0, squares: 0.0 } }
+  (before, last) = (totals_of_blocks(half, count - 1), block_totals(half, (count - 1) * block))
+  Totals { sum: before.sum + last.sum, squares: before.squares + last.squares }
+}
+
+pub spec fn half_totals(half: Centered) -> Totals {
+  size = half.draws.size
+  if size > 2 * block { totals_of_blocks(half, size.ceil_div(block)) } else { rest_totals(half, 0) }
+}
