@@ -3,9 +3,13 @@
 // The effective size needs the lags in pairs, 2k and 2k + 1. A pair's total is the sum of each
 // deviation times the sum of two earlier neighbors, so it costs no more than one lag.
 
+part proofs/lagged
+
 import ./centered { Centered }
 import ./counts { repeats_in }
-import ./plain_sums { Walk, rest_totals, rows_for }
+import ./plain_sums {
+  Walk, across_lanes, half_pairs, lane_pairs, pairs_of_halves, rest_totals, rows_for,
+}
 import ./rows { Row, lanes }
 import ./tally { Running, Tally, are_finite, lookahead }
 
@@ -29,9 +33,14 @@ type Pass { early: [Row; side] = [rows.zeros; side], sums: Sums = [rows.zeros; p
 // Returns the halves' total of products for lags first_lag + 2k and first_lag + 2k + 1, for each k.
 pub simd fn pairs(halves: [Centered], first_lag: Size) -> Pairs {
   require first_lag <= 1 << 48
+  claim are_pairs_of(result, halves, first_lag)
 
   var sums = [rows.zeros; pairs_per_pass]
-  for half in halves { _ = add_half(edit sums, half, first_lag, none) }
+  for i, half in halves {
+    invariant has_halves(sums, halves, i, first_lag)
+
+    _ = add_half(edit sums, half, first_lag, none)
+  }
 
   totals(sums)
 }
@@ -39,10 +48,12 @@ pub simd fn pairs(halves: [Centered], first_lag: Size) -> Pairs {
 // Returns the pairs from lag 0, and each half's tally.
 pub simd fn first_pairs(halves: [Centered]) -> (Pairs, List<Tally>) {
   proved require every half in halves { half.draws.size <= 2 * tally.block }
+  claim are_pairs_of(result.0, halves, 0)
   claim tally.cover_halves(result.1, halves)
 
   var sums = [rows.zeros; pairs_per_pass], tallies = List.filled(halves.size, Tally {})
   for i, half in halves {
+    invariant has_halves(sums, halves, i, 0)
     invariant tallies.size == halves.size
     invariant every j in 0..i { tallies[j].is_of(halves[j]) }
 
@@ -52,9 +63,32 @@ pub simd fn first_pairs(halves: [Centered]) -> (Pairs, List<Tally>) {
   (totals(sums), tallies)
 }
 
+spec fn are_pairs_of(found: Pairs, halves: [Centered], first_lag: Int) -> Bool {
+  every pair in 0..pairs_per_pass {
+    identical(
+      found[pair],
+      across_lanes(k => pairs_of_halves(halves, halves.size, first_lag, pair, k)),
+    )
+  }
+}
+
+spec fn has_halves(sums: Sums, halves: [Centered], count: Int, first_lag: Int) -> Bool {
+  count <= halves.size and every pair in 0..pairs_per_pass {
+    every k in 0..lanes {
+      identical(sums[pair][k], pairs_of_halves(halves, count, first_lag, pair, k))
+    }
+  }
+}
+
 // The pass from lag 0 is the one that waits for memory, so it's told which draws come `next`. Only
 // that pass tallies the half.
 inline fn add_half(edit sums: Sums, half: Centered, first_lag: Size, next: [F64]?) -> Tally {
+  claim every pair in 0..pairs_per_pass {
+    every k in 0..lanes {
+      identical(sums[pair][k], (old sums)[pair][k] + half_pairs(half, first_lag, pair, k))
+    }
+  }
+
   claim if next is not none and first_lag == 0 {
     result.covers(half.draws, 0, half.draws.size) and result.has(rest_totals(half, 0))
   }
@@ -63,7 +97,7 @@ inline fn add_half(edit sums: Sums, half: Centered, first_lag: Size, next: [F64]
   var pass = Pass {}, running = Running.new()
   first = half.padded_row(0)
   running.add(first)
-  pass.step(rows.shifted_up(first), first, ahead => half.padded_row(first_lag + ahead))
+  pass.padded_step(half, first_lag, 0, rows.shifted_up(first), first)
 
   var at = if half.scale == 1.0 {
     pass.whole_steps(edit running, half, first_lag, next, is_scaled: false)
@@ -75,6 +109,7 @@ inline fn add_half(edit sums: Sums, half: Centered, first_lag: Size, next: [F64]
   spec counted = running.repeats
   while at + first_lag < draws.size {
     invariant at % lanes == 0 and at / lanes <= rows_for(draws.size - first_lag)
+    invariant pass.has_stepped(half, first_lag, at / lanes)
     invariant if next is not none { running.has_walked(half, Walk.straight(0), at / lanes) }
     invariant running.repeats == counted
     invariant if next is not none and running.is_finite() { are_finite(draws, 0, at) }
@@ -82,7 +117,7 @@ inline fn add_half(edit sums: Sums, half: Centered, first_lag: Size, next: [F64]
     row = half.padded_row(at)
     proof tally.finite_row(half, at, row)
     running.add(row)
-    pass.step(half.padded_row(at - 1), row, ahead => half.padded_row(at + first_lag + ahead))
+    pass.padded_step(half, first_lag, at, half.padded_row(at - 1), row)
     at += lanes
   }
 
@@ -105,8 +140,9 @@ inline fn Pass.whole_steps(
 ) -> Size {
   proved require is_scaled or half.scale == 1.0
   spec is_tallied = next is not none
-  proved require running.has_walked(half, Walk.straight(0), 1)
+  proved require running.has_walked(half, Walk.straight(0), 1), @has_stepped(half, first_lag, 1)
   claim result % lanes == 0 and (result == lanes or lanes < result < half.draws.size - first_lag)
+  claim @has_stepped(half, first_lag, result / lanes)
   claim if is_tallied { running.has_walked(half, Walk.straight(0), result / lanes) }
   claim if is_tallied {
     running.repeats == old running.repeats + repeats_in(half.draws, lanes - 1, result - 1)
@@ -119,7 +155,7 @@ inline fn Pass.whole_steps(
   draws = half.draws
   var at: Size = lanes
   while at + first_lag + reach <= draws.size {
-    invariant at % lanes == 0
+    invariant at % lanes == 0 and @has_stepped(half, first_lag, at / lanes)
     invariant if is_tallied { running.has_walked(half, Walk.straight(0), at / lanes) }
     invariant if is_tallied {
       running.repeats == old running.repeats + repeats_in(draws, lanes - 1, at - 1)
@@ -137,7 +173,15 @@ inline fn Pass.whole_steps(
       if wanted < draws.size { draws.prefetch(wanted) } else { later.prefetch(wanted - draws.size) }
     }
 
-    @step(half.row(at - 1, is_scaled), row, ahead => half.row(at + first_lag + ahead, is_scaled))
+    var late = [rows.zeros; side]
+    for ahead in 0..side {
+      late[ahead] = half.row(at + first_lag + 2 * ahead, is_scaled)
+    }
+
+    spec earlier = self
+    before = half.row(at - 1, is_scaled)
+    @step(before, row, late)
+    proof one_more_step(earlier, self, half, first_lag, at / lanes, before, row, late)
     at += lanes
   }
 
@@ -145,19 +189,42 @@ inline fn Pass.whole_steps(
 }
 
 inline fn totals(sums: Sums) -> Pairs {
+  claim every pair in 0..pairs_per_pass {
+    identical(result[pair], across_lanes(k => sums[pair][k]))
+  }
+
   var found = [0.0; pairs_per_pass]
   for i in 0..pairs_per_pass { found[i] = rows.total(sums[i]) }
   found
 }
 
-inline fn Pass.step(edit self, before: Row, row: Row, late_row: fn(Size) -> Row) {
+inline fn Pass.padded_step(
+  edit self,
+  half: Centered,
+  first_lag: Size,
+  at: Size,
+  before: Row,
+  row: Row,
+) {
+  proved require at % lanes == 0, @has_stepped(half, first_lag, at / lanes)
+  proved require half.has_row(at - 1, before), half.has_row(at, row)
+  claim @has_stepped(half, first_lag, at / lanes + 1)
+
+  var late = [rows.zeros; side]
+  for ahead in 0..side { late[ahead] = half.padded_row(at + first_lag + 2 * ahead) }
+  @step(before, row, late)
+  proof one_more_step(old self, self, half, first_lag, at / lanes, before, row, late)
+}
+
+inline fn Pass.step(edit self, before: Row, row: Row, late: [Row; side]) {
+  claim @follows(old self, before, row, late)
+
   for behind in reverse 1..side { @early[behind] = @early[behind - 1] }
   @early[0] = rows.sum(before, row)
   for ahead in 0..side {
-    late = late_row(2 * ahead)
     for behind in 0..side {
       pair = behind * side + ahead
-      @sums[pair] = rows.mul_add(@early[behind], late, @sums[pair])
+      @sums[pair] = rows.mul_add(@early[behind], late[ahead], @sums[pair])
     }
   }
 }

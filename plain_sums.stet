@@ -83,3 +83,48 @@ pub spec fn half_totals(half: Centered) -> Totals {
   size = half.draws.size
   if size > 2 * block { totals_of_blocks(half, size.ceil_div(block)) } else { rest_totals(half, 0) }
 }
+
+// One lane's products for `lag` and `lag + 1`. Each step multiplies one late draw, starting from
+// the row at `from`, by the two draws that are those lags before it.
+pub spec fn lane_pairs(half: Centered, lag: Int, from: Int, steps: Int, lane: Int) -> F64 {
+  if steps <= 0 { return 0.0 }
+  late = from + (steps - 1) * lanes + lane
+  early = half.padded(late - lag - 1) + half.padded(late - lag)
+  early.mul_add(half.padded(late), lane_pairs(half, lag, from, steps - 1, lane))
+}
+
+// Where a pass from `first_lag` starts its late draws for a pair of lags. That's soon enough, and
+// it goes on far enough, to take every draw that has another at least that far before it.
+pub spec fn first_late(first_lag: Int, pair: Int, size: Int) -> Int {
+  claim if pair >= 0 {
+    result <= first_lag + 2 * pair and result + rows_for(size - first_lag) * lanes >= size
+  }
+
+  first_lag + 2 * (pair % 4)
+}
+
+pub spec fn half_pairs(half: Centered, first_lag: Int, pair: Int, lane: Int) -> F64 {
+  size = half.draws.size
+  lane_pairs(
+    half,
+    first_lag + 2 * pair,
+    first_late(first_lag, pair, size),
+    rows_for(size - first_lag),
+    lane,
+  )
+}
+
+// One lane's total over the first `count` halves.
+pub spec fn pairs_of_halves(
+  halves: [Centered],
+  count: Int,
+  first_lag: Int,
+  pair: Int,
+  lane: Int,
+) -> F64 {
+  require count <= halves.size
+
+  if count <= 0 { return 0.0 }
+  pairs_of_halves(halves, count - 1, first_lag, pair, lane)
+    + half_pairs(halves[count - 1], first_lag, pair, lane)
+}
