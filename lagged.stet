@@ -8,7 +8,8 @@ part proofs/lagged
 import ./centered { Centered }
 import ./counts { repeats_in }
 import ./plain_sums {
-  Walk, across_lanes, half_pairs, lane_pairs, pairs_of_halves, rest_totals, rows_for,
+  Walk, across_lanes, half_products, products_of_halves, slot_products, half_pairs, lane_pairs,
+  pairs_of_halves, rest_totals, rows_for,
 }
 import ./rows { Row, lanes }
 import ./tally { Running, Tally, are_finite, lookahead }
@@ -231,25 +232,51 @@ inline fn Pass.step(edit self, before: Row, row: Row, late: [Row; side]) {
 
 // Returns the halves' total of products for one lag.
 pub simd fn products(halves: [Centered], lag: Size) -> F64 {
+  claim identical(result, across_lanes(k => products_of_halves(halves, halves.size, lag, k)))
+
   var total = rows.zeros
-  for half in halves {
-    // An addition to one of these doesn't wait for the others.
-    var sums = [rows.zeros; 4], at: Size = 0
-    while at + lag + 4 * lanes <= half.draws.size {
-      for i in 0..4 {
-        sums[i] = rows.mul_add(half.row(at + i * lanes), half.row(at + i * lanes + lag), sums[i])
-      }
-
-      at += 4 * lanes
+  for done, half in halves {
+    invariant every k in 0..lanes {
+      identical(total[k], products_of_halves(halves, done, lag, k))
     }
 
-    while at + lag < half.draws.size {
-      sums[0] = rows.mul_add(half.padded_row(at), half.padded_row(at + lag), sums[0])
-      at += lanes
-    }
-
-    for i in 0..4 { total = rows.sum(total, sums[i]) }
+    sums = products_in_slots(half, lag)
+    total = rows.sum(rows.sum(rows.sum(rows.sum(total, sums[0]), sums[1]), sums[2]), sums[3])
   }
 
   rows.total(total)
+}
+
+// An addition to one slot doesn't wait for the others.
+inline fn products_in_slots(half: Centered, lag: Size) -> [Row; 4] {
+  claim every slot in 0..4 {
+    every k in 0..lanes {
+      identical(result[slot][k], half_products(half, lag, slot, k))
+    }
+  }
+
+  spec dealt = max(half.draws.size - lag, 0) / (4 * lanes) * 4
+  var sums = [rows.zeros; 4], at: Size = 0
+  while at + lag + 4 * lanes <= half.draws.size {
+    invariant at % (4 * lanes) == 0 and at <= dealt * lanes
+    invariant has_slots(sums, half, lag, dealt, at / lanes)
+
+    for i in 0..4 {
+      invariant has_slots(sums, half, lag, dealt, at / lanes + i)
+
+      sums[i] = rows.mul_add(half.row(at + i * lanes), half.row(at + i * lanes + lag), sums[i])
+    }
+
+    at += 4 * lanes
+  }
+
+  while at + lag < half.draws.size {
+    invariant at % lanes == 0 and dealt * lanes <= at < max(half.draws.size - lag, 0) + lanes
+    invariant has_slots(sums, half, lag, dealt, at / lanes)
+
+    sums[0] = rows.mul_add(half.padded_row(at), half.padded_row(at + lag), sums[0])
+    at += lanes
+  }
+
+  sums
 }

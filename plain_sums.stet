@@ -128,3 +128,38 @@ pub spec fn pairs_of_halves(
   pairs_of_halves(halves, count - 1, first_lag, pair, lane)
     + half_pairs(halves[count - 1], first_lag, pair, lane)
 }
+
+// One lag's products are shared among four slots. The first `dealt` rows go to each in turn, and
+// the rest to the first, so each row is in just one.
+pub spec fn slot_products(
+  half: Centered,
+  lag: Int,
+  dealt: Int,
+  steps: Int,
+  slot: Int,
+  lane: Int,
+) -> F64 {
+  if steps <= 0 { return 0.0 }
+  (row, before) = (steps - 1, slot_products(half, lag, dealt, steps - 1, slot, lane))
+  if slot != (if row < dealt { row % 4 } else { 0 }) { return before }
+  early = row * lanes + lane
+  half.padded(early).mul_add(half.padded(early + lag), before)
+}
+
+// Takes enough rows for every draw that has another `lag` after it.
+pub spec fn half_products(half: Centered, lag: Int, slot: Int, lane: Int) -> F64 {
+  count = max(half.draws.size - lag, 0)
+  slot_products(half, lag, count / (4 * lanes) * 4, count.ceil_div(lanes), slot, lane)
+}
+
+pub spec fn products_of_halves(halves: [Centered], count: Int, lag: Int, lane: Int) -> F64 {
+  require count <= halves.size
+
+  if count <= 0 { return 0.0 }
+  half = halves[count - 1]
+  products_of_halves(halves, count - 1, lag, lane)
+    + half_products(half, lag, 0, lane)
+    + half_products(half, lag, 1, lane)
+    + half_products(half, lag, 2, lane)
+    + half_products(half, lag, 3, lane)
+}

@@ -62,3 +62,11 @@ proof fn one_more_step(
     }
   }
 }
+
+spec fn has_slots(sums: [Row; 4], half: Centered, lag: Int, dealt: Int, steps: Int) -> Bool {
+  every slot in 0..4 {
+    every k in 0..lanes {
+      identical(sums[slot][k], slot_products(half, lag, dealt, steps, slot, k))
+    }
+  }
+}
