@@ -62,7 +62,8 @@ pub inline fn split<ways>(edit points: [ComplexRow; ways], roots: Roots) {
 }
 
 // Splits the whole data into 8. That's block 0, most of whose roots are 1.
-pub inline fn split_top(edit points: Eight) {
+pub inline fn split_top(whole: Eight) -> Eight {
+  var points = copy whole
   for at in 0..4 {
     (points[at], points[at + 4]) = sum_and_difference(points[at], points[at + 4], false)
   }
@@ -76,6 +77,7 @@ pub inline fn split_top(edit points: Eight) {
   (points[2], points[3]) = sum_and_difference(points[2], points[3], true)
   (points[4], points[5]) = butterfly(points[4], points[5], eighth_turn.in_every_lane(), false)
   (points[6], points[7]) = butterfly(points[6], points[7], eighth_turn.in_every_lane(), true)
+  points
 }
 
 // Undoes `split`, and multiplies by `ways`.

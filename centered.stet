@@ -16,6 +16,8 @@ pub spec fn Centered.padded(self, at: Int) -> F64 {
   if 0 <= at < @draws.size { @draws[at] * @scale - @center } else { 0.0 }
 }
 
+pub spec fn Centered.plain_row(self, at: Int) -> Row { rows.eight_of(k => @padded(at + k)) }
+
 // The row holds the deviations from this position on.
 pub spec fn Centered.has_row(self, at: Int, row: Row) -> Bool {
   every k in 0..lanes { identical(row[k], @padded(at + k)) }

@@ -36,7 +36,7 @@ fn split_top(edit data: [ComplexRow]) {
   for row in 0..size {
     var points = [ComplexRow {}; 8]
     for i in 0..8 { points[i] = data[i * size + row] }
-    butterflies.split_top(edit points)
+    points = butterflies.split_top(points)
     for i in 0..8 { data[i * size + row] = points[i] }
   }
 }

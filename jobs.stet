@@ -1,5 +1,6 @@
 // Cuts long sequences into blocks, and shares those among the cores.
 
+import ./rows { lanes }
 import ./tally { block }
 
 // Cores share the jobs in up to this many parts. Each has to clear its own buffers, so it's given
@@ -21,7 +22,11 @@ pub fn list(sources: Size, count: Size, spacing: Size) -> List<Job> {
     }
   }
 
-  claim every job in result { job.source < sources and job.start <= (count - 1) * spacing }
+  claim every job in result {
+    job.source < sources
+      and (spacing % lanes != 0 or job.start % lanes == 0)
+      and job.start <= (count - 1) * spacing
+  }
 
   var jobs = List<Job>()
   for source in 0..sources {

@@ -87,3 +87,7 @@ inline fn deal_pairs(square: [Row; lanes]) -> [Row; lanes] {
 
   dealt
 }
+
+pub spec fn eight_of<T: Exact>(item: fn(Int) -> T) -> [T; 8] {
+  [item(0), item(1), item(2), item(3), item(4), item(5), item(6), item(7)]
+}

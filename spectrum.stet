@@ -8,13 +8,15 @@
 // pairs its last draws with its own first ones, where it should have the next block's. Those seams
 // are mended afterward, and only for the lags that turn out to be needed.
 
+part proofs/spectrum
+
 import parallel
-import ./butterflies { ComplexRow }
+import ./butterflies { ComplexRow, Eight }
 import ./centered { Centered, are_halves }
 import ./fourier { Points, Transform, min_points }
 import ./jobs { Job }
 import ./plain_sums { Walk }
-import ./rows { Row, lanes }
+import ./rows { Row, eight_of, lanes }
 import ./tally { Running, Tally, block, stream_rows, streams }
 
 // No slice has more than 2^48 draws, and a transform for every lag has twice as many points.
@@ -139,7 +141,7 @@ fn power_and_tallies(
 // Each job starts within a chain's halves.
 spec fn are_within(blocks: [Job], halves: [Centered]) -> Bool {
   every job in blocks {
-    2 * job.source + 1 < halves.size and job.start < halves[0].draws.size
+    2 * job.source + 1 < halves.size and job.start < halves[0].draws.size and job.start % lanes == 0
   }
 }
 
@@ -220,13 +222,23 @@ fn squares_of(
 // Each of the loaders also does the transform's top split, which saves it a pass over the data.
 simd fn load(first: Centered, second: Centered, start: Size, edit data: [ComplexRow]) {
   require first.draws.size == second.draws.size
+  proved require start % lanes == 0
+  claim has_block(data, first, second, start, data.size / 8)
 
   end = first.draws.size / lanes * lanes
   last = ComplexRow { re: first.padded_row(end), im: second.padded_row(end) }
   size = data.size / 8
   for row in 0..size {
+    invariant has_block(data, first, second, start, row)
+
     var points = [ComplexRow {}; 8]
     for i in 0..8 {
+      invariant every j in 0..i {
+        has_rows(points[j], first, second, start + (j * size + row) * lanes)
+      }
+
+      invariant every j in i..8 { identical(points[j], ComplexRow {}) }
+
       at = start + (i * size + row) * lanes
       if at + lanes <= end {
         points[i] = ComplexRow { re: first.row(at), im: second.row(at) }
@@ -235,9 +247,22 @@ simd fn load(first: Centered, second: Centered, start: Size, edit data: [Complex
       }
     }
 
-    butterflies.split_top(edit points)
-    for i in 0..8 { data[i * size + row] = points[i] }
+    proof is_block_column(points, first, second, start, size, row)
+    store(edit data, row, points)
   }
+}
+
+// Takes one row from each eighth of the data, and stores their top split in the same places.
+inline fn store(edit data: [ComplexRow], row: Size, points: Eight) {
+  require row < data.size / 8
+  claim is_split_of(column(data, row), points)
+  claim every other in 0..data.size / 8 {
+    other == row or identical(column(data, other), column(old data, other))
+  }
+
+  split = butterflies.split_top(points)
+  for i in 0..8 { data[i * (data.size / 8) + row] = split[i] }
+  prove identical(column(data, row), split)
 }
 
 simd fn load_and_tally(
@@ -248,11 +273,13 @@ simd fn load_and_tally(
 ) -> (Tally, Tally) {
   require start + block < first.draws.size, start + block < second.draws.size
   require data.size == block / lanes
+  claim has_block(data, first, second, start, stream_rows)
   claim result.0.is_of_block(first, start) and result.1.is_of_block(second, start)
 
   spec walk = Walk.streamed(start)
   var of_first = Running.new(), of_second = Running.new()
   for row in 0..stream_rows {
+    invariant has_block(data, first, second, start, row)
     invariant of_first.covers_streams(first.draws, start, row)
     invariant of_second.covers_streams(second.draws, start, row)
     invariant of_first.has_walked(first, walk, row * streams)
@@ -265,8 +292,8 @@ simd fn load_and_tally(
       points[stream] = ComplexRow { re: re[stream], im: im[stream] }
     }
 
-    butterflies.split_top(edit points)
-    for stream in 0..streams { data[stream * stream_rows + row] = points[stream] }
+    proof is_block_column(points, first, second, start, stream_rows, row)
+    store(edit data, row, points)
   }
 
   proof tally.streams_fill_block(of_first, first.draws, start)
@@ -277,39 +304,57 @@ simd fn load_and_tally(
 // The second half of a seam's points are zeros.
 simd fn load_seam(half: Centered, start: Size, spacing: Size, edit data: [ComplexRow]) {
   require data.size / 2 * lanes <= spacing <= max_points, start <= 2 * max_points
+  claim has_seam(data, half, start, spacing, data.size / 8)
 
-  seam = start + spacing
-  if seam + data.size / 2 * lanes <= half.draws.size {
-    split_seam(half.draws, start, seam, edit data, at => half.row(at))
+  if start + spacing + data.size / 2 * lanes <= half.draws.size {
+    split_seam(half, start, spacing, edit data, is_padded: false)
   } else {
-    split_seam(half.draws, start, seam, edit data, at => half.padded_row(at))
+    split_seam(half, start, spacing, edit data, is_padded: true)
   }
 }
 
 inline fn split_seam(
-  draws: [F64],
+  half: Centered,
   start: Size,
-  seam: Size,
+  spacing: Size,
   edit data: [ComplexRow],
-  row_at: fn(Size) -> Row,
+  is_padded: Bool,
 ) {
-  size = data.size / 8
-  next_seam = 2 * seam - start
+  claim has_seam(data, half, start, spacing, data.size / 8)
+
+  (size, seam) = (data.size / 8, start + spacing)
   for row in 0..size {
+    invariant has_seam(data, half, start, spacing, row)
+
     var points = [ComplexRow {}; 8]
     for i in 0..4 {
+      invariant every j in 0..i {
+        identical(points[j], seam_row(half, start, spacing, (j * size + row) * lanes))
+      }
+
+      invariant every j in i..8 { identical(points[j], ComplexRow {}) }
+
       at = (i * size + row) * lanes
-      draws.prefetch(next_seam - lanes - at)
-      draws.prefetch(next_seam + at)
+      half.draws.prefetch(seam + spacing - lanes - at)
+      half.draws.prefetch(seam + spacing + at)
       points[i] = ComplexRow {
-        re: rows.reversed(row_at(seam - lanes - at)),
-        im: rows.difference(row_at(seam + at), row_at(start + at)),
+        re: rows.reversed(row_at(half, seam - lanes - at, is_padded)),
+        im: rows.difference(
+          row_at(half, seam + at, is_padded),
+          row_at(half, start + at, is_padded),
+        ),
       }
     }
 
-    butterflies.split_top(edit points)
-    for i in 0..8 { data[i * size + row] = points[i] }
+    prove identical(points, seam_column(half, start, spacing, size, row))
+    store(edit data, row, points)
   }
+}
+
+inline fn row_at(half: Centered, at: Size, is_padded: Bool) -> Row {
+  claim half.has_row(at, result)
+
+  if is_padded { half.padded_row(at) } else { half.row(at) }
 }
 
 simd fn total_power(parts: [List<Row>]) -> List<ComplexRow> {
