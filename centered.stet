@@ -54,6 +54,8 @@ pub inline fn Centered.padded_row(self, at: Size) -> Row {
 
 // A padded row of the draws in reverse.
 pub inline fn Centered.row_from_end(self, at: Size) -> Row {
+  claim every k in 0..lanes { identical(result[k], @padded(@draws.size - 1 - at - k)) }
+
   if at + lanes <= @draws.size { return rows.reversed(@row(@draws.size - lanes - at)) }
   var row = rows.zeros
   for k in 0..@draws.size - at { row[k] = @deviation(@draws.size - 1 - at - k) }

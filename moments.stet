@@ -1,5 +1,6 @@
 // The mean and variance of a run of finite draws.
 
+import ./plain_sums { deviations_before, slot_totals, stream_totals }
 import ./rows { lanes }
 
 // Each sum is kept in this many rows, so that an addition doesn't wait for the one before it.
@@ -114,8 +115,18 @@ inline fn larger(a: F64, b: F64) -> F64 {
 
 // Returns the sum of the scaled draws' deviations from the center, and the sum of their squares.
 simd fn sum_deviations(draws: [F64], scale: F64, center: F64) -> (F64, F64) {
+  claim deviations_before(draws, scale, center, draws.size).are(result.0, result.1)
+
   var sums = [rows.zeros; streams], square_sums = [rows.zeros; streams], at: Size = 0
   while at + step <= draws.size {
+    invariant at % step == 0 and at <= draws.size
+    invariant every stream in 0..streams {
+      every k in 0..lanes {
+        slot_totals(draws, scale, center, at / step, stream * lanes + k)
+          .are(sums[stream][k], square_sums[stream][k])
+      }
+    }
+
     for stream in 0..streams {
       row = rows.load(draws, at + stream * lanes)
       for k in 0..lanes {
@@ -130,11 +141,15 @@ simd fn sum_deviations(draws: [F64], scale: F64, center: F64) -> (F64, F64) {
 
   var sum = 0.0, squares = 0.0
   for stream in 0..streams {
+    invariant stream_totals(draws, scale, center, stream).are(sum, squares)
+
     sum += rows.total(sums[stream])
     squares += rows.total(square_sums[stream])
   }
 
-  for draw in draws[at..] {
+  for i, draw in draws[at..] {
+    invariant deviations_before(draws, scale, center, at + i).are(sum, squares)
+
     deviation = draw.mul_add(scale, -center)
     sum += deviation
     squares = deviation.mul_add(deviation, squares)

@@ -44,11 +44,18 @@ pub proof fn streams_take_each_draw_once(start: Int, at: Int) {
 // The sum of some deviations, and of their squares.
 pub spec data Totals { sum: F64, squares: F64 }
 
+pub spec fn Totals.are(self, sum: F64, squares: F64) -> Bool {
+  identical(@sum, sum) and identical(@squares, squares)
+}
+
+spec fn Totals.with_deviation(self, deviation: F64) -> Totals {
+  Totals { sum: @sum + deviation, squares: deviation.mul_add(deviation, @squares) }
+}
+
 pub spec fn lane_totals(half: Centered, walk: Walk, steps: Int, lane: Int) -> Totals {
   if steps <= 0 { return Totals { sum: 0.0, squares: 0.0 } }
   before = lane_totals(half, walk, steps - 1, lane)
-  deviation = half.padded(walk.row_start(steps - 1) + lane)
-  Totals { sum: before.sum + deviation, squares: deviation.mul_add(deviation, before.squares) }
+  before.with_deviation(half.padded(walk.row_start(steps - 1) + lane))
 }
 
 pub spec fn walk_totals(half: Centered, walk: Walk, steps: Int) -> Totals {
@@ -162,4 +169,64 @@ pub spec fn products_of_halves(halves: [Centered], count: Int, lag: Int, lane: I
     + half_products(half, lag, 1, lane)
     + half_products(half, lag, 2, lane)
     + half_products(half, lag, 3, lane)
+}
+
+// The draw that's `at` from each end of the first `count` halves, times that half's mean.
+pub spec fn weighted_ends(halves: [Centered], means: [F64], count: Int, at: Int) -> F64 {
+  require count <= halves.size, count <= means.size
+
+  if count <= 0 { return 0.0 }
+  half = halves[count - 1]
+  both = half.padded(at) + half.padded(half.draws.size - 1 - at)
+  both.mul_add(means[count - 1], weighted_ends(halves, means, count - 1, at))
+}
+
+// The total of those for the first and the last `lag` draws of every half.
+pub spec fn ends_before(halves: [Centered], means: [F64], lag: Int) -> F64 {
+  require halves.size == means.size
+
+  if lag <= 0 { return 0.0 }
+  ends_before(halves, means, lag - 1) + weighted_ends(halves, means, halves.size, lag - 1)
+}
+
+pub spec fn squared_means(means: [F64], count: Int) -> F64 {
+  require count <= means.size
+
+  if count <= 0 {
+    0.0
+  } else {
+    squared_means(means, count - 1) + means[count - 1] * means[count - 1]
+  }
+}
+
+// A half that's read again is dealt to 32 slots, for as many whole rounds as it has.
+pub spec fn slot_totals(draws: [F64], scale: F64, center: F64, rounds: Int, slot: Int) -> Totals {
+  require rounds * 32 <= draws.size, 0 <= slot < 32
+
+  if rounds <= 0 { return Totals { sum: 0.0, squares: 0.0 } }
+  before = slot_totals(draws, scale, center, rounds - 1, slot)
+  before.with_deviation(draws[(rounds - 1) * 32 + slot].mul_add(scale, -center))
+}
+
+// The totals of the first `count` rows of those slots.
+pub spec fn stream_totals(draws: [F64], scale: F64, center: F64, count: Int) -> Totals {
+  require count <= 4
+
+  if count <= 0 { return Totals { sum: 0.0, squares: 0.0 } }
+  (before, rounds, first) =
+    (stream_totals(draws, scale, center, count - 1), draws.size / 32, (count - 1) * lanes)
+  Totals {
+    sum: before.sum + across_lanes(k => slot_totals(draws, scale, center, rounds, first + k).sum),
+    squares: before.squares
+      + across_lanes(k => slot_totals(draws, scale, center, rounds, first + k).squares),
+  }
+}
+
+// The draws that are left over are then added one by one, up to `end`.
+pub spec fn deviations_before(draws: [F64], scale: F64, center: F64, end: Int) -> Totals {
+  require end <= draws.size
+
+  if end <= draws.size / 32 * 32 { return stream_totals(draws, scale, center, 4) }
+  deviations_before(draws, scale, center, end - 1)
+    .with_deviation(draws[end - 1].mul_add(scale, -center))
 }

@@ -3,6 +3,7 @@
 // that's m * (the sum of the first `lag` and the last `lag` of them) - m * m * (length + lag).
 
 import ./centered { Centered }
+import ./plain_sums { ends_before, squared_means, weighted_ends }
 import ./rows { lanes }
 
 // Lags are worked out this many at a time, as they're asked for.
@@ -16,6 +17,15 @@ pub type Shifts {
   ends: F64 = 0.0,
 }
   claim @means.size == @halves.size > 0
+  claim identical(@ends, ends_before(@halves, @means, @known.size))
+  claim every lag, shift in @known { identical(shift, plain_shift(@halves, @means, lag)) }
+
+spec fn plain_shift(halves: [Centered], means: [F64], lag: Int) -> F64 {
+  require halves.size == means.size > 0
+
+  ends_before(halves, means, lag)
+    - squared_means(means, means.size) * F64(halves[0].draws.size + lag)
+}
 
 pub fn Shifts.new(halves: [Centered], take means: List<F64>) -> Shifts {
   require means.size == halves.size > 0
@@ -39,6 +49,13 @@ simd fn Shifts.grow(edit self) {
   (first, length) = (@known.size, @halves[0].draws.size)
   var steps = [rows.zeros; batch / lanes], squares = 0.0
   for i, half in @halves {
+    invariant identical(squares, squared_means(@means, i))
+    invariant every row in 0..batch / lanes {
+      every k in 0..lanes {
+        identical(steps[row][k], weighted_ends(@halves, @means, i, first + row * lanes + k))
+      }
+    }
+
     mean = @means[i]
     squares += mean * mean
     for row in 0..batch / lanes {
@@ -50,6 +67,9 @@ simd fn Shifts.grow(edit self) {
 
   var found = [0.0; batch], ends = @ends
   for i in 0..batch {
+    invariant identical(ends, ends_before(@halves, @means, first + i))
+    invariant every j in 0..i { identical(found[j], plain_shift(@halves, @means, first + j)) }
+
     found[i] = ends - squares * F64(length + first + i)
     ends += steps[i / lanes][i % lanes]
   }
