@@ -174,15 +174,9 @@ inline fn Pass.whole_steps(
       if wanted < draws.size { draws.prefetch(wanted) } else { later.prefetch(wanted - draws.size) }
     }
 
-    var late = [rows.zeros; side]
-    for ahead in 0..side {
-      late[ahead] = half.row(at + first_lag + 2 * ahead, is_scaled)
-    }
-
     spec earlier = self
-    before = half.row(at - 1, is_scaled)
-    @step(before, row, late)
-    proof one_more_step(earlier, self, half, first_lag, at / lanes, before, row, late)
+    @step(half.row(at - 1, is_scaled), row, ahead => half.row(at + first_lag + ahead, is_scaled))
+    proof one_more_step(earlier, self, half, first_lag, at / lanes)
     at += lanes
   }
 
@@ -211,21 +205,18 @@ inline fn Pass.padded_step(
   proved require half.has_row(at - 1, before), half.has_row(at, row)
   claim @has_stepped(half, first_lag, at / lanes + 1)
 
-  var late = [rows.zeros; side]
-  for ahead in 0..side { late[ahead] = half.padded_row(at + first_lag + 2 * ahead) }
-  @step(before, row, late)
-  proof one_more_step(old self, self, half, first_lag, at / lanes, before, row, late)
+  @step(before, row, ahead => half.padded_row(at + first_lag + ahead))
+  proof one_more_step(old self, self, half, first_lag, at / lanes)
 }
 
-inline fn Pass.step(edit self, before: Row, row: Row, late: [Row; side]) {
-  claim @follows(old self, before, row, late)
-
+inline fn Pass.step(edit self, before: Row, row: Row, late_row: fn(Size) -> Row) {
   for behind in reverse 1..side { @early[behind] = @early[behind - 1] }
   @early[0] = rows.sum(before, row)
   for ahead in 0..side {
+    late = late_row(2 * ahead)
     for behind in 0..side {
       pair = behind * side + ahead
-      @sums[pair] = rows.mul_add(@early[behind], late[ahead], @sums[pair])
+      @sums[pair] = rows.mul_add(@early[behind], late, @sums[pair])
     }
   }
 }
