@@ -6,6 +6,11 @@ part of chaincheck
 pub data Parameter { name: Str, chains: List<[F64]>, is_watched: Bool = true }
 
 pub fn Parameter.new(name: Str, chains: [List<F64>], is_watched: Bool = true) -> Parameter {
+  claim result.name == name
+    and result.is_watched == is_watched
+    and result.chains.size == chains.size
+  claim every i, chain in chains { identical(result.chains[i], chain[..]) }
+
   Parameter { name, chains: chains.map(chain => chain[..]), is_watched }
 }
 

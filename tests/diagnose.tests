@@ -134,3 +134,33 @@ test "what isn't one run is refused" {
     Parameter("y", [walk(1, 10), walk(2, 9)]),
   ]) fails :unequal_lengths(Mismatch { parameter: "y", chain: 1, length: 9, expected: 10 })
 }
+
+test "parameters may have different numbers of chains, and one chain is enough" {
+  (one, three) = (walks(1, 1, 4000), walks(2, 3, 4000))
+  report = diagnose([Parameter("one", one), Parameter("three", three)])
+  expect report.advice == :stop
+  expect report.parameters.map(found => found.scores)
+    == [some(scores_of(one)), some(scores_of(three))]
+}
+
+test "a variance that doesn't fit in a float is infinite or 0, and the run can still stop" {
+  (unit, variance) = each((1e200, F64.infinity()), (1e-200, 0.0))
+  chains = walks(1, 4, 1000).map(chain => chain.map(draw => draw * unit))
+  report = diagnose([Parameter("x", chains)])
+  expect report.advice == :stop
+  expect report.parameters[0].chains.all(
+    chain => chain.halves.all(half => half.variance == variance)
+  )
+}
+
+// Each half takes its units from its last draw, in which the other draws here overflow or vanish.
+test "draws of every size in one half are finite, and have their plain moments" {
+  length = each(40, 140_000)
+  (last, unit) = each((1e-300, 1e100), (1e100, 1e-300))
+  chain =
+    List.filled(2, walk(1, length / 2 - 1).map(draw => draw * unit) + [last]).flat_map(half => half)
+  summary = diagnose([Parameter("x", [chain])]).parameters[0].chains[0]
+  expect summary.health == :healthy and summary == summarize(chain)
+  expect is_close(summary.halves[0].mean / plain.mean(chain), 1.0)
+  expect is_close(summary.halves[0].variance / plain.variance(chain[..length / 2]), 1.0)
+}
