@@ -30,7 +30,6 @@ pub inline fn Centered.row(self, at: Size, is_scaled: Bool = true) -> Row {
   claim @has_row(at, result)
 
   var row = rows.load(@draws, at)
-  prove if not is_scaled { identical(@scale, 1.0) }
   prove every k in 0..lanes { identical(row[k] * 1.0, row[k]) }
   for k in 0..lanes {
     row[k] = if is_scaled { row[k] * @scale - @center } else { row[k] - @center }

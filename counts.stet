@@ -16,8 +16,6 @@ pub simd fn count(draws: [F64]) -> Counts {
   first = draws.first() else return Counts { draws: 0, repeats: 0, nonfinite: 0 }
   var repeats = 0, nonfinite = Int(not first.is_finite())
   for i in 1..draws.size {
-    invariant repeats == plain_repeats(draws, i)
-
     repeats += Int(draws[i] == draws[i - 1])
     nonfinite += Int(not draws[i].is_finite())
   }
@@ -47,8 +45,4 @@ pub spec fn repeats_in(draws: [F64], from: Int, to: Int) -> Int {
 pub proof fn repeats_of_slice(draws: [F64], from: Int, to: Int) {
   require 0 <= from <= to <= draws.size
   claim plain_repeats(draws[from..to], to - from) == repeats_in(draws, from, max(to - 1, from))
-
-  prove every end in from..to + 1 {
-    plain_repeats(draws[from..to], end - from) == repeats_in(draws, from, max(end - 1, from))
-  }
 }

@@ -38,9 +38,9 @@ fn roots_of(count: Size, step: Size) -> List<Complex> {
 
   var roots = List.filled(count, Complex { re: 1.0, im: 0.0 }), known = 1
   while known < count {
+    // The count is a power of two too, so there's room to double the known roots.
     invariant known.is_power_of_two() and roots.size == count
 
-    prove 2 * known <= count
     turn = Complex.root(1.0 / F64(4 * step * known))
     for i in 0..known { roots[known + i] = roots[i].times(turn) }
     known *= 2

@@ -8,8 +8,8 @@ part proofs/lagged
 import ./centered { Centered }
 import ./counts { repeats_in }
 import ./plain_sums {
-  Walk, across_lanes, half_products, products_of_halves, slot_products, half_pairs, lane_pairs,
-  pairs_of_halves, rest_totals, rows_for,
+  Walk, across_lanes, half_pairs, half_products, lane_pairs, pairs_of_halves, products_of_halves,
+  rest_totals, rows_for, slot_products,
 }
 import ./rows { Row, lanes }
 import ./tally { Running, Tally, are_finite, lookahead }
@@ -55,8 +55,6 @@ pub simd fn first_pairs(halves: [Centered]) -> (Pairs, List<Tally>) {
   var sums = [rows.zeros; pairs_per_pass], tallies = List.filled(halves.size, Tally {})
   for i, half in halves {
     invariant has_halves(sums, halves, i, 0)
-    invariant tallies.size == halves.size
-    invariant every j in 0..i { tallies[j].is_of(halves[j]) }
 
     tallies[i] = add_half(edit sums, half, 0, halves[min(i + 1, halves.size - 1)].draws)
   }
@@ -130,7 +128,8 @@ inline fn add_half(edit sums: Sums, half: Centered, first_lag: Size, next: [F64]
   running.finish(counts.count(head).repeats + counts.count(tail).repeats)
 }
 
-// Takes the steps that need no padding, from the second row on, and returns where they end.
+// Takes the steps that need no padding, from the second row on, and returns where they end. This is
+// the hottest loop, so it's built both with and without the scale's multiplication.
 inline fn Pass.whole_steps(
   edit self,
   edit running: Running,
@@ -206,7 +205,6 @@ inline fn Pass.padded_step(
   claim @has_stepped(half, first_lag, at / lanes + 1)
 
   @step(before, row, ahead => half.padded_row(at + first_lag + ahead))
-  proof one_more_step(old self, self, half, first_lag, at / lanes)
 }
 
 inline fn Pass.step(edit self, before: Row, row: Row, late_row: fn(Size) -> Row) {

@@ -147,9 +147,7 @@ simd fn sum_deviations(draws: [F64], scale: F64, center: F64) -> (F64, F64) {
     squares += rows.total(square_sums[stream])
   }
 
-  for i, draw in draws[at..] {
-    invariant deviations_before(draws, scale, center, at + i).are(sum, squares)
-
+  for draw in draws[at..] {
     deviation = draw.mul_add(scale, -center)
     sum += deviation
     squares = deviation.mul_add(deviation, squares)

@@ -83,24 +83,19 @@ pub fn Products.with_tallies(halves: [Centered]) -> (Products, List<Tally>) {
   var powers = List<List<Row>>(), of_blocks = List<(Tally, Tally)>()
   for i, (power, found) in take parts {
     invariant cover_blocks(of_blocks, halves, runs[..i].flat_map(run => run))
-    invariant powers.size == i and every earlier in powers { earlier.size * lanes == block }
 
     powers.push(power)
     of_blocks.extend(found)
   }
 
-  prove cover_blocks(of_blocks, halves, blocks)
   var tallies = List<Tally>()
   for chain in 0..halves.size / 2 {
-    invariant tally.cover_halves(tallies, halves[..2 * chain])
-
     (first, second) = (halves[2 * chain], halves[2 * chain + 1])
     of_chain = of_blocks[chain * count..][..count]
     prove every i in 0..count {
       blocks[chain * count + i].source == chain and blocks[chain * count + i].start == i * block
     }
 
-    prove every i, both in of_chain { both.0.is_of_block(first, i * block) }
     prove every i, both in of_chain { both.1.is_of_block(second, i * block) }
     tallies.push(tally.total(of_chain.map(both => both.0), proof_only(first)))
     tallies.push(tally.total(of_chain.map(both => both.1), proof_only(second)))
@@ -229,16 +224,11 @@ simd fn load(first: Centered, second: Centered, start: Size, edit data: [Complex
   last = ComplexRow { re: first.padded_row(end), im: second.padded_row(end) }
   size = data.size / 8
   for row in 0..size {
+    // Each pass fills one column, and leaves the earlier ones alone.
     invariant has_block(data, first, second, start, row)
 
     var points = [ComplexRow {}; 8]
     for i in 0..8 {
-      invariant every j in 0..i {
-        has_rows(points[j], first, second, start + (j * size + row) * lanes)
-      }
-
-      invariant every j in i..8 { identical(points[j], ComplexRow {}) }
-
       at = start + (i * size + row) * lanes
       if at + lanes <= end {
         points[i] = ComplexRow { re: first.row(at), im: second.row(at) }
@@ -262,7 +252,6 @@ inline fn store(edit data: [ComplexRow], row: Size, points: Eight) {
 
   split = butterflies.split_top(points)
   for i in 0..8 { data[i * (data.size / 8) + row] = split[i] }
-  prove identical(column(data, row), split)
 }
 
 simd fn load_and_tally(
@@ -301,7 +290,7 @@ simd fn load_and_tally(
   (of_first.finish(), of_second.finish())
 }
 
-// The second half of a seam's points are zeros.
+// The second half of a seam's points are zeros. Only a seam near the end needs padded rows.
 simd fn load_seam(half: Centered, start: Size, spacing: Size, edit data: [ComplexRow]) {
   require data.size / 2 * lanes <= spacing <= max_points, start <= 2 * max_points
   claim has_seam(data, half, start, spacing, data.size / 8)

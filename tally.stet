@@ -55,9 +55,7 @@ pub spec fn Tally.covers(self, draws: [F64], from: Int, to: Int) -> Bool {
     and if @sum.is_finite() { are_finite(draws, from, to) } else { true }
 }
 
-pub spec fn Tally.has(self, totals: Totals) -> Bool {
-  identical(@sum, totals.sum) and identical(@squares, totals.squares)
-}
+pub spec fn Tally.has(self, totals: Totals) -> Bool { totals.are(@sum, @squares) }
 
 pub spec fn Tally.is_of_block(self, half: Centered, start: Int) -> Bool {
   @covers(half.draws, start, start + block) and @has(block_totals(half, start))
@@ -67,7 +65,7 @@ pub spec fn Tally.is_of(self, half: Centered) -> Bool {
   @covers(half.draws, 0, half.draws.size) and @has(half_totals(half))
 }
 
-// Each half has a tally that covers all its draws.
+// Each half has its own tally.
 pub spec fn cover_halves(tallies: [Tally], halves: [Centered]) -> Bool {
   tallies.size == halves.size and every i, half in halves { tallies[i].is_of(half) }
 }
@@ -108,7 +106,7 @@ pub fn Tally.reading(self, half: Centered) -> Reading? {
   }
 }
 
-// Adds up the tallies of a half's blocks.
+// Adds up the tallies of a half's blocks. Only the claims read the half.
 pub fn total(parts: [Tally], half: ProofOnly<Centered>) -> Tally {
   proved require 2 * block < half.draws.size <= 1 << 48,
     parts.size == half.draws.size.ceil_div(block)
@@ -118,7 +116,6 @@ pub fn total(parts: [Tally], half: ProofOnly<Centered>) -> Tally {
   var found = Tally {}
   for i, part in parts {
     invariant found.covers(half.draws, 0, i * block)
-    invariant found.has(plain_sums.totals_of_blocks(half, i))
 
     found.sum += part.sum
     found.squares += part.squares
@@ -276,12 +273,7 @@ simd fn of_block(half: Centered, start: Size) -> Tally {
   claim result.is_of_block(half, start)
 
   var running = Running.new()
-  for row in 0..stream_rows {
-    invariant running.covers_streams(half.draws, start, row)
-    invariant running.has_walked(half, Walk.streamed(start), row * streams)
-
-    _ = running.add_streams(half, start, row)
-  }
+  for row in 0..stream_rows { _ = running.add_streams(half, start, row) }
 
   proof streams_fill_block(running, half.draws, start)
   running.finish()
@@ -304,12 +296,14 @@ pub simd fn of_rest(half: Centered, start: Size) -> Tally {
     at += lanes
   }
 
-  running.add(half.padded_row(at))
-  prove running.has_walked(half, walk, plain_sums.rows_for(half.draws.size - start))
-  prove if running.is_finite() {
-    every i in at..half.draws.size { half.padded(i).is_finite() }
-  }
-
+  // The padded row is the walk's last step.
+  prove plain_sums.rows_for(half.draws.size - start) == (at - start) / lanes + 1
+  prove walk.row_start((at - start) / lanes) == at
+  last = half.padded_row(at)
+  proof finite_row(half, at, last)
+  running.add(last)
+  prove running.has_walked(half, walk, (at - start) / lanes + 1)
+  prove if running.is_finite() { are_finite(half.draws, start, at + lanes) }
   proof counts.repeats_of_slice(half.draws, at, half.draws.size)
   running.finish(counts.count(half.draws[at..]).repeats)
 }

@@ -42,12 +42,6 @@ proof fn one_more_step(earlier: Pass, pass: Pass, half: Centered, first_lag: Int
   }
 
   claim pass.has_stepped(half, first_lag, steps + 1)
-
-  prove every behind in 0..side {
-    every k in 0..lanes {
-      identical(pass.early[behind][k], neighbors(half, (steps - behind) * lanes + k))
-    }
-  }
 }
 
 spec fn has_slots(sums: [Row; 4], half: Centered, lag: Int, dealt: Int, steps: Int) -> Bool {

@@ -6,8 +6,6 @@ part of tally
 pub proof fn finite_row(half: Centered, at: Int, row: Row) {
   require half.has_row(at, row)
   claim if every k in 0..lanes { row[k].is_finite() } { are_finite(half.draws, at, at + lanes) }
-
-  prove every i in at..at + lanes { identical(row[i - at], half.padded(i)) }
 }
 
 // Each stream ends where the next begins.
@@ -24,9 +22,5 @@ pub proof fn streams_fill_block(running: Running, draws: [F64], start: Int) {
         row_start(start, stream, stream_rows),
       )
     ) == repeats_in(draws, start, row_start(start, count, 0))
-  }
-
-  prove if running.is_finite() {
-    every count in 0..streams + 1 { are_finite(draws, start, row_start(start, count, 0)) }
   }
 }
