@@ -2,10 +2,6 @@
 
 pub module
 
-must not panic
-must terminate
-must be proved
-
 part chains, parameters, warm_up
 
 import parallel

@@ -1,4 +1,10 @@
-// Rules about several calls, stated with only what a user of the package can see.
+// Rules about the whole package, stated with only what its users can see.
+
+// These cover every module that chaincheck.stet imports. If they stood in that file, each user's
+// release would have to prove the package again.
+must not panic
+must terminate
+must be proved
 
 import ./chaincheck { Diagnosis, Parameter, Targets, diagnose }
 
