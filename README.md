@@ -63,17 +63,27 @@ These times are from bench/main.stet, on four x86-64 cores with AVX-512. With on
 bench/load.stet has two samplers that ask after each of 20 batches. All the asking takes 0.4 s for 2,000 parameters that grow to 4 x 10,000 draws, and 0.55 s for 10 slow ones that grow to 4 x 2,000,000.
 
 ## What's proved
-These hold for every call that returns.
-- The count of draws is exact.
-- A chain is called healthy exactly when it has at least four draws, moves in both halves, and is reported to have no nonfinite draws. Discarded draws don't count. Finding the nonfinite ones is only tested.
-- The advice is to stop exactly when every watched parameter has scores, and those that are reported meet all three targets. It's never given while a watched chain is frozen, or is reported to have a nonfinite draw.
-- An advised discard drops at least one more draw and at most half of those kept, and leaves no watched chain frozen or too short.
-- `diagnose` fails only in the three cases above.
+These hold for every call of `diagnose` and `summarize`, on any draws. Discarded draws don't count.
+- **Counts.** The counts of draws, repeats and nonfinite values are exactly those of a plain count.
+- **Health.** A chain gets the first of `:nonfinite`, `:too_short` and `:frozen` that's true of its draws, and is `:healthy` only if none is. So a frozen chain, or one with a NaN or an infinity, is never called healthy.
+- **Verdicts.** Each diagnosis has its parameter's name, in the order given, and has scores exactly when all its chains are healthy. It's `:unhealthy` if it has none, `:disagrees` if R-hat or the spread ratio misses its target, `:needs_draws` if only the size does, and otherwise `:ready`.
+- **Stopping.** The advice is to stop exactly when every watched parameter has scores that meet all three targets. It's never given while a watched chain is frozen, too short or has a nonfinite draw.
+- **Discarding.** An advised discard drops at least one more draw, and at most half of those kept. If you ask again with that discard and the same draws, every watched parameter has healthy chains, and scores that meet both agreement targets (proved.stet). That holds because those scores are worked out and checked before each discard is advised.
+- **Failures.** `diagnose` fails exactly in the three cases above.
+- **No crash or hang.** No call panics, and every loop and recursion ends.
 
-Before a discard is advised, the watched chains' health and agreement without those draws are checked, on every call.
+These are proved of the kernels. Their sums are, to the last bit, those of the plain recursions in plain_sums.stet, which take one term at a time.
+- A half's sum and sum of squares take each of its draws exactly once, whichever kernel reads it.
+- The direct kernels take each pair of draws at a lag exactly once. The correction from a half's center to its mean takes each of the first and last `lag` draws once.
+- A block or a seam is loaded with each of its draws at its own point of the transform, and sharing the blocks and seams among cores loses or doubles none.
+
+## Where the proofs stop
+- The verdicts and the advice are proved for the scores that are reported. That those are the right numbers is only tested.
+- Running out of memory isn't covered, and nothing is proved about time. Stet's own libraries and compiler are taken on trust.
+- Targets are checked at run time, in your code. A NaN, a negative size or another target below 1 panics where it's written.
 
 ## What's only tested
-- That the counts of repeats and nonfinite values are exactly those of a plain count. So it's also only tested that a chain with a NaN or an infinity is never called healthy, and that no stop or discard leaves one in a watched chain.
-- The means, variances, lagged products and scores themselves. They're compared with the plain versions in plain.tests and test/long_lags.stet to ten digits, from the smallest floats to the largest, and with theory on up to a million draws a chain.
-- That a discard is advised when it would help, and seldom otherwise.
-- That every call ends, and no draws cause a panic. Indexes are checked at run time. So are the targets: a NaN, a negative size or another target below 1 panics where it's written.
+- The means, variances and scores that are made from the kernels' sums, and how accurate they are. They're compared with the plain versions in plain.tests and test/long_lags.stet to ten digits, from the smallest floats to the largest, and with theory on up to a million draws a chain.
+- That the Fourier transform is right, and that the blocks' spectra and the mended seams add up to each long lag's products.
+- That a discard is advised when it would help, and seldom otherwise, and which one is chosen.
+- Which `Problem` a failure is.
