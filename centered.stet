@@ -24,7 +24,7 @@ pub spec fn Centered.has_row(self, at: Int, row: Row) -> Bool {
 }
 
 // A kernel can save the multiplication where it knows that the scale is 1, as it usually is.
-pub inline fn Centered.row(self, at: Size, is_scaled: Bool = true) -> Row {
+internal inline fn Centered.row(self, at: Size, is_scaled: Bool = true) -> Row {
   require at + lanes <= @draws.size
   proved require is_scaled or @scale == 1.0
   claim @has_row(at, result)

@@ -22,7 +22,7 @@ const lasting_ratio = 0.95
 // If this much of the variance is between the halves, the sum is likely to need every lag.
 const apart = 0.05
 
-pub fn estimate(take survey: Survey, pool: Pool) -> F64 {
+internal fn estimate(take survey: Survey, pool: Pool) -> F64 {
   require pool.halves.size == survey.halves.size
   proved require survey.fits(pool.half_length), pool.half_length > 0
 

@@ -47,7 +47,7 @@ pub simd fn pairs(halves: [Centered], first_lag: Size) -> Pairs {
 }
 
 // Returns the pairs from lag 0, and each half's tally.
-pub simd fn first_pairs(halves: [Centered]) -> (Pairs, List<Tally>) {
+internal simd fn first_pairs(halves: [Centered]) -> (Pairs, List<Tally>) {
   proved require every half in halves { half.draws.size <= 2 * tally.block }
   claim are_pairs_of(result.0, halves, 0)
   claim tally.cover_halves(result.1, halves)

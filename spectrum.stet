@@ -40,7 +40,7 @@ pub fn points_for(draws: Size) -> Points {
 }
 
 // Has sums for up to half as many lags as a block has points.
-pub fn Products.new(halves: [Centered], points: Points) -> Products {
+internal fn Products.new(halves: [Centered], points: Points) -> Products {
   proved require are_halves(halves), halves[0].draws.size > 0, points <= max_points
   spec size = halves[0].draws.size
   claim result.sums.size <= size
@@ -68,7 +68,7 @@ fn power_of(halves: [Centered], blocks: [Job], transform: Transform) -> List<Row
 }
 
 // Has blocks of the tally's size, and tallies each half as it loads it.
-pub fn Products.with_tallies(halves: [Centered]) -> (Products, List<Tally>) {
+internal fn Products.with_tallies(halves: [Centered]) -> (Products, List<Tally>) {
   proved require are_halves(halves), halves[0].draws.size > 2 * block
   claim result.0.sums.size <= halves[0].draws.size
   claim tally.cover_halves(result.1, halves)
@@ -164,7 +164,7 @@ fn Products.from_power(parts: [List<Row>], transform: Transform, length: Size) -
 }
 
 // Makes at least this many lags exact.
-pub fn Products.mend(edit self, halves: [Centered], lags: Size) {
+internal fn Products.mend(edit self, halves: [Centered], lags: Size) {
   require lags <= @sums.size
   proved require are_halves(halves)
   claim @exact >= lags and @sums.size == old @sums.size

@@ -13,7 +13,7 @@ pub type Start = pairs(Pairs) | spectrum(Products)
 
 pub data Survey { halves: List<Centered>, tallies: List<Tally>, start: Start }
 
-pub fn Survey.of_chains(chains: [[F64]]) -> Survey {
+internal fn Survey.of_chains(chains: [[F64]]) -> Survey {
   proved require are_chains(chains)
   claim result.is_of(chains) and result.fits(chains[0].size / 2)
 
@@ -25,7 +25,7 @@ pub fn Survey.of_chains(chains: [[F64]]) -> Survey {
   Survey.new(List.filled_by(2 * chains.size, i => tally.guess(half_of(chains, i))))
 }
 
-pub fn Survey.new(take halves: List<Centered>) -> Survey {
+internal fn Survey.new(take halves: List<Centered>) -> Survey {
   proved require are_halves(halves)
   claim identical(result.halves, halves) and tally.cover_halves(result.tallies, halves)
   claim result.fits(halves[0].draws.size)
@@ -39,7 +39,7 @@ pub fn Survey.new(take halves: List<Centered>) -> Survey {
   }
 }
 
-pub fn Survey.reading(self, half: Size) -> Reading? {
+internal fn Survey.reading(self, half: Size) -> Reading? {
   proved require half < @halves.size, half < @tallies.size
 
   @tallies[half].reading(@halves[half])

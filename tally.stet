@@ -107,7 +107,7 @@ pub fn Tally.reading(self, half: Centered) -> Reading? {
 }
 
 // Adds up the tallies of a half's blocks. Only the claims read the half.
-pub fn total(parts: [Tally], half: ProofOnly<Centered>) -> Tally {
+internal fn total(parts: [Tally], half: ProofOnly<Centered>) -> Tally {
   proved require 2 * block < half.draws.size <= 1 << 48,
     parts.size == half.draws.size.ceil_div(block)
   proved require every i, part in parts { part.is_of_block(half, i * block) }
@@ -198,7 +198,7 @@ pub spec fn Running.covers_streams(self, draws: [F64], start: Int, row_count: In
 }
 
 // Adds and counts one row of each of a block's streams, and returns their deviations.
-pub inline fn Running.add_streams(
+internal inline fn Running.add_streams(
   edit self,
   half: Centered,
   start: Size,
@@ -232,7 +232,7 @@ pub inline fn Running.add_streams(
 }
 
 // Adds the repeats that weren't counted by rows.
-pub inline fn Running.finish(self, other_repeats: Size = 0) -> Tally {
+internal inline fn Running.finish(self, other_repeats: Size = 0) -> Tally {
   proved require @repeats + other_repeats <= 1 << 48
   claim result.repeats == @repeats + other_repeats
   claim identical(result.sum, plain_sums.across_lanes(k => @sums[k]))
