@@ -80,6 +80,7 @@ These are proved of the kernels. Their sums are, to the last bit, those of the p
 ## Where the proofs stop
 - The verdicts and the advice are proved for the scores that are reported. That those are the right numbers is only tested.
 - Running out of memory isn't covered, and nothing is proved about time. Stet's own libraries and compiler are taken on trust.
+- The proof that nothing panics is this project's, in proved.stet, so that your release doesn't spend minutes repeating it. `stet add` therefore still counts some guards and loops as unproved, and your own `must not panic` won't accept a call of `diagnose`.
 - Targets are checked at run time, in your code. A NaN, a negative size or another target below 1 panics where it's written.
 
 ## What's only tested

@@ -83,7 +83,7 @@ pub fn diagnose(parameters: [Parameter], targets: Targets = Targets {}, discard:
   }
 
   length = chain_length(parameters)
-  diagnoses = parallel.map(parameters, parameter => parameter.diagnose(targets, discard))
+  diagnoses = parallel.filled_by(parameters.size, i => parameters[i].diagnose(targets, discard))
   is_done = diagnoses.all(diagnosis => not diagnosis.is_watched or diagnosis.verdict is :ready)
   advice: Advice = if is_done {
     :stop

@@ -49,7 +49,8 @@ internal fn Products.new(halves: [Centered], points: Points) -> Products {
   length = halves[0].draws.size
   transform = Transform.new(points)
   blocks = jobs.list(halves.size / 2, length.ceil_div(points), points)
-  parts = parallel.map(jobs.in_parts(blocks, points), part => power_of(halves, part, transform))
+  runs = jobs.in_parts(blocks, points)
+  parts = parallel.filled_by(runs.size, i => power_of(halves, runs[i], transform))
   Products.from_power(parts, transform, length)
 }
 
@@ -78,7 +79,7 @@ internal fn Products.with_tallies(halves: [Centered]) -> (Products, List<Tally>)
   transform = Transform.new(block)
   blocks = jobs.list(halves.size / 2, count, block)
   runs = jobs.in_parts(blocks, block)
-  parts = parallel.map(runs, run => power_and_tallies(halves, run, transform))
+  parts = parallel.filled_by(runs.size, i => power_and_tallies(halves, runs[i], transform))
 
   var powers = List<List<Row>>(), of_blocks = List<(Tally, Tally)>()
   for i, (power, found) in take parts {
@@ -187,8 +188,8 @@ fn seam_products(halves: [Centered], spacing: Points, points: Points) -> List<F6
   reach = points / 2
   transform = Transform.new(points)
   seams = jobs.list(halves.size, (halves[0].draws.size + reach - 1) / spacing, spacing)
-  parts =
-    parallel.map(jobs.in_parts(seams, points), part => squares_of(halves, part, spacing, transform))
+  runs = jobs.in_parts(seams, points)
+  parts = parallel.filled_by(runs.size, i => squares_of(halves, runs[i], spacing, transform))
   var data = total_squares(parts)
   transform.invert(edit data)
   unpack(data, reach, 0.5 / F64(points), row => row.im)
