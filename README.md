@@ -68,14 +68,14 @@ These hold for every call of `diagnose` and `summarize`, on any draws. Discarded
 - **Health.** A chain gets the first of `:nonfinite`, `:too_short` and `:frozen` that's true of its draws, and is `:healthy` only if none is. So a frozen chain, or one with a NaN or an infinity, is never called healthy.
 - **Verdicts.** Each diagnosis has its parameter's name, in the order given, and has scores exactly when all its chains are healthy. It's `:unhealthy` if it has none, `:disagrees` if R-hat or the spread ratio misses its target, `:needs_draws` if only the size does, and otherwise `:ready`.
 - **Stopping.** The advice is to stop exactly when every watched parameter has scores that meet all three targets. It's never given while a watched chain is frozen, too short or has a nonfinite draw.
-- **Discarding.** An advised discard drops at least one more draw, and at most half of those kept. If you ask again with that discard and the same draws, every watched parameter has healthy chains, and scores that meet both agreement targets (proved.stet). That holds because those scores are worked out and checked before each discard is advised.
+- **Discarding.** An advised discard drops at least one more draw, and at most half of those kept. If you ask again with that discard, and the same draws and targets, every watched parameter has healthy chains, and scores that meet both agreement targets (proved.stet). That holds because those scores are worked out and checked before each discard is advised.
 - **Failures.** `diagnose` fails exactly in the three cases above.
 - **No crash or hang.** No call panics, and every loop and recursion ends.
 
 These are proved of the kernels. Their sums are, to the last bit, those of the plain recursions in plain_sums.stet, which take one term at a time.
-- A half's sum and sum of squares take each of its draws exactly once, whichever kernel reads it.
+- The sum of a half's deviations, and of their squares, take each of its draws exactly once, whichever kernel reads it.
 - The direct kernels take each pair of draws at a lag exactly once. The correction from a half's center to its mean takes each of the first and last `lag` draws once.
-- A block or a seam is loaded with each of its draws at its own point of the transform, and sharing the blocks and seams among cores loses or doubles none.
+- A block or a seam is loaded with each of its draws at its own point of the transform, and the split of a list of them into parts for the cores loses or doubles none.
 
 ## Where the proofs stop
 - The verdicts and the advice are proved for the scores that are reported. That those are the right numbers is only tested.
@@ -85,6 +85,7 @@ These are proved of the kernels. Their sums are, to the last bit, those of the p
 
 ## What's only tested
 - The means, variances and scores that are made from the kernels' sums, and how accurate they are. They're compared with the plain versions in plain.tests and test/long_lags.stet to ten digits, from the smallest floats to the largest, and with theory on up to a million draws a chain.
-- That the Fourier transform is right, and that the blocks' spectra and the mended seams add up to each long lag's products.
+- That the Fourier transform is right, and that the spectra of all the blocks and seams add up to each long lag's products.
+- The choice of a half's center and units, which only affects the rounding.
 - That a discard is advised when it would help, and seldom otherwise, and which one is chosen.
 - Which `Problem` a failure is.
