@@ -31,6 +31,15 @@ test "a chain is frozen if either half is" {
   expect summarize([0.0, -0.0, 0.0, -0.0]).health == :frozen
 }
 
+test "a chain is frozen if it holds one value for half its length, wherever that is" {
+  length = each(20, 21)
+  stay = each(1..=length)
+  start = each(0..=length - stay)
+  var chain = walk(1, length)
+  chain[start..start + stay].fill(0.1)
+  expect summarize(chain).health == if stay >= 10 { :frozen } else { :healthy }
+}
+
 test "a sampler that rejects most proposals isn't frozen" {
   chain = walk(1, 20).flat_map(draw => List.filled(10, draw))
   expect summarize(chain).health == :healthy and summarize(chain).repeats == 180

@@ -49,6 +49,13 @@ test "one bad chain of one parameter holds up the run, unless that parameter isn
   expect report.advice == :stop and report.parameters[0].verdict != :ready
 }
 
+// Its halves agree, and its three values seem to be worth 505 independent draws.
+test "a chain that only moves at its ends doesn't stop the run" {
+  report = diagnose([Parameter("x", [[1.0] + List.filled(998, 0.3) + [-0.5]])])
+  expect report.advice == :keep_sampling
+  expect report.parameters[0].chains[0].health == :frozen
+}
+
 test "discarded draws are left out of everything" {
   chains = walks(1, 4, 500)
   warmed = chains.map(chain => [F64.nan(), 1e9, 1e9] + chain)
