@@ -37,8 +37,16 @@ pub fn summarize(chain: [F64]) -> ChainSummary {
   claim is_summary_of(result, chain)
   claim (result.health is :healthy) == is_sound(chain)
 
-  // The harm: however the halves are cut, a chain that never moved isn't healthy.
+  // The harm: however the halves are cut, a chain that never moved isn't healthy, and nor is one
+  // that stood still for half of its draws or more.
   claim if every draw in chain { draw == chain[0] } { result.health is not :healthy }
+  claim every from in 0..chain.size {
+    every to in from..=chain.size {
+      if 2 * (to - from) >= chain.size and stands_still(chain, from, to) {
+        result.health is not :healthy
+      }
+    }
+  }
 
   summary_from(chain, tally.read(first_half(chain)), tally.read(second_half(chain)))
 }
@@ -124,4 +132,8 @@ spec fn is_moving(chain: [F64]) -> Bool {
 
 spec fn moves(draws: [F64]) -> Bool {
   any draw in draws { draw != draws[0] }
+}
+
+spec fn stands_still(chain: [F64], from: Int, to: Int) -> Bool {
+  0 <= from < to <= chain.size and every i in from..to { chain[i] == chain[from] }
 }
