@@ -3,7 +3,7 @@
 ## Open questions
 - **Which agreement scores?** SPEC.md speaks of moments, so these are the classic split R-hat and a ratio of standard deviations, and not the rank-normalized R-hat. A parameter with no finite variance may never be told to stop.
 - **What is a repeated value?** A draw that equals the one just before it, which is what a rejected proposal leaves. A value that comes back later isn't counted.
-- **When is a chain frozen?** When either of its halves holds one value throughout. A high share of repeats isn't enough, since a sound Metropolis sampler rejects most proposals.
+- **When is a chain frozen?** When it holds one value for half its length (rounded down), wherever that stretch lies. A high share of repeats isn't enough, since a sound Metropolis sampler rejects most proposals.
 
 ## Rules that must always hold
 1. I'm told to stop only when every parameter that I watch meets both the agreement and the sample size targets.

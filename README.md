@@ -43,7 +43,7 @@ Each parameter gets a verdict (`:unhealthy`, `:disagrees`, `:needs_draws` or `:r
 | `spread_ratio` | The widest half's standard deviation over the narrowest's | `max_spread_ratio`, 2 |
 | `effective_size` | How many independent draws would estimate the mean as well, by Geyer's initial monotone sequence | `min_effective_size`, 400 |
 
-Each chain gets its counts of `draws`, `repeats` (draws that equal the one before) and `nonfinite` values, each half's `mean` and `variance`, and its `health`. That's `:nonfinite`, `:too_short` (under four draws), `:frozen` (either half never moves) or `:healthy`.
+Each chain gets its counts of `draws`, `repeats` (draws that equal the one before) and `nonfinite` values, each half's `mean` and `variance`, and its `health`. That's `:nonfinite`, `:too_short` (under four draws), `:frozen` (anywhere in it, as many equal draws in a row as a half has) or `:healthy`.
 
 The scores compare moments and not ranks, so they need a parameter whose variance is finite. They assume that each chain has its own seed, and can't see a region that no chain has visited.
 

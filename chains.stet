@@ -11,7 +11,7 @@ pub type Health =
   | nonfinite
   // It has fewer than min_draws draws.
   | too_short
-  // One of its halves holds the same value throughout.
+  // Somewhere it holds one value for as many draws in a row as a half has.
   | frozen
   | healthy
 
@@ -71,7 +71,7 @@ fn summary_from(chain: [F64], first: Reading?, second: Reading?) -> ChainSummary
     :nonfinite
   } else if chain.size < min_draws {
     :too_short
-  } else if is_frozen(first_half(chain)) or is_frozen(second_half(chain)) {
+  } else if is_frozen(chain) {
     :frozen
   } else {
     :healthy
@@ -94,7 +94,24 @@ fn summary_from(chain: [F64], first: Reading?, second: Reading?) -> ChainSummary
   }
 }
 
-fn is_frozen(draws: [F64]) -> Bool { draws.all(draw => draw == draws[0]) }
+// A stay that's as long as a half has to include the first half's last draw or the second's first,
+// so a chain that's moving is cleared after a few draws.
+fn is_frozen(chain: [F64]) -> Bool {
+  proved require chain.size >= min_draws, every draw in chain { draw.is_finite() }
+  claim result != is_moving(chain)
+
+  half = chain.size / 2
+  is_in_stay(chain, half - 1, half) or is_in_stay(chain, chain.size - half, half)
+}
+
+// Whether this draw is one of at least `length` equal draws in a row.
+fn is_in_stay(chain: [F64], at: Size, length: Size) -> Bool {
+  proved require at < chain.size, chain[at].is_finite(), length > 0
+  claim result == any from in at - length + 1..=at { stands_still(chain, from, from + length) }
+
+  start = (chain[..at].find_last_where(draw => draw != chain[at]) else -1) + 1
+  start + length <= chain.size and chain[start..start + length].all(draw => draw == chain[at])
+}
 
 fn measure_half(draws: [F64], reading: Reading?) -> Half {
   require draws.size >= 2
@@ -125,13 +142,10 @@ spec fn is_sound(chain: [F64]) -> Bool {
   is_moving(chain) and every draw in chain { draw.is_finite() }
 }
 
-// The chain moves in both of its halves.
+// The chain moves within every stretch that's as long as a half.
 spec fn is_moving(chain: [F64]) -> Bool {
-  chain.size >= 4 and moves(chain[..chain.size / 2]) and moves(chain[chain.size - chain.size / 2..])
-}
-
-spec fn moves(draws: [F64]) -> Bool {
-  any draw in draws { draw != draws[0] }
+  chain.size >= 4
+    and every from in 0..chain.size { not stands_still(chain, from, from + chain.size / 2) }
 }
 
 spec fn stands_still(chain: [F64], from: Int, to: Int) -> Bool {

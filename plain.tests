@@ -10,6 +10,17 @@ pub fn repeats(draws: [F64]) -> Int {
   total
 }
 
+// The most equal draws that there are in a row.
+pub fn longest_stay(draws: [F64]) -> Int {
+  var longest = 0, stay = 0
+  for i, draw in draws {
+    stay = if i > 0 and draw == draws[i - 1] { stay + 1 } else { 1 }
+    longest = max(longest, stay)
+  }
+
+  longest
+}
+
 pub fn nonfinite(draws: [F64]) -> Int {
   draws.count(draw => draw.is_nan() or draw.abs() == F64.infinity())
 }

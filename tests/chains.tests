@@ -3,9 +3,16 @@ import ../plain
 import ../samples { walk }
 
 test "a chain's summary has its counts, and each half's moments" {
+  summary = summarize([1.0, 1.0, 4.0, 4.0, 7.0, 5.0, 3.0])
+  expect (summary.draws, summary.repeats, summary.nonfinite) == (7, 2, 0)
+  expect summary.health == :healthy
+  expect summary.halves.map(half => (half.mean, half.variance)) == [(2.0, 3.0), (5.0, 4.0)]
+}
+
+test "so does a frozen chain's" {
   summary = summarize([1.0, 3.0, 3.0, 3.0, 7.0])
   expect (summary.draws, summary.repeats, summary.nonfinite) == (5, 2, 0)
-  expect summary.health == :healthy
+  expect summary.health == :frozen
   expect summary.halves.map(half => (half.mean, half.variance)) == [(2.0, 2.0), (5.0, 8.0)]
 }
 
