@@ -160,6 +160,10 @@ test "a variance that doesn't fit in a float is infinite or 0, and the run can s
   )
 }
 
+test "a half whose variance doesn't fit in a float still has its spread ratio" {
+  expect is_close(scores_of([[0.0, 1.0, 0.0, 1e160]]).spread_ratio, 1e160)
+}
+
 // Each half takes its units from its last draw, in which the other draws here overflow or vanish.
 test "draws of every size in one half are finite, and have their plain moments" {
   length = each(40, 140_000)
