@@ -164,6 +164,31 @@ test "a half whose variance doesn't fit in a float still has its spread ratio" {
   expect is_close(scores_of([[0.0, 1.0, 0.0, 1e160]]).spread_ratio, 1e160)
 }
 
+// Each half is scaled by its own power of two, from 2^-896 to 2^889. One that ends on 0 is read in
+// units of 1 if it can be.
+test "the scores are right whatever the size of each half" (powers: [i8; 4], ends_on_zero: Bool) {
+  halves = walks(1, 4, 19, 0.5).map(half => half + [if ends_on_zero { 0.0 } else { 1.0 }])
+  exponents = powers.map(power => 7 * Int(power))
+  found = scores_of(scaled_chains(halves, exponents))
+
+  deviations = List
+    .filled_by(4, i => plain.variance(halves[i]).sqrt().ldexp(exponents[i]))
+    .sorted_by(deviation => deviation)
+  ratio = deviations[3] / deviations[0]
+  expect found.spread_ratio == ratio or is_close(found.spread_ratio / ratio, 1.0)
+
+  // The plain versions need units in which the largest squares don't overflow.
+  largest = exponents.sorted()[3]
+  tame = scaled_chains(halves, exponents.map(exponent => exponent - largest))
+  expect is_close(found.rhat, plain.rhat(tame))
+  expect is_close(found.effective_size, plain.effective_size(tame))
+}
+
+fn scaled_chains(halves: [List<F64>], exponents: [Int]) -> List<List<F64>> {
+  scaled = List.filled_by(halves.size, i => halves[i].map(draw => draw.ldexp(exponents[i])))
+  scaled.chunks(2).map(both => both[0] + both[1])
+}
+
 // Each half takes its units from its last draw, in which the other draws here overflow or vanish.
 test "draws of every size in one half are finite, and have their plain moments" {
   length = each(40, 140_000)
