@@ -31,6 +31,9 @@ pub type Pool {
   pub readonly within: F64,
   // The variance of the halves' means.
   between: F64,
+  // The widest half's standard deviation over the narrowest's. R-hat only compares means, so it
+  // misses a chain that barely moves from the middle, and a few wild draws at the start.
+  pub readonly spread_ratio: F64,
 }
 
 // The halves have to be finite and not frozen, or the scores mean nothing.
@@ -52,7 +55,7 @@ pub fn Pool.new(measured: [Moments], half_length: Size) -> Pool {
   grand_mean = math.sum(means) / count
   between = math.sum_of(means, mean => (mean - grand_mean) * (mean - grand_mean)) / (count - 1.0)
   within = math.sum_of(halves, half => half.scaled_variance) / count
-  Pool { half_length, halves, within, between }
+  Pool { half_length, halves, within, between, spread_ratio: spread_ratio_of(measured) }
 }
 
 // Estimates the variance of the distribution, from both kinds of variation.
@@ -63,14 +66,17 @@ pub fn Pool.total_variance(self) -> F64 {
 // Split R-hat, from Gelman and others, Bayesian Data Analysis, third edition, section 11.4.
 pub fn Pool.rhat(self) -> F64 { (@total_variance() / @within).sqrt() }
 
-// The widest half's standard deviation over the narrowest's. R-hat only compares means, so it
-// misses a chain that barely moves from the middle, and a few wild draws at the start.
-pub fn Pool.spread_ratio(self) -> F64 {
-  var widest = 0.0, narrowest = F64.infinity()
-  for half in @halves {
-    widest = max(widest, half.scaled_variance)
-    narrowest = min(narrowest, half.scaled_variance)
+// Each half is left in its own units, since a narrow one's variance could vanish in the pool's.
+fn spread_ratio_of(measured: [Moments]) -> F64 {
+  require measured.size > 0
+
+  var widest = measured[0], narrowest = measured[0]
+  for half in measured {
+    if half.is_wider_than(widest) { widest = half }
+    if narrowest.is_wider_than(half) { narrowest = half }
   }
 
-  (widest / narrowest).sqrt()
+  // The roots come first, since the ratio may fit in a float when its square doesn't.
+  ratio = widest.scaled_variance.sqrt() / narrowest.scaled_variance.sqrt()
+  ratio.ldexp(widest.exponent - narrowest.exponent)
 }

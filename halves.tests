@@ -9,7 +9,7 @@ test "an example that was worked by hand" {
   // The halves have means 1 and 7, and variances 2 and 18, so W = 10 and var+ = 10 / 2 + 18.
   pool = pool_of([[0.0, 2.0, 4.0, 10.0]])
   expect is_close(pool.rhat(), F64(2.3).sqrt())
-  expect is_close(pool.spread_ratio(), 3.0)
+  expect is_close(pool.spread_ratio, 3.0)
 }
 
 test "the scores are the plain version's" (seed: u16, more_chains: u8, more_draws: u8, shift: i8) {
@@ -17,12 +17,12 @@ test "the scores are the plain version's" (seed: u16, more_chains: u8, more_draw
   chains[0] = chains[0].map(draw => draw * 3.0 + F64(shift))
   pool = pool_of(chains)
   expect is_close(pool.rhat(), plain.rhat(chains))
-  expect is_close(pool.spread_ratio(), plain.spread_ratio(chains))
+  expect is_close(pool.spread_ratio, plain.spread_ratio(chains))
 }
 
 test "halves of wildly different sizes disagree" {
   var chains = walks(1, 2, 100)
   chains[0] = chains[0].map(draw => draw * 1e300)
   chains[1] = chains[1].map(draw => draw * 1e-300)
-  expect pool_of(chains).spread_ratio() == F64.infinity()
+  expect pool_of(chains).spread_ratio == F64.infinity()
 }

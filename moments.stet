@@ -51,6 +51,10 @@ pub fn Moments.in_units(self, exponent: Exponent) -> Moments {
   }
 }
 
+pub fn Moments.is_wider_than(self, other: Moments) -> Bool {
+  @in_units(other.exponent).scaled_variance > other.scaled_variance
+}
+
 pub fn scale_for(exponent: Exponent) -> F64 { F64(1).ldexp(-exponent) }
 
 // Uses the corrected two-pass method: a rough mean first, and then deviations from it, whose sum

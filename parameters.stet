@@ -118,7 +118,7 @@ fn score(take survey: Survey, pool: Pool) -> Scores {
 
   Scores {
     rhat: pool.rhat(),
-    spread_ratio: pool.spread_ratio(),
+    spread_ratio: pool.spread_ratio,
     effective_size: effective_size.estimate(survey, pool),
   }
 }

@@ -96,7 +96,7 @@ fn Parameter.seems_to_agree(self, targets: Targets, discard: Size) -> Bool {
   summaries = @chains.map(chain => summarize(kept(chain, discard)))
   if not summaries.all(summary => summary.health is :healthy) { return false }
   pool = pool_of(summaries)
-  targets.are_agreed(pool.rhat(), pool.spread_ratio())
+  targets.are_agreed(pool.rhat(), pool.spread_ratio)
 }
 
 // It drops at least one more draw, and at most half of those that are kept.
