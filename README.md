@@ -87,5 +87,5 @@ These are proved of the kernels. Their sums are, to the last bit, those of the p
 - The means, variances and scores that are made from the kernels' sums, and how accurate they are. They're compared with the plain versions in plain.tests and test/long_lags.stet to ten digits, from the smallest floats to the largest, and with theory on up to a million draws a chain.
 - That the Fourier transform is right, and that the spectra of all the blocks and seams add up to each long lag's products.
 - The choice of a half's center and units, which only affects the rounding.
-- That a discard is advised when it would help, and seldom otherwise, and which one is chosen.
+- That a discard is advised when it would help, and seldom otherwise, and which one is chosen. The advice is compared with a plain version that makes a whole report for each cut.
 - Which `Problem` a failure is.

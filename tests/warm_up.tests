@@ -1,4 +1,5 @@
-import chaincheck { Advice, Parameter, Targets, diagnose }
+import chaincheck { Advice, Diagnosis, Parameter, Targets, diagnose }
+import random
 import ../samples { walks }
 
 fn advice_for(chains: [List<F64>], discard: Size = 0) -> Advice {
@@ -96,4 +97,66 @@ test "a discard has to raise the smallest watched size by a quarter" {
     / (before.parameters[1].scores?.effective_size else 0.0)
   expect if is_worth_it { 1.25 < gain < 1.3 } else { 1.2 < gain < 1.25 }
   expect before.advice == if is_worth_it { :discard(100) } else { :keep_sampling }
+}
+
+fn watched(parameters: [Parameter], targets: Targets, discard: Size) -> List<Diagnosis> {
+  diagnose(parameters, targets, discard).parameters.filter(found => found.is_watched)
+}
+
+// The rules in NOTES.md, from a whole report for each cut.
+fn plain_advice(parameters: [Parameter], targets: Targets, discard: Size) -> Advice {
+  before = watched(parameters, targets, discard)
+  if before.all(found => found.verdict is :ready) { return :stop }
+  needs_gain = before.all(found => {
+    found.scores is some(scores) and scores.spread_ratio <= targets.max_spread_ratio
+  })
+
+  kept = max(parameters[0].chains[0].size - discard, 0)
+  for tenths in 1..=5 {
+    total = discard + kept * tenths / 10
+    after = watched(parameters, targets, total)
+    if not after.all(found => found.verdict is :ready | :needs_draws) { continue }
+    if not needs_gain or smallest_size(after) >= 1.25 * smallest_size(before) {
+      return :discard(total)
+    }
+  }
+
+  :keep_sampling
+}
+
+fn smallest_size(diagnoses: [Diagnosis]) -> F64 {
+  diagnoses.filter_map(found => found.scores?.effective_size).sorted_by(size => size)[0]
+}
+
+// Two chains of 203 draws, of which the first may start in the wrong place, with NaNs or stuck.
+fn troubled_start(edit rng: random.Rng) -> List<List<F64>> {
+  var chains = walks(rng.below(1_000_000), 2, 203, 0.8 * rng.float())
+  (shift, trouble) = (4.0 * rng.float(), rng.below(6))
+  for edit draw in chains[0][..rng.below(120)] {
+    match trouble {
+      0 => draw = F64.nan()
+      1 => draw = shift
+      2 | 3 => draw += shift
+      else => {}
+    }
+  }
+
+  chains
+}
+
+test "the advice is the plain version's" {
+  var rng = random.new(each(0..300))
+  runs = List.filled_by(1 + rng.below(3), _ => troubled_start(edit rng))
+  parameters = List.filled_by(runs.size, i => {
+    Parameter("x", runs[i], is_watched: i == runs.size / 2 or rng.chance(0.5))
+  })
+
+  targets = Targets {
+    max_rhat: 1.0 + 0.1 * rng.float(),
+    max_spread_ratio: 1.0 + 2.0 * rng.float(),
+    min_effective_size: 300.0 * rng.float(),
+  }
+
+  discard = rng.below(40)
+  expect diagnose(parameters, targets, discard).advice == plain_advice(parameters, targets, discard)
 }
