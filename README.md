@@ -69,7 +69,7 @@ These hold for every call of `diagnose` and `summarize`, on any draws. Discarded
 - **Verdicts.** Each diagnosis has its parameter's name, in the order given, and has scores exactly when all its chains are healthy. It's `:unhealthy` if it has none, `:disagrees` if R-hat or the spread ratio misses its target, `:needs_draws` if only the size does, and otherwise `:ready`.
 - **Stopping.** The advice is to stop exactly when every watched parameter has scores that meet all three targets. It's never given while a watched chain is frozen, too short or has a nonfinite draw.
 - **Discarding.** An advised discard drops at least one more draw, and at most half of those kept. If you ask again with that discard, and the same draws and targets, every watched parameter has healthy chains, and scores that meet both agreement targets (proved.stet). That holds because those scores are worked out and checked before each discard is advised.
-- **Failures.** `diagnose` fails exactly in the three cases above.
+- **Failures.** `diagnose` fails exactly in the three cases above, and its `Problem` is true of your parameters: the names, the chain and the lengths are the right ones.
 - **No crash or hang.** No call panics, and every loop and recursion ends.
 
 These are proved of the kernels. Their sums are, to the last bit, those of the plain recursions in plain_sums.stet, which take one term at a time.
@@ -88,4 +88,4 @@ These are proved of the kernels. Their sums are, to the last bit, those of the p
 - That the Fourier transform is right, and that the spectra of all the blocks and seams add up to each long lag's products.
 - The choice of a half's center and units, which only affects the rounding.
 - That a discard is advised when it would help, and seldom otherwise, and which one is chosen. The advice is compared with a plain version that makes a whole report for each cut.
-- Which `Problem` a failure is.
+- The words of a `Problem`'s message.

@@ -51,6 +51,7 @@ Problem is Shown {
 pub fn diagnose(parameters: [Parameter], targets: Targets = Targets {}, discard: Size = 0) -> Report
     fails Problem {
   claim succeeds == is_one_run(parameters)
+  claim if fails problem { problem.is_true_of(parameters) }
   claim if succeeds {
     result.parameters.size == parameters.size and every i, parameter in parameters {
       describes(result.parameters[i], parameter, targets, discard)
@@ -100,6 +101,7 @@ pub fn diagnose(parameters: [Parameter], targets: Targets = Targets {}, discard:
 fn chain_length(parameters: [Parameter]) -> Size fails Problem {
   claim succeeds == is_one_run(parameters)
   claim if succeeds { result == parameters[0].chains[0].size }
+  claim if fails problem { problem.is_true_of(parameters) }
 
   if not parameters.any(parameter => parameter.is_watched) { fail :nothing_watched }
   if parameters.first_where(parameter => parameter.chains.is_empty()) is some(empty) {
@@ -122,5 +124,23 @@ spec fn is_one_run(parameters: [Parameter]) -> Bool {
     and (every parameter in parameters { parameter.chains.size > 0 })
     and every parameter in parameters {
       every chain in parameter.chains { chain.size == parameters[0].chains[0].size }
+    }
+}
+
+spec fn Problem.is_true_of(self, parameters: [Parameter]) -> Bool {
+  match self {
+    :nothing_watched => every parameter in parameters { not parameter.is_watched }
+    :no_chains(name) => any parameter in parameters {
+      parameter.name == name and parameter.chains.size == 0
+    }
+    :unequal_lengths(found) => found.is_true_of(parameters)
+  }
+}
+
+spec fn Mismatch.is_true_of(self, parameters: [Parameter]) -> Bool {
+  @length != @expected
+    and parameters.first()?.chains.first()?.size == @expected
+    and any parameter in parameters {
+      parameter.name == @parameter and parameter.chains.get(@chain)?.size == @length
     }
 }

@@ -1,4 +1,4 @@
-import chaincheck { Mismatch, Parameter, Scores, Targets, Verdict, diagnose, summarize }
+import chaincheck { Mismatch, Parameter, Problem, Scores, Targets, Verdict, diagnose, summarize }
 import ../plain
 import ../samples { is_close, sticky, walk, walks }
 
@@ -140,6 +140,13 @@ test "what isn't one run is refused" {
     Parameter("x", chains),
     Parameter("y", [walk(1, 10), walk(2, 9)]),
   ]) fails :unequal_lengths(Mismatch { parameter: "y", chain: 1, length: 9, expected: 10 })
+}
+
+test "a problem says where it is" {
+  mismatch = Mismatch { parameter: "y", chain: 1, length: 9, expected: 10 }
+  expect "{Problem.nothing_watched}" == "no parameter is watched"
+  expect "{Problem.no_chains("y")}" == "y has no chains"
+  expect "{Problem.unequal_lengths(mismatch)}" == "chain 1 of y has 9 draws, not 10"
 }
 
 test "parameters may have different numbers of chains, and one chain is enough" {
