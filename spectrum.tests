@@ -25,6 +25,7 @@ test "the seams are mended, wherever the last block ends" {
     513,
     768,
     769,
+    770,
     1023,
     1024,
     1025,

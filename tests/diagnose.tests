@@ -13,6 +13,12 @@ test "chains that mix well can stop" {
     == [("a", :ready), ("b", :ready)]
 }
 
+// The claims hold for any targets, so they wouldn't notice a change in these.
+test "the defaults are those in the README" {
+  expect Targets {} == Targets { max_rhat: 1.01, max_spread_ratio: 2.0, min_effective_size: 400.0 }
+  expect Parameter { name: "x", chains: [] }.is_watched
+}
+
 test "each target is met at its limit, and missed just past it" {
   chains = walks(2, 4, 300, 0.8)
   found = scores_of(chains)
@@ -189,6 +195,22 @@ test "the scores are right whatever the size of each half" (powers: [i8; 4], end
   tame = scaled_chains(halves, exponents.map(exponent => exponent - largest))
   expect is_close(found.rhat, plain.rhat(tame))
   expect is_close(found.effective_size, plain.effective_size(tame))
+}
+
+// A half that ends on 0 is first read in units of 1, where its squares may only just fit.
+test "the scores are right in all units when the halves end on 0" {
+  halves = walks(1, 2, 199, 0.99).map(half => half + [0.0])
+  exponent = each(-560..560)
+  found = scores_of(scaled_chains(halves, [exponent, exponent]))
+  tame = scaled_chains(halves, [0, 0])
+  expect is_close(found.rhat, plain.rhat(tame))
+  expect is_close(found.spread_ratio, plain.spread_ratio(tame))
+  expect is_close(found.effective_size, plain.effective_size(tame))
+}
+
+test "a wide half that ends near 0 doesn't overflow in the units that the halves share" {
+  chains: List<List<F64>> = [[1e100, 1e-70, 0.0, 1e-100]]
+  expect is_close(scores_of(chains).rhat, plain.rhat(chains))
 }
 
 fn scaled_chains(halves: [List<F64>], exponents: [Int]) -> List<List<F64>> {
