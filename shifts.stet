@@ -19,6 +19,9 @@ pub type Shifts {
   claim @means.size == @halves.size > 0
   claim identical(@ends, ends_before(@halves, @means, @known.size))
   claim every lag, shift in @known { identical(shift, plain_shift(@halves, @means, lag)) }
+  claim every method {
+    identical(@halves, old @halves) and identical(@means, old @means)
+  }
 
 spec fn plain_shift(halves: [Centered], means: [F64], lag: Int) -> F64 {
   require halves.size == means.size > 0
@@ -29,11 +32,14 @@ spec fn plain_shift(halves: [Centered], means: [F64], lag: Int) -> F64 {
 
 pub fn Shifts.new(halves: [Centered], take means: List<F64>) -> Shifts {
   require means.size == halves.size > 0
+  claim identical(result.halves, halves) and identical(result.means, means)
 
   Shifts { halves, means }
 }
 
 pub inline fn Shifts.at(edit self, lag: Size) -> F64 {
+  claim identical(result, plain_shift(@halves, @means, lag))
+
   while lag >= @known.size {
     decreases lag - @known.size
 
