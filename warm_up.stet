@@ -30,6 +30,11 @@ fn helpful_discard(
     .filled_by(parameters.size, i => i)
     .filter(i => parameters[i].is_watched)
     .sorted_by(i => (diagnoses[i].verdict is :ready, diagnoses[i].scores?.effective_size else 0.0))
+  prove every i, parameter in parameters {
+    if parameter.is_watched { order.has(i) }
+  }
+
+  prove order.size > 0
   min_size = min_gain * trusted_size(diagnoses, targets)
 
   for tenths in 1..=5 {
@@ -50,15 +55,16 @@ fn all_would_meet(
   min_size: F64,
   discard: Size,
 ) -> Bool {
-  proved require is_one_run(parameters), every i in order { 0 <= i < parameters.size }
+  proved require is_one_run(parameters)
+  proved require order.size > 0, every i in order { 0 <= i < parameters.size }
   claim if result {
     every i, parameter in parameters {
       if order.has(i) { parameter.agrees(targets, discard) }
     }
   }
 
-  first = order.first() else return true
-  parameters[first].would_meet(targets, min_size, discard)
+  prove every i in 0..parameters.size { order.has(i) == (i == order[0] or order[1..].has(i)) }
+  parameters[order[0]].would_meet(targets, min_size, discard)
     and parallel.find_where(
       order[1..],
       i => not parameters[i].would_meet(targets, min_size, discard),
