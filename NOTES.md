@@ -1,17 +1,21 @@
 # Notes
 
 ## Open questions
-- **Which agreement scores?** SPEC.md speaks of moments, so these are the classic split R-hat and a ratio of standard deviations, and not the rank-normalized R-hat. A parameter with no finite variance may never be told to stop.
+- **Which agreement scores?** SPEC.md speaks of moments, so these are the classic split R-hat and a ratio of standard deviations, and not the rank-normalized R-hat. A parameter with no finite variance may never be told to stop, or be told to by luck while its chains are apart.
 - **What is a repeated value?** A draw that equals the one just before it, which is what a rejected proposal leaves. A value that comes back later isn't counted.
-- **When is a chain frozen?** When it holds one value for half its length (rounded down), wherever that stretch lies. A high share of repeats isn't enough, since a sound Metropolis sampler rejects most proposals.
+- **When is a chain frozen?** When it holds one value for half its length (rounded down), wherever that stretch lies. A high share of repeats isn't enough, since a sound Metropolis sampler rejects most proposals. Should a shorter stay count? A chain that's stuck for its last 300 of 1,000 draws is healthy, and beside three good ones is told to stop about half the time. A lower limit would catch that, but would also hold up a discrete parameter that seldom changes.
+- **May a discard cut off a NaN or a frozen stretch?** It may, and the chain is then judged without it. So a NaN at draw 450 of 1,000 brings advice to discard 500, and then to stop. If SPEC.md's "never" covers discarded draws too, one bad starting value would keep a run from ever stopping.
+- **Should the total discard have a limit?** Each is at most half of the kept draws, but they can add up with no new sampling, as to 700 of 1,000. A limit of half the whole run would end that, but leave a caller who has already dropped half with no advice to discard.
+- **Should identical chains be refused?** They aren't, so four chains from one seed seem to be worth four times what one is.
 
 ## Rules that must always hold
+These are about the draws that are kept, after any discard.
 1. I'm told to stop only when every parameter that I watch meets both the agreement and the sample size targets.
 2. A frozen chain is never called healthy.
 3. A chain with a NaN or an infinity in it is never called healthy.
 4. My counts of draws and of repeated values are exactly what a plain loop would count.
 5. The means, variances, scores and sample sizes are the textbook's, up to rounding, whatever units my draws are in.
-6. I'm told to discard draws only if the chains agree without them, and never more than half of what I have.
+6. I'm told to discard draws only if the chains agree without them, and never more than half of those that I'm keeping.
 
 ## Other rules
 - The middle draw of a chain of odd length is counted, and checked for being finite, but is in neither half.
@@ -20,6 +24,6 @@
 - Discarding more draws than there are leaves chains that are too short, and the advice is to keep sampling.
 - The discards that are tried are one to five tenths of the kept draws, and the smallest that helps is advised.
 - A discard has to raise the smallest watched effective size by a quarter, unless a watched chain is unhealthy or the spreads differ.
-- A discard may cut off a nonfinite draw or a frozen stretch, after which the chain is judged without it.
 - The effective size of n draws can exceed n, but not n * log10(n), as in Stan.
-- A half's variance is reported as infinite or 0 if it doesn't fit in an F64. The scores aren't affected.
+- A half's variance is reported as infinite or 0 if it doesn't fit in an F64. The scores aren't affected, and the spread ratio is infinite only if it doesn't fit itself.
+- `==` on a half, or on a summary or a report that holds one, also compares its private working values. So different draws can show the same mean and variance, and still be unequal.

@@ -50,7 +50,7 @@ The scores compare moments and not ranks, so they need a parameter whose varianc
 ## Speed
 A parameter's draws are usually read from memory once, by vector code that gets their counts, moments and first lagged products together. More lags are worked out only as far as they're needed, and long ones come from a Fourier transform in blocks that fit in a cache. Parameters are spread over the cores, and so are the blocks of long chains.
 
-That takes a few MB for each core. The worst case, where the chains never meet and every lag is needed, takes n log n time, and allocates about four to seven times the size of one chain for each parameter that's being worked on. A parameter is read again if it has a nonfinite draw, or if a half ends about six standard deviations or more from its mean.
+That takes a few MB for each core, and about 500 bytes for each chain. The worst case, where the chains never meet and every lag is needed, takes n log n time, and allocates about four to seven times the size of one chain for each parameter that's being worked on. A parameter is read again if it has a nonfinite draw, or if a half ends about six standard deviations or more from its mean. If the run can't stop, up to five discards are tried, and each that looks promising costs about another diagnosis.
 
 These times are from bench/main.stet, on four x86-64 cores with AVX-512. With only AVX2, they're about twice as long.
 
@@ -65,7 +65,7 @@ bench/load.stet has two samplers that ask after each of 20 batches. All the aski
 ## What's proved
 These hold for every call of `diagnose` and `summarize`, on any draws. Discarded draws don't count.
 - **Counts.** The counts of draws, repeats and nonfinite values are exactly those of a plain count.
-- **Health.** A chain gets the first of `:nonfinite`, `:too_short` and `:frozen` that's true of its draws, and is `:healthy` only if none is. So a frozen chain, or one with a NaN or an infinity, is never called healthy.
+- **Health.** A chain gets the first of `:nonfinite`, `:too_short` and `:frozen` that's true of its draws, and is `:healthy` only if none is. So a chain that stood still for half its draws in a row, or one with a NaN or an infinity, is never called healthy.
 - **Verdicts.** Each diagnosis has its parameter's name, in the order given, and has scores exactly when all its chains are healthy. It's `:unhealthy` if it has none, `:disagrees` if R-hat or the spread ratio misses its target, `:needs_draws` if only the size does, and otherwise `:ready`.
 - **Stopping.** The advice is to stop exactly when every watched parameter has scores that meet all three targets. It's never given while a watched chain is frozen, too short or has a nonfinite draw.
 - **Discarding.** An advised discard drops at least one more draw, and at most half of those kept. If you ask again with that discard, and the same draws and targets, every watched parameter has healthy chains, and scores that meet both agreement targets (proved.stet). That holds because those scores are worked out and checked before each discard is advised.
