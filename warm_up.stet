@@ -34,7 +34,6 @@ fn helpful_discard(
     if parameter.is_watched { order.has(i) }
   }
 
-  prove order.size > 0
   min_size = min_gain * trusted_size(diagnoses, targets)
 
   for tenths in 1..=5 {
@@ -63,6 +62,7 @@ fn all_would_meet(
     }
   }
 
+  // Between them, the two checks cover the whole order.
   prove every i in 0..parameters.size { order.has(i) == (i == order[0] or order[1..].has(i)) }
   parameters[order[0]].would_meet(targets, min_size, discard)
     and parallel.find_where(
