@@ -47,6 +47,31 @@ test "a chain is frozen if it holds one value for half its length, wherever that
   expect summarize(chain).health == if stay >= 10 { :frozen } else { :healthy }
 }
 
+test "a stay is frozen from a tenth of the chain and 30 times the average, with no rounding" {
+  (length, limit) = each((1000, 100), (1001, 101), (200, 37))
+  stay = each(limit - 1, limit)
+  start = each(0, 57, length - stay)
+  var chain = List.filled_by(length, i => F64(i))
+  chain[start..start + stay].fill(-1.0)
+  expect summarize(chain).health == if stay == limit { :frozen } else { :healthy }
+}
+
+test "a stay of exactly 30 times the average is frozen" {
+  (threes, fours, repeats) = each((296, 3, 700), (292, 6, 701))
+  stays = List.filled(threes, 3) + [100] + List.filled(fours, 4)
+  summary =
+    summarize(List.filled_by(stays.size, i => List.filled(stays[i], F64(i))).flat_map(stay => stay))
+  expect (summary.draws, summary.repeats) == (1000, repeats)
+  expect summary.health == if stays.size == 300 { :frozen } else { :healthy }
+}
+
+test "an indicator that seldom changes isn't frozen" {
+  var chain = List.filled(1000, 0.0)
+  for at in [100, 400, 700, 900] { chain[at] = 1.0 }
+  expect plain.longest_stay(chain) == 299
+  expect summarize(chain).health == :healthy and summarize(chain).repeats == 991
+}
+
 test "a sampler that rejects most proposals isn't frozen" {
   chain = walk(1, 20).flat_map(draw => List.filled(10, draw))
   expect summarize(chain).health == :healthy and summarize(chain).repeats == 180

@@ -1,6 +1,6 @@
 import chaincheck { Mismatch, Parameter, Problem, Scores, Targets, Verdict, diagnose, summarize }
 import ../plain
-import ../samples { is_close, sticky, walk, walks }
+import ../samples { cubes, is_close, sticky, walk, walks }
 
 fn scores_of(chains: [List<F64>]) -> Scores {
   diagnose([Parameter("x", chains)]).parameters[0].scores else panic("the chains are healthy")
@@ -60,6 +60,18 @@ test "a chain that only moves at its ends doesn't stop the run" {
   report = diagnose([Parameter("x", [[1.0] + List.filled(998, 0.3) + [-0.5]])])
   expect report.advice == :keep_sampling
   expect report.parameters[0].chains[0].health == :frozen
+}
+
+test "a chain that's stuck for its last 300 of 1,000 draws doesn't stop the run" {
+  var chains = cubes()
+  sound = diagnose([Parameter("x", chains)])
+  expect sound.advice == :stop and sound.parameters[0].verdict == :ready
+
+  chains[0][700..].fill(5000.0)
+  report = diagnose([Parameter("x", chains)])
+  expect report.advice == :keep_sampling and report.parameters[0].verdict == :unhealthy
+  stuck = report.parameters[0].chains[0]
+  expect stuck.health == :frozen and stuck.repeats == 299
 }
 
 test "discarded draws are left out of everything" {

@@ -1,6 +1,6 @@
 import chaincheck { Advice, Diagnosis, Parameter, Targets, diagnose }
 import random
-import ../samples { walks }
+import ../samples { cubes, walks }
 
 fn advice_for(chains: [List<F64>], discard: Size = 0) -> Advice {
   diagnose([Parameter("x", chains)], discard: discard).advice
@@ -46,6 +46,14 @@ test "a NaN or a frozen stretch at the start is discarded" {
   var chains = walks(1, 4, 1000)
   chains[0][..500].fill(5.0)
   expect advice_for(chains) == :discard(500)
+}
+
+test "a chain that's stuck for its first tenth has that discarded, and is then healthy" {
+  var chains = cubes()
+  chains[0][..100].fill(5000.0)
+  report = diagnose([Parameter("x", chains)])
+  expect report.advice == :discard(100) and report.parameters[0].chains[0].health == :frozen
+  expect advice_for(chains, 100) == :stop
 }
 
 test "nothing is discarded if another watched parameter would still disagree" {
