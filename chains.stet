@@ -48,6 +48,17 @@ pub fn summarize(chain: [F64]) -> ChainSummary {
     }
   }
 
+  // Nor is a chain that moves freely, with 300 stays or more, and yet stood still for a tenth.
+  claim every from in 0..chain.size {
+    every to in from..=chain.size {
+      if stay_count(chain) >= 300
+          and 10 * (to - from) >= chain.size
+          and stands_still(chain, from, to) {
+        result.health is not :healthy
+      }
+    }
+  }
+
   summary_from(chain, tally.read(first_half(chain)), tally.read(second_half(chain)))
 }
 
@@ -142,11 +153,21 @@ spec fn is_sound(chain: [F64]) -> Bool {
   is_moving(chain) and every draw in chain { draw.is_finite() }
 }
 
-// The chain moves within every stretch that's as long as a half.
+// The chain never stands still for too long.
 spec fn is_moving(chain: [F64]) -> Bool {
-  chain.size >= 4
-    and every from in 0..chain.size { not stands_still(chain, from, from + chain.size / 2) }
+  chain.size >= 4 and every from in 0..chain.size {
+    every to in from..=chain.size {
+      if stands_still(chain, from, to) { not is_too_long(to - from, chain.size, stay_count(chain)) }
+    }
+  }
 }
+
+// The stay is as long as a half, or is at least a tenth of the draws and 30 times the average stay.
+spec fn is_too_long(stay: Int, draws: Int, stays: Int) -> Bool {
+  stay >= draws / 2 or (10 * stay >= draws and stay * stays >= 30 * draws)
+}
+
+spec fn stay_count(chain: [F64]) -> Int { chain.size - counts.plain_repeats(chain, chain.size) }
 
 spec fn stands_still(chain: [F64], from: Int, to: Int) -> Bool {
   0 <= from < to <= chain.size and every i in from..to { chain[i] == chain[from] }

@@ -21,6 +21,13 @@ pub fn longest_stay(draws: [F64]) -> Int {
   longest
 }
 
+// For a finite chain of four draws or more.
+pub fn is_frozen(chain: [F64]) -> Bool {
+  (longest, stays) = (longest_stay(chain), chain.size - repeats(chain))
+  if longest >= chain.size / 2 { return true }
+  10 * longest >= chain.size and longest * stays >= 30 * chain.size
+}
+
 pub fn nonfinite(draws: [F64]) -> Int {
   draws.count(draw => draw.is_nan() or draw.abs() == F64.infinity())
 }

@@ -1,4 +1,5 @@
-import chaincheck { summarize }
+import chaincheck { Health, Parameter, diagnose, summarize }
+import random
 import ../plain
 import ../samples { walk }
 
@@ -70,6 +71,39 @@ test "an indicator that seldom changes isn't frozen" {
   for at in [100, 400, 700, 900] { chain[at] = 1.0 }
   expect plain.longest_stay(chain) == 299
   expect summarize(chain).health == :healthy and summarize(chain).repeats == 991
+}
+
+// A stay grows from a random place until the plain version calls the chain frozen, so the two
+// chains that are compared lie on either side of the limit.
+test "a chain freezes just when the plain version does, however often it moves" {
+  var rng = random.new(each(0..200))
+  var chain = walk(1, 4 + rng.below(800))
+  repeat_chance = 0.95 * rng.float()
+  for i in 1..chain.size {
+    if rng.chance(repeat_chance) { chain[i] = chain[i - 1] }
+  }
+
+  var from = rng.below(chain.size), to = from, previous = chain
+  while not plain.is_frozen(chain) {
+    previous = chain
+    zero = if rng.chance(0.5) { 0.0 } else { -0.0 }
+    if to < chain.size {
+      chain[to] = zero
+      to += 1
+    } else {
+      from -= 1
+      chain[from] = zero
+    }
+  }
+
+  for draws in [previous, chain] {
+    expected: Health = if plain.is_frozen(draws) { :frozen } else { :healthy }
+    expect summarize(draws).health == expected
+
+    // These discarded draws would lengthen the chain and its first stay.
+    report = diagnose([Parameter("x", [List.filled(50, draws[0]) + draws])], discard: 50)
+    expect report.parameters[0].chains[0].health == expected
+  }
 }
 
 test "a sampler that rejects most proposals isn't frozen" {

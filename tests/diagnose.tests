@@ -112,7 +112,7 @@ test "a report is the plain version's" (seed: u16, count: u8, more_draws: u8, pu
     }
   }
 
-  expect (found.scores is none) == chains.any(chain => plain.longest_stay(chain) >= chain.size / 2)
+  expect (found.scores is none) == chains.any(chain => plain.is_frozen(chain))
   if found.scores is some(scores) {
     expect is_close(scores.rhat, plain.rhat(chains))
     expect is_close(scores.spread_ratio, plain.spread_ratio(chains))
