@@ -3,7 +3,6 @@
 ## Open questions
 - **Which agreement scores?** SPEC.md speaks of moments, so these are the classic split R-hat and a ratio of standard deviations, and not the rank-normalized R-hat. A parameter with no finite variance may never be told to stop, or be told to by luck while its chains are apart.
 - **What is a repeated value?** A draw that equals the one just before it, which is what a rejected proposal leaves. A value that comes back later isn't counted.
-- **When is a chain frozen?** When it holds one value for half its length (rounded down), wherever that stretch lies. A high share of repeats isn't enough, since a sound Metropolis sampler rejects most proposals. Should a shorter stay count? A chain that's stuck for its last 300 of 1,000 draws is healthy, and beside three good ones is told to stop about half the time. A lower limit would catch that, but would also hold up a discrete parameter that seldom changes.
 - **May a discard cut off a NaN or a frozen stretch?** It may, and the chain is then judged without it. So a NaN at draw 450 of 1,000 brings advice to discard 500, and then to stop. If SPEC.md's "never" covers discarded draws too, one bad starting value would keep a run from ever stopping.
 - **Should the total discard have a limit?** Each is at most half of the kept draws, but they can add up with no new sampling, as to 700 of 1,000. A limit of half the whole run would end that, but leave a caller who has already dropped half with no advice to discard.
 - **Should identical chains be refused?** They aren't, so four chains from one seed seem to be worth four times what one is.
@@ -11,7 +10,7 @@
 ## Rules that must always hold
 These are about the draws that are kept, after any discard.
 1. I'm told to stop only when every parameter that I watch meets both the agreement and the sample size targets.
-2. A frozen chain is never called healthy.
+2. A frozen chain is never called healthy. A finite chain of four or more draws is frozen exactly when some stay, wherever it lies, is as long as a half (rounded down), or is at least a tenth of the draws and at least 30 times the average stay (neither is rounded).
 3. A chain with a NaN or an infinity in it is never called healthy.
 4. My counts of draws and of repeated values are exactly what a plain loop would count.
 5. The means, variances, scores and sample sizes are the textbook's, up to rounding, whatever units my draws are in.

@@ -43,9 +43,16 @@ Each parameter gets a verdict (`:unhealthy`, `:disagrees`, `:needs_draws` or `:r
 | `spread_ratio` | The widest half's standard deviation over the narrowest's | `max_spread_ratio`, 2 |
 | `effective_size` | How many independent draws would estimate the mean as well, by Geyer's initial monotone sequence | `min_effective_size`, 400 |
 
-Each chain gets its counts of `draws`, `repeats` (draws that equal the one before) and `nonfinite` values, each half's `mean` and `variance`, and its `health`. That's `:nonfinite`, `:too_short` (under four draws), `:frozen` (anywhere in it, as many equal draws in a row as a half has) or `:healthy`.
+Each chain gets its counts of `draws`, `repeats` (draws that equal the one before) and `nonfinite` values, each half's `mean` and `variance`, and its `health`. That's `:nonfinite`, `:too_short` (under four draws), `:frozen` or `:healthy`.
 
 The scores compare moments and not ranks, so they need a parameter whose variance is finite. They assume that each chain has its own seed, and can't see a region that no chain has visited.
+
+## Frozen chains
+A *stay* is a whole run of equal draws in a row, perhaps of just one, so a chain has as many stays as its draws less its repeats. A chain is frozen if some stay, wherever it lies, is either:
+- as long as a half, or
+- at least a tenth of the chain's draws, and also at least 30 times as long as its average stay (its draws over its number of stays). That spares an indicator that seldom changes.
+
+The draws can't settle this for certain. Shorter stays are missed, and a parameter that by design alternates between zero and continuous values may be called frozen.
 
 ## Speed
 A parameter's draws are usually read from memory once, by vector code that gets their counts, moments and first lagged products together. More lags are worked out only as far as they're needed, and long ones come from a Fourier transform in blocks that fit in a cache. Parameters are spread over the cores, and so are the blocks of long chains.
@@ -65,7 +72,7 @@ bench/load.stet has two samplers that ask after each of 20 batches. All the aski
 ## What's proved
 These hold for every call of `diagnose` and `summarize`, on any draws. Discarded draws don't count.
 - **Counts.** The counts of draws, repeats and nonfinite values are exactly those of a plain count.
-- **Health.** A chain gets the first of `:nonfinite`, `:too_short` and `:frozen` that's true of its draws, and is `:healthy` only if none is. So a chain that stood still for half its draws in a row, or one with a NaN or an infinity, is never called healthy.
+- **Health.** A chain gets the first of `:nonfinite`, `:too_short` and `:frozen` that's true of its draws, and is `:healthy` only if none is. So a finite chain of four or more draws is frozen exactly when the rule above says so, and one with a NaN or an infinity is never called healthy.
 - **Verdicts.** Each diagnosis has its parameter's name, in the order given, and has scores exactly when all its chains are healthy. It's `:unhealthy` if it has none, `:disagrees` if R-hat or the spread ratio misses its target, `:needs_draws` if only the size does, and otherwise `:ready`.
 - **Stopping.** The advice is to stop exactly when every watched parameter has scores that meet all three targets. It's never given while a watched chain is frozen, too short or has a nonfinite draw.
 - **Discarding.** An advised discard drops at least one more draw, and at most half of those kept. If you ask again with that discard, and the same draws and targets, every watched parameter has healthy chains, and scores that meet both agreement targets (proved.stet). That holds because those scores are worked out and checked before each discard is advised.

@@ -11,7 +11,8 @@ pub type Health =
   | nonfinite
   // It has fewer than min_draws draws.
   | too_short
-  // Somewhere it holds one value for as many draws in a row as a half has.
+  // Some stay, which is a run of equal draws, is as long as a half. Or one is at least a tenth of
+  // the chain, and at least 30 times as long as the chain's average stay.
   | frozen
   | healthy
 
@@ -59,6 +60,11 @@ pub fn summarize(chain: [F64]) -> ChainSummary {
     }
   }
 
+  // A chain that never moved is one stay.
+  prove if chain.size > 0 and every draw in chain { draw == chain[0] } {
+    stands_still(chain, 0, chain.size)
+  }
+
   summary_from(chain, tally.read(first_half(chain)), tally.read(second_half(chain)))
 }
 
@@ -82,7 +88,7 @@ fn summary_from(chain: [F64], first: Reading?, second: Reading?) -> ChainSummary
     :nonfinite
   } else if chain.size < min_draws {
     :too_short
-  } else if is_frozen(chain) {
+  } else if is_frozen(chain, found.draws - found.repeats) {
     :frozen
   } else {
     :healthy
@@ -105,14 +111,30 @@ fn summary_from(chain: [F64], first: Reading?, second: Reading?) -> ChainSummary
   }
 }
 
-// A stay that's as long as a half has to include the first half's last draw or the second's first,
-// so a chain that's moving is cleared after a few draws.
-fn is_frozen(chain: [F64]) -> Bool {
+// A stay of some length can't fit between draws that are that far apart. So this looks in at most
+// ten places, and a chain that's moving is cleared after a few draws at each.
+fn is_frozen(chain: [F64], stays: Size) -> Bool {
   proved require chain.size >= min_draws, every draw in chain { draw.is_finite() }
+  proved require stays == stay_count(chain)
   claim result != is_moving(chain)
 
-  half = chain.size / 2
-  is_in_stay(chain, half - 1, half) or is_in_stay(chain, chain.size - half, half)
+  length = shortest_frozen_stay(chain.size, stays)
+  for at in length - 1..chain.size by length {
+    invariant every from in 0..=at - length { not stands_still(chain, from, from + length) }
+
+    if is_in_stay(chain, at, length) { return true }
+  }
+
+  false
+}
+
+// A stay is a whole number of draws, so rounding a limit up doesn't change which stays reach it.
+fn shortest_frozen_stay(draws: Size, stays: Size) -> Size {
+  require draws >= min_draws, stays > 0
+  claim result > 0
+  claim every stay in 0..=draws { (stay >= result) == is_too_long(stay, draws, stays) }
+
+  min(draws / 2, max(draws.ceil_div(10), (30 * draws).ceil_div(stays)))
 }
 
 // Whether this draw is one of at least `length` equal draws in a row.
