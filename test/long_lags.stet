@@ -71,7 +71,13 @@ fn check_many_chains() {
   // Each half ends on the rarer value, which makes its deviations large.
   (chain[49_999], chain[99_999]) = (0.7, 0.7)
   copies = 2000
-  found = diagnose([Parameter { name: "x", chains: List.filled(copies, chain[..]) }]).parameters[0]
+
+  // Exact copies get no scores, so each has the last bit of a different draw changed. That moves
+  // the scores by far less than the tolerance, but the chains take 1.6 GB.
+  var chains = List.filled(copies, chain)
+  for i, edit draws in chains { draws[50_000 + i] = draws[50_000 + i].nextafter(1.0) }
+
+  found = diagnose([Parameter("x", chains)]).parameters[0]
   scores = found.scores else fail Wrong { what: "many chains: the health" }
   compare("many chains", scores, plain_scores([chain], copies))
 }
