@@ -2,7 +2,7 @@
 
 pub module
 
-part chains, parameters, warm_up
+part chains, copies, parameters, warm_up
 
 import parallel
 import ./counts { Counts }
@@ -64,7 +64,7 @@ pub fn diagnose(parameters: [Parameter], targets: Targets = Targets {}, discard:
     }
   }
 
-  // The harm: a run never ends on a watched chain that is frozen or has a nonfinite draw.
+  // The harm: a run never ends on a watched chain that is frozen, nonfinite or a copy of another.
   claim if succeeds and result.advice is :stop { are_watched_sound(parameters, discard) }
 
   claim if succeeds and result.advice is :discard(total) {

@@ -189,7 +189,23 @@ spec fn Parameter.agrees(self, targets: Targets, discard: Size) -> Bool {
 }
 
 spec fn Parameter.is_sound(self, discard: Size) -> Bool {
+  @has_sound_chains(discard) and @has_no_copies(discard, @chains.size)
+}
+
+spec fn Parameter.has_sound_chains(self, discard: Size) -> Bool {
   every chain in @chains { is_sound(kept(chain, discard)) }
+}
+
+// No two of its first `count` chains are copies.
+spec fn Parameter.has_no_copies(self, discard: Size, count: Int) -> Bool {
+  every later in 0..count {
+    every earlier in 0..later { not @has_copies_at(discard, earlier, later) }
+  }
+}
+
+spec fn Parameter.has_copies_at(self, discard: Size, earlier: Int, later: Int) -> Bool {
+  0 <= earlier < later < @chains.size
+    and are_copies(kept(@chains[earlier], discard), kept(@chains[later], discard))
 }
 
 spec fn are_watched_sound(parameters: [Parameter], discard: Size) -> Bool {
