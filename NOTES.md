@@ -5,7 +5,6 @@
 - **What is a repeated value?** A draw that equals the one just before it, which is what a rejected proposal leaves. A value that comes back later isn't counted.
 - **May a discard cut off a NaN or a frozen stretch?** It may, and the chain is then judged without it. So a NaN at draw 450 of 1,000 brings advice to discard 500, and then to stop. If SPEC.md's "never" covers discarded draws too, one bad starting value would keep a run from ever stopping.
 - **Should the total discard have a limit?** Each is at most half of the kept draws, but they can add up with no new sampling, as to 700 of 1,000. A limit of half the whole run would end that, but leave a caller who has already dropped half with no advice to discard.
-- **Should identical chains be refused?** They aren't, so four chains from one seed seem to be worth four times what one is.
 
 ## Rules that must always hold
 These are about the draws that are kept, after any discard.
@@ -15,6 +14,8 @@ These are about the draws that are kept, after any discard.
 4. My counts of draws and of repeated values are exactly what a plain loop would count.
 5. The means, variances, scores and sample sizes are the textbook's, up to rounding, whatever units my draws are in.
 6. I'm told to discard draws only if the chains agree without them, and never more than half of those that I'm keeping.
+7. I'm never told to stop while a watched parameter has a frozen chain, or two that are copies, which is when their second halves are equal, draw for draw.
+8. If I take an advised discard, every watched parameter still has healthy chains, no copies, and scores that meet both agreement targets.
 
 ## Other rules
 - The middle draw of a chain of odd length is counted, and checked for being finite, but is in neither half.

@@ -35,7 +35,7 @@ A `Parameter` borrows its draws. `Parameter(name, chains)` takes a list for each
 | `:discard(total)` | The watched chains agree without their first `total` draws, and are better for losing them. Pass `total` as `discard` from now on. |
 | `:keep_sampling` | Otherwise. Look at the verdicts, since more draws won't mend a broken sampler. |
 
-Each parameter gets a verdict (`:unhealthy`, `:disagrees`, `:needs_draws` or `:ready`), and these scores if all its chains are healthy.
+Each parameter gets a verdict (`:unhealthy`, `:copied`, `:disagrees`, `:needs_draws` or `:ready`), and these scores if all its chains are healthy and no two are copies.
 
 | Score | Meaning | Field of `Targets`, and its default |
 |-|-|-|
@@ -53,6 +53,13 @@ A *stay* is a whole run of equal draws in a row, perhaps of just one, so a chain
 - at least a tenth of the chain's draws, and also at least 30 times as long as its average stay (its draws over its number of stays). That spares an indicator that seldom changes.
 
 The draws can't settle this for certain. Shorter stays are missed, and a parameter that by design alternates between zero and continuous values may be called frozen.
+
+## Copied chains
+Chains that share a seed are often equal, or soon merge, and then seem to be worth more than they are. Two chains of one parameter are *copies* if the second halves of their kept draws are equal, draw for draw. As with repeats, 0.0 equals -0.0.
+
+A parameter whose chains are all healthy, and two of which are copies, is `:copied`. Its diagnosis's `copies` numbers them from 0: `later` is the first chain that copies an earlier one, and `earlier` is that one. While a watched parameter is copied, the advice is to keep sampling, and no discard is advised that would leave one copied.
+
+The draws can't settle this for certain either. Inexact copies are missed, and very short discrete chains may match by chance.
 
 ## Speed
 A parameter's draws are usually read from memory once, by vector code that gets their counts, moments and first lagged products together. More lags are worked out only as far as they're needed, and long ones come from a Fourier transform in blocks that fit in a cache. Parameters are spread over the cores, and so are the blocks of long chains.
@@ -73,9 +80,9 @@ bench/load.stet has two samplers that ask after each of 20 batches. All the aski
 These hold for every call of `diagnose` and `summarize`, on any draws. Discarded draws don't count.
 - **Counts.** The counts of draws, repeats and nonfinite values are exactly those of a plain count.
 - **Health.** A chain gets the first of `:nonfinite`, `:too_short` and `:frozen` that's true of its draws, and is `:healthy` only if none is. So a finite chain of four or more draws is frozen exactly when the rule above says so, and one with a NaN or an infinity is never called healthy.
-- **Verdicts.** Each diagnosis has its parameter's name, in the order given, and has scores exactly when all its chains are healthy. It's `:unhealthy` if it has none, `:disagrees` if R-hat or the spread ratio misses its target, `:needs_draws` if only the size does, and otherwise `:ready`.
-- **Stopping.** The advice is to stop exactly when every watched parameter has scores that meet all three targets. It's never given while a watched chain is frozen, too short or has a nonfinite draw.
-- **Discarding.** An advised discard drops at least one more draw, and at most half of those kept. If you ask again with that discard, and the same draws and targets, every watched parameter has healthy chains, and scores that meet both agreement targets (proved.stet). That holds because those scores are worked out and checked before each discard is advised.
+- **Verdicts.** Each diagnosis has its parameter's name, in the order given, and has scores exactly when all its chains are healthy and no two are copies. It's `:unhealthy` if a chain isn't healthy, or else `:copied` if two are copies, `:disagrees` if R-hat or the spread ratio misses its target, `:needs_draws` if only the size does, and otherwise `:ready`. It names copies exactly when it's `:copied`, and they're the first chain that copies an earlier one, and that one.
+- **Stopping.** The advice is to stop exactly when every watched parameter has scores that meet all three targets. It's never given while a watched chain is frozen, is too short, has a nonfinite draw or is a copy of another.
+- **Discarding.** An advised discard drops at least one more draw, and at most half of those kept. If you ask again with that discard, and the same draws and targets, every watched parameter has healthy chains, no copies, and scores that meet both agreement targets (proved.stet). That holds because those scores are worked out and checked before each discard is advised.
 - **Failures.** `diagnose` fails exactly in the three cases above, and its `Problem` is true of your parameters: the names, the chain and the lengths are the right ones.
 - **No crash or hang.** No call panics, and every loop and recursion ends.
 

@@ -35,6 +35,8 @@ pub data Scores {
 pub type Verdict =
   // Some chain isn't healthy, and its summary says why.
   | unhealthy
+  // Two chains have equal second halves, and the diagnosis says which.
+  | copied
   // R-hat or the spread ratio is over its target.
   | disagrees
   // The effective size is under its target.
@@ -45,25 +47,28 @@ pub data Diagnosis {
   name: Text,
   is_watched: Bool,
   verdict: Verdict,
-  // There are scores only if every chain is healthy.
+  // There are scores only if every chain is healthy, and no two are copies.
   scores: Scores?,
+  // If the verdict is :copied, the first chain that copies an earlier one, with that earlier one.
+  copies: Copies?,
   chains: List<ChainSummary>,
 }
 
 // What the draws show, whatever the targets are.
-data Findings { scores: Scores?, chains: List<ChainSummary> }
+data Findings { scores: Scores?, copies: Copies?, chains: List<ChainSummary> }
 
 fn Parameter.diagnose(self, targets: Targets, discard: Size) -> Diagnosis {
   proved require are_chains(@chains)
   claim describes(result, self, targets, discard)
   claim @has_scores(discard, result.scores)
 
-  Findings { scores, chains } = @examine(discard)
+  Findings { scores, copies, chains } = @examine(discard)
   Diagnosis {
     name: @name,
     is_watched: @is_watched,
-    verdict: judge(scores, targets),
+    verdict: if copies is none { judge(scores, targets) } else { :copied },
     scores,
+    copies,
     chains,
   }
 }
@@ -71,19 +76,22 @@ fn Parameter.diagnose(self, targets: Targets, discard: Size) -> Diagnosis {
 fn Parameter.examine(self, discard: Size) -> Findings {
   proved require are_chains(@chains)
   claim (result.scores is not none) == @is_sound(discard)
+  claim @has_first_copies(discard, result.copies)
   claim result.chains.size == @chains.size
   claim every i, chain in @chains { is_summary_of(result.chains[i], kept(chain, discard)) }
 
   chains = @chains.map(chain => kept(chain, discard))
   survey = Survey.of_chains(chains)
   summaries = summaries_from(chains, survey)
-  scores: Scores? = if summaries.all(summary => summary.health is :healthy) {
+  are_healthy = summaries.all(summary => summary.health is :healthy)
+  copies = if are_healthy { first_copies(chains) } else { none }
+  scores: Scores? = if are_healthy and copies is none {
     score(survey, pool_of(summaries))
   } else {
     none
   }
 
-  Findings { scores, chains: summaries }
+  Findings { scores, copies, chains: summaries }
 }
 
 fn summaries_from(chains: [[F64]], survey: Survey) -> List<ChainSummary> {
@@ -156,6 +164,7 @@ spec fn describes(
     and diagnosis.is_watched == parameter.is_watched
     and has_right_verdict(diagnosis, targets)
     and (diagnosis.scores is not none) == parameter.is_sound(discard)
+    and parameter.has_first_copies(discard, diagnosis.copies)
     and diagnosis.chains.size == parameter.chains.size
     and every i, chain in parameter.chains {
       is_summary_of(diagnosis.chains[i], kept(chain, discard))
@@ -164,7 +173,8 @@ spec fn describes(
 
 spec fn has_right_verdict(diagnosis: Diagnosis, targets: Targets) -> Bool {
   match diagnosis.verdict {
-    :unhealthy => diagnosis.scores is none
+    :unhealthy => diagnosis.scores is none and diagnosis.copies is none
+    :copied => diagnosis.scores is none and diagnosis.copies is not none
     :disagrees => diagnosis.scores is not none and not agree(diagnosis.scores, targets)
     :needs_draws => agree(diagnosis.scores, targets) and not meets(diagnosis.scores, targets)
     :ready => meets(diagnosis.scores, targets)
@@ -194,6 +204,14 @@ spec fn Parameter.is_sound(self, discard: Size) -> Bool {
 
 spec fn Parameter.has_sound_chains(self, discard: Size) -> Bool {
   every chain in @chains { is_sound(kept(chain, discard)) }
+}
+
+// Copies are named just when its chains are sound and have some, and are the first that it has.
+spec fn Parameter.has_first_copies(self, discard: Size, copies: Copies?) -> Bool {
+  found = copies else return not @has_sound_chains(discard) or @has_no_copies(discard, @chains.size)
+  @has_sound_chains(discard)
+    and @has_copies_at(discard, found.earlier, found.later)
+    and @has_no_copies(discard, found.later)
 }
 
 // No two of its first `count` chains are copies.

@@ -55,6 +55,20 @@ pub fn split(chains: [List<F64>]) -> List<List<F64>> {
   halves
 }
 
+// Compares every two chains' second halves, and returns the numbers of the first that are equal.
+pub fn first_copies(chains: [List<F64>]) -> (Int, Int)? {
+  halves = chains.map(chain => chain.last_items(chain.size / 2))
+  for later, half in halves {
+    for earlier in 0..later {
+      var equal = 0
+      while equal < half.size and half[equal] == halves[earlier][equal] { equal += 1 }
+      if equal == half.size { return (earlier, later) }
+    }
+  }
+
+  none
+}
+
 fn within(halves: [List<F64>]) -> F64 { mean(halves.map(half => variance(half))) }
 
 fn total_variance(halves: [List<F64>]) -> F64 {

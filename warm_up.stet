@@ -71,8 +71,8 @@ fn all_would_meet(
     ) is none
 }
 
-// The smallest watched size. It's 0 if a chain is unhealthy or the spreads differ, since a few wild
-// draws make a parameter seem to be worth far more than it is.
+// The smallest watched size. It's 0 if a parameter has no scores or its spreads differ, since a few
+// wild draws make a parameter seem to be worth far more than it is.
 fn trusted_size(diagnoses: [Diagnosis], targets: Targets) -> F64 {
   var smallest = F64.infinity()
   for diagnosis in diagnoses {

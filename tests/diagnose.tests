@@ -112,7 +112,8 @@ test "a report is the plain version's" (seed: u16, count: u8, more_draws: u8, pu
     }
   }
 
-  expect (found.scores is none) == chains.any(chain => plain.is_frozen(chain))
+  expect (found.scores is none)
+    == (chains.any(chain => plain.is_frozen(chain)) or plain.first_copies(chains) is not none)
   if found.scores is some(scores) {
     expect is_close(scores.rhat, plain.rhat(chains))
     expect is_close(scores.spread_ratio, plain.spread_ratio(chains))
