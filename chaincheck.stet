@@ -5,10 +5,12 @@ pub module
 part chains, copies, parameters, warm_up
 
 import parallel
+import cpu/simd512
 import ./counts { Counts }
 import ./effective_size
 import ./halves { Pool, are_chains, first_half, second_half }
 import ./moments { Moments }
+import ./rows { lanes }
 import ./survey { Survey }
 import ./tally { Reading, is_reading_of }
 

@@ -119,6 +119,16 @@ fn is_frozen(chain: [F64], stays: Size) -> Bool {
   claim result != is_moving(chain)
 
   length = shortest_frozen_stay(chain.size, stays)
+
+  // A chain with too few repeats for such a stay needn't be read again at all.
+  prove every from in 0..chain.size {
+    if stands_still(chain, from, from + length) { chain.size - stays >= length - 1 }
+  } by {
+    counts.repeats_of_stay(chain, from, from + length)
+  }
+
+  if chain.size - stays < length - 1 { return false }
+
   for at in length - 1..chain.size by length {
     invariant every from in 0..=at - length { not stands_still(chain, from, from + length) }
 

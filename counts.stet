@@ -46,3 +46,11 @@ pub proof fn repeats_of_slice(draws: [F64], from: Int, to: Int) {
   require 0 <= from <= to <= draws.size
   claim plain_repeats(draws[from..to], to - from) == repeats_in(draws, from, max(to - 1, from))
 }
+
+// All but the first of a run of equal draws are repeats.
+pub proof fn repeats_of_stay(draws: [F64], from: Int, to: Int) {
+  require 0 <= from < to <= draws.size, every i in from..to { draws[i] == draws[from] }
+  claim plain_repeats(draws, draws.size) >= to - from - 1
+
+  prove every end in 0..=draws.size { plain_repeats(draws, end) >= min(end, to) - from - 1 }
+}

@@ -1,6 +1,7 @@
-// Runs a million draws a chain through a built program, and checks the answers against theory.
+// Runs very long chains, and very many, through a built program, and checks the answers against
+// theory.
 
-import chaincheck { Parameter, diagnose }
+import chaincheck { Copies, Parameter, diagnose, summarize }
 import random
 
 const length = 1_000_001
@@ -9,6 +10,20 @@ data Wrong { what: Text }
 
 fn check(holds: Bool, what: Str) {
   if not holds { fail Wrong { what } }
+}
+
+// Comparing every two of these would take far too long. They differ only in their last 20 draws,
+// which are the bits of the chain's number.
+fn check_many_chains() {
+  var chains = List.filled_by(500_000, chain => {
+    List.filled_by(80, i => F64(if i < 60 { i % 2 } else { (chain >> (i - 60)) % 2 }))
+  })
+
+  check(diagnose([Parameter("x", chains)]).parameters[0].scores is not none, "many chains' scores")
+
+  chains[499_999] = chains[123_456]
+  found = diagnose([Parameter("x", chains)]).parameters[0]
+  check(found.copies == Copies { earlier: 123_456, later: 499_999 }, "the copies among many chains")
 }
 
 // Each draw repeats the last with a chance of 0.99, or else is new. So draws that are t apart have
@@ -40,4 +55,11 @@ fn main() {
   apart = diagnose([Parameter { name: "x", chains: draws.chunks(length).list() }])
   check(apart.advice is :keep_sampling, "the advice for a chain that's apart")
   check(apart.parameters[0].scores is some(found) and found.effective_size < 8.0, "its size")
+
+  draws[123_456..223_456].fill(0.0)
+  check(summarize(draws[..length]).health is :healthy, "a stay of just under a tenth")
+  draws[223_456] = 0.0
+  check(summarize(draws[..length]).health is :frozen, "a stay of just over a tenth")
+
+  check_many_chains()
 }
