@@ -1,10 +1,7 @@
 # Notes
 
 ## Open questions
-- **Which agreement scores?** SPEC.md speaks of moments, so these are the classic split R-hat and a ratio of standard deviations, and not the rank-normalized R-hat. A parameter with no finite variance may never be told to stop, or be told to by luck while its chains are apart.
-- **What is a repeated value?** A draw that equals the one just before it, which is what a rejected proposal leaves. A value that comes back later isn't counted.
-- **May a discard cut off a NaN or a frozen stretch?** It may, and the chain is then judged without it. So a NaN at draw 450 of 1,000 brings advice to discard 500, and then to stop. If SPEC.md's "never" covers discarded draws too, one bad starting value would keep a run from ever stopping.
-- **Should the total discard have a limit?** Each is at most half of the kept draws, but they can add up with no new sampling, as to 700 of 1,000. A limit of half the whole run would end that, but leave a caller who has already dropped half with no advice to discard.
+None.
 
 ## Rules that must always hold
 These are about the draws that are kept, after any discard.
@@ -18,6 +15,13 @@ These are about the draws that are kept, after any discard.
 8. If I take an advised discard, every watched parameter still has healthy chains, no copies, and scores that meet both agreement targets.
 
 ## Other rules
+- The scores compare moments: they're the classic split R-hat and a ratio of standard deviations, and not the rank-normalized R-hat. A parameter with no finite variance may never be told to stop, or be told to by luck.
+- A repeat is a draw that equals the one just before it. A value that comes back later isn't counted.
+- A discard may cut off a nonfinite draw or a frozen stretch, and the chain is then judged without it. SPEC.md's "never" is about kept draws.
+- Each advised discard is at most half of the kept draws, and their total has no limit.
+- The proof that nothing panics stays in this project, so a user's own `must not panic` won't accept a call of `diagnose`.
+- Chains of different parameters aren't compared for copies. An unwatched parameter can be copied too, which doesn't affect the advice.
+- A parameter with an unhealthy chain names no copies, even if two of its other chains are equal.
 - The middle draw of a chain of odd length is counted, and checked for being finite, but is in neither half.
 - 0.0 repeats -0.0, an infinity repeats itself, and a NaN repeats nothing.
 - One chain is enough to get advice, from its two halves. Parameters may have different numbers of chains.

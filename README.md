@@ -45,7 +45,7 @@ Each parameter gets a verdict (`:unhealthy`, `:copied`, `:disagrees`, `:needs_dr
 
 Each chain gets its counts of `draws`, `repeats` (draws that equal the one before) and `nonfinite` values, each half's `mean` and `variance`, and its `health`. That's `:nonfinite`, `:too_short` (under four draws), `:frozen` or `:healthy`.
 
-The scores compare moments and not ranks, so they need a parameter whose variance is finite. They assume that each chain has its own seed, and can't see a region that no chain has visited.
+The scores compare moments and not ranks, so they need a parameter whose variance is finite. They assume that the chains are independent, and can't see a region that no chain has visited.
 
 ## Frozen chains
 A *stay* is a whole run of equal draws in a row, perhaps of just one, so a chain has as many stays as its draws less its repeats. A chain is frozen if some stay, wherever it lies, is either:
@@ -65,6 +65,8 @@ The draws can't settle this for certain either. Inexact copies are missed, and v
 A parameter's draws are usually read from memory once, by vector code that gets their counts, moments and first lagged products together. More lags are worked out only as far as they're needed, and long ones come from a Fourier transform in blocks that fit in a cache. Parameters are spread over the cores, and so are the blocks of long chains.
 
 That takes a few MB for each core, and about 500 bytes for each chain. The worst case, where the chains never meet and every lag is needed, takes n log n time, and allocates about four to seven times the size of one chain for each parameter that's being worked on. A parameter is read again if it has a nonfinite draw, or if a half ends about six standard deviations or more from its mean. If the run can't stop, up to five discards are tried, and each that looks promising costs about another diagnosis.
+
+The check for a frozen chain looks in at most ten places. The one for copies hashes only as much of each second half as it takes to tell the chains apart, so thousands of chains aren't compared in pairs. Together they add up to about a tenth to the time, or a fifth to a half for an indicator.
 
 These times are from bench/main.stet, on four x86-64 cores with AVX-512. With only AVX2, they're about twice as long.
 

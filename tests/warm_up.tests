@@ -33,6 +33,10 @@ test "half is the most that's discarded" {
   expect advice_for(late_starters(520, 9.0)) == :keep_sampling
 }
 
+test "discards may add up to more than half" {
+  expect advice_for(late_starters(700, 9.0), 500) == :discard(700)
+}
+
 test "a wild first draw is discarded, although R-hat and the size look fine" {
   report = diagnose([Parameter("x", late_starters(1, 1e6))])
   expect report.parameters[0].scores is some(found)
