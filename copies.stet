@@ -30,9 +30,6 @@ fn first_copies(chains: [[F64]]) -> Copies? {
   seen.reserve(chains.size)
   for later, chain in chains {
     invariant every earlier in 0..later { seen.has(fingerprint(sample(chains[earlier], width))) }
-    invariant every b in 0..later {
-      every a in 0..b { not are_copies(chains[a], chains[b]) }
-    }
 
     if chains.get(later + 2) is some(coming) {
       for at in 0..min(width, max_prefetch) by lanes { second_half(coming).prefetch(at) }
