@@ -121,3 +121,26 @@ pub fn effective_size(chains: [List<F64>]) -> F64 {
 fn covariance(halves: [List<F64>], lag: Size) -> F64 {
   mean(halves.map(half => lagged_products(half, lag) / F64(half.size)))
 }
+
+// Each value's rank, from 1. Equal values share the average of theirs.
+pub fn ranks(values: [F64]) -> List<F64> {
+  values.map(value => {
+    smaller = values.count(other => other < value)
+    F64(smaller) + F64(values.count(other => other == value) + 1) / 2.0
+  })
+}
+
+pub fn normal_scores(values: [F64]) -> List<F64> {
+  ranks(values).map(rank => normal_quantile((rank - 0.375) / (F64(values.size) + 0.25)))
+}
+
+// Finds it by bisection.
+fn normal_quantile(chance: F64) -> F64 {
+  var low = -10.0, high = 10.0
+  for _ in 0..60 {
+    middle = (low + high) / 2.0
+    if (-middle / F64(2).sqrt()).erfc() / 2.0 < chance { low = middle } else { high = middle }
+  }
+
+  high
+}
