@@ -2,14 +2,16 @@
 
 pub module
 
-part chains, copies, parameters, warm_up
+part chains, copies, parameters, rank_scores, warm_up
 
 import parallel
 import cpu/simd512
+import ./centered { Centered }
 import ./counts { Counts }
 import ./effective_size
-import ./halves { Pool, are_chains, first_half, second_half }
+import ./halves { Pool, are_chains, first_half, half_of, second_half }
 import ./moments { Moments }
+import ./ranks { Rank, Ranking }
 import ./rows { lanes }
 import ./survey { Survey }
 import ./tally { Reading, is_reading_of }

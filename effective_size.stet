@@ -1,7 +1,7 @@
 // How many independent draws a parameter's chains are worth.
 //
-// This is the estimate in Vehtari and others (2021), section 3.2, on the draws themselves and not
-// their ranks. It adds up correlations in pairs of lags, by Geyer's initial monotone sequence.
+// This is the estimate in Vehtari and others (2021), section 3.2, on the draws or whatever stands
+// in for them. It adds up correlations in pairs of lags, by Geyer's initial monotone sequence.
 
 import ./centered { Centered, are_halves }
 import ./fourier { min_points }

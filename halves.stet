@@ -36,7 +36,8 @@ pub type Pool {
   pub readonly spread_ratio: F64,
 }
 
-// The halves have to be finite and not frozen, or the scores mean nothing.
+// The values have to be finite and not all equal, or the scores mean nothing. Nor does the spread
+// ratio if a half is constant.
 pub fn Pool.new(measured: [Moments], half_length: Size) -> Pool {
   require measured.size >= 2, half_length >= 2
   claim result.halves.size == measured.size and result.half_length == half_length

@@ -2,16 +2,34 @@
 
 part of chaincheck
 
-// One parameter's draws, which it borrows. Only a watched parameter affects the advice.
-pub data Parameter { name: Str, chains: List<[F64]>, is_watched: Bool = true }
+// What a parameter's scores are worked out from.
+pub type Scoring =
+  // The draws themselves.
+  | moments
+  // Only their order, which suits skewed draws, and takes far longer.
+  | ranks
 
-pub fn Parameter.new(name: Str, chains: [List<F64>], is_watched: Bool = true) -> Parameter {
+// One parameter's draws, which it borrows. Only a watched parameter affects the advice.
+pub data Parameter {
+  name: Str,
+  chains: List<[F64]>,
+  is_watched: Bool = true,
+  scoring: Scoring = :moments,
+}
+
+pub fn Parameter.new(
+  name: Str,
+  chains: [List<F64>],
+  is_watched: Bool = true,
+  scoring: Scoring = :moments,
+) -> Parameter {
   claim result.name == name
     and result.is_watched == is_watched
+    and result.scoring == scoring
     and result.chains.size == chains.size
   claim every i, chain in chains { identical(result.chains[i], chain[..]) }
 
-  Parameter { name, chains: chains.map(chain => chain[..]), is_watched }
+  Parameter { name, chains: chains.map(chain => chain[..]), is_watched, scoring }
 }
 
 // The defaults for R-hat and the size are those that Vehtari and others (2021) give for four
@@ -22,8 +40,10 @@ pub data Targets {
   min_effective_size: F64 where it >= 0.0 = 400.0,
 }
 
+// By ranks, these describe the normal scores of the draws' ranks, in place of the draws.
 pub data Scores {
-  // Split R-hat, which is near 1 if the halves' means agree, and grows as they differ.
+  // Split R-hat, which is near 1 if the halves' means agree, and grows as they differ. By ranks,
+  // it's the folded R-hat if that's larger.
   rhat: F64,
   // The widest half's standard deviation over the narrowest's.
   spread_ratio: F64,
@@ -86,7 +106,10 @@ fn Parameter.examine(self, discard: Size) -> Findings {
   are_healthy = summaries.all(summary => summary.health is :healthy)
   copies = if are_healthy { first_copies(chains) } else { none }
   scores: Scores? = if are_healthy and copies is none {
-    score(survey, pool_of(summaries))
+    match @scoring {
+      :moments => score(survey, pool_of(summaries))
+      :ranks => score_by_ranks(chains)
+    }
   } else {
     none
   }

@@ -144,3 +144,24 @@ fn normal_quantile(chance: F64) -> F64 {
 
   high
 }
+
+// The draws of all the halves, in one list.
+pub fn pooled(chains: [List<F64>]) -> List<F64> { split(chains).flat_map(half => half) }
+
+// Cuts a value for each pooled draw back into this many chains.
+pub fn unpooled(values: [F64], count: Size) -> List<List<F64>> {
+  values.chunks(values.size / count).map(chain => copy chain)
+}
+
+pub fn folded_rhat(chains: [List<F64>]) -> F64? {
+  draws = pooled(chains)
+  distances = ranks(draws).map(rank => (rank - F64(draws.size + 1) / 2.0).abs())
+  if is_constant(distances) { return none }
+  if split(unpooled(distances, chains.size)).all(half => is_constant(half)) {
+    return F64.infinity()
+  }
+
+  rhat(unpooled(normal_scores(distances), chains.size))
+}
+
+fn is_constant(values: [F64]) -> Bool { longest_stay(values) == values.size }

@@ -90,12 +90,13 @@ fn Parameter.would_meet(self, targets: Targets, min_size: F64, discard: Size) ->
   proved require are_chains(@chains)
   claim if result { @agrees(targets, discard) }
 
-  if not @seems_to_agree(targets, discard) { return false }
+  if @scoring is :moments and not @seems_to_agree(targets, discard) { return false }
   found = @examine(discard).scores else return false
   targets.are_agreed(found.rhat, found.spread_ratio) and found.effective_size >= min_size
 }
 
 // This needs no lagged products, so it rules out most cuts for far less than a diagnosis costs.
+// It says nothing about scores by ranks, whose cost is mostly in the ranking anyway.
 fn Parameter.seems_to_agree(self, targets: Targets, discard: Size) -> Bool {
   proved require @chains.size > 0
 

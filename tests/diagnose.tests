@@ -17,6 +17,7 @@ test "chains that mix well can stop" {
 test "the defaults are those in the README" {
   expect Targets {} == Targets { max_rhat: 1.01, max_spread_ratio: 2.0, min_effective_size: 400.0 }
   expect Parameter { name: "x", chains: [] }.is_watched
+  expect Parameter { name: "x", chains: [] }.scoring == :moments
 }
 
 test "each target is met at its limit, and missed just past it" {

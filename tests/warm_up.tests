@@ -60,6 +60,14 @@ test "a chain that's stuck for its first tenth has that discarded, and is then h
   expect advice_for(chains, 100) == :stop
 }
 
+test "a discard is judged by ranks, although the moments would still disagree" {
+  chains = late_starters(290, 3.0).map(chain => chain.map(draw => (5.0 * draw).exp()))
+  expect advice_for(chains) == :keep_sampling
+  parameters = [Parameter("x", chains, scoring: :ranks)]
+  expect diagnose(parameters).advice == :discard(300)
+  expect diagnose(parameters, discard: 300).advice == :stop
+}
+
 test "nothing is discarded if another watched parameter would still disagree" {
   drifting = late_starters(290, 3.0)
   var apart = walks(2, 4, 1000)
@@ -158,9 +166,16 @@ fn troubled_start(edit rng: random.Rng) -> List<List<F64>> {
 
 test "the advice is the plain version's" {
   var rng = random.new(each(0..300))
+  may_rank = each(false, true)
   runs = List.filled_by(1 + rng.below(3), _ => troubled_start(edit rng))
   parameters = List.filled_by(runs.size, i => {
-    Parameter("x", runs[i], is_watched: i == runs.size / 2 or rng.chance(0.5))
+    is_watched = i == runs.size / 2 or rng.chance(0.5)
+    Parameter(
+      "x",
+      runs[i],
+      is_watched,
+      if may_rank and rng.chance(0.7) { :ranks } else { :moments },
+    )
   })
 
   targets = Targets {

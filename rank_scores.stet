@@ -1,0 +1,63 @@
+// Scores a parameter by the ranks of its draws. Each list here has an item for every pooled draw:
+// each chain's first half, and then its second.
+
+part of chaincheck
+
+// The chains have to be healthy, or the scores mean nothing.
+fn score_by_ranks(chains: [[F64]]) -> Scores {
+  ranking = Ranking(pooled_draws(chains))
+  score_ranks(ranking.ranks, Layout { chains: chains.size, half_length: chains[0].size / 2 })
+}
+
+fn pooled_draws(chains: [[F64]]) -> List<F64> {
+  var pooled = List<F64>()
+  for half in 0..2 * chains.size { pooled.extend(half_of(chains, half)) }
+  pooled
+}
+
+// This isn't given the draws, so only their order can matter.
+fn score_ranks(pooled: [Rank], layout: Layout) -> Scores {
+  folded = folded_rhat(pooled, layout)
+  bulk = normal_scores(pooled)
+  pool = layout.pool(bulk)
+  Scores {
+    rhat: if folded is some(rhat) { max(pool.rhat(), rhat) } else { pool.rhat() },
+    spread_ratio: pool.spread_ratio,
+    effective_size: layout.effective_size(bulk, pool),
+  }
+}
+
+fn normal_scores(pooled: [Rank]) -> List<F64> {
+  parallel.map(pooled, rank => rank.normal_score(pooled.size))
+}
+
+// This catches a chain that's too narrow or too wide. It's none if the distances are all equal. If
+// they only differ between halves, every half's variance is exactly 0, and so it's infinite.
+fn folded_rhat(pooled: [Rank], layout: Layout) -> F64? {
+  distances = parallel.map(pooled, rank => rank.distance())
+  if distances.all(distance => distance == distances[0]) { return none }
+  layout.pool(normal_scores(Ranking(distances).ranks)).rhat()
+}
+
+// How a pooled list divides into halves.
+data Layout { chains: Size, half_length: Size }
+
+fn Layout.half(self, pooled: [F64], number: Size) -> [F64] {
+  pooled[number * @half_length..(number + 1) * @half_length]
+}
+
+fn Layout.pool(self, pooled: [F64]) -> Pool {
+  Pool.new(List.filled_by(2 * @chains, i => moments.measure(@half(pooled, i))), @half_length)
+}
+
+fn Layout.effective_size(self, pooled: [F64], pool: Pool) -> F64 {
+  survey = Survey.new(List.filled_by(pool.halves.size, i => {
+    Centered {
+      draws: @half(pooled, i),
+      scale: pool.halves[i].scale(),
+      center: pool.halves[i].center,
+    }
+  }))
+
+  effective_size.estimate(survey, pool)
+}

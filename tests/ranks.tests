@@ -1,0 +1,171 @@
+import chaincheck { Advice, Diagnosis, Parameter, Report, Scoring, Targets, Verdict, diagnose }
+import random
+import ../plain
+import ../samples { cubes, is_close, walks }
+
+fn by_ranks(chains: [List<F64>], targets: Targets = Targets {}, discard: Size = 0) -> Report {
+  diagnose([Parameter("x", chains, scoring: :ranks)], targets, discard)
+}
+
+fn by_moments(chains: [List<F64>]) -> Report { diagnose([Parameter("x", chains)]) }
+
+fn outcome(report: Report) -> (Verdict, Advice) { (report.parameters[0].verdict, report.advice) }
+
+// The first parameter's scores, rounded.
+fn scores_in(report: Report) -> Text {
+  found = report.parameters[0].scores else return "none"
+  "{found.rhat.to_fixed(7)} {found.spread_ratio.to_fixed(7)} {found.effective_size.to_fixed(4)}"
+}
+
+fn reciprocals() -> List<List<F64>> {
+  cubes().map(chain => chain.map(draw => 1.0 / (10_007.0 - draw)))
+}
+
+fn with_a_narrow_chain() -> List<List<F64>> {
+  var chains = cubes()
+  chains[0] = chains[0].map(draw => (1000.0 + 4.0 * draw / 5.0).floor())
+  chains
+}
+
+// Adds the shift to draws from..to of every chain.
+fn moved(take chains: List<List<F64>>, from: Size, to: Size, shift: F64) -> List<List<F64>> {
+  for edit chain in chains {
+    for i in from..to { chain[i] += shift }
+  }
+
+  chains
+}
+
+test "chains that mix well can stop by ranks, as they can by moments" {
+  report = by_ranks(cubes())
+  expect scores_in(report) == "0.9994637 1.0554539 4100.7102"
+  expect outcome(report) == (:ready, :stop)
+  expect scores_in(by_moments(cubes())) == "0.9994407 1.0404411 4173.8569"
+}
+
+test "skewed draws can stop by ranks, although their moments disagree" {
+  expect outcome(by_moments(reciprocals())) == (:disagrees, :keep_sampling)
+  report = by_ranks(reciprocals())
+  expect report.parameters[0].scores == by_ranks(cubes()).parameters[0].scores
+  expect outcome(report) == (:ready, :stop)
+}
+
+test "an unhealthy or copied parameter isn't ranked" {
+  var infinite = reciprocals()
+  infinite[0][999] = F64.infinity()
+  copied = [0, 1, 1, 0].map(chain => cubes()[chain])
+  (chains, verdict) = each((infinite, Verdict.unhealthy), (copied, Verdict.copied))
+  found = by_ranks(chains).parameters[0]
+  expect found.verdict == verdict and found.scores is none
+  expect found == by_moments(chains).parameters[0]
+}
+
+test "middle draws aren't ranked, and the summaries still describe the draws" {
+  chains: List<List<F64>> = [[0.0, 3.0, 99.0, 1.0, 7.0], [5.0, -0.0, -99.0, 3.0, 2.0]]
+  report = by_ranks(chains)
+  expect scores_in(report) == "1.1712517 4.2268384 7.2247"
+  found = report.parameters[0]
+  expect found.scores?.effective_size.to_fixed(7) == "7.2247199"
+  expect found.verdict == :disagrees and found.chains[0].halves[0].mean == 1.5
+  expect found.chains == by_moments(chains).parameters[0].chains
+}
+
+test "the folded R-hat catches a narrow chain that moments let through" {
+  expect outcome(by_moments(with_a_narrow_chain())) == (:ready, :stop)
+  report = by_ranks(with_a_narrow_chain())
+  expect scores_in(report) == "1.0162343 1.5689974 4070.9138"
+  expect outcome(report) == (:disagrees, :keep_sampling)
+}
+
+test "a rare indicator can be scored by ranks" {
+  report = by_ranks(cubes().map(chain => chain.map(draw => F64(Int(draw < 300.0)))))
+  expect scores_in(report) == "0.9992396 1.2171924 4030.9671"
+  expect outcome(report) == (:ready, :stop)
+}
+
+test "the folded R-hat is left out if the distances are all equal" {
+  found = by_ranks([[0.0, 1.0, 0.0, 1.0]]).parameters[0]
+  expect found.scores?.rhat.to_fixed(7) == "0.7071068" and found.verdict == :needs_draws
+}
+
+test "the folded R-hat is infinite if the distances only differ between halves" {
+  pairs = each(1, 3, 501)
+  chain = [[1.0, 4.0], [2.0, 3.0]].flat_map(pair => List.filled_by(2 * pairs, i => pair[i % 2]))
+  found = by_ranks([chain]).parameters[0]
+  expect found.scores?.rhat == F64.infinity() and found.verdict == :disagrees
+}
+
+test "one run may mix ranks and moments" {
+  (skewed, drifting, narrow) = (reciprocals(), moved(cubes(), 0, 150, 2e4), with_a_narrow_chain())
+  parameters = [
+    Parameter("skewed", skewed, scoring: :ranks),
+    Parameter("drifting", drifting),
+    Parameter("narrow", narrow, is_watched: false, scoring: :ranks),
+  ]
+
+  before = diagnose(parameters)
+  expect before.parameters.map(found => found.verdict) == [:ready, :disagrees, :disagrees]
+  expect before.advice == :discard(200)
+
+  after = diagnose(parameters, discard: 200)
+  expect after.parameters.map(found => found.verdict) == [:ready, :ready, :disagrees]
+  expect after.advice == :stop
+  expect scores_in(after) == "0.9996984 1.0937827 3383.4031"
+}
+
+// A few short chains of whole numbers, which may be nearly all tied or hardly at all. The first may
+// start in the wrong place.
+fn rounded_walks(edit rng: random.Rng) -> List<List<F64>> {
+  length = 4 + rng.below(if rng.chance(0.5) { 20 } else { 120 })
+  var chains = walks(rng.below(1_000_000), 1 + rng.below(4), length, 1.4 * rng.float() - 0.5)
+  shift = if rng.chance(0.5) { 3.0 * rng.normal() } else { 0.0 }
+  for edit draw in chains[0][..rng.below(length / 2)] { draw += shift }
+  steps = 0.4 * F64(200).pow(rng.float())
+  chains.map(chain => chain.map(draw => (draw * steps).round()))
+}
+
+test "scores by ranks are the plain version's" {
+  var rng = random.new(each(0..300))
+  chains = rounded_walks(edit rng)
+  found = by_ranks(chains).parameters[0]
+  expect (found.scores is none)
+    == (chains.any(chain => plain.is_frozen(chain)) or plain.first_copies(chains) is not none)
+  scores = found.scores else return
+
+  bulk = plain.unpooled(plain.normal_scores(plain.pooled(chains)), chains.size)
+  rhat = max(plain.rhat(bulk), plain.folded_rhat(chains) else 0.0)
+  expect if rhat.is_finite() { is_close(scores.rhat, rhat) } else { scores.rhat == rhat }
+  expect is_close(scores.spread_ratio, plain.spread_ratio(bulk))
+  expect is_close(scores.effective_size, plain.effective_size(bulk))
+}
+
+test "discarded draws aren't ranked" {
+  chains = walks(1, 4, 501)
+  warmed = chains.map(chain => [F64.nan(), 1e9, 0.0] + chain)
+  expect by_ranks(warmed, discard: 3) == by_ranks(chains)
+}
+
+// Each of these keeps the order and the ties of small whole numbers.
+type Stretch = skewed | huge | tiny | crowded
+
+fn Stretch.of(self, draw: F64) -> F64 {
+  match self {
+    :skewed => F64(1.3).pow(draw)
+    :huge => draw * 1e305
+    :tiny => draw * 5e-324
+    :crowded => 1.0 + draw * F64.epsilon()
+  }
+}
+
+test "only the order of the finite draws matters" {
+  var rng = random.new(each(0..200))
+  var chains = rounded_walks(edit rng)
+  if rng.chance(0.2) { chains[0][0] = F64.nan() }
+  targets = Targets { max_rhat: 1.0 + 0.2 * rng.float(), min_effective_size: 100.0 * rng.float() }
+  expected = by_ranks(chains, targets)
+  for stretch in Stretch.all {
+    report = by_ranks(chains.map(chain => chain.map(draw => stretch.of(draw))), targets)
+    expect report.parameters[0].scores == expected.parameters[0].scores
+    expect outcome(report) == outcome(expected)
+  }
+}
