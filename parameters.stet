@@ -69,25 +69,33 @@ pub data Diagnosis {
   verdict: Verdict,
   // There are scores only if every chain is healthy, and no two are copies.
   scores: Scores?,
+  // There's an interval only if there are scores, and they're by ranks.
+  interval: Interval? = none,
   // If the verdict is :copied, the first chain that copies an earlier one, with that earlier one.
   copies: Copies?,
   chains: List<ChainSummary>,
 }
 
 // What the draws show, whatever the targets are.
-data Findings { scores: Scores?, copies: Copies?, chains: List<ChainSummary> }
+data Findings {
+  scores: Scores? = none,
+  interval: Interval? = none,
+  copies: Copies?,
+  chains: List<ChainSummary>,
+}
 
 fn Parameter.diagnose(self, targets: Targets, discard: Size) -> Diagnosis {
   proved require are_chains(@chains)
   claim describes(result, self, targets, discard)
   claim @has_scores(discard, result.scores)
 
-  Findings { scores, copies, chains } = @examine(discard)
+  Findings { scores, interval, copies, chains } = @examine(discard)
   Diagnosis {
     name: @name,
     is_watched: @is_watched,
     verdict: if copies is none { judge(scores, targets) } else { :copied },
     scores,
+    interval,
     copies,
     chains,
   }
@@ -105,16 +113,15 @@ fn Parameter.examine(self, discard: Size) -> Findings {
   summaries = summaries_from(chains, survey)
   are_healthy = summaries.all(summary => summary.health is :healthy)
   copies = if are_healthy { first_copies(chains) } else { none }
-  scores: Scores? = if are_healthy and copies is none {
-    match @scoring {
-      :moments => score(survey, pool_of(summaries))
-      :ranks => score_by_ranks(chains)
-    }
-  } else {
-    none
-  }
+  if not are_healthy or copies is not none { return Findings { copies, chains: summaries } }
 
-  Findings { scores, copies, chains: summaries }
+  match @scoring {
+    :moments => Findings { scores: score(survey, pool_of(summaries)), copies, chains: summaries }
+    :ranks => {
+      (scores, interval) = score_by_ranks(chains)
+      Findings { scores, interval, copies, chains: summaries }
+    }
+  }
 }
 
 fn summaries_from(chains: [[F64]], survey: Survey) -> List<ChainSummary> {

@@ -165,3 +165,11 @@ pub fn folded_rhat(chains: [List<F64>]) -> F64? {
 }
 
 fn is_constant(values: [F64]) -> Bool { longest_stay(values) == values.size }
+
+// The low point, the median and the high point.
+pub fn points(draws: [F64]) -> (F64, F64, F64) {
+  rising = draws.sorted_by(draw => draw)
+  var k = 1
+  while 20 * k < draws.size { k += 1 }
+  (rising[k - 1], rising[draws.size / 2 - 1], rising.reversed()[k - 1])
+}

@@ -3,11 +3,28 @@
 
 part of chaincheck
 
+// The central 90% of the pooled draws. If there are S of them, and k is S / 20 rounded up, these
+// are the kth smallest, the (S / 2)th smallest and the kth largest.
+pub data Interval { low: F64, median: F64, high: F64 }
+
 // The chains have to be healthy, or the scores mean nothing.
-fn score_by_ranks(chains: [[F64]]) -> Scores {
+fn score_by_ranks(chains: [[F64]]) -> (Scores, Interval) {
   ranking = Ranking(pooled_draws(chains))
-  score_ranks(ranking.ranks, Layout { chains: chains.size, half_length: chains[0].size / 2 })
+  layout = Layout { chains: chains.size, half_length: chains[0].size / 2 }
+  (score_ranks(ranking.ranks, layout), interval_of(ranking))
 }
+
+fn interval_of(ranking: Ranking) -> Interval {
+  count = ranking.ranks.size
+  Interval {
+    low: ranking.smallest(tail_count(count)),
+    median: ranking.smallest(count / 2),
+    high: ranking.smallest(count + 1 - tail_count(count)),
+  }
+}
+
+// How many of the pooled draws are in each tail, if none ties with its point.
+fn tail_count(count: Size) -> Size { count.ceil_div(20) }
 
 fn pooled_draws(chains: [[F64]]) -> List<F64> {
   var pooled = List<F64>()

@@ -1,4 +1,4 @@
-import chaincheck { Advice, Diagnosis, Parameter, Report, Scoring, Targets, Verdict, diagnose }
+import chaincheck { Advice, Parameter, Report, Targets, Verdict, diagnose }
 import random
 import ../plain
 import ../samples { cubes, is_close, walks }
@@ -15,6 +15,10 @@ fn outcome(report: Report) -> (Verdict, Advice) { (report.parameters[0].verdict,
 fn scores_in(report: Report) -> Text {
   found = report.parameters[0].scores else return "none"
   "{found.rhat.to_fixed(7)} {found.spread_ratio.to_fixed(7)} {found.effective_size.to_fixed(4)}"
+}
+
+fn points_in(report: Report) -> (F64, F64, F64)? {
+  report.parameters[0].interval.map(found => (found.low, found.median, found.high))
 }
 
 fn reciprocals() -> List<List<F64>> {
@@ -39,14 +43,17 @@ fn moved(take chains: List<List<F64>>, from: Size, to: Size, shift: F64) -> List
 test "chains that mix well can stop by ranks, as they can by moments" {
   report = by_ranks(cubes())
   expect scores_in(report) == "0.9994637 1.0554539 4100.7102"
+  expect points_in(report) == (535.0, 5053.0, 9506.0)
   expect outcome(report) == (:ready, :stop)
   expect scores_in(by_moments(cubes())) == "0.9994407 1.0404411 4173.8569"
+  expect points_in(by_moments(cubes())) is none
 }
 
 test "skewed draws can stop by ranks, although their moments disagree" {
   expect outcome(by_moments(reciprocals())) == (:disagrees, :keep_sampling)
   report = by_ranks(reciprocals())
   expect report.parameters[0].scores == by_ranks(cubes()).parameters[0].scores
+  expect points_in(report) == (1.0 / 9472.0, 1.0 / 4954.0, 1.0 / 501.0)
   expect outcome(report) == (:ready, :stop)
 }
 
@@ -56,7 +63,7 @@ test "an unhealthy or copied parameter isn't ranked" {
   copied = [0, 1, 1, 0].map(chain => cubes()[chain])
   (chains, verdict) = each((infinite, Verdict.unhealthy), (copied, Verdict.copied))
   found = by_ranks(chains).parameters[0]
-  expect found.verdict == verdict and found.scores is none
+  expect found.verdict == verdict and found.scores is none and found.interval is none
   expect found == by_moments(chains).parameters[0]
 }
 
@@ -64,6 +71,7 @@ test "middle draws aren't ranked, and the summaries still describe the draws" {
   chains: List<List<F64>> = [[0.0, 3.0, 99.0, 1.0, 7.0], [5.0, -0.0, -99.0, 3.0, 2.0]]
   report = by_ranks(chains)
   expect scores_in(report) == "1.1712517 4.2268384 7.2247"
+  expect points_in(report) == (0.0, 2.0, 7.0)
   found = report.parameters[0]
   expect found.scores?.effective_size.to_fixed(7) == "7.2247199"
   expect found.verdict == :disagrees and found.chains[0].halves[0].mean == 1.5
@@ -80,6 +88,7 @@ test "the folded R-hat catches a narrow chain that moments let through" {
 test "a rare indicator can be scored by ranks" {
   report = by_ranks(cubes().map(chain => chain.map(draw => F64(Int(draw < 300.0)))))
   expect scores_in(report) == "0.9992396 1.2171924 4030.9671"
+  expect points_in(report) == (0.0, 0.0, 0.0)
   expect outcome(report) == (:ready, :stop)
 }
 
@@ -127,7 +136,8 @@ fn rounded_walks(edit rng: random.Rng) -> List<List<F64>> {
 test "scores by ranks are the plain version's" {
   var rng = random.new(each(0..300))
   chains = rounded_walks(edit rng)
-  found = by_ranks(chains).parameters[0]
+  report = by_ranks(chains)
+  found = report.parameters[0]
   expect (found.scores is none)
     == (chains.any(chain => plain.is_frozen(chain)) or plain.first_copies(chains) is not none)
   scores = found.scores else return
@@ -137,6 +147,7 @@ test "scores by ranks are the plain version's" {
   expect if rhat.is_finite() { is_close(scores.rhat, rhat) } else { scores.rhat == rhat }
   expect is_close(scores.spread_ratio, plain.spread_ratio(bulk))
   expect is_close(scores.effective_size, plain.effective_size(bulk))
+  expect points_in(report) == plain.points(plain.pooled(chains))
 }
 
 test "discarded draws aren't ranked" {
