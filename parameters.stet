@@ -40,7 +40,7 @@ pub data Targets {
   min_effective_size: F64 where it >= 0.0 = 400.0,
 }
 
-// By ranks, these describe the normal scores of the draws' ranks, in place of the draws.
+// By ranks, the first three describe the normal scores of the draws' ranks, in place of the draws.
 pub data Scores {
   // Split R-hat, which is near 1 if the halves' means agree, and grows as they differ. By ranks,
   // it's the folded R-hat if that's larger.
@@ -49,6 +49,13 @@ pub data Scores {
   spread_ratio: F64,
   // How many independent draws would estimate the mean as well as all these chains do.
   effective_size: F64,
+  // The same for the end of the interval that's less well known. Scores by moments have none.
+  tail_size: F64? = none,
+}
+
+// The size that has to meet the target, and that a discard has to raise.
+fn Scores.smaller_size(self) -> F64 {
+  if @tail_size is some(tail_size) { min(@effective_size, tail_size) } else { @effective_size }
 }
 
 // The first of these that applies.
@@ -59,7 +66,7 @@ pub type Verdict =
   | copied
   // R-hat or the spread ratio is over its target.
   | disagrees
-  // The effective size is under its target.
+  // The effective size or the tail size is under the size target.
   | needs_draws
   | ready
 
@@ -165,7 +172,7 @@ fn score(take survey: Survey, pool: Pool) -> Scores {
 fn judge(scores: Scores?, targets: Targets) -> Verdict {
   found = scores else return :unhealthy
   if not targets.are_agreed(found.rhat, found.spread_ratio) { return :disagrees }
-  if found.effective_size >= targets.min_effective_size { :ready } else { :needs_draws }
+  if found.smaller_size() >= targets.min_effective_size { :ready } else { :needs_draws }
 }
 
 fn Targets.are_agreed(self, rhat: F64, spread_ratio: F64) -> Bool {
@@ -182,6 +189,7 @@ spec fn meets(scores: Scores?, targets: Targets) -> Bool {
   agree(scores, targets)
     and scores is some(found)
     and found.effective_size >= targets.min_effective_size
+    and if found.tail_size is some(size) { size >= targets.min_effective_size } else { true }
 }
 
 spec fn describes(

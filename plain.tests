@@ -173,3 +173,14 @@ pub fn points(draws: [F64]) -> (F64, F64, F64) {
   while 20 * k < draws.size { k += 1 }
   (rising[k - 1], rising[draws.size / 2 - 1], rising.reversed()[k - 1])
 }
+
+pub fn tail_size(chains: [List<F64>]) -> F64 {
+  (low, _, high) = points(pooled(chains))
+  tails = [
+    chains.map(chain => chain.map(draw => if draw <= low { 1.0 } else { 0.0 })),
+    chains.map(chain => chain.map(draw => if draw >= high { 1.0 } else { 0.0 })),
+  ]
+
+  sizes = tails.filter(tail => pooled(tail).has(0.0)).map(tail => effective_size(tail))
+  sizes.sorted_by(size => size)[0]
+}

@@ -35,12 +35,14 @@ fn pooled_draws(chains: [[F64]]) -> List<F64> {
 // This isn't given the draws, so only their order can matter.
 fn score_ranks(pooled: [Rank], layout: Layout) -> Scores {
   folded = folded_rhat(pooled, layout)
+  tail_size = smaller_tail_size(pooled, layout)
   bulk = normal_scores(pooled)
   pool = layout.pool(bulk)
   Scores {
     rhat: if folded is some(rhat) { max(pool.rhat(), rhat) } else { pool.rhat() },
     spread_ratio: pool.spread_ratio,
     effective_size: layout.effective_size(bulk, pool),
+    tail_size,
   }
 }
 
@@ -54,6 +56,21 @@ fn folded_rhat(pooled: [Rank], layout: Layout) -> F64? {
   distances = parallel.map(pooled, rank => rank.distance())
   if distances.all(distance => distance == distances[0]) { return none }
   layout.pool(normal_scores(Ranking(distances).ranks)).rhat()
+}
+
+// A draw is at or below the kth smallest exactly when fewer than k are smaller.
+fn smaller_tail_size(pooled: [Rank], layout: Layout) -> F64 {
+  count = tail_count(pooled.size)
+  low = size_of_tail(parallel.map(pooled, rank => F64(Int(rank.below < count))), layout)
+  high = size_of_tail(parallel.map(pooled, rank => F64(Int(rank.above < count))), layout)
+  min(low, high)
+}
+
+// A tail that's all 1s is left out, by a size that's never the smaller. Both tails are only like
+// that if every draw is equal, and then the chains are frozen.
+fn size_of_tail(marks: [F64], layout: Layout) -> F64 {
+  if marks.all(mark => mark == 1.0) { return F64.infinity() }
+  layout.effective_size(marks, layout.pool(marks))
 }
 
 // How a pooled list divides into halves.

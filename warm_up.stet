@@ -29,7 +29,7 @@ fn helpful_discard(
   order = List
     .filled_by(parameters.size, i => i)
     .filter(i => parameters[i].is_watched)
-    .sorted_by(i => (diagnoses[i].verdict is :ready, diagnoses[i].scores?.effective_size else 0.0))
+    .sorted_by(i => (diagnoses[i].verdict is :ready, diagnoses[i].scores?.smaller_size() else 0.0))
   prove every i, parameter in parameters {
     if parameter.is_watched { order.has(i) }
   }
@@ -79,7 +79,7 @@ fn trusted_size(diagnoses: [Diagnosis], targets: Targets) -> F64 {
     if not diagnosis.is_watched { continue }
     scores = diagnosis.scores else return 0.0
     if scores.spread_ratio > targets.max_spread_ratio { return 0.0 }
-    smallest = min(smallest, scores.effective_size)
+    smallest = min(smallest, scores.smaller_size())
   }
 
   smallest
@@ -92,7 +92,7 @@ fn Parameter.would_meet(self, targets: Targets, min_size: F64, discard: Size) ->
 
   if @scoring is :moments and not @seems_to_agree(targets, discard) { return false }
   found = @examine(discard).scores else return false
-  targets.are_agreed(found.rhat, found.spread_ratio) and found.effective_size >= min_size
+  targets.are_agreed(found.rhat, found.spread_ratio) and found.smaller_size() >= min_size
 }
 
 // This needs no lagged products, so it rules out most cuts for far less than a diagnosis costs.

@@ -14,7 +14,12 @@ fn outcome(report: Report) -> (Verdict, Advice) { (report.parameters[0].verdict,
 // The first parameter's scores, rounded.
 fn scores_in(report: Report) -> Text {
   found = report.parameters[0].scores else return "none"
-  "{found.rhat.to_fixed(7)} {found.spread_ratio.to_fixed(7)} {found.effective_size.to_fixed(4)}"
+  "{found.rhat.to_fixed(7)} {found.spread_ratio.to_fixed(7)} {sizes_in(report)}"
+}
+
+fn sizes_in(report: Report, places: Size = 4) -> Text {
+  found = report.parameters[0].scores else return "none"
+  "{found.effective_size.to_fixed(places)} {found.tail_size?.to_fixed(places) else "none"}"
 }
 
 fn points_in(report: Report) -> (F64, F64, F64)? {
@@ -42,10 +47,10 @@ fn moved(take chains: List<List<F64>>, from: Size, to: Size, shift: F64) -> List
 
 test "chains that mix well can stop by ranks, as they can by moments" {
   report = by_ranks(cubes())
-  expect scores_in(report) == "0.9994637 1.0554539 4100.7102"
+  expect scores_in(report) == "0.9994637 1.0554539 4100.7102 3669.1060"
   expect points_in(report) == (535.0, 5053.0, 9506.0)
   expect outcome(report) == (:ready, :stop)
-  expect scores_in(by_moments(cubes())) == "0.9994407 1.0404411 4173.8569"
+  expect scores_in(by_moments(cubes())) == "0.9994407 1.0404411 4173.8569 none"
   expect points_in(by_moments(cubes())) is none
 }
 
@@ -70,10 +75,10 @@ test "an unhealthy or copied parameter isn't ranked" {
 test "middle draws aren't ranked, and the summaries still describe the draws" {
   chains: List<List<F64>> = [[0.0, 3.0, 99.0, 1.0, 7.0], [5.0, -0.0, -99.0, 3.0, 2.0]]
   report = by_ranks(chains)
-  expect scores_in(report) == "1.1712517 4.2268384 7.2247"
+  expect scores_in(report) == "1.1712517 4.2268384 7.2247 7.2247"
   expect points_in(report) == (0.0, 2.0, 7.0)
+  expect sizes_in(report, 7) == "7.2247199 7.2247199"
   found = report.parameters[0]
-  expect found.scores?.effective_size.to_fixed(7) == "7.2247199"
   expect found.verdict == :disagrees and found.chains[0].halves[0].mean == 1.5
   expect found.chains == by_moments(chains).parameters[0].chains
 }
@@ -81,13 +86,51 @@ test "middle draws aren't ranked, and the summaries still describe the draws" {
 test "the folded R-hat catches a narrow chain that moments let through" {
   expect outcome(by_moments(with_a_narrow_chain())) == (:ready, :stop)
   report = by_ranks(with_a_narrow_chain())
-  expect scores_in(report) == "1.0162343 1.5689974 4070.9138"
+  expect scores_in(report) == "1.0162343 1.5689974 4070.9138 2891.5930"
   expect outcome(report) == (:disagrees, :keep_sampling)
 }
 
-test "a rare indicator can be scored by ranks" {
-  report = by_ranks(cubes().map(chain => chain.map(draw => F64(Int(draw < 300.0)))))
-  expect scores_in(report) == "0.9992396 1.2171924 4030.9671"
+test "a parameter whose lowest draws come in clumps needs draws" {
+  report = by_ranks(moved(moved(cubes(), 475, 500, -2e4), 975, 1000, -2e4))
+  expect scores_in(report) == "0.9993495 1.0452608 622.5637 161.0865"
+  expect outcome(report) == (:needs_draws, :keep_sampling)
+}
+
+test "the smaller size meets the target at its limit, and misses it just past that" {
+  (chains, is_tail_smaller) = each((cubes(), true), (walks(1, 4, 1000, 0.6), false))
+  found = by_ranks(chains).parameters[0].scores else panic("the chains are healthy")
+  tail_size = found.tail_size else panic("the scores are by ranks")
+  expect (tail_size < found.effective_size) == is_tail_smaller
+
+  limit = min(tail_size, found.effective_size)
+  expect outcome(by_ranks(chains, Targets { min_effective_size: limit })) == (:ready, :stop)
+  expect outcome(by_ranks(chains, Targets { min_effective_size: limit.nextafter(1e9) }))
+    == (:needs_draws, :keep_sampling)
+}
+
+test "a tail in which every half is constant still counts" {
+  var chains = walks(1, 10, 40)
+  for edit draw in chains[3][..20] { draw -= 100.0 }
+  found = by_ranks(chains).parameters[0]
+  expect found.scores?.tail_size is some(size) and is_close(size, 400.0 / 39.0)
+}
+
+test "a discard has to raise the smaller of the two sizes by a quarter" {
+  (count, sizes, advice) = each<(Size, Str, Advice)>(
+    (5, "3595.5832 2840.8273", :keep_sampling),
+    (6, "3343.3997 2469.2802", :discard(100)),
+  )
+
+  (chains, targets) = (moved(cubes(), 0, count, -2e4), Targets { min_effective_size: 3000.0 })
+  report = by_ranks(chains, targets)
+  expect sizes_in(report) == sizes and report.advice == advice
+  expect sizes_in(by_ranks(chains, targets, 100)) == "3746.6632 3377.6755"
+}
+
+test "a rare indicator's tail that's all 1s is left out" {
+  sign = each(1.0, -1.0)
+  report = by_ranks(cubes().map(chain => chain.map(draw => sign * F64(Int(draw < 300.0)))))
+  expect scores_in(report) == "0.9992396 1.2171924 4030.9671 4030.9671"
   expect points_in(report) == (0.0, 0.0, 0.0)
   expect outcome(report) == (:ready, :stop)
 }
@@ -119,7 +162,7 @@ test "one run may mix ranks and moments" {
   after = diagnose(parameters, discard: 200)
   expect after.parameters.map(found => found.verdict) == [:ready, :ready, :disagrees]
   expect after.advice == :stop
-  expect scores_in(after) == "0.9996984 1.0937827 3383.4031"
+  expect scores_in(after) == "0.9996984 1.0937827 3383.4031 2939.6420"
 }
 
 // A few short chains of whole numbers, which may be nearly all tied or hardly at all. The first may
@@ -147,6 +190,7 @@ test "scores by ranks are the plain version's" {
   expect if rhat.is_finite() { is_close(scores.rhat, rhat) } else { scores.rhat == rhat }
   expect is_close(scores.spread_ratio, plain.spread_ratio(bulk))
   expect is_close(scores.effective_size, plain.effective_size(bulk))
+  expect scores.tail_size is some(size) and is_close(size, plain.tail_size(chains))
   expect points_in(report) == plain.points(plain.pooled(chains))
 }
 

@@ -145,7 +145,9 @@ fn plain_advice(parameters: [Parameter], targets: Targets, discard: Size) -> Adv
 }
 
 fn smallest_size(diagnoses: [Diagnosis]) -> F64 {
-  diagnoses.filter_map(found => found.scores?.effective_size).sorted_by(size => size)[0]
+  sizes = diagnoses.filter_map(found => found.scores?.effective_size)
+    + diagnoses.filter_map(found => found.scores?.tail_size)
+  sizes.sorted_by(size => size)[0]
 }
 
 // Two chains of 203 draws, of which the first may start in the wrong place, with NaNs or stuck.
