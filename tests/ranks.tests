@@ -147,6 +147,22 @@ test "the folded R-hat is infinite if the distances only differ between halves" 
   expect found.scores?.rhat == F64.infinity() and found.verdict == :disagrees
 }
 
+// The times were worked out in exact fractions.
+test "a pair of correlations that's exactly 0 ends the sum, however it rounds" {
+  (digits, time) = each(
+    ("000000111110101110", 149.0 / 90.0),
+    ("011011101110100000", 31.0 / 18.0),
+    ("010001001011111100", 119.0 / 90.0),
+    ("010000101001 010111100111", 29.0 / 38.0),
+  )
+
+  chains = digits.words().map(word => word.bytes.map(digit => F64(digit - '0')))
+  expected = F64(chains.size * chains[0].size) / time
+  found = by_ranks(chains).parameters[0].scores else panic("the chains are healthy")
+  expect is_close(found.effective_size, expected)
+  expect found.tail_size is some(size) and is_close(size, expected)
+}
+
 test "one run may mix ranks and moments" {
   (skewed, drifting, narrow) = (reciprocals(), moved(cubes(), 0, 150, 2e4), with_a_narrow_chain())
   parameters = [
