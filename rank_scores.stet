@@ -57,9 +57,8 @@ fn normal_scores(pooled: [Rank]) -> List<F64> {
 // This catches a chain that's too narrow or too wide. It's none if the distances are all equal. If
 // they only differ between halves, every half's variance is exactly 0, and so it's infinite.
 fn folded_rhat(pooled: [Rank], layout: Layout) -> F64? {
-  distances = parallel.map(pooled, rank => rank.distance())
-  if distances.all(distance => distance == distances[0]) { return none }
-  layout.pool(normal_scores(Ranking(distances).ranks)).rhat()
+  if pooled.all(rank => rank.distance() == pooled[0].distance()) { return none }
+  layout.pool(ranks.folded_scores(pooled)).rhat()
 }
 
 // A draw is at or below the kth smallest exactly when fewer than k are smaller.

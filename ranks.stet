@@ -8,13 +8,30 @@ import ./normal
 pub data Rank { below: Size, above: Size }
 
 // Twice the rank's distance from the middle rank, (n + 1) / 2.
-pub fn Rank.distance(self) -> F64 { F64((@below - @above).abs()) }
+pub fn Rank.distance(self) -> Size { (@below - @above).abs() }
 
 // The standard normal quantile of (rank - 3/8) / (count + 1/4).
 pub fn Rank.normal_score(self, count: Size) -> F64 {
   width = F64(count) + 0.25
-  lower = normal.lower_quantile((width - @distance()) / (2.0 * width))
+  lower = normal.lower_quantile((width - F64(@distance())) / (2.0 * width))
   if @below > @above { -lower } else { lower }
+}
+
+// Ranks the distances of all these ranks, and returns their normal scores. Distances are small
+// whole numbers, so counting them is far faster than another sort.
+internal fn folded_scores(ranks: [Rank]) -> List<F64> {
+  var ties = List.filled(ranks.size, 0)
+  for rank in ranks { ties[rank.distance()] += 1 }
+
+  var by_distance = List.filled(ranks.size, 0.0), below = 0
+  for distance, count in ties {
+    if count == 0 { continue }
+    rank = Rank { below, above: ranks.size - below - count }
+    by_distance[distance] = rank.normal_score(ranks.size)
+    below += count
+  }
+
+  parallel.map(ranks, rank => by_distance[rank.distance()])
 }
 
 // A value, and where it was before the sort.
