@@ -9,9 +9,9 @@ import cpu/simd512
 import ./centered { Centered }
 import ./counts { Counts }
 import ./effective_size
-import ./halves { Pool, are_chains, first_half, half_of, second_half }
+import ./halves { Pool, are_chains, first_half, second_half }
 import ./moments { Moments }
-import ./ranks { Rank, Ranking }
+import ./ranks { Rank, Ranking, is_nth_smallest }
 import ./rows { lanes }
 import ./survey { Survey }
 import ./tally { Reading, is_reading_of }

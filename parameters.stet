@@ -111,6 +111,7 @@ fn Parameter.diagnose(self, targets: Targets, discard: Size) -> Diagnosis {
 fn Parameter.examine(self, discard: Size) -> Findings {
   proved require are_chains(@chains)
   claim (result.scores is not none) == @is_sound(discard)
+  claim @has_rank_numbers(discard, result.scores, result.interval)
   claim @has_first_copies(discard, result.copies)
   claim result.chains.size == @chains.size
   claim every i, chain in @chains { is_summary_of(result.chains[i], kept(chain, discard)) }
@@ -202,6 +203,7 @@ spec fn describes(
     and diagnosis.is_watched == parameter.is_watched
     and has_right_verdict(diagnosis, targets)
     and (diagnosis.scores is not none) == parameter.is_sound(discard)
+    and parameter.has_rank_numbers(discard, diagnosis.scores, diagnosis.interval)
     and parameter.has_first_copies(discard, diagnosis.copies)
     and diagnosis.chains.size == parameter.chains.size
     and every i, chain in parameter.chains {
@@ -226,6 +228,23 @@ spec fn Parameter.has_scores(self, discard: Size, scores: Scores?) -> Bool {
   are_chains(@chains)
     and @examine(discard) returns _
     and identical(@examine(discard).scores, scores)
+}
+
+// There's a tail size and an interval just when there are scores by ranks, and the interval is that
+// of the kept draws.
+spec fn Parameter.has_rank_numbers(
+  self,
+  discard: Size,
+  scores: Scores?,
+  interval: Interval?,
+) -> Bool {
+  if @scoring is :moments or scores is none {
+    return scores?.tail_size is none and interval is none
+  }
+
+  scores?.tail_size is not none
+    and interval is some(found)
+    and found.is_of(plain_pool(@chains.map(chain => kept(chain, discard))))
 }
 
 // Without the first `discard` draws, its chains are sound and its scores meet the agreement
