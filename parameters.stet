@@ -244,7 +244,7 @@ spec fn Parameter.has_rank_numbers(
 
   scores?.tail_size is not none
     and interval is some(found)
-    and found.is_of(plain_pool(@chains.map(chain => kept(chain, discard))))
+    and found.is_of(plain_pool(@kept_chains(discard)))
 }
 
 // Without the first `discard` draws, its chains are sound and its scores meet the agreement
@@ -253,6 +253,10 @@ spec fn Parameter.agrees(self, targets: Targets, discard: Size) -> Bool {
   @is_sound(discard) and every scores: Scores? {
     if @has_scores(discard, scores) { agree(scores, targets) }
   }
+}
+
+spec fn Parameter.kept_chains(self, discard: Size) -> [[F64]] {
+  @chains.map(chain => kept(chain, discard))
 }
 
 spec fn Parameter.is_sound(self, discard: Size) -> Bool {

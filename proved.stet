@@ -31,3 +31,24 @@ spec fn shows_agreement(diagnosis: Diagnosis, targets: Targets) -> Bool {
     and scores.rhat <= targets.max_rhat
     and scores.spread_ratio <= targets.max_spread_ratio
 }
+
+// By ranks, only order matters. If I replace the finite draws of any ranked parameters with others
+// that have the same order and ties, all the scores and verdicts are exactly the same.
+pub proof fn only_order_matters(
+  given: [Parameter],
+  replaced: [Parameter],
+  targets: Targets,
+  discard: Size,
+) {
+  require given.size == replaced.size,
+    every i, parameter in given { parameter.is_like(replaced[i]) }
+  claim if diagnose(given, targets, discard) returns before
+      and diagnose(replaced, targets, discard) returns after {
+    every i, diagnosis in before.parameters {
+      identical(diagnosis.scores, after.parameters[i].scores)
+        and diagnosis.verdict == after.parameters[i].verdict
+    }
+  }
+
+  chaincheck.same_diagnoses(given, replaced, targets, discard)
+}
