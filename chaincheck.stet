@@ -87,6 +87,13 @@ pub fn diagnose(parameters: [Parameter], targets: Targets = Targets {}, discard:
     }
   }
 
+  // With this one, it shows that only the order of a ranked parameter's draws affects the advice.
+  claim if succeeds and result.advice is not :stop and trials_return(parameters, targets) {
+    found: Size? = if result.advice is :discard(total) { total } else { none }
+    min_size = min_gain * trusted_size(result.parameters, targets)
+    is_first_to_pass(found, parameters, targets, min_size, discard, parameters[0].chains[0].size)
+  }
+
   length = chain_length(parameters)
   diagnoses = parallel.filled_by(parameters.size, i => parameters[i].diagnose(targets, discard))
   is_done = diagnoses.all(diagnosis => not diagnosis.is_watched or diagnosis.verdict is :ready)

@@ -52,3 +52,21 @@ pub proof fn only_order_matters(
 
   chaincheck.same_diagnoses(given, replaced, targets, discard)
 }
+
+// So is the advice, unless trying a discard would run out of memory.
+pub proof fn only_order_affects_advice(
+  given: [Parameter],
+  replaced: [Parameter],
+  targets: Targets,
+  discard: Size,
+) {
+  require given.size == replaced.size,
+    every i, parameter in given { parameter.is_like(replaced[i]) }
+  require chaincheck.trials_return(given, targets), chaincheck.trials_return(replaced, targets)
+  claim if diagnose(given, targets, discard) returns before
+      and diagnose(replaced, targets, discard) returns after {
+    before.advice == after.advice
+  }
+
+  chaincheck.same_advice(given, replaced, targets, discard)
+}

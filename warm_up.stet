@@ -25,6 +25,11 @@ fn helpful_discard(
     }
   }
 
+  claim if trials_return(parameters, targets) {
+    needed = min_gain * trusted_size(diagnoses, targets)
+    is_first_to_pass(result, parameters, targets, needed, discard, length)
+  }
+
   // The parameters that are likeliest to rule a cut out are tried first.
   order = List
     .filled_by(parameters.size, i => i)
@@ -62,13 +67,50 @@ fn all_would_meet(
     }
   }
 
+  claim if result {
+    every i in order { parameters[i].answers(true, targets, min_size, discard) }
+  }
+
+  claim if not result and trials_return(parameters, targets) {
+    any i in order { parameters[i].answers(false, targets, min_size, discard) }
+  }
+
   // Between them, the two checks cover the whole order.
   prove every i in 0..parameters.size { order.has(i) == (i == order[0] or order[1..].has(i)) }
   parameters[order[0]].would_meet(targets, min_size, discard)
-    and parallel.find_where(
-      order[1..],
-      i => not parameters[i].would_meet(targets, min_size, discard),
-    ) is none
+    and rest_would_meet(parameters, order[1..], targets, min_size, discard)
+}
+
+fn rest_would_meet(
+  parameters: [Parameter],
+  rest: [Int],
+  targets: Targets,
+  min_size: F64,
+  discard: Size,
+) -> Bool {
+  proved require is_one_run(parameters), every i in rest { 0 <= i < parameters.size }
+  claim if result {
+    every i in rest { parameters[i].agrees(targets, discard) }
+  }
+
+  claim if result {
+    every i in rest { parameters[i].answers(true, targets, min_size, discard) }
+  }
+
+  claim if not result and trials_return(parameters, targets) {
+    any i in rest { parameters[i].answers(false, targets, min_size, discard) }
+  }
+
+  missed = parallel.find_where(rest, i => not parameters[i].would_meet(targets, min_size, discard))
+  prove every at in 0..rest.size {
+    if missed == at and trials_return(parameters, targets) {
+      parameters[rest[at]].answers(false, targets, min_size, discard)
+    }
+  } by {
+    trial_gives_its_answer(parameters[rest[at]], targets, min_size, discard)
+  }
+
+  missed is none
 }
 
 // The smallest watched size. It's 0 if a parameter has no scores or its spreads differ, since a few
@@ -89,9 +131,12 @@ fn trusted_size(diagnoses: [Diagnosis], targets: Targets) -> F64 {
 fn Parameter.would_meet(self, targets: Targets, min_size: F64, discard: Size) -> Bool {
   proved require are_chains(@chains)
   claim if result { @agrees(targets, discard) }
+  claim @answers(result, targets, min_size, discard)
 
   if @scoring is :moments and not @seems_to_agree(targets, discard) { return false }
-  found = @examine(discard).scores else return false
+  scores = @examine(discard).scores
+  prove @has_scores(discard, scores)
+  found = scores else return false
   targets.are_agreed(found.rhat, found.spread_ratio) and found.smaller_size() >= min_size
 }
 
@@ -109,4 +154,100 @@ fn Parameter.seems_to_agree(self, targets: Targets, discard: Size) -> Bool {
 // It drops at least one more draw, and at most half of those that are kept.
 spec fn is_fair_discard(discard: Size, length: Size, total: Size) -> Bool {
   discard < total and 2 * (total - discard) <= length - discard
+}
+
+// No discard that's tried runs out of memory, which is the only way for one not to return. Some
+// claims have to suppose it, since `parallel.find_where` doesn't say that the test that matched
+// returned.
+internal spec fn trials_return(parameters: [Parameter], targets: Targets) -> Bool {
+  every parameter in parameters { parameter.can_be_tried(targets) }
+}
+
+spec fn Parameter.can_be_tried(self, targets: Targets) -> Bool {
+  opaque
+
+  are_chains(@chains) and every min_size: F64 {
+    every total: Size { @would_meet(targets, min_size, total) returns _ }
+  }
+}
+
+proof fn trial_gives_its_answer(
+  parameter: Parameter,
+  targets: Targets,
+  min_size: F64,
+  discard: Size,
+) {
+  require are_chains(parameter.chains), parameter.can_be_tried(targets)
+  claim parameter.would_meet(targets, min_size, discard) returns _
+  claim if parameter.would_meet(targets, min_size, discard) returns answer {
+    parameter.answers(answer, targets, min_size, discard)
+  }
+}
+
+// This is what `would_meet` returns.
+spec fn Parameter.answers(
+  self,
+  answer: Bool,
+  targets: Targets,
+  min_size: F64,
+  discard: Int,
+) -> Bool {
+  opaque
+
+  if not (0 <= discard <= 1 << 56) { return false }
+  if @is_dismissed_early(targets, discard) { return not answer }
+  any scores: Scores? {
+    @has_scores(discard, scores) and answer == suffice(scores, targets, min_size)
+  }
+}
+
+spec fn Parameter.is_dismissed_early(self, targets: Targets, discard: Size) -> Bool {
+  opaque
+
+  @scoring is :moments
+    and are_chains(@chains)
+    and @seems_to_agree(targets, discard) returns _
+    and not @seems_to_agree(targets, discard)
+}
+
+spec fn suffice(scores: Scores?, targets: Targets, min_size: F64) -> Bool {
+  agree(scores, targets) and scores is some(found) and found.smaller_size() >= min_size
+}
+
+// It's the first discard that's tried and that no watched parameter rules out.
+spec fn is_first_to_pass(
+  found: Size?,
+  parameters: [Parameter],
+  targets: Targets,
+  min_size: F64,
+  discard: Size,
+  length: Size,
+) -> Bool {
+  (if found is some(total) {
+    total > discard
+      and (any tenths in 1..=5 { total == cut_at(tenths, discard, length) })
+      and passes(parameters, targets, min_size, total)
+  } else {
+    true
+  })
+    and every tenths in 1..=5 {
+      cut = cut_at(tenths, discard, length)
+      if discard < cut < (found else length) { is_ruled_out(parameters, targets, min_size, cut) }
+    }
+}
+
+spec fn cut_at(tenths: Int, discard: Int, length: Int) -> Int {
+  discard + (length - discard) * tenths / 10
+}
+
+spec fn passes(parameters: [Parameter], targets: Targets, min_size: F64, total: Int) -> Bool {
+  every parameter in parameters {
+    if parameter.is_watched { parameter.answers(true, targets, min_size, total) }
+  }
+}
+
+spec fn is_ruled_out(parameters: [Parameter], targets: Targets, min_size: F64, total: Int) -> Bool {
+  any parameter in parameters {
+    parameter.is_watched and parameter.answers(false, targets, min_size, total)
+  }
 }

@@ -162,3 +162,87 @@ proof fn same_verdict(
 
   if not identical(a, b) { same_health(a, b, discard) }
 }
+
+proof fn same_answer(
+  a: Parameter,
+  b: Parameter,
+  answer: Bool,
+  targets: Targets,
+  min_size: F64,
+  discard: Int,
+) {
+  require a.is_like(b)
+  claim not (a.answers(answer, targets, min_size, discard)
+    and b.answers(not answer, targets, min_size, discard))
+
+  if 0 <= discard <= 1 << 56 {
+    prove every x: Scores? {
+      every y: Scores? {
+        if a.has_scores(discard, x) and b.has_scores(discard, y) { identical(x, y) }
+      }
+    } by {
+      same_scores(a, b, discard, x, y)
+    }
+  }
+}
+
+proof fn same_trial(a: [Parameter], b: [Parameter], targets: Targets, min_size: F64, total: Int) {
+  require a.size == b.size, every i, parameter in a { parameter.is_like(b[i]) }
+  claim if passes(a, targets, min_size, total) { not is_ruled_out(b, targets, min_size, total) }
+  claim if passes(b, targets, min_size, total) { not is_ruled_out(a, targets, min_size, total) }
+
+  prove every i in 0..a.size {
+    not (a[i].answers(true, targets, min_size, total)
+        and b[i].answers(false, targets, min_size, total))
+      and not (a[i].answers(false, targets, min_size, total)
+        and b[i].answers(true, targets, min_size, total))
+  } by {
+    same_answer(a[i], b[i], true, targets, min_size, total)
+    same_answer(a[i], b[i], false, targets, min_size, total)
+  }
+}
+
+proof fn same_trusted_size(x: [Diagnosis], y: [Diagnosis], targets: Targets) {
+  require x.size == y.size
+  require every i in 0..x.size {
+    x[i].is_watched == y[i].is_watched and identical(x[i].scores, y[i].scores)
+  }
+
+  claim identical(trusted_size(x, targets), trusted_size(y, targets))
+
+  prove every n in 0..=x.size {
+    trusted_size.given(x, targets).reaches(n) == trusted_size.given(y, targets).reaches(n)
+      and if trusted_size.given(x, targets).reaches(n) {
+        identical(
+          trusted_size.given(x, targets).after(n).smallest,
+          trusted_size.given(y, targets).after(n).smallest,
+        )
+      } else {
+        true
+      }
+  }
+}
+
+internal proof fn same_advice(a: [Parameter], b: [Parameter], targets: Targets, discard: Size) {
+  require a.size == b.size, every i, parameter in a { parameter.is_like(b[i]) }
+  require trials_return(a, targets), trials_return(b, targets)
+  claim if diagnose(a, targets, discard) returns x and diagnose(b, targets, discard) returns y {
+    x.advice == y.advice
+  }
+
+  if diagnose(a, targets, discard) returns x and diagnose(b, targets, discard) returns y {
+    same_diagnoses(a, b, targets, discard)
+    prove (x.advice is :stop) == (y.advice is :stop)
+    same_trusted_size(x.parameters, y.parameters, targets)
+    min_size = min_gain * trusted_size(x.parameters, targets)
+    length = a[0].chains[0].size
+    prove length == b[0].chains[0].size
+    prove every tenths in 1..=5 {
+      cut = cut_at(tenths, discard, length)
+      not (passes(a, targets, min_size, cut) and is_ruled_out(b, targets, min_size, cut))
+        and not (passes(b, targets, min_size, cut) and is_ruled_out(a, targets, min_size, cut))
+    } by {
+      same_trial(a, b, targets, min_size, cut_at(tenths, discard, length))
+    }
+  }
+}
