@@ -1,7 +1,7 @@
 # Notes
 
 ## Open questions
-None.
+- May sizes by moments change on very short discrete chains? There a pair of correlations can be exactly 0, which should end their sum, but rounding sometimes carries it on. About 1 in 500 runs of some 20 0s and 1s then gets a size that's off by several percent, despite rule 5: the chain 011011101110100000 gets 11.25, and not 10.45. Sizes by ranks allow for this. Those by moments don't, since the ticket for ranks keeps their answers.
 
 ## Rules that must always hold
 These are about the draws that are kept, after any discard.
@@ -31,6 +31,7 @@ These are about the draws that are kept, after any discard.
 - Discarding more draws than there are leaves chains that are too short, and the advice is to keep sampling.
 - The discards that are tried are one to five tenths of the kept draws, and the smallest that helps is advised. Each ranks afresh the draws that it would keep.
 - A discard has to raise the smallest watched effective size by a quarter, unless a watched chain is unhealthy or the spreads differ. A ranked parameter's size, before and after, is the smaller of its effective size and its tail size.
+- By ranks, a pair of correlations that adds up to 1e-13 or less counts as 0, and ends a size's sum.
 - The effective size of n draws can exceed n, but not n * log10(n), as in Stan.
 - A half's variance is reported as infinite or 0 if it doesn't fit in an F64. The scores aren't affected, and the spread ratio is infinite only if it doesn't fit itself.
 - `==` on a half, or on a summary or a report that holds one, also compares its private working values. So different draws can show the same mean and variance, and still be unequal.

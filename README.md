@@ -27,11 +27,11 @@ demo/main.stet is a whole sampler that follows the advice. Build it with `stet b
 ## Calls
 `diagnose(parameters, targets, discard)` leaves out the first `discard` draws of every chain, and returns a `Report`. It fails if no parameter is watched, if one has no chains, or if the chains aren't all of one length. `summarize(chain)` describes one chain by itself.
 
-A `Parameter` borrows its draws. `Parameter(name, chains)` takes a list for each chain, and `Parameter { name, chains: draws.chunks(length).list() }` takes one flat buffer. With `is_watched: false`, it's reported but doesn't affect the advice, which suits one that's constant by design.
+A `Parameter` borrows its draws. `Parameter(name, chains)` takes a list for each chain, and `Parameter { name, chains: draws.chunks(length).list() }` takes one flat buffer. With `is_watched: false`, it's reported but doesn't affect the advice, which suits one that's constant by design. With `scoring: :ranks`, it's [scored by its ranks](#scoring-by-ranks), and not by its moments.
 
 | Advice | When |
 |-|-|
-| `:stop` | Every watched parameter meets all three targets below. |
+| `:stop` | Every watched parameter meets all three targets below, in its own way. |
 | `:discard(total)` | The watched chains agree without their first `total` draws, and are better for losing them. Pass `total` as `discard` from now on. |
 | `:keep_sampling` | Otherwise. Look at the verdicts, since more draws won't mend a broken sampler. |
 
@@ -45,14 +45,48 @@ Each parameter gets a verdict (`:unhealthy`, `:copied`, `:disagrees`, `:needs_dr
 
 Each chain gets its counts of `draws`, `repeats` (draws that equal the one before) and `nonfinite` values, each half's `mean` and `variance`, and its `health`. That's `:nonfinite`, `:too_short` (under four draws), `:frozen` or `:healthy`.
 
-The scores compare moments and not ranks, so they need a parameter whose variance is finite. They assume that the chains are independent, and can't see a region that no chain has visited.
+By default the scores compare moments, so they need a parameter whose variance is finite. By moments or by ranks, they assume that the chains are independent, and can't see a region that no chain has visited.
+
+## Scoring by ranks
+Choose ranks for a parameter that's skewed or has heavy tails, such as a scale or a rate, or whose interval you'll publish. By moments, good draws of such a parameter may never be told to stop, and a shifted chain may pass. Any parameter can be ranked, watched or not, and one run may mix both ways.
+
+```stet
+report = diagnose([Parameter("mu", mu), Parameter("sigma", sigma, scoring: :ranks)])
+if report.parameters[1].interval is some(found) {
+  Console.print("sigma is {found.median}, from {found.low} to {found.high}")
+}
+```
+
+The kept draws in all the halves, S in all, are pooled and ranked from 1. Equal draws share the average of their ranks, and 0.0 equals -0.0. A rank r's *normal score* is the standard normal quantile of (r − 3/8) / (S + 1/4).
+
+| Field of the diagnosis | By ranks |
+|-|-|
+| `scores.spread_ratio`, `scores.effective_size` | Those of the normal scores. |
+| `scores.rhat` | The larger of the normal scores' R-hat and the *folded* one, which catches a chain that's too narrow or wide. That ranks each rank's distance from (S + 1) / 2, and uses those normal scores. It's left out if the distances are all equal, and is infinite if they differ, but not within any half. |
+| `interval` | With k as S / 20 rounded up, `low` is the kth smallest pooled draw, `high` is the kth largest, and `median` is the (S / 2)th smallest. |
+| `scores.tail_size` | How well the interval's ends are known. It's the smaller effective size of two indicators, for being at or below `low`, and at or above `high`. One that's all 1s is left out. |
+
+Both sizes have to meet `min_effective_size`. Each discard that's tried ranks afresh the draws that it would keep, and its gain is judged by the smaller size. Counts, health, copies and the halves' means and variances still describe the draws themselves. A parameter that's scored by moments, is unhealthy or is copied has no interval or tail size.
+
+**Ranks take over 100 times as long as moments,** and about 50 bytes for each draw of each parameter that's being worked on. A run that can't stop pays that time again for each of up to five discards. These times are from bench/ranks.stet, on a machine that's about half as fast as the one under Speed. With one core, the slowest is 3.6 s. Very many short chains cost more: 500,000 chains of 8 draws took about 7 s.
+
+| Chains and draws | If the run can stop | Trying all five discards |
+|-|-|-|
+| 4 x 1,000 | 0.4 ms | 2.3 ms |
+| 4 x 1,000,000 | 0.5 s | 2.2 s, sorted or not |
+| 4 x 1,000,000, mostly tied | 0.2 s | 1 s |
+
+Ranks have limits too:
+- They don't vouch for the mean. A parameter can be ready although its mean is poorly known, or doesn't exist.
+- A few wild early draws may pass, since a draw that's far out ranks like one that's only just the largest.
+- This folds the ranks, and Stan folds the draws around their median, so R-hat can differ from Stan's.
 
 ## Frozen chains
 A *stay* is a whole run of equal draws in a row, perhaps of just one, so a chain has as many stays as its draws less its repeats. A chain is frozen if some stay, wherever it lies, is either:
 - as long as a half, or
 - at least a tenth of the chain's draws, and also at least 30 times as long as its average stay (its draws over its number of stays). That spares an indicator that seldom changes.
 
-The draws can't settle this for certain. Shorter stays are missed, and a parameter that by design alternates between zero and continuous values may be called frozen.
+The draws can't settle this for certain. Shorter stays are missed, and a parameter that by design alternates between zero and continuous values may be called frozen. A discard changes the average stay, so it may clear a borderline frozen chain without removing its stay, and may be advised although the stay remains.
 
 ## Copied chains
 Chains that share a seed are often equal, or soon merge, and then seem to be worth more than they are. Two chains of one parameter are *copies* if the second halves of their kept draws are equal, draw for draw. As with repeats, 0.0 equals -0.0.
@@ -62,7 +96,7 @@ A parameter whose chains are all healthy, and two of which are copies, is `:copi
 The draws can't settle this for certain either. Inexact copies are missed, and very short discrete chains may match by chance.
 
 ## Speed
-A parameter's draws are usually read from memory once, by vector code that gets their counts, moments and first lagged products together. More lags are worked out only as far as they're needed, and long ones come from a Fourier transform in blocks that fit in a cache. Parameters are spread over the cores, and so are the blocks of long chains.
+This is for scoring by moments. A parameter's draws are usually read from memory once, by vector code that gets their counts, moments and first lagged products together. More lags are worked out only as far as they're needed, and long ones come from a Fourier transform in blocks that fit in a cache. Parameters are spread over the cores, and so are the blocks of long chains.
 
 That takes a few MB for each core, and about 500 bytes for each chain. The worst case, where the chains never meet and every lag is needed, takes n log n time, and allocates about four to seven times the size of one chain for each parameter that's being worked on. A parameter is read again if it has a nonfinite draw, or if a half ends about six standard deviations or more from its mean. If the run can't stop, up to five discards are tried, and each that looks promising costs about another diagnosis.
 
@@ -82,9 +116,11 @@ bench/load.stet has two samplers that ask after each of 20 batches. All the aski
 These hold for every call of `diagnose` and `summarize`, on any draws. Discarded draws don't count.
 - **Counts.** The counts of draws, repeats and nonfinite values are exactly those of a plain count.
 - **Health.** A chain gets the first of `:nonfinite`, `:too_short` and `:frozen` that's true of its draws, and is `:healthy` only if none is. So a finite chain of four or more draws is frozen exactly when the rule above says so, and one with a NaN or an infinity is never called healthy.
-- **Verdicts.** Each diagnosis has its parameter's name, in the order given, and has scores exactly when all its chains are healthy and no two are copies. It's `:unhealthy` if a chain isn't healthy, or else `:copied` if two are copies, `:disagrees` if R-hat or the spread ratio misses its target, `:needs_draws` if only the size does, and otherwise `:ready`. It names copies exactly when it's `:copied`, and they're the first chain that copies an earlier one, and that one.
-- **Stopping.** The advice is to stop exactly when every watched parameter has scores that meet all three targets. It's never given while a watched chain is frozen, is too short, has a nonfinite draw or is a copy of another.
+- **Verdicts.** Each diagnosis has its parameter's name, in the order given, and has scores exactly when all its chains are healthy and no two are copies. It's `:unhealthy` if a chain isn't healthy, or else `:copied` if two are copies, `:disagrees` if R-hat or the spread ratio misses its target, `:needs_draws` if only the effective size or the tail size does, and otherwise `:ready`. It names copies exactly when it's `:copied`, and they're the first chain that copies an earlier one, and that one.
+- **Stopping.** The advice is to stop exactly when every watched parameter has scores that meet all three targets, tail size included. It's never given while a watched chain is frozen, is too short, has a nonfinite draw or is a copy of another.
 - **Discarding.** An advised discard drops at least one more draw, and at most half of those kept. If you ask again with that discard, and the same draws and targets, every watched parameter has healthy chains, no copies, and scores that meet both agreement targets (proved.stet). That holds because those scores are worked out and checked before each discard is advised.
+- **Ranks and intervals.** A diagnosis has a tail size and an interval exactly when it has scores and its parameter is ranked. The three points are those defined above. Each pooled draw's rank is worked out from exact counts of the smaller and the larger ones.
+- **Only order matters.** If you replace ranked parameters' finite draws with other finite ones that have the same order and ties, every score, tail size and verdict is the same to the last bit, and so is the advice (proved.stet). For the advice, that supposes that no discard would run out of memory if it were tried.
 - **Failures.** `diagnose` fails exactly in the three cases above, and its `Problem` is true of your parameters: the names, the chain and the lengths are the right ones.
 - **No crash or hang.** No call panics, and every loop and recursion ends.
 
@@ -101,6 +137,7 @@ These are proved of the kernels. Their sums are, to the last bit, those of the p
 
 ## What's only tested
 - The means, variances and scores that are made from the kernels' sums, and how accurate they are. They're compared with the plain versions in plain.tests and test/long_lags.stet to ten digits, from the smallest floats to the largest, and with theory on up to a million draws a chain.
+- The step from ranks to scores: the normal quantile, the folding, the tails, and the scores made from them. They're compared with the plain versions to ten digits, and with a separate program's answers to nine on four million draws (test/large_ranks.stet).
 - That the Fourier transform is right, and that the spectra of all the blocks and seams add up to each long lag's products.
 - The choice of a half's center and units, which only affects the rounding.
 - That a discard is advised when it would help, and seldom otherwise, and which one is chosen. The advice is compared with a plain version that makes a whole report for each cut.
