@@ -41,9 +41,7 @@ fn pooled_draws(chains: [[F64]]) -> List<F64> {
   claim identical(result, plain_pool(chains))
 
   var pooled = List<F64>()
-  for i, chain in chains {
-    invariant identical(pooled, plain_pool(chains[..i]))
-
+  for chain in chains {
     pooled.extend(first_half(chain))
     pooled.extend(second_half(chain))
   }

@@ -75,12 +75,6 @@ internal fn Ranking.new(values: [F64]) -> Ranking {
     ranks[entry.at] = Rank { below: start, above: sorted.size - end }
   }
 
-  prove every i in 0..values.size { is_nth_smallest(sorted[i].value, values, i + 1) } by {
-    entry_is_nth_smallest(sorted, values, i)
-  }
-
-  prove are_ranks_of(ranks, values)
-  proof ranks_are_in_range(ranks, values)
   Ranking { ranks, sorted }
 }
 

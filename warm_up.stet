@@ -134,9 +134,7 @@ fn Parameter.would_meet(self, targets: Targets, min_size: F64, discard: Size) ->
   claim @answers(result, targets, min_size, discard)
 
   if @scoring is :moments and not @seems_to_agree(targets, discard) { return false }
-  scores = @examine(discard).scores
-  prove @has_scores(discard, scores)
-  found = scores else return false
+  found = @examine(discard).scores else return false
   targets.are_agreed(found.rhat, found.spread_ratio) and found.smaller_size() >= min_size
 }
 

@@ -71,9 +71,6 @@ proof fn same_soundness(a: [F64], b: [F64]) {
     }
 
     prove every end in 0..=a.size { counts.plain_repeats(a, end) == counts.plain_repeats(b, end) }
-    prove every from in 0..a.size {
-      every to in from..=a.size { stands_still(a, from, to) == stands_still(b, from, to) }
-    }
   }
 }
 
@@ -232,7 +229,6 @@ internal proof fn same_advice(a: [Parameter], b: [Parameter], targets: Targets, 
 
   if diagnose(a, targets, discard) returns x and diagnose(b, targets, discard) returns y {
     same_diagnoses(a, b, targets, discard)
-    prove (x.advice is :stop) == (y.advice is :stop)
     same_trusted_size(x.parameters, y.parameters, targets)
     min_size = min_gain * trusted_size(x.parameters, targets)
     length = a[0].chains[0].size

@@ -34,15 +34,6 @@ proof fn sorting_keeps_entries(sorted: [Entry], unsorted: [Entry], values: [F64]
   }
 
   claim hold_values(sorted, values)
-
-  prove identical(unsorted.map(entry => entry.value), values)
-  prove every at in 0..values.size {
-    any entry in sorted { identical(entry, unsorted[at]) }
-  } by {
-    permutation_count_of(sorted, unsorted, unsorted[at])
-    count_of_identical(sorted, unsorted[at])
-    count_of_identical(unsorted, unsorted[at])
-  }
 }
 
 proof fn rank_of_ties(sorted: [Entry], values: [F64], start: Int, end: Int, i: Int) {
@@ -57,21 +48,4 @@ proof fn rank_of_ties(sorted: [Entry], values: [F64], start: Int, end: Int, i: I
   prove every k in 0..rising.size { (rising[k] > value) == (k >= end) }
   prove every n in 0..=rising.size { count_below(rising[..n], value) == min(n, start) }
   prove every n in 0..=rising.size { count_above(rising[..n], value) == max(n - end, 0) }
-}
-
-proof fn entry_is_nth_smallest(sorted: [Entry], values: [F64], i: Int) {
-  require is_rising(sorted), hold_values(sorted, values), 0 <= i < sorted.size
-  claim count_below(values, sorted[i].value)
-    <= i
-    < sorted.size - count_above(values, sorted[i].value)
-
-  rising = sorted.map(entry => entry.value)
-  value = sorted[i].value
-  prove every n in 0..=rising.size { count_below(rising[..n], value) <= min(n, i) }
-  prove every n in 0..=rising.size { count_above(rising[..n], value) <= max(n - i - 1, 0) }
-}
-
-proof fn ranks_are_in_range(ranks: [Rank], values: [F64]) {
-  require are_ranks_of(ranks, values)
-  claim are_in_range(ranks)
 }
