@@ -68,7 +68,7 @@ The kept draws in all the halves, S in all, are pooled and ranked from 1. Equal 
 
 Both sizes have to meet `min_effective_size`. Each discard that's tried ranks afresh the draws that it would keep, and its gain is judged by the smaller size. Counts, health, copies and the halves' means and variances still describe the draws themselves. A parameter that's scored by moments, is unhealthy or is copied has no interval or tail size.
 
-**Ranks take over 100 times as long as moments,** and about 50 bytes for each draw of each parameter that's being worked on. A run that can't stop pays that time again for each of up to five discards. These times are from bench/ranks.stet, on a machine that's about half as fast as the one under Speed. With one core, the slowest is 3.6 s. Very many short chains cost more: 500,000 chains of 8 draws took about 7 s.
+**Ranks take roughly 100 times as long as moments,** and about 50 bytes for each draw of each parameter that's being worked on. A run that can't stop pays that time again for each of up to five discards. These times are from bench/ranks.stet, on a machine that's about half as fast as the one under Speed. With one core, the slowest is 3.6 s. Very many short chains cost more: 500,000 chains of 8 draws take up to 9 s, against 1.2 s by moments.
 
 | Chains and draws | If the run can stop | Trying all five discards |
 |-|-|-|
