@@ -1,7 +1,7 @@
 # Notes
 
 ## Open questions
-- May sizes by moments change on very short discrete chains? There a pair of correlations can be exactly 0, which should end their sum, but rounding sometimes carries it on. About 1 in 500 runs of some 20 0s and 1s then gets a size that's off by several percent, despite rule 5: the chain 011011101110100000 gets 11.25, and not 10.45. Sizes by ranks allow for this. Those by moments don't, since the ticket for ranks keeps their answers.
+- What should the advice be when rounding a discard up to whole blocks would break rule 6 or 8? The rounded total can be more than half of the kept draws (500 of 1,000 becomes 512 with blocks of 64), or leave chains that no longer agree. The ticket doesn't name those rules, so they win, and the advice is to keep sampling. No other multiple is tried, although one might do.
 
 ## Rules that must always hold
 These are about the draws that are kept, after any discard.
@@ -14,6 +14,9 @@ These are about the draws that are kept, after any discard.
 7. I'm never told to stop while a watched parameter has a frozen chain, or two that are copies, which is when their second halves are equal, draw for draw.
 8. If I take an advised discard, every watched parameter still has healthy chains, no copies, and scores that meet both agreement targets in its own way.
 9. By ranks, only order matters. If I replace a parameter's finite draws with other finite ones that have the same order and ties, its scores, tail size and verdict, and the advice, are exactly the same.
+10. Every discard that I'm advised is a whole number of blocks, counted from each chain's very first draw.
+11. The block size changes nothing in a report but the advice, and never changes whether I'm told to stop.
+12. With a block size of 1, the report is the same as when I give none.
 
 ## Other rules
 - Unless a parameter is marked to be scored by ranks, its scores compare moments. One with no finite variance may then never be told to stop, or be told to by luck.
@@ -29,9 +32,9 @@ These are about the draws that are kept, after any discard.
 - 0.0 repeats -0.0, an infinity repeats itself, and a NaN repeats nothing.
 - One chain is enough to get advice, from its two halves. Parameters may have different numbers of chains.
 - Discarding more draws than there are leaves chains that are too short, and the advice is to keep sampling.
-- The discards that are tried are one to five tenths of the kept draws, and the smallest that helps is advised. Each ranks afresh the draws that it would keep.
-- A discard has to raise the smallest watched effective size by a quarter, unless a watched chain is unhealthy or the spreads differ. A ranked parameter's size, before and after, is the smaller of its effective size and its tail size.
-- By ranks, a pair of correlations that adds up to 1e-13 or less counts as 0, and ends a size's sum.
+- The discards that are tried are one to five tenths of the kept draws, and the smallest that helps is chosen, whatever the block size. Its total is then rounded up to whole blocks. Each ranks afresh the draws that it would keep.
+- A discard has to raise the smallest watched effective size by a quarter, unless a watched chain is unhealthy or the spreads differ. A ranked parameter's size, before and after, is the smaller of its effective size and its tail size. The gain is judged before the total is rounded up, and not again.
+- By moments or by ranks, a pair of correlations that adds up to 1e-13 or less counts as 0, and ends a size's sum.
 - The effective size of n draws can exceed n, but not n * log10(n), as in Stan.
 - A half's variance is reported as infinite or 0 if it doesn't fit in an F64. The scores aren't affected, and the spread ratio is infinite only if it doesn't fit itself.
 - `==` on a half, or on a summary or a report that holds one, also compares its private working values. So different draws can show the same mean and variance, and still be unequal.
