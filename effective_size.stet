@@ -22,15 +22,19 @@ const lasting_ratio = 0.95
 // If this much of the variance is between the halves, the sum is likely to need every lag.
 const apart = 0.05
 
-// The sum ends at the first pair of correlations that's no more than `negligible`.
-internal fn estimate(take survey: Survey, pool: Pool, negligible: F64 = 0.0) -> F64 {
+// The sum ends at the first pair of correlations that's no more than this. Values with many ties
+// can have a pair that's exactly 0, and if rounding carried the sum past it, a size could be wrong
+// by a tenth.
+const negligible = 1e-13
+
+internal fn estimate(take survey: Survey, pool: Pool) -> F64 {
   require pool.halves.size == survey.halves.size
   proved require survey.fits(pool.half_length), pool.half_length > 0
 
   draws = F64(pool.halves.size) * F64(pool.half_length)
 
   // Draws that alternate can make the time 0 or less. The floor is the one that Stan uses.
-  draws / max(correlation_time(in_terms_of(pool, survey), pool, negligible), 1.0 / draws.log10())
+  draws / max(correlation_time(in_terms_of(pool, survey), pool), 1.0 / draws.log10())
 }
 
 // A survey's products are of use only if its guesses were good, and the pool has kept them.
@@ -52,12 +56,12 @@ fn in_terms_of(pool: Pool, take survey: Survey) -> Survey {
 
 // The number of draws that is worth one independent draw. Most sums end within a few lags, so
 // products are only worked out as they're needed.
-fn correlation_time(take survey: Survey, pool: Pool, negligible: F64) -> F64 {
+fn correlation_time(take survey: Survey, pool: Pool) -> F64 {
   proved require survey.fits(pool.half_length), pool.halves.size == survey.halves.size
   proved require pool.half_length > 0
 
   Survey { halves, start, .. } = take survey
-  var sum = Sum.new(halves, pool, negligible), points = min(points_for(pool.half_length), block)
+  var sum = Sum.new(halves, pool), points = min(points_for(pool.half_length), block)
   match take start {
     :pairs(first) => {
       if sum.try_pairs(first) is some(time) { return time }
@@ -96,7 +100,6 @@ type Sum {
   // the halves' means count as correlation at every lag.
   base: F64,
   per_product: F64,
-  negligible: F64,
   lag: Size = 0,
   time: F64 = -1.0,
   smallest_pair: F64 = F64.infinity(),
@@ -106,7 +109,7 @@ type Sum {
   claim are_halves(@halves) and @lag <= @half_length == @halves[0].draws.size
   claim every method { @half_length == old @half_length and @lag >= old @lag }
 
-fn Sum.new(halves: [Centered], pool: Pool, negligible: F64) -> Sum {
+fn Sum.new(halves: [Centered], pool: Pool) -> Sum {
   proved require are_halves(halves),
     halves.size == pool.halves.size,
     halves[0].draws.size == pool.half_length
@@ -118,7 +121,6 @@ fn Sum.new(halves: [Centered], pool: Pool, negligible: F64) -> Sum {
     shifts: Shifts(halves, pool.halves.map(half => half.offset)),
     base: 1.0 - pool.within / pool.total_variance(),
     per_product: 1.0 / (F64(pool.halves.size) * F64(pool.half_length) * pool.total_variance()),
-    negligible,
   }
 }
 
@@ -147,7 +149,7 @@ inline fn Sum.add(edit self, products: F64) -> Bool {
   claim if result { @lag == old @lag + 2 }
 
   pair = @pair(@lag, products)
-  if pair <= @negligible { return false }
+  if pair <= negligible { return false }
   if pair < @smallest_pair { @smallest_pair = pair }
   @time += 2.0 * @smallest_pair
   @lag += 2
@@ -202,7 +204,7 @@ fn Sum.likely_end(edit self, sums: [F64]) -> Size? {
   claim if result is some(end) { @lag <= end < sums.size - 1 }
 
   for lag in @lag..sums.size - 1 by 2 {
-    if @pair(lag, sums[lag] + sums[lag + 1]) <= @negligible { return lag }
+    if @pair(lag, sums[lag] + sums[lag + 1]) <= negligible { return lag }
   }
 
   none

@@ -3,10 +3,6 @@
 
 part of chaincheck
 
-// Values with many ties, such as a tail's, can have a pair of correlations that's exactly 0, which
-// ends their sum. If rounding carried the sum past it, a size could be wrong by a tenth.
-const rounding_noise = 1e-13
-
 // The central 90% of the pooled draws. If there are S of them, and k is S / 20 rounded up, these
 // are the kth smallest, the (S / 2)th smallest and the kth largest.
 pub data Interval { low: F64, median: F64, high: F64 }
@@ -127,7 +123,7 @@ fn Layout.effective_size(self, pooled: [F64], pool: Pool) -> F64 {
     }
   }))
 
-  effective_size.estimate(survey, pool, rounding_noise)
+  effective_size.estimate(survey, pool)
 }
 
 spec fn Layout.fits(self, count: Int) -> Bool {

@@ -122,6 +122,26 @@ test "a report is the plain version's" (seed: u16, count: u8, more_draws: u8, pu
   }
 }
 
+test "a short chain of 0s and 1s has the size that exact arithmetic gives" {
+  found = scores_of(["011011101110100000".bytes.map(digit => F64(digit - '0'))])
+  expect found.rhat.to_fixed(7) == "1.0540926" and is_close(found.spread_ratio, 1.0)
+  expect found.effective_size.to_fixed(4) == "10.4516"
+}
+
+// The times were worked out in exact fractions.
+test "a pair of correlations that's exactly 0 ends the sum, whatever the units and the origin" {
+  (digits, time) = each(
+    ("000000111110101110", 149.0 / 90.0),
+    ("011011101110100000", 31.0 / 18.0),
+    ("010001001011111100", 119.0 / 90.0),
+    ("010000101001 010111100111", 29.0 / 38.0),
+  )
+
+  (unit, origin) = each((1.0, 0.0), (0.6, 0.1), (-3e300, 0.0), (7e-300, 0.0), (1.0, 4e15))
+  chains = digits.words().map(word => word.bytes.map(digit => F64(digit - '0') * unit + origin))
+  expect is_close(scores_of(chains).effective_size, F64(chains.size * chains[0].size) / time)
+}
+
 test "a nonfinite draw is found anywhere in a run" {
   length = each(61, 200_001)
   at = if length == 61 { each(0..61) } else { each(0, 32_768, 99_999, 100_000, 150_000) }
