@@ -25,14 +25,14 @@ fn main() {
 demo/main.stet is a whole sampler that follows the advice. Build it with `stet build demo/main.stet -o tmp/demo`, and run `tmp/demo`.
 
 ## Calls
-`diagnose(parameters, targets, discard)` leaves out the first `discard` draws of every chain, and returns a `Report`. It fails if no parameter is watched, if one has no chains, or if the chains aren't all of one length. `summarize(chain)` describes one chain by itself.
+`diagnose(parameters, targets, discard, block_size)` leaves out the first `discard` draws of every chain, and returns a `Report`. It fails if no parameter is watched, if one has no chains, or if the chains aren't all of one length. `summarize(chain)` describes one chain by itself.
 
 A `Parameter` borrows its draws. `Parameter(name, chains)` takes a list for each chain, and `Parameter { name, chains: draws.chunks(length).list() }` takes one flat buffer. With `is_watched: false`, it's reported but doesn't affect the advice, which suits one that's constant by design. With `scoring: :ranks`, it's [scored by its ranks](#scoring-by-ranks), and not by its moments.
 
 | Advice | When |
 |-|-|
 | `:stop` | Every watched parameter meets all three targets below, in its own way. |
-| `:discard(total)` | The watched chains agree without their first `total` draws, and are better for losing them. Pass `total` as `discard` from now on. |
+| `:discard(total)` | The watched chains agree without their first `total` draws, and are better for losing them, before any [rounding to blocks](#discarding-whole-blocks). Pass `total` as `discard` from now on. |
 | `:keep_sampling` | Otherwise. Look at the verdicts, since more draws won't mend a broken sampler. |
 
 Each parameter gets a verdict (`:unhealthy`, `:copied`, `:disagrees`, `:needs_draws` or `:ready`), and these scores if all its chains are healthy and no two are copies.
@@ -46,6 +46,18 @@ Each parameter gets a verdict (`:unhealthy`, `:copied`, `:disagrees`, `:needs_dr
 Each chain gets its counts of `draws`, `repeats` (draws that equal the one before) and `nonfinite` values, each half's `mean` and `variance`, and its `health`. That's `:nonfinite`, `:too_short` (under four draws), `:frozen` or `:healthy`.
 
 By default the scores compare moments, so they need a parameter whose variance is finite. By moments or by ranks, they assume that the chains are independent, and can't see a region that no chain has visited.
+
+## Discarding whole blocks
+If your sampler saves its draws in blocks, give their size, and every discard that's advised is a whole number of them. For the chains above:
+
+```stet
+report = diagnose([Parameter("mu", chains)], block_size: 64)
+Console.print("{report.advice}")  // discard(256)
+```
+
+The discard is chosen as it is without blocks, and its total is then rounded up to a multiple of `block_size`, counting from each chain's very first draw. The size is 1 if you give none, and one below 1 panics, as a bad target does. It changes nothing but the advice, and never whether that's to stop. The `discard` that you pass in is used as given, and neither it nor the chains' length has to be a whole number of blocks.
+
+**If the rounded total isn't safe, the advice is to keep sampling.** That's when it would drop more than half of the kept draws, or leave a watched parameter unhealthy, copied or over an agreement target. So 500 of 1,000 draws isn't rounded up to 512. Checking a total that rounding has changed costs about one more diagnosis.
 
 ## Scoring by ranks
 Choose ranks for a parameter that's skewed or has heavy tails, such as a scale or a rate, or whose interval you'll publish. By moments, good draws of such a parameter may never be told to stop, and a shifted chain may pass. Any parameter can be ranked, watched or not, and one run may mix both ways.
@@ -133,7 +145,7 @@ These are proved of the kernels. Their sums are, to the last bit, those of the p
 - The verdicts and the advice are proved for the scores that are reported. That those are the right numbers is only tested.
 - Running out of memory isn't covered, and nothing is proved about time. Stet's own libraries and compiler are taken on trust.
 - The proof that nothing panics is this project's, in proved.stet, so that your release doesn't spend minutes repeating it. `stet add` therefore still counts some guards and loops as unproved, and your own `must not panic` won't accept a call of `diagnose`.
-- Targets are checked at run time, in your code. A NaN, a negative size or another target below 1 panics where it's written.
+- Targets and the block size are checked at run time, in your code. A NaN, a negative size, or another target or a block size below 1 panics where it's written.
 
 ## What's only tested
 - The means, variances and scores that are made from the kernels' sums, and how accurate they are. They're compared with the plain versions in plain.tests and test/long_lags.stet to ten digits, from the smallest floats to the largest, and with theory on up to a million draws a chain.

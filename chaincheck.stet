@@ -20,7 +20,7 @@ pub type Advice =
   // Every watched parameter meets every target.
   | stop
   // The watched chains agree without this many draws at their start. It includes those that were
-  // already discarded, so pass it as `discard` from now on.
+  // already discarded, so pass it as `discard` from now on. It's a whole number of blocks.
   | discard(Size)
   | keep_sampling
 
@@ -50,10 +50,17 @@ Problem is Shown {
   }
 }
 
+// How many draws a sampler saves at a time. Blocks are counted from each chain's very first draw.
+pub type BlockSize = Int where it >= 1
+
 // Diagnoses each parameter, leaving out the first `discard` draws of every chain, and says what to
-// do next.
-pub fn diagnose(parameters: [Parameter], targets: Targets = Targets {}, discard: Size = 0) -> Report
-    fails Problem {
+// do next. A discard that it advises is a multiple of `block_size`, which `discard` needn't be.
+pub fn diagnose(
+  parameters: [Parameter],
+  targets: Targets = Targets {},
+  discard: Size = 0,
+  block_size: BlockSize = 1,
+) -> Report fails Problem {
   claim succeeds == is_one_run(parameters)
   claim if fails problem { problem.is_true_of(parameters) }
   claim if succeeds {
@@ -99,7 +106,8 @@ pub fn diagnose(parameters: [Parameter], targets: Targets = Targets {}, discard:
   is_done = diagnoses.all(diagnosis => not diagnosis.is_watched or diagnosis.verdict is :ready)
   advice: Advice = if is_done {
     :stop
-  } else if helpful_discard(parameters, diagnoses, targets, discard, length) is some(total) {
+  } else if helpful_discard(parameters, diagnoses, targets, discard, length) is some(chosen)
+      and in_whole_blocks(chosen, block_size, parameters, targets, discard, length) is some(total) {
     :discard(total)
   } else {
     :keep_sampling

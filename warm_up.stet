@@ -31,9 +31,7 @@ fn helpful_discard(
   }
 
   // The parameters that are likeliest to rule a cut out are tried first.
-  order = List
-    .filled_by(parameters.size, i => i)
-    .filter(i => parameters[i].is_watched)
+  order = watched_in(parameters)
     .sorted_by(i => (diagnoses[i].verdict is :ready, diagnoses[i].scores?.smaller_size() else 0.0))
   prove every i, parameter in parameters {
     if parameter.is_watched { order.has(i) }
@@ -49,6 +47,28 @@ fn helpful_discard(
   }
 
   none
+}
+
+// Rounds the chosen total up to a multiple of the block size. It's none if that would drop more
+// than half of the kept draws, or leave chains that don't agree. The gain isn't judged again.
+fn in_whole_blocks(
+  chosen: Size,
+  block_size: BlockSize,
+  parameters: [Parameter],
+  targets: Targets,
+  discard: Size,
+  length: Size,
+) -> Size? {
+  proved require is_one_run(parameters)
+
+  total = chosen.round_up(block_size)
+  if total == chosen { return chosen }
+  if total - discard > (length - discard) / 2 { return none }
+  if all_would_meet(parameters, watched_in(parameters), targets, 0.0, total) { total } else { none }
+}
+
+fn watched_in(parameters: [Parameter]) -> List<Int> {
+  List.filled_by(parameters.size, i => i).filter(i => parameters[i].is_watched)
 }
 
 // The first parameter usually rules a cut out, so the others only go to the cores if it doesn't.

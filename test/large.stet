@@ -26,6 +26,13 @@ fn check_many_chains() {
   check(found.copies == Copies { earlier: 123_456, later: 499_999 }, "the copies among many chains")
 }
 
+// A tenth of the draws is 100,000, which is rounded up to 25 blocks.
+fn check_blocks(take draws: List<F64>) {
+  draws[10] = F64.nan()
+  parameters = [Parameter { name: "x", chains: draws.chunks(length).list() }]
+  check(diagnose(parameters, block_size: 4096).advice == :discard(102_400), "the advice in blocks")
+}
+
 // Each draw repeats the last with a chance of 0.99, or else is new. So draws that are t apart have
 // a correlation of 0.99^t, and 199 of them are worth one.
 fn main() {
@@ -49,6 +56,8 @@ fn main() {
 
   scores = report.parameters[0].scores else fail Wrong { what: "the health" }
   check((scores.effective_size * 199.0 / F64(draws.size) - 1.0).abs() < 0.1, "the size")
+
+  check_blocks(draws)
 
   // A chain that's apart from the others needs every lag, which would take minutes one by one.
   for edit draw in draws[..length] { draw += 10.0 }

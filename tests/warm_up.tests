@@ -144,6 +144,22 @@ fn plain_advice(parameters: [Parameter], targets: Targets, discard: Size) -> Adv
   :keep_sampling
 }
 
+// The advice without blocks is rounded up, unless that would break rule 6 or 8.
+fn plain_advice_in_blocks(
+  parameters: [Parameter],
+  targets: Targets,
+  discard: Size,
+  block_size: Int,
+) -> Advice {
+  advice = plain_advice(parameters, targets, discard)
+  :discard(chosen) = advice else return advice
+  var total = 0
+  while total < chosen { total += block_size }
+  is_over_half = 2 * (total - discard) > parameters[0].chains[0].size - discard
+  agree = watched(parameters, targets, total).all(found => found.verdict is :ready | :needs_draws)
+  if agree and not is_over_half { :discard(total) } else { :keep_sampling }
+}
+
 fn smallest_size(diagnoses: [Diagnosis]) -> F64 {
   sizes = diagnoses.filter_map(found => found.scores?.effective_size)
     + diagnoses.filter_map(found => found.scores?.tail_size)
@@ -187,5 +203,12 @@ test "the advice is the plain version's" {
   }
 
   discard = rng.below(40)
-  expect diagnose(parameters, targets, discard).advice == plain_advice(parameters, targets, discard)
+  report = diagnose(parameters, targets, discard)
+  expect report.advice == plain_advice(parameters, targets, discard)
+  expect diagnose(parameters, targets, discard, 1) == report
+
+  block_size = 2 + rng.below(60)
+  in_blocks = diagnose(parameters, targets, discard, block_size)
+  expect in_blocks.advice == plain_advice_in_blocks(parameters, targets, discard, block_size)
+  expect in_blocks.parameters == report.parameters
 }
