@@ -83,6 +83,8 @@ pub fn diagnose(
       and are_watched_sound(parameters, total)
   }
 
+  claim if succeeds and result.advice is :discard(total) { total % block_size == 0 }
+
   // With these two, proved.stet shows that the report after a discard meets the agreement targets.
   claim if succeeds {
     every i, parameter in parameters { parameter.has_scores(discard, result.parameters[i].scores) }
@@ -98,7 +100,11 @@ pub fn diagnose(
   claim if succeeds and result.advice is not :stop and trials_return(parameters, targets) {
     found: Size? = if result.advice is :discard(total) { total } else { none }
     min_size = min_gain * trusted_size(result.parameters, targets)
-    is_first_to_pass(found, parameters, targets, min_size, discard, parameters[0].chains[0].size)
+    size = parameters[0].chains[0].size
+    any chosen: Size? {
+      is_first_to_pass(chosen, parameters, targets, min_size, discard, size)
+        and is_rounding_of(found, chosen, block_size, parameters, targets, discard, size)
+    }
   }
 
   length = chain_length(parameters)

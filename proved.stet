@@ -6,7 +6,7 @@ must not panic
 must terminate
 must be proved
 
-import ./chaincheck { Diagnosis, Parameter, Targets, diagnose }
+import ./chaincheck { BlockSize, Diagnosis, Parameter, Targets, diagnose }
 
 // If I take the advice to discard, each parameter that I watch then has healthy chains, and scores
 // that meet both of my agreement targets.
@@ -14,10 +14,12 @@ pub proof fn chains_agree_after_an_advised_discard(
   parameters: [Parameter],
   targets: Targets,
   discard: Size,
+  block_size: BlockSize,
   total: Size,
 ) {
-  require diagnose(parameters, targets, discard) returns before and before.advice == :discard(total)
-  claim if diagnose(parameters, targets, total) returns after {
+  require diagnose(parameters, targets, discard, block_size) returns before
+    and before.advice == :discard(total)
+  claim if diagnose(parameters, targets, total, block_size) returns after {
     every i, parameter in parameters {
       if parameter.is_watched { shows_agreement(after.parameters[i], targets) }
     }
@@ -39,18 +41,19 @@ pub proof fn only_order_matters(
   replaced: [Parameter],
   targets: Targets,
   discard: Size,
+  block_size: BlockSize,
 ) {
   require given.size == replaced.size,
     every i, parameter in given { parameter.is_like(replaced[i]) }
-  claim if diagnose(given, targets, discard) returns before
-      and diagnose(replaced, targets, discard) returns after {
+  claim if diagnose(given, targets, discard, block_size) returns before
+      and diagnose(replaced, targets, discard, block_size) returns after {
     every i, diagnosis in before.parameters {
       identical(diagnosis.scores, after.parameters[i].scores)
         and diagnosis.verdict == after.parameters[i].verdict
     }
   }
 
-  chaincheck.same_diagnoses(given, replaced, targets, discard)
+  chaincheck.same_diagnoses(given, replaced, targets, discard, block_size)
 }
 
 // So is the advice, unless trying a discard would run out of memory.
@@ -59,14 +62,15 @@ pub proof fn only_order_affects_advice(
   replaced: [Parameter],
   targets: Targets,
   discard: Size,
+  block_size: BlockSize,
 ) {
   require given.size == replaced.size,
     every i, parameter in given { parameter.is_like(replaced[i]) }
   require chaincheck.trials_return(given, targets), chaincheck.trials_return(replaced, targets)
-  claim if diagnose(given, targets, discard) returns before
-      and diagnose(replaced, targets, discard) returns after {
+  claim if diagnose(given, targets, discard, block_size) returns before
+      and diagnose(replaced, targets, discard, block_size) returns after {
     before.advice == after.advice
   }
 
-  chaincheck.same_advice(given, replaced, targets, discard)
+  chaincheck.same_advice(given, replaced, targets, discard, block_size)
 }

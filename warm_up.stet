@@ -19,12 +19,7 @@ fn helpful_discard(
   require diagnoses.size == parameters.size
   proved require is_one_run(parameters)
   claim if result is some(total) { is_fair_discard(discard, length, total) }
-  claim if result is some(total) {
-    every parameter in parameters {
-      if parameter.is_watched { parameter.agrees(targets, total) }
-    }
-  }
-
+  claim if result is some(total) { all_agree(parameters, targets, total) }
   claim if trials_return(parameters, targets) {
     needed = min_gain * trusted_size(diagnoses, targets)
     is_first_to_pass(result, parameters, targets, needed, discard, length)
@@ -59,7 +54,16 @@ fn in_whole_blocks(
   discard: Size,
   length: Size,
 ) -> Size? {
-  proved require is_one_run(parameters)
+  proved require is_one_run(parameters), is_fair_discard(discard, length, chosen)
+  claim if result is some(total) {
+    total % block_size == 0
+      and is_fair_discard(discard, length, total)
+      and (total == chosen or all_agree(parameters, targets, total))
+  }
+
+  claim if trials_return(parameters, targets) {
+    is_rounding_of(result, chosen, block_size, parameters, targets, discard, length)
+  }
 
   total = chosen.round_up(block_size)
   if total == chosen { return chosen }
@@ -68,6 +72,11 @@ fn in_whole_blocks(
 }
 
 fn watched_in(parameters: [Parameter]) -> List<Int> {
+  claim every i in result { 0 <= i < parameters.size and parameters[i].is_watched }
+  claim every i, parameter in parameters {
+    if parameter.is_watched { result.has(i) }
+  }
+
   List.filled_by(parameters.size, i => i).filter(i => parameters[i].is_watched)
 }
 
@@ -174,6 +183,12 @@ spec fn is_fair_discard(discard: Size, length: Size, total: Size) -> Bool {
   discard < total and 2 * (total - discard) <= length - discard
 }
 
+spec fn all_agree(parameters: [Parameter], targets: Targets, total: Size) -> Bool {
+  every parameter in parameters {
+    if parameter.is_watched { parameter.agrees(targets, total) }
+  }
+}
+
 // No discard that's tried runs out of memory, which is the only way for one not to return. Some
 // claims have to suppose it, since `parallel.find_where` doesn't say that the test that matched
 // returned.
@@ -252,6 +267,28 @@ spec fn is_first_to_pass(
       cut = cut_at(tenths, discard, length)
       if discard < cut < (found else length) { is_ruled_out(parameters, targets, min_size, cut) }
     }
+}
+
+// It's the chosen total rounded up, unless that's another total, and is unfair or is ruled out.
+spec fn is_rounding_of(
+  found: Size?,
+  chosen: Size?,
+  block_size: BlockSize,
+  parameters: [Parameter],
+  targets: Targets,
+  discard: Size,
+  length: Size,
+) -> Bool {
+  exact = chosen else return found is none
+  total = next_multiple(exact, block_size)
+  if total == exact { return found == chosen }
+  if 2 * (total - discard) > length - discard { return found is none }
+  advised = found else return is_ruled_out(parameters, targets, 0.0, total)
+  advised == total and passes(parameters, targets, 0.0, total)
+}
+
+spec fn next_multiple(total: Size, block_size: BlockSize) -> Int {
+  if total % block_size == 0 { total } else { total + block_size - total % block_size }
 }
 
 spec fn cut_at(tenths: Int, discard: Int, length: Int) -> Int {

@@ -125,16 +125,24 @@ proof fn same_scores(a: Parameter, b: Parameter, discard: Size, of_a: Scores?, o
   }
 }
 
-internal proof fn same_diagnoses(a: [Parameter], b: [Parameter], targets: Targets, discard: Size) {
+internal proof fn same_diagnoses(
+  a: [Parameter],
+  b: [Parameter],
+  targets: Targets,
+  discard: Size,
+  block_size: BlockSize,
+) {
   require a.size == b.size, every i, parameter in a { parameter.is_like(b[i]) }
-  claim if diagnose(a, targets, discard) returns x and diagnose(b, targets, discard) returns y {
+  claim if diagnose(a, targets, discard, block_size) returns x
+      and diagnose(b, targets, discard, block_size) returns y {
     every i in 0..a.size {
       identical(x.parameters[i].scores, y.parameters[i].scores)
         and x.parameters[i].verdict == y.parameters[i].verdict
     }
   }
 
-  if diagnose(a, targets, discard) returns x and diagnose(b, targets, discard) returns y {
+  if diagnose(a, targets, discard, block_size) returns x
+      and diagnose(b, targets, discard, block_size) returns y {
     prove every i in 0..a.size {
       identical(x.parameters[i].scores, y.parameters[i].scores)
         and x.parameters[i].verdict == y.parameters[i].verdict
@@ -220,25 +228,60 @@ proof fn same_trusted_size(x: [Diagnosis], y: [Diagnosis], targets: Targets) {
   }
 }
 
-internal proof fn same_advice(a: [Parameter], b: [Parameter], targets: Targets, discard: Size) {
+proof fn same_choice(
+  a: [Parameter],
+  b: [Parameter],
+  targets: Targets,
+  min_size: F64,
+  discard: Size,
+  length: Size,
+) {
+  require a.size == b.size, every i, parameter in a { parameter.is_like(b[i]) }
+  claim every x: Size? {
+    every y: Size? {
+      if is_first_to_pass(x, a, targets, min_size, discard, length)
+          and is_first_to_pass(y, b, targets, min_size, discard, length) {
+        x == y
+      }
+    }
+  }
+
+  prove every tenths in 1..=5 {
+    cut = cut_at(tenths, discard, length)
+    not (passes(a, targets, min_size, cut) and is_ruled_out(b, targets, min_size, cut))
+      and not (passes(b, targets, min_size, cut) and is_ruled_out(a, targets, min_size, cut))
+  } by {
+    same_trial(a, b, targets, min_size, cut_at(tenths, discard, length))
+  }
+}
+
+internal proof fn same_advice(
+  a: [Parameter],
+  b: [Parameter],
+  targets: Targets,
+  discard: Size,
+  block_size: BlockSize,
+) {
   require a.size == b.size, every i, parameter in a { parameter.is_like(b[i]) }
   require trials_return(a, targets), trials_return(b, targets)
-  claim if diagnose(a, targets, discard) returns x and diagnose(b, targets, discard) returns y {
+  claim if diagnose(a, targets, discard, block_size) returns x
+      and diagnose(b, targets, discard, block_size) returns y {
     x.advice == y.advice
   }
 
-  if diagnose(a, targets, discard) returns x and diagnose(b, targets, discard) returns y {
-    same_diagnoses(a, b, targets, discard)
+  if diagnose(a, targets, discard, block_size) returns x
+      and diagnose(b, targets, discard, block_size) returns y {
+    same_diagnoses(a, b, targets, discard, block_size)
     same_trusted_size(x.parameters, y.parameters, targets)
-    min_size = min_gain * trusted_size(x.parameters, targets)
     length = a[0].chains[0].size
     prove length == b[0].chains[0].size
-    prove every tenths in 1..=5 {
-      cut = cut_at(tenths, discard, length)
-      not (passes(a, targets, min_size, cut) and is_ruled_out(b, targets, min_size, cut))
-        and not (passes(b, targets, min_size, cut) and is_ruled_out(a, targets, min_size, cut))
+    same_choice(a, b, targets, min_gain * trusted_size(x.parameters, targets), discard, length)
+    prove every chosen: Size {
+      total = next_multiple(chosen, block_size)
+      not (passes(a, targets, 0.0, total) and is_ruled_out(b, targets, 0.0, total))
+        and not (passes(b, targets, 0.0, total) and is_ruled_out(a, targets, 0.0, total))
     } by {
-      same_trial(a, b, targets, min_size, cut_at(tenths, discard, length))
+      same_trial(a, b, targets, 0.0, next_multiple(chosen, block_size))
     }
   }
 }
