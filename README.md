@@ -131,6 +131,7 @@ These hold for every call of `diagnose` and `summarize`, on any draws. Discarded
 - **Verdicts.** Each diagnosis has its parameter's name, in the order given, and has scores exactly when all its chains are healthy and no two are copies. It's `:unhealthy` if a chain isn't healthy, or else `:copied` if two are copies, `:disagrees` if R-hat or the spread ratio misses its target, `:needs_draws` if only the effective size or the tail size does, and otherwise `:ready`. It names copies exactly when it's `:copied`, and they're the first chain that copies an earlier one, and that one.
 - **Stopping.** The advice is to stop exactly when every watched parameter has scores that meet all three targets, tail size included. It's never given while a watched chain is frozen, is too short, has a nonfinite draw or is a copy of another.
 - **Discarding.** An advised discard drops at least one more draw, and at most half of those kept. If you ask again with that discard, and the same draws and targets, every watched parameter has healthy chains, no copies, and scores that meet both agreement targets (proved.stet). That holds because those scores are worked out and checked before each discard is advised.
+- **Blocks.** Every advised discard is a multiple of the block size, and the other rules here hold for any block size. It changes nothing in a report but the advice, and never whether that's to stop. A discard in blocks is the one that you'd get without them, rounded up, and if that one is whole blocks already, you still get it (proved.stet). That last sentence supposes that no discard would run out of memory if it were tried.
 - **Ranks and intervals.** A diagnosis has a tail size and an interval exactly when it has scores and its parameter is ranked. The three points are those defined above. Each pooled draw's rank is worked out from exact counts of the smaller and the larger ones.
 - **Only order matters.** If you replace ranked parameters' finite draws with other finite ones that have the same order and ties, every score, tail size and verdict is the same to the last bit, and so is the advice (proved.stet). For the advice, that supposes that no discard would run out of memory if it were tried.
 - **Failures.** `diagnose` fails exactly in the three cases above, and its `Problem` is true of your parameters: the names, the chain and the lengths are the right ones.
@@ -153,4 +154,5 @@ These are proved of the kernels. Their sums are, to the last bit, those of the p
 - That the Fourier transform is right, and that the spectra of all the blocks and seams add up to each long lag's products.
 - The choice of a half's center and units, which only affects the rounding.
 - That a discard is advised when it would help, and seldom otherwise, and which one is chosen. The advice is compared with a plain version that makes a whole report for each cut.
+- That a rounded discard is only withheld if it isn't safe, and that giving no block size is the same as giving 1.
 - The words of a `Problem`'s message.

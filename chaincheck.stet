@@ -85,6 +85,13 @@ pub fn diagnose(
 
   claim if succeeds and result.advice is :discard(total) { total % block_size == 0 }
 
+  // With this one, proved.stet shows that the block size only affects the advice.
+  claim if succeeds {
+    every i, parameter in parameters {
+      parameter.has_diagnosis(targets, discard, result.parameters[i])
+    }
+  }
+
   // With these two, proved.stet shows that the report after a discard meets the agreement targets.
   claim if succeeds {
     every i, parameter in parameters { parameter.has_scores(discard, result.parameters[i].scores) }

@@ -230,6 +230,20 @@ spec fn Parameter.has_scores(self, discard: Size, scores: Scores?) -> Bool {
     and identical(@examine(discard).scores, scores)
 }
 
+// This is its whole diagnosis, to the last bit.
+spec fn Parameter.has_diagnosis(
+  self,
+  targets: Targets,
+  discard: Size,
+  diagnosis: Diagnosis,
+) -> Bool {
+  opaque
+
+  are_chains(@chains)
+    and @diagnose(targets, discard) returns _
+    and identical(@diagnose(targets, discard), diagnosis)
+}
+
 // There's a tail size and an interval just when there are scores by ranks, and the interval is that
 // of the kept draws.
 spec fn Parameter.has_rank_numbers(

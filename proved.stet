@@ -74,3 +74,43 @@ pub proof fn only_order_affects_advice(
 
   chaincheck.same_advice(given, replaced, targets, discard, block_size)
 }
+
+// The block size changes nothing in a report but the advice, and never whether I'm told to stop.
+pub proof fn blocks_only_affect_advice(
+  parameters: [Parameter],
+  targets: Targets,
+  discard: Size,
+  block_size: BlockSize,
+) {
+  claim if diagnose(parameters, targets, discard) returns without
+      and diagnose(parameters, targets, discard, block_size) returns in_blocks {
+    identical(in_blocks.parameters, without.parameters)
+      and (in_blocks.advice is :stop) == (without.advice is :stop)
+  }
+}
+
+// A discard in blocks is the one that I'd get without them, and less than a block more. If that one
+// is whole blocks already, I still get it. Both suppose that no trial runs out of memory.
+pub proof fn blocks_round_the_discard_up(
+  parameters: [Parameter],
+  targets: Targets,
+  discard: Size,
+  block_size: BlockSize,
+) {
+  require chaincheck.trials_return(parameters, targets)
+  claim if diagnose(parameters, targets, discard) returns without
+      and diagnose(parameters, targets, discard, block_size) returns in_blocks
+      and in_blocks.advice is :discard(total) {
+    without.advice is :discard(chosen) and chosen <= total < chosen + block_size
+  }
+
+  claim if diagnose(parameters, targets, discard) returns without
+      and diagnose(parameters, targets, discard, block_size) returns in_blocks
+      and without.advice is :discard(chosen)
+      and chosen % block_size == 0 {
+    in_blocks.advice == without.advice
+  }
+
+  blocks_only_affect_advice(parameters, targets, discard, block_size)
+  chaincheck.only_one_choice(parameters, targets, discard)
+}

@@ -285,3 +285,24 @@ internal proof fn same_advice(
     }
   }
 }
+
+// A run is like itself, so only one discard can be the first to pass.
+internal proof fn only_one_choice(parameters: [Parameter], targets: Targets, discard: Size) {
+  claim if diagnose(parameters, targets, discard) returns report {
+    min_size = min_gain * trusted_size(report.parameters, targets)
+    length = parameters[0].chains[0].size
+    every x: Size? {
+      every y: Size? {
+        if is_first_to_pass(x, parameters, targets, min_size, discard, length)
+            and is_first_to_pass(y, parameters, targets, min_size, discard, length) {
+          x == y
+        }
+      }
+    }
+  }
+
+  if diagnose(parameters, targets, discard) returns report {
+    min_size = min_gain * trusted_size(report.parameters, targets)
+    same_choice(parameters, parameters, targets, min_size, discard, parameters[0].chains[0].size)
+  }
+}
