@@ -287,6 +287,8 @@ pub simd fn of_rest(half: Centered, start: Size) -> Tally {
   var running = Running.new(), at = start
   while at + lanes < half.draws.size {
     invariant (at - start) % lanes == 0 and running.has_walked(half, walk, (at - start) / lanes)
+
+    // The count so far is that of the rows before `at`.
     invariant running.repeats == repeats_in(half.draws, start, at)
     invariant if running.is_finite() { are_finite(half.draws, start, at) }
 
@@ -298,11 +300,15 @@ pub simd fn of_rest(half: Centered, start: Size) -> Tally {
 
   // The padded row is the walk's last step.
   prove plain_sums.rows_for(half.draws.size - start) == (at - start) / lanes + 1
+
+  // That step starts where the loop ended.
   prove walk.row_start((at - start) / lanes) == at
   last = half.padded_row(at)
   proof finite_row(half, at, last)
   running.add(last)
   prove running.has_walked(half, walk, (at - start) / lanes + 1)
+
+  // A finite total now vouches for the last row's draws too.
   prove if running.is_finite() { are_finite(half.draws, start, at + lanes) }
   proof counts.repeats_of_slice(half.draws, at, half.draws.size)
   running.finish(counts.count(half.draws[at..]).repeats)
