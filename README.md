@@ -125,34 +125,44 @@ These times are from bench/main.stet, on four x86-64 cores with AVX-512. With on
 bench/load.stet has two samplers that ask after each of 20 batches. All the asking takes 0.4 s for 2,000 parameters that grow to 4 x 10,000 draws, and 0.55 s for 10 slow ones that grow to 4 x 2,000,000.
 
 ## What's proved
-These hold for every call of `diagnose` and `summarize`, on any draws. Discarded draws don't count.
+These hold for every call of `diagnose` and `summarize`, on any draws, and with any block size. Counts, health, copies and intervals are those of the kept draws.
 - **Counts.** The counts of draws, repeats and nonfinite values are exactly those of a plain count.
-- **Health.** A chain gets the first of `:nonfinite`, `:too_short` and `:frozen` that's true of its draws, and is `:healthy` only if none is. So a finite chain of four or more draws is frozen exactly when the rule above says so, and one with a NaN or an infinity is never called healthy.
-- **Verdicts.** Each diagnosis has its parameter's name, in the order given, and has scores exactly when all its chains are healthy and no two are copies. It's `:unhealthy` if a chain isn't healthy, or else `:copied` if two are copies, `:disagrees` if R-hat or the spread ratio misses its target, `:needs_draws` if only the effective size or the tail size does, and otherwise `:ready`. It names copies exactly when it's `:copied`, and they're the first chain that copies an earlier one, and that one.
-- **Stopping.** The advice is to stop exactly when every watched parameter has scores that meet all three targets, tail size included. It's never given while a watched chain is frozen, is too short, has a nonfinite draw or is a copy of another.
-- **Discarding.** An advised discard drops at least one more draw, and at most half of those kept. If you ask again with that discard, and the same draws and targets, every watched parameter has healthy chains, no copies, and scores that meet both agreement targets (proved.stet). That holds because those scores are worked out and checked before each discard is advised.
-- **Blocks.** Every advised discard is a multiple of the block size, and the other rules here hold for any block size. It changes nothing in a report but the advice, and never whether that's to stop. A discard in blocks is the one that you'd get without them, rounded up, and if that one is whole blocks already, you still get it (proved.stet). That last sentence supposes that no discard would run out of memory if it were tried.
-- **Ranks and intervals.** A diagnosis has a tail size and an interval exactly when it has scores and its parameter is ranked. The three points are those defined above. Each pooled draw's rank is worked out from exact counts of the smaller and the larger ones.
-- **Only order matters.** If you replace ranked parameters' finite draws with other finite ones that have the same order and ties, every score, tail size and verdict is the same to the last bit, and so is the advice (proved.stet). For the advice, that supposes that no discard would run out of memory if it were tried.
-- **Failures.** `diagnose` fails exactly in the three cases above, and its `Problem` is true of your parameters: the names, the chain and the lengths are the right ones.
+- **Health.** A chain gets the first of `:nonfinite`, `:too_short` and `:frozen` that's true of its draws, and is `:healthy` only if none is. So a finite chain of four or more draws is frozen exactly when [the rule above](#frozen-chains) says so, and one with a NaN or an infinity is never called healthy.
+- **Verdicts.** Each parameter gets a diagnosis with its name, in the order given. It has scores exactly when all its chains are healthy and no two are copies. Its verdict is the first of these that applies:
+  - `:unhealthy`, if a chain isn't healthy.
+  - `:copied`, if two are copies. Only then does it name copies: the first chain that copies an earlier one, and that one.
+  - `:disagrees`, if R-hat or the spread ratio misses its target.
+  - `:needs_draws`, if the effective size or the tail size does.
+  - `:ready`.
+- **Stopping.** The advice is to stop exactly when every watched parameter has scores that meet all three targets, tail size included. So you're never told to stop while a watched chain is frozen, is too short, has a nonfinite draw or is a copy of another.
+- **Discarding.** An advised discard drops at least one more draw, and at most half of those kept. If you ask again with that discard, and the same draws and targets, every watched parameter has healthy chains, no copies, and scores that meet both agreement targets. That holds because those scores are worked out and checked before each discard is advised.
+- **Blocks.** Every advised discard is a multiple of the block size. The block size changes nothing in a report but the advice, and never whether that's to stop.
+- **Rounding up.** If you give a block size and are advised a discard, it's the one that you'd get without blocks, rounded up. One that needs no rounding is always still advised, but one that does may be [withheld](#discarding-whole-blocks).
+- **Ranks and intervals.** A diagnosis has a tail size and an interval exactly when it has scores and its parameter is ranked. The interval's `low`, `median` and `high` are the draws [defined above](#scoring-by-ranks). Each draw's rank starts from exact counts of the smaller and the larger draws.
+- **Only order matters.** If you replace ranked parameters' finite draws, discarded ones included, with other finite ones that have the same order and ties, every score, tail size and verdict is the same to the last bit, and so is the advice.
+- **Failures.** `diagnose` fails exactly when no parameter is watched, one has no chains, or the chains aren't all of one length. The name, the chain and the lengths in its `Problem` are the right ones.
 - **No crash or hang.** No call panics, and every loop and recursion ends.
 
-These are proved of the kernels. Their sums are, to the last bit, those of the plain recursions in plain_sums.stet, which take one term at a time.
-- The sum of a half's deviations, and of their squares, take each of its draws exactly once, whichever kernel reads it.
-- The direct kernels take each pair of draws at a lag exactly once. The correction from a half's center to its mean takes each of the first and last `lag` draws once.
-- A block or a seam is loaded with each of its draws at its own point of the transform, and the split of a list of them into parts for the cores loses or doubles none.
+The rules that compare two calls are in proved.stet.
+
+Some steps on the way to the scores are proved too. The vector code's sums below are, to the last bit, those in plain_sums.stet, which add one term at a time.
+- The sums behind a half's mean and variance take each of its draws exactly once.
+- Lagged products that are summed directly take each pair of draws at that lag exactly once. The correction that centers them on the half's mean takes each of the first and last `lag` draws once.
+
+The other lagged products come from a Fourier transform, in pieces. That's all of them if a chain keeps more than about 131,000 draws, and otherwise just the long lags. There it's only proved that each piece is loaded with the right draws, and that sharing the pieces among the cores loses or doubles none.
 
 ## Where the proofs stop
-- The verdicts and the advice are proved for the scores that are reported. That those are the right numbers is only tested.
-- Running out of memory isn't covered, and nothing is proved about time. Stet's own libraries and compiler are taken on trust.
-- The proof that nothing panics is this project's, in proved.stet, so that your release doesn't spend minutes repeating it. `stet add` therefore still counts some guards and loops as unproved, and your own `must not panic` won't accept a call of `diagnose`.
-- Targets and the block size are checked at run time, in your code. A NaN, a negative size, or another target or a block size below 1 panics where it's written.
+- The verdicts and the advice are proved for the scores that are reported. That those are the right numbers, and that discarded draws don't affect them, is only tested.
+- Running out of memory isn't covered. What "Rounding up" and "Only order matters" say of the advice supposes that there's enough to try any discard.
+- Nothing is proved about time, and Stet's own libraries and compiler are taken on trust.
+- A bad argument panics in your own code, before the call. That's a target that's NaN, a `max_rhat`, `max_spread_ratio` or `block_size` below 1, or a negative `min_effective_size` or `discard`.
+- The proof that nothing panics stays in this project, so that your release doesn't spend minutes repeating it. `stet add` therefore still counts some guards and loops as unproved, and your own `must not panic` won't accept a call of `diagnose`.
 
 ## What's only tested
-- The means, variances and scores that are made from the kernels' sums, and how accurate they are. They're compared with the plain versions in plain.tests and test/long_lags.stet to ten digits, from the smallest floats to the largest, and with theory on up to a million draws a chain.
-- The step from ranks to scores: the normal quantile, the folding, the tails, and the scores made from them. They're compared with the plain versions to ten digits, and with a separate program's answers to nine on four million draws (test/large_ranks.stet).
-- That the Fourier transform is right, and that the spectra of all the blocks and seams add up to each long lag's products.
-- The choice of a half's center and units, which only affects the rounding.
+- The means, variances and scores that are made from those sums, and how accurate they are. They're compared with the plain versions in plain.tests and test/long_lags.stet to ten digits, from the smallest floats to the largest, and with theory on up to a million draws a chain.
+- The step from the counts of smaller and larger draws to scores by ranks: the average rank of ties, the normal quantile, the folding and the tails. Those scores are compared with the plain versions to ten digits, and with a separate program's answers to nine on four million draws (test/large_ranks.stet).
+- That the Fourier transform is right, and that its pieces add up to each lag's products.
+- The choice of the center and the units that a half's sums are taken in, which only affects the rounding.
 - That a discard is advised when it would help, and seldom otherwise, and which one is chosen. The advice is compared with a plain version that makes a whole report for each cut.
 - That a rounded discard is only withheld if it isn't safe, and that giving no block size is the same as giving 1.
 - The words of a `Problem`'s message.
