@@ -1,5 +1,5 @@
 import chaincheck { Advice, BlockSize, Parameter, Report, Scoring, Targets, diagnose }
-import ../samples { cubes }
+import ../samples { cubes, rounded }
 
 // The first `count` draws of every chain are far too high.
 fn drifting(count: Size = 150) -> List<List<F64>> {
@@ -21,11 +21,7 @@ fn report_on(
 }
 
 // The first parameter's scores, rounded.
-fn scores_in(report: Report) -> Text {
-  found = report.parameters[0].scores else return "none"
-  sizes = "{found.effective_size.to_fixed(4)} {found.tail_size?.to_fixed(4) else "none"}"
-  "{found.rhat.to_fixed(7)} {found.spread_ratio.to_fixed(7)} {sizes}"
-}
+fn scores_in(report: Report) -> Text { rounded(report.parameters[0].scores) }
 
 fn keeps(report: Report, draws: Size) -> Bool {
   report.parameters[0].chains.all(chain => chain.draws == draws)

@@ -1,6 +1,6 @@
 import chaincheck { Mismatch, Parameter, Problem, Scores, Targets, Verdict, diagnose, summarize }
 import ../plain
-import ../samples { cubes, is_close, sticky, walk, walks }
+import ../samples { cubes, is_close, marked, rounded, sticky, walk, walks }
 
 fn scores_of(chains: [List<F64>]) -> Scores {
   diagnose([Parameter("x", chains)]).parameters[0].scores else panic("the chains are healthy")
@@ -140,6 +140,13 @@ test "a pair of correlations that's exactly 0 ends the sum, whatever the units a
   (unit, origin) = each((1.0, 0.0), (0.6, 0.1), (-3e300, 0.0), (7e-300, 0.0), (1.0, 4e15))
   chains = digits.words().map(word => word.bytes.map(digit => F64(digit - '0') * unit + origin))
   expect is_close(scores_of(chains).effective_size, F64(chains.size * chains[0].size) / time)
+}
+
+test "a pair that's exactly 0 ends the sum in any units, when the halves end on a rare value" {
+  chains = marked(each(1.0, 0.1, 0.2, 9.81, -0.1, 1e-300, 1e290))
+  report = diagnose([Parameter("x", chains)], Targets { min_effective_size: 5500.0 })
+  expect rounded(report.parameters[0].scores) == "1.0000252 1.2491319 5336.1558 none"
+  expect report.parameters[0].verdict == :needs_draws and report.advice == :keep_sampling
 }
 
 test "a nonfinite draw is found anywhere in a run" {

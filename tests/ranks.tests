@@ -1,7 +1,7 @@
 import chaincheck { Advice, Parameter, Report, Targets, Verdict, diagnose }
 import random
 import ../plain
-import ../samples { cubes, is_close, walks }
+import ../samples { cubes, is_close, marked, walks }
 
 fn by_ranks(chains: [List<F64>], targets: Targets = Targets {}, discard: Size = 0) -> Report {
   diagnose([Parameter("x", chains, scoring: :ranks)], targets, discard)
@@ -161,6 +161,12 @@ test "a pair of correlations that's exactly 0 ends the sum, however it rounds" {
   found = by_ranks(chains).parameters[0].scores else panic("the chains are healthy")
   expect is_close(found.effective_size, expected)
   expect found.tail_size is some(size) and is_close(size, expected)
+}
+
+test "a pair that's exactly 0 ends both sums when the halves end on a rare value" {
+  report = by_ranks(marked(0.1), Targets { min_effective_size: 5500.0 })
+  expect sizes_in(report) == "5336.1558 5336.1558"
+  expect outcome(report) == (:needs_draws, :keep_sampling)
 }
 
 test "one run may mix ranks and moments" {
