@@ -40,3 +40,14 @@ test "one huge draw sets the units, wherever it is" {
   expect is_close(found.mean(), -1e300 / 37.0)
   expect is_close(found.scaled_variance.sqrt() / found.scale(), 1e300 / F64(37).sqrt())
 }
+
+// A short cycle gives each slot equal draws, which round the same way every time.
+test "the moments of millions of draws are right to thirteen digits" {
+  unit = each(1.0, 0.1, 9.81)
+  cycle = [0.0, 0.15, 0.7, 1.0].map(draw => draw * unit)
+  length = 4_000_004
+  found = measure(List.filled_by(length, i => cycle[i % 4]))
+  variance = plain.variance(cycle) * 0.75 * F64(length) / F64(length - 1)
+  expect (found.mean() / plain.mean(cycle) - 1.0).abs() < 1e-13
+  expect (found.variance() / variance - 1.0).abs() < 1e-13
+}

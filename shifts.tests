@@ -14,3 +14,14 @@ test "a shift moves a lag's products from the centers to the means" {
     )
   }
 }
+
+// Equal draws round the same way at every lag, and their products around their mean are all 0.
+test "a shift is as accurate at the millionth lag as at the first" {
+  (length, draw) = (1_000_000, each(0.1, 0.3, 9.81))
+  draws = List.filled(length, draw)
+  var shifts = Shifts([Centered { draws, scale: 1.0, center: 0.0 }], [draw])
+  for lag in 0..length by 999 {
+    around_center = F64(length - lag) * draw * draw
+    expect (around_center + shifts.at(lag)).abs() < 1e-14 * F64(length) * draw * draw
+  }
+}
