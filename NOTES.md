@@ -9,7 +9,7 @@ These are about the draws that are kept, after any discard.
 2. A frozen chain is never called healthy. A finite chain of four or more draws is frozen exactly when some stay, wherever it lies, is as long as a half (rounded down), or is at least a tenth of the draws and at least 30 times the average stay (neither is rounded).
 3. A chain with a NaN or an infinity in it is never called healthy.
 4. My counts of draws and of repeated values are exactly what a plain loop would count.
-5. The means, variances, scores and sample sizes are the textbook's, up to rounding, whatever units my draws are in. Scores by ranks are right to eight digits.
+5. The means, variances, scores and sample sizes are the textbook's, up to rounding, whatever units my draws are in, even when a pair of correlations adds up to exactly 0. Scores by ranks are right to eight digits.
 6. I'm told to discard draws only if the chains agree without them, and never more than half of those that I'm keeping.
 7. I'm never told to stop while a watched parameter has a frozen chain, or two that are copies, which is when their second halves are equal, draw for draw.
 8. If I take an advised discard, every watched parameter still has healthy chains, no copies, and scores that meet both agreement targets in its own way.
@@ -34,7 +34,7 @@ These are about the draws that are kept, after any discard.
 - Discarding more draws than there are leaves chains that are too short, and the advice is to keep sampling.
 - The discards that are tried are one to five tenths of the kept draws, and the smallest that helps is chosen, whatever the block size. Its total is then rounded up to whole blocks. Each ranks afresh the draws that it would keep.
 - A discard has to raise the smallest watched effective size by a quarter, unless a watched chain is unhealthy or the spreads differ. A ranked parameter's size, before and after, is the smaller of its effective size and its tail size. The gain is judged before the total is rounded up, and not again.
-- By moments or by ranks, a pair of correlations that adds up to 1e-13 or less counts as 0, and ends a size's sum.
+- By moments or by ranks, a pair of correlations that adds up to 1e-9 or less counts as 0, and ends a size's sum.
 - The effective size of n draws can exceed n, but not n * log10(n), as in Stan.
 - A half's variance is reported as infinite or 0 if it doesn't fit in an F64. The scores aren't affected, and the spread ratio is infinite only if it doesn't fit itself.
 - `==` on a half, or on a summary or a report that holds one, also compares its private working values. So different draws can show the same mean and variance, and still be unequal.

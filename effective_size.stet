@@ -24,8 +24,9 @@ const apart = 0.05
 
 // The sum ends at the first pair of correlations that's no more than this. Values with many ties
 // can have a pair that's exactly 0, and if rounding carried the sum past it, a size could be wrong
-// by a tenth.
-const negligible = 1e-13
+// by a tenth. The longest plain sums, in a half of two blocks, can be off by about 1e-10. No sum's
+// error may grow much past that with the size of a run, which test/zero_pairs.stet checks.
+const negligible = 1e-9
 
 internal fn estimate(take survey: Survey, pool: Pool) -> F64 {
   require pool.halves.size == survey.halves.size

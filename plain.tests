@@ -105,7 +105,7 @@ pub fn effective_size(chains: [List<F64>]) -> F64 {
     lag = 2 * pairs.size
     even = if lag == 0 { 1.0 } else { 1.0 - (w - covariance(halves, lag)) / total }
     odd = 1.0 - (w - covariance(halves, lag + 1)) / total
-    if even + odd <= 1e-13 {
+    if even + odd <= 1e-9 {
       leftover = max(even, 0.0)
       break
     }

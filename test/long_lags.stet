@@ -33,7 +33,7 @@ fn plain_scores(chains: [List<F64>], copies: Size = 1) -> (F64, F64) {
   for lag in 0..n - 1 by 2 {
     even = if lag == 0 { 1.0 } else { 1.0 - (within - covariance(around, lag)) / total }
     pair = even + 1.0 - (within - covariance(around, lag + 1)) / total
-    if pair <= 1e-13 {
+    if pair <= 1e-9 {
       time += max(even, 0.0)
       break
     }
