@@ -189,6 +189,16 @@ pub spec fn ends_before(halves: [Centered], means: [F64], lag: Int) -> F64 {
   ends_before(halves, means, lag - 1) + weighted_ends(halves, means, halves.size, lag - 1)
 }
 
+// What the additions in that total have dropped.
+pub spec fn lost_before(halves: [Centered], means: [F64], lag: Int) -> F64 {
+  require halves.size == means.size
+
+  if lag <= 0 { return 0.0 }
+  (before, after) = (ends_before(halves, means, lag - 1), ends_before(halves, means, lag))
+  (step, added) = (weighted_ends(halves, means, halves.size, lag - 1), after - before)
+  lost_before(halves, means, lag - 1) + ((before - (after - added)) + (step - added))
+}
+
 pub spec fn squared_means(means: [F64], count: Int) -> F64 {
   require count <= means.size
 

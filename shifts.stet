@@ -3,7 +3,7 @@
 // that's m * (the sum of the first `lag` and the last `lag` of them) - m * m * (length + lag).
 
 import ./centered { Centered }
-import ./plain_sums { ends_before, squared_means, weighted_ends }
+import ./plain_sums { ends_before, lost_before, squared_means, weighted_ends }
 import ./rows { lanes }
 
 // Lags are worked out this many at a time, as they're asked for.
@@ -15,9 +15,12 @@ pub type Shifts {
   known: List<F64> = [],
   // The first term of the next lag's shift.
   ends: F64 = 0.0,
+  // What rounding has dropped from it, which would otherwise add up over millions of lags.
+  lost: F64 = 0.0,
 }
   claim @means.size == @halves.size > 0
   claim identical(@ends, ends_before(@halves, @means, @known.size))
+  claim identical(@lost, lost_before(@halves, @means, @known.size))
   claim every lag, shift in @known { identical(shift, plain_shift(@halves, @means, lag)) }
   claim every method {
     identical(@halves, old @halves) and identical(@means, old @means)
@@ -27,6 +30,7 @@ spec fn plain_shift(halves: [Centered], means: [F64], lag: Int) -> F64 {
   require halves.size == means.size > 0
 
   ends_before(halves, means, lag)
+    + lost_before(halves, means, lag)
     - squared_means(means, means.size) * F64(halves[0].draws.size + lag)
 }
 
@@ -71,15 +75,25 @@ simd fn Shifts.grow(edit self) {
     }
   }
 
-  var found = [0.0; batch], ends = @ends
+  var found = [0.0; batch], ends = @ends, lost = @lost
   for i in 0..batch {
     invariant identical(ends, ends_before(@halves, @means, first + i))
+    invariant identical(lost, lost_before(@halves, @means, first + i))
     invariant every j in 0..i { identical(found[j], plain_shift(@halves, @means, first + j)) }
 
-    found[i] = ends - squares * F64(length + first + i)
-    ends += steps[i / lanes][i % lanes]
+    found[i] = ends + lost - squares * F64(length + first + i)
+    step = steps[i / lanes][i % lanes]
+    lost += rounding_error(ends, step)
+    ends += step
   }
 
   @known.extend(found)
-  @ends = ends
+  (@ends, @lost) = (ends, lost)
+}
+
+// Exactly what `a + b` drops, by Knuth's two-sum.
+inline fn rounding_error(a: F64, b: F64) -> F64 {
+  sum = a + b
+  kept_of_b = sum - a
+  (a - (sum - kept_of_b)) + (b - kept_of_b)
 }
