@@ -1,7 +1,8 @@
 // The mean and variance of a run of finite draws.
 
-import ./plain_sums { deviations_before, slot_totals, stream_totals }
+import ./plain_sums { deviations_before, deviations_of_blocks, slot_totals, stream_totals }
 import ./rows { lanes }
+import ./tally { block }
 
 // Each sum is kept in this many rows, so that an addition doesn't wait for the one before it.
 const streams = 4
@@ -74,7 +75,7 @@ pub fn measure(draws: [F64]) -> Moments {
 
   center = draws[0] * scale + sum / size
 
-  (deviations, squares) = sum_deviations(draws, scale, center)
+  (deviations, squares) = sum_in_blocks(draws, scale, center)
   offset = deviations / size
   scaled_variance = (squares - deviations * offset) / (size - 1.0)
   Moments { exponent, center, offset, scaled_variance }
@@ -115,6 +116,23 @@ simd fn sum_and_largest(draws: [F64], scale: F64) -> (F64, F64) {
 // Unlike `max`, this has no case for a NaN, and is one instruction.
 inline fn larger(a: F64, b: F64) -> F64 {
   if a > b { a } else { b }
+}
+
+// Each block's sums start from zero, as a tally's do, which keeps a long half's errors small.
+fn sum_in_blocks(draws: [F64], scale: F64, center: F64) -> (F64, F64) {
+  claim deviations_of_blocks(draws, scale, center, draws.size.ceil_div(block))
+    .are(result.0, result.1)
+
+  var sum = 0.0, squares = 0.0
+  for i in 0..draws.size.ceil_div(block) {
+    invariant deviations_of_blocks(draws, scale, center, i).are(sum, squares)
+
+    found = sum_deviations(draws[i * block..].first_items(block), scale, center)
+    sum += found.0
+    squares += found.1
+  }
+
+  (sum, squares)
 }
 
 // Returns the sum of the scaled draws' deviations from the center, and the sum of their squares.

@@ -209,7 +209,7 @@ pub spec fn squared_means(means: [F64], count: Int) -> F64 {
   }
 }
 
-// A half that's read again is dealt to 32 slots, for as many whole rounds as it has.
+// Each block of a half that's read again is dealt to 32 slots, for as many whole rounds as it has.
 pub spec fn slot_totals(draws: [F64], scale: F64, center: F64, rounds: Int, slot: Int) -> Totals {
   require rounds * 32 <= draws.size, 0 <= slot < 32
 
@@ -239,4 +239,15 @@ pub spec fn deviations_before(draws: [F64], scale: F64, center: F64, end: Int) -
   if end <= draws.size / 32 * 32 { return stream_totals(draws, scale, center, 4) }
   deviations_before(draws, scale, center, end - 1)
     .with_deviation(draws[end - 1].mul_add(scale, -center))
+}
+
+// The totals of that half's first `count` blocks, of which the last may be short.
+pub spec fn deviations_of_blocks(draws: [F64], scale: F64, center: F64, count: Int) -> Totals {
+  require (count - 1) * block < draws.size
+
+  if count <= 0 { return Totals { sum: 0.0, squares: 0.0 } }
+  before = deviations_of_blocks(draws, scale, center, count - 1)
+  last_draws = draws[(count - 1) * block..min(count * block, draws.size)]
+  last = deviations_before(last_draws, scale, center, last_draws.size)
+  Totals { sum: before.sum + last.sum, squares: before.squares + last.squares }
 }
