@@ -22,6 +22,11 @@ pub spec fn are_chains(chains: [[F64]]) -> Bool {
   chains.size > 0 and every chain in chains { chain.size == chains[0].size }
 }
 
+// Lagged products are taken around the halves' centers, and added up one half after another. That
+// can put a pair of correlations off by 2e-16 times the total of the centers' squared offsets, in
+// variances. Past this total, which takes over 30,000 chains, the centers move to the means.
+const max_squared_offsets = 2e6
+
 // All the halves of one parameter, in the same units.
 pub type Pool {
   pub readonly half_length: Size,
@@ -48,7 +53,7 @@ pub fn Pool.new(measured: [Moments], half_length: Size) -> Pool {
     for half in measured { exponent = max(exponent, half.natural_exponent()) }
   }
 
-  halves = measured.map(half => half.in_units(exponent))
+  var halves = measured.map(half => half.in_units(exponent))
 
   // Subtracting the first center keeps the digits in which the means differ.
   means = halves.map(half => (half.center - halves[0].center) + half.offset)
@@ -56,6 +61,10 @@ pub fn Pool.new(measured: [Moments], half_length: Size) -> Pool {
   grand_mean = math.sum(means) / count
   between = math.sum_of(means, mean => (mean - grand_mean) * (mean - grand_mean)) / (count - 1.0)
   within = math.sum_of(halves, half => half.scaled_variance) / count
+  if math.sum_of(halves, half => half.offset * half.offset) > max_squared_offsets * within {
+    halves = halves.map(half => half.recentered())
+  }
+
   Pool { half_length, halves, within, between, spread_ratio: spread_ratio_of(measured) }
 }
 

@@ -52,6 +52,12 @@ pub fn Moments.in_units(self, exponent: Exponent) -> Moments {
   }
 }
 
+// The same moments, with the center as near to the mean as a float can be.
+pub fn Moments.recentered(self) -> Moments {
+  center = @center + @offset
+  Moments { ..self, center, offset: @offset - (center - @center) }
+}
+
 pub fn Moments.is_wider_than(self, other: Moments) -> Bool {
   @in_units(other.exponent).scaled_variance > other.scaled_variance
 }
