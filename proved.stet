@@ -34,6 +34,33 @@ spec fn shows_agreement(diagnosis: Diagnosis, targets: Targets) -> Bool {
     and scores.spread_ratio <= targets.max_spread_ratio
 }
 
+// If I'm advised a discard, and also watch parameters that are ready both with and without it, I'm
+// still advised it, or a smaller one. This supposes that no trial runs out of memory.
+pub proof fn ready_parameters_block_no_discard(
+  given: [Parameter],
+  more: [Parameter],
+  targets: Targets,
+  discard: Size,
+  total: Size,
+) {
+  require chaincheck.trials_return(given, targets), chaincheck.trials_return(more, targets)
+  require diagnose(given, targets, discard) returns alone and alone.advice == :discard(total)
+  require every parameter in given { not parameter.is_watched or is_among(parameter, more) }
+  claim if diagnose(more, targets, discard) returns before
+      and diagnose(more, targets, total) returns after
+      and every i, parameter in more {
+        not parameter.is_watched
+          or is_among(parameter, given)
+          or (before.parameters[i].verdict is :ready and after.parameters[i].verdict is :ready)
+      } {
+    before.advice is :discard(advised) and advised <= total
+  }
+}
+
+spec fn is_among(parameter: Parameter, parameters: [Parameter]) -> Bool {
+  any other in parameters { identical(other, parameter) }
+}
+
 // By ranks, only order matters. If I replace the finite draws of any ranked parameters with others
 // that have the same order and ties, all the scores and verdicts are exactly the same.
 pub proof fn only_order_matters(

@@ -1,4 +1,4 @@
-import chaincheck { Advice, Diagnosis, Parameter, Targets, diagnose }
+import chaincheck { Advice, Diagnosis, Parameter, Scoring, Targets, diagnose }
 import random
 import ../samples { cubes, walks }
 
@@ -136,9 +136,13 @@ fn plain_advice(parameters: [Parameter], targets: Targets, discard: Size) -> Adv
     total = discard + kept * tenths / 10
     after = watched(parameters, targets, total)
     if not after.all(found => found.verdict is :ready | :needs_draws) { continue }
-    if not needs_gain or smallest_size(after) >= 1.25 * smallest_size(before) {
-      return :discard(total)
+    if not needs_gain { return :discard(total) }
+    var unexcused = List<Diagnosis>()
+    for i, found in after {
+      if not (before[i].verdict is :ready and found.verdict is :ready) { unexcused.push(found) }
     }
+
+    if smallest_size(unexcused) >= 1.25 * smallest_size(before) { return :discard(total) }
   }
 
   :keep_sampling
@@ -211,4 +215,27 @@ test "the advice is the plain version's" {
   in_blocks = diagnose(parameters, targets, discard, block_size)
   expect in_blocks.advice == plain_advice_in_blocks(parameters, targets, discard, block_size)
   expect in_blocks.parameters == report.parameters
+}
+
+// The size target is drawn near the second parameter's size, so that it's often only just ready.
+test "also watching a parameter that's ready throughout never costs me a discard" {
+  var rng = random.new(each(0..4)), tried = 0
+  for _ in 0..100 {
+    first = late_starters(rng.below(200), 0.5 + 1.5 * rng.float())
+    second = walks(rng.below(1_000_000), 1 + rng.below(4), 1000, 0.5 + 0.4 * rng.float())
+    both = [first, second].map(chains => Parameter("x", chains, scoring: Scoring.all[rng.below(2)]))
+    size = smallest_size(diagnose(both[1..]).parameters)
+    targets = Targets { max_rhat: 1.05, min_effective_size: size * (0.7 + 0.35 * rng.float()) }
+    parameters = if rng.chance(0.5) { both.reversed() } else { copy both }
+    advice = diagnose(parameters, targets).advice
+    expect advice == plain_advice(parameters, targets, 0)
+
+    :discard(total) = diagnose(both[..1], targets).advice else continue
+    if [0, total].all(discard => diagnose(both[1..], targets, discard).advice is :stop) {
+      expect advice is :discard(advised) and advised <= total
+      tried += 1
+    }
+  }
+
+  expect tried >= 10
 }
