@@ -17,6 +17,7 @@ These are about the draws that are kept, after any discard.
 10. Every discard that I'm advised is a whole number of blocks, counted from each chain's very first draw.
 11. The block size changes nothing in a report but the advice, and never changes whether I'm told to stop.
 12. With a block size of 1, the report is the same as when I give none.
+13. Suppose that I give no block size, and am advised a discard. If I also watch a parameter that's ready both with and without that discard, I'm still advised it, or a smaller one.
 
 ## Other rules
 - Unless a parameter is marked to be scored by ranks, its scores compare moments. One with no finite variance may then never be told to stop, or be told to by luck.
@@ -33,7 +34,7 @@ These are about the draws that are kept, after any discard.
 - One chain is enough to get advice, from its two halves. Parameters may have different numbers of chains.
 - Discarding more draws than there are leaves chains that are too short, and the advice is to keep sampling.
 - The discards that are tried are one to five tenths of the kept draws, and the smallest that helps is chosen, whatever the block size. Its total is then rounded up to whole blocks. Each ranks afresh the draws that it would keep.
-- A discard has to raise the smallest watched effective size by a quarter, unless a watched chain is unhealthy or the spreads differ. A ranked parameter's size, before and after, is the smaller of its effective size and its tail size. The gain is judged before the total is rounded up, and not again.
+- A discard has to leave every watched parameter worth a quarter more than the smallest watched size was before it, unless a watched chain is unhealthy or the spreads differ. A parameter that's ready both with and without the discard is excused, though its size before still counts for that bar. A ranked parameter's size, before and after, is the smaller of its effective size and its tail size. The gain is judged before the total is rounded up, and not again.
 - By moments or by ranks, a pair of correlations that adds up to 1e-9 or less counts as 0, and ends a size's sum.
 - The effective size of n draws can exceed n, but not n * log10(n), as in Stan.
 - A half's variance is reported as infinite or 0 if it doesn't fit in an F64. The scores aren't affected, and the spread ratio is infinite only if it doesn't fit itself.

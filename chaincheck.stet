@@ -106,10 +106,10 @@ pub fn diagnose(
   // With this one, it shows that only the order of a ranked parameter's draws affects the advice.
   claim if succeeds and result.advice is not :stop and trials_return(parameters, targets) {
     found: Size? = if result.advice is :discard(total) { total } else { none }
-    min_size = min_gain * trusted_size(result.parameters, targets)
+    min_sizes = sizes_to_reach(result.parameters, targets)
     size = parameters[0].chains[0].size
     any chosen: Size? {
-      is_first_to_pass(chosen, parameters, targets, min_size, discard, size)
+      is_first_to_pass(chosen, parameters, targets, min_sizes, discard, size)
         and is_rounding_of(found, chosen, block_size, parameters, targets, discard, size)
     }
   }

@@ -4,7 +4,7 @@ part of chaincheck
 
 // The scores of a short run are noisy, so some cut often passes by luck. But a lucky cut leaves
 // draws that are worth about the same or less, and one that removes a real drift leaves them worth
-// more. So a cut has to raise the smallest effective size by this factor.
+// more. So the bar for a cut is the smallest effective size times this factor.
 const min_gain = 1.25
 
 // Tries leaving out one tenth of the kept draws, then two, and so on up to half. Returns the first
@@ -21,7 +21,7 @@ fn helpful_discard(
   claim if result is some(total) { is_fair_discard(discard, length, total) }
   claim if result is some(total) { all_agree(parameters, targets, total) }
   claim if trials_return(parameters, targets) {
-    needed = min_gain * trusted_size(diagnoses, targets)
+    needed = sizes_to_reach(diagnoses, targets)
     is_first_to_pass(result, parameters, targets, needed, discard, length)
   }
 
@@ -32,11 +32,11 @@ fn helpful_discard(
     if parameter.is_watched { order.has(i) }
   }
 
-  min_size = min_gain * trusted_size(diagnoses, targets)
+  min_sizes = sizes_to_reach(diagnoses, targets)
 
   for tenths in 1..=5 {
     total = discard + (length - discard) * tenths / 10
-    if total > discard and all_would_meet(parameters, order, targets, min_size, total) {
+    if total > discard and all_would_meet(parameters, order, targets, min_sizes, total) {
       return total
     }
   }
@@ -68,7 +68,8 @@ fn in_whole_blocks(
   total = chosen.round_up(block_size)
   if total == chosen { return chosen }
   if total - discard > (length - discard) / 2 { return none }
-  if all_would_meet(parameters, watched_in(parameters), targets, 0.0, total) { total } else { none }
+  (watched, min_sizes) = (watched_in(parameters), List.filled(parameters.size, 0.0))
+  if all_would_meet(parameters, watched, targets, min_sizes, total) { total } else { none }
 }
 
 fn watched_in(parameters: [Parameter]) -> List<Int> {
@@ -85,10 +86,10 @@ fn all_would_meet(
   parameters: [Parameter],
   order: [Int],
   targets: Targets,
-  min_size: F64,
+  min_sizes: [F64],
   discard: Size,
 ) -> Bool {
-  proved require is_one_run(parameters)
+  proved require is_one_run(parameters), min_sizes.size == parameters.size
   proved require order.size > 0, every i in order { 0 <= i < parameters.size }
   claim if result {
     every i, parameter in parameters {
@@ -97,49 +98,60 @@ fn all_would_meet(
   }
 
   claim if result {
-    every i in order { parameters[i].answers(true, targets, min_size, discard) }
+    every i in order { parameters[i].answers(true, targets, min_sizes[i], discard) }
   }
 
   claim if not result and trials_return(parameters, targets) {
-    any i in order { parameters[i].answers(false, targets, min_size, discard) }
+    any i in order { parameters[i].answers(false, targets, min_sizes[i], discard) }
   }
 
   // Between them, the two checks cover the whole order.
   prove every i in 0..parameters.size { order.has(i) == (i == order[0] or order[1..].has(i)) }
-  parameters[order[0]].would_meet(targets, min_size, discard)
-    and rest_would_meet(parameters, order[1..], targets, min_size, discard)
+  parameters[order[0]].would_meet(targets, min_sizes[order[0]], discard)
+    and rest_would_meet(parameters, order[1..], targets, min_sizes, discard)
 }
 
 fn rest_would_meet(
   parameters: [Parameter],
   rest: [Int],
   targets: Targets,
-  min_size: F64,
+  min_sizes: [F64],
   discard: Size,
 ) -> Bool {
-  proved require is_one_run(parameters), every i in rest { 0 <= i < parameters.size }
+  proved require is_one_run(parameters), min_sizes.size == parameters.size
+  proved require every i in rest { 0 <= i < parameters.size }
   claim if result {
     every i in rest { parameters[i].agrees(targets, discard) }
   }
 
   claim if result {
-    every i in rest { parameters[i].answers(true, targets, min_size, discard) }
+    every i in rest { parameters[i].answers(true, targets, min_sizes[i], discard) }
   }
 
   claim if not result and trials_return(parameters, targets) {
-    any i in rest { parameters[i].answers(false, targets, min_size, discard) }
+    any i in rest { parameters[i].answers(false, targets, min_sizes[i], discard) }
   }
 
-  missed = parallel.find_where(rest, i => not parameters[i].would_meet(targets, min_size, discard))
+  missed =
+    parallel.find_where(rest, i => not parameters[i].would_meet(targets, min_sizes[i], discard))
   prove every at in 0..rest.size {
     if missed == at and trials_return(parameters, targets) {
-      parameters[rest[at]].answers(false, targets, min_size, discard)
+      parameters[rest[at]].answers(false, targets, min_sizes[rest[at]], discard)
     }
   } by {
-    trial_gives_its_answer(parameters[rest[at]], targets, min_size, discard)
+    trial_gives_its_answer(parameters[rest[at]], targets, min_sizes[rest[at]], discard)
   }
 
   missed is none
+}
+
+// What each parameter has to be worth after a discard. One that's ready is excused from the gain if
+// it stays ready, so for it either size will do.
+fn sizes_to_reach(diagnoses: [Diagnosis], targets: Targets) -> List<F64> {
+  bar = min_gain * trusted_size(diagnoses, targets)
+  diagnoses.map(diagnosis => {
+    if diagnosis.verdict is :ready { min(bar, targets.min_effective_size) } else { bar }
+  })
 }
 
 // The smallest watched size. It's 0 if a parameter has no scores or its spreads differ, since a few
@@ -252,20 +264,22 @@ spec fn is_first_to_pass(
   found: Size?,
   parameters: [Parameter],
   targets: Targets,
-  min_size: F64,
+  min_sizes: [F64],
   discard: Size,
   length: Size,
 ) -> Bool {
+  require min_sizes.size == parameters.size
+
   (if found is some(total) {
     total > discard
       and (any tenths in 1..=5 { total == cut_at(tenths, discard, length) })
-      and passes(parameters, targets, min_size, total)
+      and passes(parameters, targets, min_sizes, total)
   } else {
     true
   })
     and every tenths in 1..=5 {
       cut = cut_at(tenths, discard, length)
-      if discard < cut < (found else length) { is_ruled_out(parameters, targets, min_size, cut) }
+      if discard < cut < (found else length) { is_ruled_out(parameters, targets, min_sizes, cut) }
     }
 }
 
@@ -283,8 +297,8 @@ spec fn is_rounding_of(
   total = next_multiple(exact, block_size)
   if total == exact { return found == chosen }
   if 2 * (total - discard) > length - discard { return found is none }
-  advised = found else return is_ruled_out(parameters, targets, 0.0, total)
-  advised == total and passes(parameters, targets, 0.0, total)
+  advised = found else return is_ruled_out(parameters, targets, no_sizes(parameters), total)
+  advised == total and passes(parameters, targets, no_sizes(parameters), total)
 }
 
 spec fn next_multiple(total: Size, block_size: BlockSize) -> Int {
@@ -295,14 +309,25 @@ spec fn cut_at(tenths: Int, discard: Int, length: Int) -> Int {
   discard + (length - discard) * tenths / 10
 }
 
-spec fn passes(parameters: [Parameter], targets: Targets, min_size: F64, total: Int) -> Bool {
-  every parameter in parameters {
-    if parameter.is_watched { parameter.answers(true, targets, min_size, total) }
+spec fn no_sizes(parameters: [Parameter]) -> [F64] { parameters.map(_ => 0.0) }
+
+spec fn passes(parameters: [Parameter], targets: Targets, min_sizes: [F64], total: Int) -> Bool {
+  require min_sizes.size == parameters.size
+
+  every i, parameter in parameters {
+    if parameter.is_watched { parameter.answers(true, targets, min_sizes[i], total) }
   }
 }
 
-spec fn is_ruled_out(parameters: [Parameter], targets: Targets, min_size: F64, total: Int) -> Bool {
-  any parameter in parameters {
-    parameter.is_watched and parameter.answers(false, targets, min_size, total)
+spec fn is_ruled_out(
+  parameters: [Parameter],
+  targets: Targets,
+  min_sizes: [F64],
+  total: Int,
+) -> Bool {
+  require min_sizes.size == parameters.size
+
+  any i, parameter in parameters {
+    parameter.is_watched and parameter.answers(false, targets, min_sizes[i], total)
   }
 }

@@ -191,19 +191,26 @@ proof fn same_answer(
   }
 }
 
-proof fn same_trial(a: [Parameter], b: [Parameter], targets: Targets, min_size: F64, total: Int) {
+proof fn same_trial(
+  a: [Parameter],
+  b: [Parameter],
+  targets: Targets,
+  min_sizes: [F64],
+  total: Int,
+) {
   require a.size == b.size, every i, parameter in a { parameter.is_like(b[i]) }
-  claim if passes(a, targets, min_size, total) { not is_ruled_out(b, targets, min_size, total) }
-  claim if passes(b, targets, min_size, total) { not is_ruled_out(a, targets, min_size, total) }
+  require min_sizes.size == a.size
+  claim if passes(a, targets, min_sizes, total) { not is_ruled_out(b, targets, min_sizes, total) }
+  claim if passes(b, targets, min_sizes, total) { not is_ruled_out(a, targets, min_sizes, total) }
 
   prove every i in 0..a.size {
-    not (a[i].answers(true, targets, min_size, total)
-        and b[i].answers(false, targets, min_size, total))
-      and not (a[i].answers(false, targets, min_size, total)
-        and b[i].answers(true, targets, min_size, total))
+    not (a[i].answers(true, targets, min_sizes[i], total)
+        and b[i].answers(false, targets, min_sizes[i], total))
+      and not (a[i].answers(false, targets, min_sizes[i], total)
+        and b[i].answers(true, targets, min_sizes[i], total))
   } by {
-    same_answer(a[i], b[i], true, targets, min_size, total)
-    same_answer(a[i], b[i], false, targets, min_size, total)
+    same_answer(a[i], b[i], true, targets, min_sizes[i], total)
+    same_answer(a[i], b[i], false, targets, min_sizes[i], total)
   }
 }
 
@@ -232,15 +239,16 @@ proof fn same_choice(
   a: [Parameter],
   b: [Parameter],
   targets: Targets,
-  min_size: F64,
+  min_sizes: [F64],
   discard: Size,
   length: Size,
 ) {
   require a.size == b.size, every i, parameter in a { parameter.is_like(b[i]) }
+  require min_sizes.size == a.size
   claim every x: Size? {
     every y: Size? {
-      if is_first_to_pass(x, a, targets, min_size, discard, length)
-          and is_first_to_pass(y, b, targets, min_size, discard, length) {
+      if is_first_to_pass(x, a, targets, min_sizes, discard, length)
+          and is_first_to_pass(y, b, targets, min_sizes, discard, length) {
         x == y
       }
     }
@@ -248,10 +256,10 @@ proof fn same_choice(
 
   prove every tenths in 1..=5 {
     cut = cut_at(tenths, discard, length)
-    not (passes(a, targets, min_size, cut) and is_ruled_out(b, targets, min_size, cut))
-      and not (passes(b, targets, min_size, cut) and is_ruled_out(a, targets, min_size, cut))
+    not (passes(a, targets, min_sizes, cut) and is_ruled_out(b, targets, min_sizes, cut))
+      and not (passes(b, targets, min_sizes, cut) and is_ruled_out(a, targets, min_sizes, cut))
   } by {
-    same_trial(a, b, targets, min_size, cut_at(tenths, discard, length))
+    same_trial(a, b, targets, min_sizes, cut_at(tenths, discard, length))
   }
 }
 
@@ -273,15 +281,18 @@ internal proof fn same_advice(
       and diagnose(b, targets, discard, block_size) returns y {
     same_diagnoses(a, b, targets, discard, block_size)
     same_trusted_size(x.parameters, y.parameters, targets)
+    prove identical(sizes_to_reach(x.parameters, targets), sizes_to_reach(y.parameters, targets))
+    prove identical(no_sizes(a), no_sizes(b))
     length = a[0].chains[0].size
     prove length == b[0].chains[0].size
-    same_choice(a, b, targets, min_gain * trusted_size(x.parameters, targets), discard, length)
+    same_choice(a, b, targets, sizes_to_reach(x.parameters, targets), discard, length)
     prove every chosen: Size {
       total = next_multiple(chosen, block_size)
-      not (passes(a, targets, 0.0, total) and is_ruled_out(b, targets, 0.0, total))
-        and not (passes(b, targets, 0.0, total) and is_ruled_out(a, targets, 0.0, total))
+      not (passes(a, targets, no_sizes(a), total) and is_ruled_out(b, targets, no_sizes(a), total))
+        and not (passes(b, targets, no_sizes(a), total)
+          and is_ruled_out(a, targets, no_sizes(a), total))
     } by {
-      same_trial(a, b, targets, 0.0, next_multiple(chosen, block_size))
+      same_trial(a, b, targets, no_sizes(a), next_multiple(chosen, block_size))
     }
   }
 }
@@ -289,12 +300,12 @@ internal proof fn same_advice(
 // A run is like itself, so only one discard can be the first to pass.
 internal proof fn only_one_choice(parameters: [Parameter], targets: Targets, discard: Size) {
   claim if diagnose(parameters, targets, discard) returns report {
-    min_size = min_gain * trusted_size(report.parameters, targets)
+    min_sizes = sizes_to_reach(report.parameters, targets)
     length = parameters[0].chains[0].size
     every x: Size? {
       every y: Size? {
-        if is_first_to_pass(x, parameters, targets, min_size, discard, length)
-            and is_first_to_pass(y, parameters, targets, min_size, discard, length) {
+        if is_first_to_pass(x, parameters, targets, min_sizes, discard, length)
+            and is_first_to_pass(y, parameters, targets, min_sizes, discard, length) {
           x == y
         }
       }
@@ -302,7 +313,7 @@ internal proof fn only_one_choice(parameters: [Parameter], targets: Targets, dis
   }
 
   if diagnose(parameters, targets, discard) returns report {
-    min_size = min_gain * trusted_size(report.parameters, targets)
-    same_choice(parameters, parameters, targets, min_size, discard, parameters[0].chains[0].size)
+    min_sizes = sizes_to_reach(report.parameters, targets)
+    same_choice(parameters, parameters, targets, min_sizes, discard, parameters[0].chains[0].size)
   }
 }

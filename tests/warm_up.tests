@@ -105,18 +105,20 @@ test "a drift that R-hat lets through is discarded if it costs many effective dr
   expect diagnose(parameters, discard: 100).advice == :stop
 }
 
-// Once the drift is gone, the slower parameter has the smallest size, and so limits the gain.
+// Once the drift is gone, the slower parameter has the smallest size, and so limits the gain. It
+// misses the size target, or it would be excused.
 test "a discard has to raise the smallest watched size by a quarter" {
   (correlation, is_worth_it) = each((0.81, true), (0.82, false))
   (drifting, slower) = (late_starters(100, 1.3), walks(3, 4, 1000, correlation))
   parameters = [Parameter("slower", slower), Parameter("drifting", drifting)]
-  targets = Targets { max_rhat: 1.1 }
+  targets = Targets { max_rhat: 1.1, min_effective_size: 1000.0 }
   before = diagnose(parameters, targets)
   after = diagnose(parameters, targets, 100)
   gain = (after.parameters[0].scores?.effective_size else 0.0)
     / (before.parameters[1].scores?.effective_size else 0.0)
   expect if is_worth_it { 1.25 < gain < 1.3 } else { 1.2 < gain < 1.25 }
   expect before.advice == if is_worth_it { :discard(100) } else { :keep_sampling }
+  expect diagnose(parameters, Targets { max_rhat: 1.1 }).advice == :discard(100)
 }
 
 fn watched(parameters: [Parameter], targets: Targets, discard: Size) -> List<Diagnosis> {
