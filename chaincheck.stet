@@ -2,7 +2,7 @@
 
 pub module
 
-part chains, copies, parameters, rank_scores, warm_up, proofs/order
+part chains, copies, parameters, rank_scores, warm_up, proofs/order, proofs/ready
 
 import parallel
 import cpu/simd512

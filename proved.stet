@@ -44,21 +44,24 @@ pub proof fn ready_parameters_block_no_discard(
   total: Size,
 ) {
   require chaincheck.trials_return(given, targets), chaincheck.trials_return(more, targets)
-  require diagnose(given, targets, discard) returns alone and alone.advice == :discard(total)
-  require every parameter in given { not parameter.is_watched or is_among(parameter, more) }
-  claim if diagnose(more, targets, discard) returns before
+  claim if diagnose(given, targets, discard) returns alone
+      and alone.advice == :discard(total)
+      and diagnose(more, targets, discard) returns before
       and diagnose(more, targets, total) returns after
-      and every i, parameter in more {
-        not parameter.is_watched
-          or is_among(parameter, given)
-          or (before.parameters[i].verdict is :ready and after.parameters[i].verdict is :ready)
-      } {
+      and chaincheck.only_adds_ready(given, more, before.parameters, after.parameters) {
     before.advice is :discard(advised) and advised <= total
   }
-}
 
-spec fn is_among(parameter: Parameter, parameters: [Parameter]) -> Bool {
-  any other in parameters { identical(other, parameter) }
+  if diagnose(given, targets, discard) returns alone
+      and alone.advice == :discard(total)
+      and diagnose(more, targets, discard) returns before
+      and diagnose(more, targets, total) returns after
+      and chaincheck.only_adds_ready(given, more, before.parameters, after.parameters) {
+    prove given[0].chains[0].size == more[0].chains[0].size
+    chaincheck.still_passes(
+      given, more, targets, discard, total, alone.parameters, before.parameters, after.parameters,
+    )
+  }
 }
 
 // By ranks, only order matters. If I replace the finite draws of any ranked parameters with others

@@ -16,6 +16,7 @@ pub data Survey { halves: List<Centered>, tallies: List<Tally>, start: Start }
 internal fn Survey.of_chains(chains: [[F64]]) -> Survey {
   proved require are_chains(chains)
   claim result.is_of(chains) and result.fits(chains[0].size / 2)
+  claim every i, half in result.halves { identical(half, tally.guess(half_of(chains, i))) }
 
   // The guesses would otherwise wait for memory one after another.
   for chain in chains {

@@ -157,6 +157,28 @@ fn sizes_to_reach(diagnoses: [Diagnosis], targets: Targets) -> List<F64> {
 // The smallest watched size. It's 0 if a parameter has no scores or its spreads differ, since a few
 // wild draws make a parameter seem to be worth far more than it is.
 fn trusted_size(diagnoses: [Diagnosis], targets: Targets) -> F64 {
+  spec are_trusted = every diagnosis in diagnoses {
+    not diagnosis.is_watched or is_trusted(diagnosis.scores, targets)
+  }
+
+  claim are_trusted or result == 0.0
+  claim if are_trusted {
+    every diagnosis in diagnoses {
+      if diagnosis.is_watched and diagnosis.scores is some(scores) {
+        result.is_nan() or result <= scores.smaller_size()
+      }
+    }
+  }
+
+  claim if are_trusted {
+    result == F64.infinity() or any diagnosis in diagnoses {
+      diagnosis.is_watched
+        and diagnosis.scores is some(scores)
+        and (result == scores.smaller_size()
+          or (result.is_nan() and scores.smaller_size().is_nan()))
+    }
+  }
+
   var smallest = F64.infinity()
   for diagnosis in diagnoses {
     if not diagnosis.is_watched { continue }
@@ -184,15 +206,47 @@ fn Parameter.would_meet(self, targets: Targets, min_size: F64, discard: Size) ->
 fn Parameter.seems_to_agree(self, targets: Targets, discard: Size) -> Bool {
   proved require @chains.size > 0
 
-  summaries = @chains.map(chain => summarize(kept(chain, discard)))
+  summaries = @summaries(discard)
   if not summaries.all(summary => summary.health is :healthy) { return false }
   pool = pool_of(summaries)
   targets.are_agreed(pool.rhat(), pool.spread_ratio)
 }
 
+fn Parameter.summaries(self, discard: Size) -> List<ChainSummary> {
+  claim result.size == @chains.size
+  claim every i, chain in @chains { identical(result[i], summarize(kept(chain, discard))) }
+
+  @chains.map(chain => summarize(kept(chain, discard)))
+}
+
 // It drops at least one more draw, and at most half of those that are kept.
 spec fn is_fair_discard(discard: Size, length: Size, total: Size) -> Bool {
   discard < total and 2 * (total - discard) <= length - discard
+}
+
+spec fn is_trusted(scores: Scores?, targets: Targets) -> Bool {
+  scores is some(found) and not (found.spread_ratio > targets.max_spread_ratio)
+}
+
+// `more` watches all that `given` does, and any others are ready in both of its reports.
+internal spec fn only_adds_ready(
+  given: [Parameter],
+  more: [Parameter],
+  before: [Diagnosis],
+  after: [Diagnosis],
+) -> Bool {
+  require before.size == more.size, after.size == more.size
+
+  (every parameter in given { not parameter.is_watched or is_among(parameter, more) })
+    and every i, parameter in more {
+      not parameter.is_watched
+        or is_among(parameter, given)
+        or (before[i].verdict is :ready and after[i].verdict is :ready)
+    }
+}
+
+spec fn is_among(parameter: Parameter, parameters: [Parameter]) -> Bool {
+  any other in parameters { identical(other, parameter) }
 }
 
 spec fn all_agree(parameters: [Parameter], targets: Targets, total: Size) -> Bool {
