@@ -142,6 +142,16 @@ fn rest_would_meet(
     trial_gives_its_answer(parameters[rest[at]], targets, min_sizes[rest[at]], discard)
   }
 
+  // Without this, the claims about a discard that passes take a long search.
+  prove every at in 0..rest.size {
+    if missed is none {
+      parameters[rest[at]].answers(true, targets, min_sizes[rest[at]], discard)
+        and parameters[rest[at]].agrees(targets, discard)
+    }
+  } by {
+    prove parameters[rest[at]].would_meet(targets, min_sizes[rest[at]], discard)
+  }
+
   missed is none
 }
 
