@@ -131,8 +131,6 @@ fn sum_in_blocks(draws: [F64], scale: F64, center: F64) -> (F64, F64) {
 
   var sum = 0.0, squares = 0.0
   for i in 0..draws.size.ceil_div(block) {
-    invariant deviations_of_blocks(draws, scale, center, i).are(sum, squares)
-
     found = sum_deviations(draws[i * block..].first_items(block), scale, center)
     sum += found.0
     squares += found.1

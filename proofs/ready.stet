@@ -123,20 +123,9 @@ internal proof fn still_passes(
   claim not is_ruled_out(more, targets, sizes_to_reach(before, targets), total)
 
   (high, low) = (sizes_to_reach(alone, targets), sizes_to_reach(before, targets))
-  prove every i in 0..given.size {
-    every j in 0..more.size {
-      if identical(given[i], more[j]) { identical(alone[i].scores, before[j].scores) }
-    }
-  }
 
   bar_is_no_higher(alone, before, targets)
-  prove every i in 0..given.size {
-    if given[i].is_watched { not high[i].is_nan() }
-  } by {
-    passes_a_lower_size(given[i], targets, high[i], 0.0, total)
-  }
 
-  prove not trusted_size(alone, targets).is_nan()
   prove every i in 0..given.size {
     every j in 0..more.size {
       if given[i].is_watched and identical(given[i], more[j]) {
@@ -144,7 +133,6 @@ internal proof fn still_passes(
       }
     }
   } by {
-    prove low[j] <= high[i]
     passes_a_lower_size(given[i], targets, high[i], low[j], total)
   }
 
