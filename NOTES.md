@@ -1,7 +1,7 @@
 # Notes
 
 ## Open questions
-- What should the advice be when rounding a discard up to whole blocks would break rule 6 or 8? The rounded total can be more than half of the kept draws (500 of 1,000 becomes 512 with blocks of 64), or leave chains that no longer agree. The ticket doesn't name those rules, so they win, and the advice is to keep sampling. No other multiple is tried, although one might do.
+None.
 
 ## Rules that must always hold
 These are about the draws that are kept, after any discard.
@@ -34,6 +34,7 @@ These are about the draws that are kept, after any discard.
 - One chain is enough to get advice, from its two halves. Parameters may have different numbers of chains.
 - Discarding more draws than there are leaves chains that are too short, and the advice is to keep sampling.
 - The discards that are tried are one to five tenths of the kept draws, and the smallest that helps is chosen, whatever the block size. Its total is then rounded up to whole blocks. Each ranks afresh the draws that it would keep.
+- If rounding a discard up to whole blocks would break rule 6 or 8, the advice is to keep sampling, and no other multiple is tried.
 - A discard has to leave every watched parameter worth a quarter more than the smallest watched size was before it, unless a watched chain is unhealthy or the spreads differ. A parameter that's ready both with and without the discard is excused, though its size before still counts for that bar. A ranked parameter's size, before and after, is the smaller of its effective size and its tail size. The gain is judged before the total is rounded up, and not again.
 - By moments or by ranks, a pair of correlations that adds up to 1e-9 or less counts as 0, and ends a size's sum.
 - The effective size of n draws can exceed n, but not n * log10(n), as in Stan.

@@ -31,9 +31,11 @@ A `Parameter` borrows its draws. `Parameter(name, chains)` takes a list for each
 
 | Advice | When |
 |-|-|
-| `:stop` | Every watched parameter meets all three targets below, in its own way. |
+| `:stop` | Every watched parameter meets all three targets below, in its own way. That has [limits](#when-the-advice-can-mislead). |
 | `:discard(total)` | The watched chains agree without their first `total` draws, and are better for losing them, before any [rounding to blocks](#discarding-whole-blocks). Pass `total` as `discard` from now on. |
 | `:keep_sampling` | Otherwise. Look at the verdicts, since more draws won't mend a broken sampler. |
+
+"Better" means that every watched parameter is worth a quarter more than the smallest watched size was before. One that's ready both with and without the discard is excused from that. No gain is needed if a watched parameter had no scores, or missed the spread target.
 
 Each parameter gets a verdict (`:unhealthy`, `:copied`, `:disagrees`, `:needs_draws` or `:ready`), and these scores if all its chains are healthy and no two are copies.
 
@@ -46,6 +48,21 @@ Each parameter gets a verdict (`:unhealthy`, `:copied`, `:disagrees`, `:needs_dr
 Each chain gets its counts of `draws`, `repeats` (draws that equal the one before) and `nonfinite` values, each half's `mean` and `variance`, and its `health`. That's `:nonfinite`, `:too_short` (under four draws), `:frozen` or `:healthy`.
 
 By default the scores compare moments, so they need a parameter whose variance is finite. By moments or by ranks, they assume that the chains are independent, and can't see a region that no chain has visited.
+
+## When the advice can mislead
+The draws can't settle these three, so the rules are kept simple, and the checks are up to you.
+
+**Being told to stop doesn't mean that the warm-up is gone,** by either scoring. No discard is tried once the targets are met. Four chains of 100,000 draws, whose first 1,000 are ten standard deviations too high, are told to stop with a mean of 5303. Without those draws it's 5003, and they're worth 398,946 draws in place of 775.
+- Pass your sampler's own warm-up as `discard`, from the first call.
+- Before you stop, ask again with a tenth or more discarded. If the size rises a lot, or the halves' means move, keep that discard. A size target that the run misses has discards tried for you.
+
+**With many chains, one that's somewhere else can pass.** The default targets are meant for about four chains. They don't tighten as chains are added, although each then counts for less in R-hat. Among 1,000 chains of 1,000 uniform draws between 0 and 1, one with 1 added passes by moments. Among 64 normal chains, one that's shifted by a standard deviation passes by either scoring.
+- Give the chains in groups of about four too, each as a parameter of its own, or compare the halves' means in the report.
+- Or lower `max_rhat`. For m chains, 1 + 0.04 / m is about as strict with one stray chain as the default is for four. Good chains have to be longer to meet it.
+
+**By moments, taking the advice can bias a skewed parameter's mean.** A rare large draw makes its half look too wide, so the discards that are advised tend to drop such draws. Of 600 samplers that drew independent lognormal values, with a mean of 1 and a log scale of 1.5, and asked after each 1,000, 284 were told to discard, although they had no warm-up. That lowered those runs' average mean from 1.002 to 0.985.
+- [Score a skewed parameter by ranks](#scoring-by-ranks), or give its logarithm, and take its mean from the draws themselves.
+- Or fix the discard before you see the draws, and treat `:discard` as `:keep_sampling`.
 
 ## Discarding whole blocks
 If your sampler saves its draws in blocks, give their size, and every discard that's advised is a whole number of them. For the chains above:
@@ -110,7 +127,7 @@ The draws can't settle this for certain either. Inexact copies are missed, and v
 ## Speed
 This is for scoring by moments. A parameter's draws are usually read from memory once, by vector code that gets their counts, moments and first lagged products together. More lags are worked out only as far as they're needed, and long ones come from a Fourier transform in blocks that fit in a cache. Parameters are spread over the cores, and so are the blocks of long chains.
 
-That takes a few MB for each core, and about 500 bytes for each chain. The worst case, where the chains never meet and every lag is needed, takes n log n time, and allocates about four to seven times the size of one chain for each parameter that's being worked on. A parameter is read again if it has a nonfinite draw, or if a half ends about six standard deviations or more from its mean. If the run can't stop, up to five discards are tried, and each that looks promising costs about another diagnosis.
+That takes a few MB for each core, and about 500 bytes for each chain. The worst case, where the chains never meet and every lag is needed, takes n log n time, and allocates about four to seven times the size of one chain for each parameter that's being worked on. A parameter is read again if it has a nonfinite draw, or if a half ends about six standard deviations or more from its mean. So is one with very many chains whose halves end far from their means, which takes over 30,000, or about a million if the draws are normal. If the run can't stop, up to five discards are tried, and each that looks promising costs about another diagnosis.
 
 The check for a frozen chain looks in at most ten places. The one for copies hashes only as much of each second half as it takes to tell the chains apart, so thousands of chains aren't compared in pairs. Together they add up to about a tenth to the time, or a fifth to a half for an indicator.
 
@@ -136,6 +153,7 @@ These hold for every call of `diagnose` and `summarize`, on any draws, and with 
   - `:ready`.
 - **Stopping.** The advice is to stop exactly when every watched parameter has scores that meet all three targets, tail size included. So you're never told to stop while a watched chain is frozen, is too short, has a nonfinite draw or is a copy of another.
 - **Discarding.** An advised discard drops at least one more draw, and at most half of those kept. If you ask again with that discard, and the same draws and targets, every watched parameter has healthy chains, no copies, and scores that meet both agreement targets. That holds because those scores are worked out and checked before each discard is advised.
+- **Ready parameters.** If you give no block size and are advised a discard, and then also watch parameters that are ready both with and without it, you're still advised it, or a smaller one.
 - **Blocks.** Every advised discard is a multiple of the block size. The block size changes nothing in a report but the advice, and never whether that's to stop.
 - **Rounding up.** If you give a block size and are advised a discard, it's the one that you'd get without blocks, rounded up. One that needs no rounding is always still advised, but one that does may be [withheld](#discarding-whole-blocks).
 - **Ranks and intervals.** A diagnosis has a tail size and an interval exactly when it has scores and its parameter is ranked. The interval's `low`, `median` and `high` are the draws [defined above](#scoring-by-ranks). Each draw's rank starts from exact counts of the smaller and the larger draws.
@@ -153,16 +171,17 @@ The other lagged products come from a Fourier transform, in pieces. That's all o
 
 ## Where the proofs stop
 - The verdicts and the advice are proved for the scores that are reported. That those are the right numbers, and that discarded draws don't affect them, is only tested.
-- Running out of memory isn't covered. What "Rounding up" and "Only order matters" say of the advice supposes that there's enough to try any discard.
+- Running out of memory isn't covered. What "Ready parameters", "Rounding up" and "Only order matters" say of the advice supposes that there's enough to try any discard.
 - Nothing is proved about time, and Stet's own libraries and compiler are taken on trust.
 - A bad argument panics in your own code, before the call. That's a target that's NaN, a `max_rhat`, `max_spread_ratio` or `block_size` below 1, or a negative `min_effective_size` or `discard`.
 - The proof that nothing panics stays in this project, so that your release doesn't spend minutes repeating it. `stet add` therefore still counts some guards and loops as unproved, and your own `must not panic` won't accept a call of `diagnose`.
 
 ## What's only tested
 - The means, variances and scores that are made from those sums, and how accurate they are. They're compared with the plain versions in plain.tests and test/long_lags.stet to ten digits, from the smallest floats to the largest, and with theory on up to a million draws a chain.
+- That a pair of correlations that adds up to exactly 0 ends a size's sum, in any units. A pair of up to 1e-9 counts as 0, to allow for rounding. test/zero_pairs.stet tries such pairs on up to 8,000,000 draws a chain and 500,000 chains by moments, and on 400,000 draws a chain by ranks.
 - The step from the counts of smaller and larger draws to scores by ranks: the average rank of ties, the normal quantile, the folding and the tails. Those scores are compared with the plain versions to ten digits, and with a separate program's answers to nine on four million draws (test/large_ranks.stet).
 - That the Fourier transform is right, and that its pieces add up to each lag's products.
 - The choice of the center and the units that a half's sums are taken in, which only affects the rounding.
-- That a discard is advised when it would help, and seldom otherwise, and which one is chosen. The advice is compared with a plain version that makes a whole report for each cut.
+- That a discard is advised when it would help, and seldom otherwise, and which one is chosen, including that no other parameter is excused from the gain. The advice is compared with a plain version that makes a whole report for each cut.
 - That a rounded discard is only withheld if it isn't safe, and that giving no block size is the same as giving 1.
 - The words of a `Problem`'s message.

@@ -56,11 +56,11 @@ pub fn sticky(seed: Int, length: Size, correlation: F64 = 0.0) -> List<F64> {
   draws
 }
 
-// Four chains of 1,000 whole numbers that mix well, and in which no draw repeats.
-pub fn cubes() -> List<List<F64>> {
+// Four chains of whole numbers that mix well. No draw of the first 1,000 repeats.
+pub fn cubes(length: Size = 1000) -> List<List<F64>> {
   List.filled_by(
     4,
-    chain => List.filled_by(1000, i => F64((1000 * (chain + 1) + i).pow(3) % 10_007)),
+    chain => List.filled_by(length, i => F64((1000 * (chain + 1) + i).pow(3) % 10_007)),
   )
 }
 
