@@ -54,7 +54,7 @@ The draws can't settle these three, so the rules are kept simple, and the checks
 
 **Being told to stop doesn't mean that the warm-up is gone,** by either scoring. No discard is tried once the targets are met. Four chains of 100,000 draws, whose first 1,000 are ten standard deviations too high, are told to stop with a mean of 5303. Without those draws it's 5003, and they're worth 398,946 draws in place of 775.
 - Pass your sampler's own warm-up as `discard`, from the first call.
-- Before you stop, ask again with a tenth or more discarded. If the size rises a lot, or the halves' means move, keep that discard. A size target that the run misses has discards tried for you.
+- Before you stop, ask again with a tenth or more discarded. If the size rises a lot, or the halves' means move, keep that discard. Or raise `min_effective_size`, since discards are tried while a target is missed.
 
 **With many chains, one that's somewhere else can pass.** The default targets are meant for about four chains. They don't tighten as chains are added, although each then counts for less in R-hat. Among 1,000 chains of 1,000 uniform draws between 0 and 1, one with 1 added passes by moments. Among 64 normal chains, one that's shifted by a standard deviation passes by either scoring.
 - Give the chains in groups of about four too, each as a parameter of its own, or compare the halves' means in the report.
