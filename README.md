@@ -178,7 +178,7 @@ The other lagged products come from a Fourier transform, in pieces. That's all o
 
 ## What's only tested
 - The means, variances and scores that are made from those sums, and how accurate they are. They're compared with the plain versions in plain.tests and test/long_lags.stet to ten digits, from the smallest floats to the largest, and with theory on up to a million draws a chain.
-- That a pair of correlations that adds up to exactly 0 ends a size's sum, in any units. A pair of up to 1e-9 counts as 0, to allow for rounding. test/zero_pairs.stet tries such pairs on up to 8,000,000 draws a chain and 500,000 chains by moments, and on 400,000 draws a chain by ranks.
+- That a pair of correlations that adds up to exactly 0 ends a size's sum, in any units. A pair of up to 1e-9 counts as 0, to allow for rounding. test/zero_pairs.stet tries such pairs on 400,000 draws a chain by ranks, and on up to 800,000 draws a chain or 50,000 chains by moments. slow/zero_pairs.sh, which the gate doesn't run, makes those last two ten times as large.
 - The step from the counts of smaller and larger draws to scores by ranks: the average rank of ties, the normal quantile, the folding and the tails. Those scores are compared with the plain versions to ten digits, and with a separate program's answers to nine on four million draws (test/large_ranks.stet).
 - That the Fourier transform is right, and that its pieces add up to each lag's products.
 - The choice of the center and the units that a half's sums are taken in, which only affects the rounding.

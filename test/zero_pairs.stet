@@ -134,8 +134,10 @@ fn check_two_values(edit rng: random.Rng) {
 }
 
 fn main() {
+  // slow/zero_pairs.sh asks for this, which takes minutes in the build that the gate makes.
+  scale = if Env.args().is_empty() { 1 } else { 10 }
   var rng = random.new(1)
-  for _ in 0..100 {
+  for _ in 0..20 * scale {
     lag = 2 + 2 * rng.below(if rng.chance(0.5) { 3 } else { 90 })
     rarity = 12 + rng.below(30)
     shortest = 10 * lag * rarity
@@ -148,6 +150,6 @@ fn main() {
 
   // These have the longest sums: within a half, over its blocks, and over the halves.
   Run { chains: 4, half_length: 65_536 }.check(edit rng)
-  Run { chains: 1, half_length: 4_000_000 }.check(edit rng)
-  Run { chains: 500_000, half_length: 60 }.check(edit rng)
+  Run { chains: 1, half_length: 400_000 * scale }.check(edit rng)
+  Run { chains: 50_000 * scale, half_length: 60 }.check(edit rng)
 }
