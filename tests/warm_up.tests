@@ -125,7 +125,7 @@ fn watched(parameters: [Parameter], targets: Targets, discard: Size) -> List<Dia
   diagnose(parameters, targets, discard).parameters.filter(found => found.is_watched)
 }
 
-// The rules in NOTES.md, from a whole report for each cut.
+// The rules in README.md and NOTES.md, from a whole report for each cut.
 fn plain_advice(parameters: [Parameter], targets: Targets, discard: Size) -> Advice {
   before = watched(parameters, targets, discard)
   if before.all(found => found.verdict is :ready) { return :stop }
@@ -150,7 +150,7 @@ fn plain_advice(parameters: [Parameter], targets: Targets, discard: Size) -> Adv
   :keep_sampling
 }
 
-// The advice without blocks is rounded up, unless that would break rule 6 or 8.
+// The advice without blocks is rounded up, unless that would break NOTES.md's "Safe discards".
 fn plain_advice_in_blocks(
   parameters: [Parameter],
   targets: Targets,
