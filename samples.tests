@@ -2,7 +2,6 @@
 
 import random
 import ./centered { Centered }
-import ./chaincheck { Scores }
 import ./halves { Pool }
 import ./moments
 import ./plain
@@ -24,16 +23,12 @@ pub fn walks(seed: Int, count: Size, length: Size, correlation: F64 = 0.0) -> Li
   List.filled_by(count, chain => walk(seed * 1000 + chain, length, correlation))
 }
 
+// Four chains of 1,000 independent normal draws.
+pub fn noise() -> List<List<F64>> { walks(1, 4, 1000) }
+
 // Whether two answers differ only by rounding.
 pub fn is_close(actual: F64, expected: F64) -> Bool {
   (actual - expected).abs() <= 1e-10 * max(expected.abs(), 1.0)
-}
-
-// R-hat, the spread ratio, the effective size and the tail size, rounded.
-pub fn rounded(scores: Scores?) -> Text {
-  found = scores else return "none"
-  sizes = "{found.effective_size.to_fixed(4)} {found.tail_size?.to_fixed(4) else "none"}"
-  "{found.rhat.to_fixed(7)} {found.spread_ratio.to_fixed(7)} {sizes}"
 }
 
 pub fn borrowed(chains: [List<F64>]) -> List<[F64]> { chains.map(chain => chain[..]) }
@@ -64,6 +59,36 @@ pub fn cubes(length: Size = 1000) -> List<List<F64>> {
   )
 }
 
+// The cubes, with chain 0 a fifth narrower than the others.
+pub fn cubes_with_a_narrow_chain() -> List<List<F64>> {
+  var chains = cubes()
+  chains[0] = chains[0].map(draw => (1000.0 + 4.0 * draw / 5.0).floor())
+  chains
+}
+
+pub fn lift(edit draws: [F64], amount: F64) {
+  for edit draw in draws { draw += amount }
+}
+
+// Adds the amount to `count` draws of every chain. At the start, that makes a warm-up.
+pub fn lifted(
+  take chains: List<List<F64>>,
+  amount: F64,
+  count: Size = 100,
+  from: Size = 0,
+) -> List<List<F64>> {
+  for edit chain in chains { lift(edit chain[from..from + count], amount) }
+  chains
+}
+
+// The cubes, with their first 150 draws far too high.
+pub fn late_cubes() -> List<List<F64>> { lifted(cubes(), 2e4, count: 150) }
+
+// Holds draws 0, `count`, 2 * `count` and so on for `count` draws each, which slows the chains.
+pub fn held(chains: [List<F64>], count: Size) -> List<List<F64>> {
+  chains.map(chain => List.filled_by(chain.size, i => chain[i - i % count]))
+}
+
 // Four chains of 1,260 draws that are 0 or `unit`, whose correlations at lags 2 and 3 add up to
 // exactly 0. Each half ends on the rarer value.
 pub fn marked(unit: F64) -> List<List<F64>> {
@@ -77,4 +102,21 @@ pub fn marked(unit: F64) -> List<List<F64>> {
 
   draws[2 * 630 + 2] = unit
   plain.unpooled(draws, 4)
+}
+
+// Short runs of 0s and 1s in which a pair of correlations adds up to exactly 0, each with its
+// effective size. The correlation times were worked out in exact fractions.
+pub fn zero_pair_runs() -> List<(List<List<F64>>, F64)> {
+  runs = [
+    ("000000111110101110", 149.0 / 90.0),
+    ("011011101110100000", 31.0 / 18.0),
+    ("010001001011111100", 119.0 / 90.0),
+    ("010000101001 010111100111", 29.0 / 38.0),
+  ]
+
+  runs.map(((digits, time)) => {
+    chains = digits.words().map(word => word.bytes.map(digit => F64(digit - '0')))
+    size = F64(chains.size * chains[0].size) / time
+    (chains, size)
+  })
 }

@@ -1,7 +1,8 @@
 import chaincheck { Copies, Parameter, diagnose, summarize }
 import random
 import ../plain
-import ../samples { cubes }
+import ../samples { cubes, late_cubes }
+import ./reports { verdicts_in }
 
 // Chain 1 takes chain 0's draws from here on.
 fn merged(take chains: List<List<F64>>, from: Size) -> List<List<F64>> {
@@ -45,12 +46,12 @@ test "chains that have merged are copies once their whole second halves are equa
 test "an unwatched parameter is called copied, and doesn't hold up the run" {
   report =
     diagnose([Parameter("y", merged(cubes(), 500), is_watched: false), Parameter("x", cubes())])
-  expect report.parameters.map(found => found.verdict) == [:copied, :ready]
+  expect verdicts_in(report) == [:copied, :ready]
   expect report.advice == :stop
 }
 
 test "no discard is advised that would leave copies" {
-  drifting = cubes().map(chain => chain[..150].map(draw => draw + 20_000.0) + chain[150..])
+  drifting = late_cubes()
   before = diagnose([Parameter("x", drifting)])
   expect before.advice == :discard(200) and before.parameters[0].verdict == :disagrees
 

@@ -1,10 +1,7 @@
-import chaincheck { Mismatch, Parameter, Problem, Scores, Targets, Verdict, diagnose, summarize }
+import chaincheck { Mismatch, Parameter, Problem, Targets, Verdict, diagnose, summarize }
 import ../plain
-import ../samples { cubes, is_close, marked, rounded, sticky, walk, walks }
-
-fn scores_of(chains: [List<F64>]) -> Scores {
-  diagnose([Parameter("x", chains)]).parameters[0].scores else panic("the chains are healthy")
-}
+import ../samples { cubes, is_close, marked, sticky, walk, walks, zero_pair_runs }
+import ./reports { scores_in, scores_of }
 
 test "chains that mix well can stop" {
   report = diagnose([Parameter("a", walks(1, 4, 1000)), Parameter("b", walks(2, 4, 1000, 0.5))])
@@ -128,24 +125,17 @@ test "a short chain of 0s and 1s has the size that exact arithmetic gives" {
   expect found.effective_size.to_fixed(4) == "10.4516"
 }
 
-// The times were worked out in exact fractions.
 test "a pair of correlations that's exactly 0 ends the sum, whatever the units and the origin" {
-  (digits, time) = each(
-    ("000000111110101110", 149.0 / 90.0),
-    ("011011101110100000", 31.0 / 18.0),
-    ("010001001011111100", 119.0 / 90.0),
-    ("010000101001 010111100111", 29.0 / 38.0),
-  )
-
+  (ones, size) = each(zero_pair_runs())
   (unit, origin) = each((1.0, 0.0), (0.6, 0.1), (-3e300, 0.0), (7e-300, 0.0), (1.0, 4e15))
-  chains = digits.words().map(word => word.bytes.map(digit => F64(digit - '0') * unit + origin))
-  expect is_close(scores_of(chains).effective_size, F64(chains.size * chains[0].size) / time)
+  chains = ones.map(chain => chain.map(draw => draw * unit + origin))
+  expect is_close(scores_of(chains).effective_size, size)
 }
 
 test "a pair that's exactly 0 ends the sum in any units, when the halves end on a rare value" {
   chains = marked(each(1.0, 0.1, 0.2, 9.81, -0.1, 1e-300, 1e290))
   report = diagnose([Parameter("x", chains)], Targets { min_effective_size: 5500.0 })
-  expect rounded(report.parameters[0].scores) == "1.0000252 1.2491319 5336.1558 none"
+  expect scores_in(report) == "1.0000252 1.2491319 5336.1558 none"
   expect report.parameters[0].verdict == :needs_draws and report.advice == :keep_sampling
 }
 

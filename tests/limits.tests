@@ -2,17 +2,14 @@
 
 import chaincheck { Parameter, Scoring, Targets, diagnose }
 import random
-import ../samples { cubes, rounded, walks }
+import ../samples { cubes, lifted, walks }
+import ./reports { scores_in }
 
 test "a run can stop with its warm-up in it, which a discard or a higher target shows" {
-  var chains = cubes(100_000)
-  for edit chain in chains {
-    for i in 0..1000 { chain[i] += 30_000.0 }
-  }
-
+  chains = lifted(cubes(100_000), 30_000.0, count: 1000)
   parameters = [Parameter("x", chains)]
   report = diagnose(parameters)
-  expect rounded(report.parameters[0].scores) == "1.0029783 1.7693133 774.8065 none"
+  expect scores_in(report) == "1.0029783 1.7693133 774.8065 none"
   expect report.advice == :stop
   expect diagnose([Parameter("x", chains, scoring: :ranks)]).advice == :stop
 

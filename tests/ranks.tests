@@ -1,26 +1,11 @@
 import chaincheck { Advice, Parameter, Report, Targets, Verdict, diagnose }
 import random
 import ../plain
-import ../samples { cubes, is_close, marked, walks }
-
-fn by_ranks(chains: [List<F64>], targets: Targets = Targets {}, discard: Size = 0) -> Report {
-  diagnose([Parameter("x", chains, scoring: :ranks)], targets, discard)
+import ../samples {
+  cubes, cubes_with_a_narrow_chain, is_close, late_cubes, lift, lifted, marked, walks,
+  zero_pair_runs,
 }
-
-fn by_moments(chains: [List<F64>]) -> Report { diagnose([Parameter("x", chains)]) }
-
-fn outcome(report: Report) -> (Verdict, Advice) { (report.parameters[0].verdict, report.advice) }
-
-// The first parameter's scores, rounded.
-fn scores_in(report: Report) -> Text {
-  found = report.parameters[0].scores else return "none"
-  "{found.rhat.to_fixed(7)} {found.spread_ratio.to_fixed(7)} {sizes_in(report)}"
-}
-
-fn sizes_in(report: Report, places: Size = 4) -> Text {
-  found = report.parameters[0].scores else return "none"
-  "{found.effective_size.to_fixed(places)} {found.tail_size?.to_fixed(places) else "none"}"
-}
+import ./reports { outcome, report_on, scores_in, scores_of, sizes_in, verdicts_in }
 
 fn points_in(report: Report) -> (F64, F64, F64)? {
   report.parameters[0].interval.map(found => (found.low, found.median, found.high))
@@ -30,34 +15,19 @@ fn reciprocals() -> List<List<F64>> {
   cubes().map(chain => chain.map(draw => 1.0 / (10_007.0 - draw)))
 }
 
-fn with_a_narrow_chain() -> List<List<F64>> {
-  var chains = cubes()
-  chains[0] = chains[0].map(draw => (1000.0 + 4.0 * draw / 5.0).floor())
-  chains
-}
-
-// Adds the shift to draws from..to of every chain.
-fn moved(take chains: List<List<F64>>, from: Size, to: Size, shift: F64) -> List<List<F64>> {
-  for edit chain in chains {
-    for i in from..to { chain[i] += shift }
-  }
-
-  chains
-}
-
 test "chains that mix well can stop by ranks, as they can by moments" {
-  report = by_ranks(cubes())
+  report = report_on(cubes(), :ranks)
   expect scores_in(report) == "0.9994637 1.0554539 4100.7102 3669.1060"
   expect points_in(report) == (535.0, 5053.0, 9506.0)
   expect outcome(report) == (:ready, :stop)
-  expect scores_in(by_moments(cubes())) == "0.9994407 1.0404411 4173.8569 none"
-  expect points_in(by_moments(cubes())) is none
+  expect scores_in(report_on(cubes())) == "0.9994407 1.0404411 4173.8569 none"
+  expect points_in(report_on(cubes())) is none
 }
 
 test "skewed draws can stop by ranks, although their moments disagree" {
-  expect outcome(by_moments(reciprocals())) == (:disagrees, :keep_sampling)
-  report = by_ranks(reciprocals())
-  expect report.parameters[0].scores == by_ranks(cubes()).parameters[0].scores
+  expect outcome(report_on(reciprocals())) == (:disagrees, :keep_sampling)
+  report = report_on(reciprocals(), :ranks)
+  expect report.parameters[0].scores == report_on(cubes(), :ranks).parameters[0].scores
   expect points_in(report) == (1.0 / 9472.0, 1.0 / 4954.0, 1.0 / 501.0)
   expect outcome(report) == (:ready, :stop)
 }
@@ -67,51 +37,55 @@ test "an unhealthy or copied parameter isn't ranked" {
   infinite[0][999] = F64.infinity()
   copied = [0, 1, 1, 0].map(chain => cubes()[chain])
   (chains, verdict) = each((infinite, Verdict.unhealthy), (copied, Verdict.copied))
-  found = by_ranks(chains).parameters[0]
+  found = report_on(chains, :ranks).parameters[0]
   expect found.verdict == verdict and found.scores is none and found.interval is none
-  expect found == by_moments(chains).parameters[0]
+  expect found == report_on(chains).parameters[0]
 }
 
 test "middle draws aren't ranked, and the summaries still describe the draws" {
   chains: List<List<F64>> = [[0.0, 3.0, 99.0, 1.0, 7.0], [5.0, -0.0, -99.0, 3.0, 2.0]]
-  report = by_ranks(chains)
+  report = report_on(chains, :ranks)
   expect scores_in(report) == "1.1712517 4.2268384 7.2247 7.2247"
   expect points_in(report) == (0.0, 2.0, 7.0)
-  expect sizes_in(report, 7) == "7.2247199 7.2247199"
+  expect sizes_in(report, places: 7) == "7.2247199 7.2247199"
   found = report.parameters[0]
   expect found.verdict == :disagrees and found.chains[0].halves[0].mean == 1.5
-  expect found.chains == by_moments(chains).parameters[0].chains
+  expect found.chains == report_on(chains).parameters[0].chains
 }
 
 test "the folded R-hat catches a narrow chain that moments let through" {
-  expect outcome(by_moments(with_a_narrow_chain())) == (:ready, :stop)
-  report = by_ranks(with_a_narrow_chain())
+  expect outcome(report_on(cubes_with_a_narrow_chain())) == (:ready, :stop)
+  report = report_on(cubes_with_a_narrow_chain(), :ranks)
   expect scores_in(report) == "1.0162343 1.5689974 4070.9138 2891.5930"
   expect outcome(report) == (:disagrees, :keep_sampling)
 }
 
 test "a parameter whose lowest draws come in clumps needs draws" {
-  report = by_ranks(moved(moved(cubes(), 475, 500, -2e4), 975, 1000, -2e4))
+  report = report_on(
+    lifted(lifted(cubes(), -2e4, count: 25, from: 475), -2e4, count: 25, from: 975),
+    :ranks,
+  )
   expect scores_in(report) == "0.9993495 1.0452608 622.5637 161.0865"
   expect outcome(report) == (:needs_draws, :keep_sampling)
 }
 
 test "the smaller size meets the target at its limit, and misses it just past that" {
   (chains, is_tail_smaller) = each((cubes(), true), (walks(1, 4, 1000, 0.6), false))
-  found = by_ranks(chains).parameters[0].scores else panic("the chains are healthy")
+  found = scores_of(chains, :ranks)
   tail_size = found.tail_size else panic("the scores are by ranks")
   expect (tail_size < found.effective_size) == is_tail_smaller
 
   limit = min(tail_size, found.effective_size)
-  expect outcome(by_ranks(chains, Targets { min_effective_size: limit })) == (:ready, :stop)
-  expect outcome(by_ranks(chains, Targets { min_effective_size: limit.nextafter(1e9) }))
+  expect outcome(report_on(chains, :ranks, Targets { min_effective_size: limit }))
+    == (:ready, :stop)
+  expect outcome(report_on(chains, :ranks, Targets { min_effective_size: limit.nextafter(1e9) }))
     == (:needs_draws, :keep_sampling)
 }
 
 test "a tail in which every half is constant still counts" {
   var chains = walks(1, 10, 40)
-  for edit draw in chains[3][..20] { draw -= 100.0 }
-  found = by_ranks(chains).parameters[0]
+  lift(edit chains[3][..20], -100.0)
+  found = report_on(chains, :ranks).parameters[0]
   expect found.scores?.tail_size is some(size) and is_close(size, 400.0 / 39.0)
 }
 
@@ -121,56 +95,47 @@ test "a discard has to raise the smaller of the two sizes by a quarter" {
     (6, "3343.3997 2469.2802", :discard(100)),
   )
 
-  (chains, targets) = (moved(cubes(), 0, count, -2e4), Targets { min_effective_size: 3000.0 })
-  report = by_ranks(chains, targets)
+  (chains, targets) = (lifted(cubes(), -2e4, count), Targets { min_effective_size: 3000.0 })
+  report = report_on(chains, :ranks, targets)
   expect sizes_in(report) == sizes and report.advice == advice
-  expect sizes_in(by_ranks(chains, targets, 100)) == "3746.6632 3377.6755"
+  expect sizes_in(report_on(chains, :ranks, targets, 100)) == "3746.6632 3377.6755"
 }
 
 test "a rare indicator's tail that's all 1s is left out" {
   sign = each(1.0, -1.0)
-  report = by_ranks(cubes().map(chain => chain.map(draw => sign * F64(Int(draw < 300.0)))))
+  report = report_on(cubes().map(chain => chain.map(draw => sign * F64(Int(draw < 300.0)))), :ranks)
   expect scores_in(report) == "0.9992396 1.2171924 4030.9671 4030.9671"
   expect points_in(report) == (0.0, 0.0, 0.0)
   expect outcome(report) == (:ready, :stop)
 }
 
 test "the folded R-hat is left out if the distances are all equal" {
-  found = by_ranks([[0.0, 1.0, 0.0, 1.0]]).parameters[0]
+  found = report_on([[0.0, 1.0, 0.0, 1.0]], :ranks).parameters[0]
   expect found.scores?.rhat.to_fixed(7) == "0.7071068" and found.verdict == :needs_draws
 }
 
 test "the folded R-hat is infinite if the distances only differ between halves" {
   pairs = each(1, 3, 501)
   chain = [[1.0, 4.0], [2.0, 3.0]].flat_map(pair => List.filled_by(2 * pairs, i => pair[i % 2]))
-  found = by_ranks([chain]).parameters[0]
+  found = report_on([chain], :ranks).parameters[0]
   expect found.scores?.rhat == F64.infinity() and found.verdict == :disagrees
 }
 
-// The times were worked out in exact fractions.
 test "a pair of correlations that's exactly 0 ends the sum, however it rounds" {
-  (digits, time) = each(
-    ("000000111110101110", 149.0 / 90.0),
-    ("011011101110100000", 31.0 / 18.0),
-    ("010001001011111100", 119.0 / 90.0),
-    ("010000101001 010111100111", 29.0 / 38.0),
-  )
-
-  chains = digits.words().map(word => word.bytes.map(digit => F64(digit - '0')))
-  expected = F64(chains.size * chains[0].size) / time
-  found = by_ranks(chains).parameters[0].scores else panic("the chains are healthy")
+  (chains, expected) = each(zero_pair_runs())
+  found = scores_of(chains, :ranks)
   expect is_close(found.effective_size, expected)
   expect found.tail_size is some(size) and is_close(size, expected)
 }
 
 test "a pair that's exactly 0 ends both sums when the halves end on a rare value" {
-  report = by_ranks(marked(0.1), Targets { min_effective_size: 5500.0 })
+  report = report_on(marked(0.1), :ranks, Targets { min_effective_size: 5500.0 })
   expect sizes_in(report) == "5336.1558 5336.1558"
   expect outcome(report) == (:needs_draws, :keep_sampling)
 }
 
 test "one run may mix ranks and moments" {
-  (skewed, drifting, narrow) = (reciprocals(), moved(cubes(), 0, 150, 2e4), with_a_narrow_chain())
+  (skewed, drifting, narrow) = (reciprocals(), late_cubes(), cubes_with_a_narrow_chain())
   parameters = [
     Parameter("skewed", skewed, scoring: :ranks),
     Parameter("drifting", drifting),
@@ -178,11 +143,11 @@ test "one run may mix ranks and moments" {
   ]
 
   before = diagnose(parameters)
-  expect before.parameters.map(found => found.verdict) == [:ready, :disagrees, :disagrees]
+  expect verdicts_in(before) == [:ready, :disagrees, :disagrees]
   expect before.advice == :discard(200)
 
   after = diagnose(parameters, discard: 200)
-  expect after.parameters.map(found => found.verdict) == [:ready, :ready, :disagrees]
+  expect verdicts_in(after) == [:ready, :ready, :disagrees]
   expect after.advice == :stop
   expect scores_in(after) == "0.9996984 1.0937827 3383.4031 2939.6420"
 }
@@ -193,7 +158,7 @@ fn rounded_walks(edit rng: random.Rng) -> List<List<F64>> {
   length = 4 + rng.below(if rng.chance(0.5) { 20 } else { 120 })
   var chains = walks(rng.below(1_000_000), 1 + rng.below(4), length, 1.4 * rng.float() - 0.5)
   shift = if rng.chance(0.5) { 3.0 * rng.normal() } else { 0.0 }
-  for edit draw in chains[0][..rng.below(length / 2)] { draw += shift }
+  lift(edit chains[0][..rng.below(length / 2)], shift)
   steps = 0.4 * F64(200).pow(rng.float())
   chains.map(chain => chain.map(draw => (draw * steps).round()))
 }
@@ -201,7 +166,7 @@ fn rounded_walks(edit rng: random.Rng) -> List<List<F64>> {
 test "scores by ranks are the plain version's" {
   var rng = random.new(each(0..300))
   chains = rounded_walks(edit rng)
-  report = by_ranks(chains)
+  report = report_on(chains, :ranks)
   found = report.parameters[0]
   expect (found.scores is none)
     == (chains.any(chain => plain.is_frozen(chain)) or plain.first_copies(chains) is not none)
@@ -219,7 +184,7 @@ test "scores by ranks are the plain version's" {
 test "discarded draws aren't ranked" {
   chains = walks(1, 4, 501)
   warmed = chains.map(chain => [F64.nan(), 1e9, 0.0] + chain)
-  expect by_ranks(warmed, discard: 3) == by_ranks(chains)
+  expect report_on(warmed, :ranks, discard: 3) == report_on(chains, :ranks)
 }
 
 // Each of these keeps the order and the ties of small whole numbers.
@@ -239,9 +204,9 @@ test "only the order of the finite draws matters" {
   var chains = rounded_walks(edit rng)
   if rng.chance(0.2) { chains[0][0] = F64.nan() }
   targets = Targets { max_rhat: 1.0 + 0.2 * rng.float(), min_effective_size: 100.0 * rng.float() }
-  expected = by_ranks(chains, targets)
+  expected = report_on(chains, :ranks, targets)
   for stretch in Stretch.all {
-    report = by_ranks(chains.map(chain => chain.map(draw => stretch.of(draw))), targets)
+    report = report_on(chains.map(chain => chain.map(draw => stretch.of(draw))), :ranks, targets)
     expect report.parameters[0].scores == expected.parameters[0].scores
     expect outcome(report) == outcome(expected)
   }

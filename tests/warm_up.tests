@@ -1,44 +1,31 @@
 import chaincheck { Advice, Diagnosis, Parameter, Scoring, Targets, diagnose }
 import random
-import ../samples { cubes, walks }
-
-fn advice_for(chains: [List<F64>], discard: Size = 0) -> Advice {
-  diagnose([Parameter("x", chains)], discard: discard).advice
-}
-
-// Four chains of 1,000 draws, whose first `count` are moved by `shift`.
-fn late_starters(count: Size, shift: F64) -> List<List<F64>> {
-  var chains = walks(1, 4, 1000)
-  for edit chain in chains {
-    for i in 0..count { chain[i] += shift }
-  }
-
-  chains
-}
+import ../samples { cubes, lift, lifted, noise, walks }
+import ./reports { report_on, verdicts_in }
 
 test "a drift at the start is discarded, and then the run can stop" {
-  chains = late_starters(290, 3.0)
-  expect advice_for(chains) == :discard(300)
-  expect advice_for(chains, 300) == :stop
+  chains = lifted(noise(), 3.0, count: 290)
+  expect report_on(chains).advice == :discard(300)
+  expect report_on(chains, discard: 300).advice == :stop
 }
 
 test "the advice includes what was already discarded" {
   // A tenth of the 800 that are kept leaves ten moved draws, which only matter if they're far out.
-  expect advice_for(late_starters(290, 3.0), 200) == :discard(280)
-  expect advice_for(late_starters(290, 30.0), 200) == :discard(360)
+  expect report_on(lifted(noise(), 3.0, count: 290), discard: 200).advice == :discard(280)
+  expect report_on(lifted(noise(), 30.0, count: 290), discard: 200).advice == :discard(360)
 }
 
 test "half is the most that's discarded" {
-  expect advice_for(late_starters(500, 9.0)) == :discard(500)
-  expect advice_for(late_starters(520, 9.0)) == :keep_sampling
+  expect report_on(lifted(noise(), 9.0, count: 500)).advice == :discard(500)
+  expect report_on(lifted(noise(), 9.0, count: 520)).advice == :keep_sampling
 }
 
 test "discards may add up to more than half" {
-  expect advice_for(late_starters(700, 9.0), 500) == :discard(700)
+  expect report_on(lifted(noise(), 9.0, count: 700), discard: 500).advice == :discard(700)
 }
 
 test "a wild first draw is discarded, although R-hat and the size look fine" {
-  report = diagnose([Parameter("x", late_starters(1, 1e6))])
+  report = diagnose([Parameter("x", lifted(noise(), 1e6, count: 1))])
   expect report.parameters[0].scores is some(found)
     and found.rhat < 1.01
     and found.effective_size > 400.0
@@ -46,10 +33,10 @@ test "a wild first draw is discarded, although R-hat and the size look fine" {
 }
 
 test "a NaN or a frozen stretch at the start is discarded" {
-  expect advice_for(late_starters(1, F64.nan())) == :discard(100)
-  var chains = walks(1, 4, 1000)
+  expect report_on(lifted(noise(), F64.nan(), count: 1)).advice == :discard(100)
+  var chains = noise()
   chains[0][..500].fill(5.0)
-  expect advice_for(chains) == :discard(500)
+  expect report_on(chains).advice == :discard(500)
 }
 
 test "a chain that's stuck for its first tenth has that discarded, and is then healthy" {
@@ -57,19 +44,19 @@ test "a chain that's stuck for its first tenth has that discarded, and is then h
   chains[0][..100].fill(5000.0)
   report = diagnose([Parameter("x", chains)])
   expect report.advice == :discard(100) and report.parameters[0].chains[0].health == :frozen
-  expect advice_for(chains, 100) == :stop
+  expect report_on(chains, discard: 100).advice == :stop
 }
 
 test "a discard is judged by ranks, although the moments would still disagree" {
-  chains = late_starters(290, 3.0).map(chain => chain.map(draw => (5.0 * draw).exp()))
-  expect advice_for(chains) == :keep_sampling
+  chains = lifted(noise(), 3.0, count: 290).map(chain => chain.map(draw => (5.0 * draw).exp()))
+  expect report_on(chains).advice == :keep_sampling
   parameters = [Parameter("x", chains, scoring: :ranks)]
   expect diagnose(parameters).advice == :discard(300)
   expect diagnose(parameters, discard: 300).advice == :stop
 }
 
 test "nothing is discarded if another watched parameter would still disagree" {
-  drifting = late_starters(290, 3.0)
+  drifting = lifted(noise(), 3.0, count: 290)
   var apart = walks(2, 4, 1000)
   apart[0] = apart[0].map(draw => draw + 5.0)
   is_watched = each(true, false)
@@ -78,29 +65,29 @@ test "nothing is discarded if another watched parameter would still disagree" {
 }
 
 test "chains that agree and are only short keep all their draws" {
-  report = diagnose([Parameter("x", walks(1, 4, 1000))], Targets { min_effective_size: 1e4 })
+  report = diagnose([Parameter("x", noise())], Targets { min_effective_size: 1e4 })
   expect report.advice == :keep_sampling and report.parameters[0].verdict == :needs_draws
 }
 
 test "slow chains with no drift are seldom told to discard" {
-  advice = List.filled_by(40, seed => advice_for(walks(seed, 4, 400, 0.7)))
+  advice = List.filled_by(40, seed => report_on(walks(seed, 4, 400, 0.7)).advice)
   expect advice.count(given => given is :keep_sampling) >= 10
   expect advice.count(given => given is :discard(_)) <= 1
 }
 
 test "after a discard that was advised, the chains agree" (count: u8, shift: i8, discard: u8) {
-  chains = late_starters(2 * Int(count), F64(shift))
-  if advice_for(chains, discard) is :discard(total) {
+  chains = lifted(noise(), F64(shift), 2 * Int(count))
+  if report_on(chains, discard: discard).advice is :discard(total) {
     again = diagnose([Parameter("x", chains)], discard: total)
     expect again.parameters[0].verdict is :ready | :needs_draws
   }
 }
 
 test "a drift that R-hat lets through is discarded if it costs many effective draws" {
-  (drifting, slower) = (late_starters(100, 1.3), walks(3, 4, 1000, 0.6))
+  (drifting, slower) = (lifted(noise(), 1.3, count: 100), walks(3, 4, 1000, 0.6))
   parameters = [Parameter("slower", slower), Parameter("drifting", drifting)]
   report = diagnose(parameters)
-  expect report.parameters.map(found => found.verdict) == [:ready, :needs_draws]
+  expect verdicts_in(report) == [:ready, :needs_draws]
   expect report.advice == :discard(100)
   expect diagnose(parameters, discard: 100).advice == :stop
 }
@@ -109,7 +96,7 @@ test "a drift that R-hat lets through is discarded if it costs many effective dr
 // misses the size target, or it would be excused.
 test "a discard has to raise the smallest watched size by a quarter" {
   (correlation, is_worth_it) = each((0.81, true), (0.82, false))
-  (drifting, slower) = (late_starters(100, 1.3), walks(3, 4, 1000, correlation))
+  (drifting, slower) = (lifted(noise(), 1.3, count: 100), walks(3, 4, 1000, correlation))
   parameters = [Parameter("slower", slower), Parameter("drifting", drifting)]
   targets = Targets { max_rhat: 1.1, min_effective_size: 1000.0 }
   before = diagnose(parameters, targets)
@@ -176,13 +163,12 @@ fn smallest_size(diagnoses: [Diagnosis]) -> F64 {
 fn troubled_start(edit rng: random.Rng) -> List<List<F64>> {
   var chains = walks(rng.below(1_000_000), 2, 203, 0.8 * rng.float())
   (shift, trouble) = (4.0 * rng.float(), rng.below(6))
-  for edit draw in chains[0][..rng.below(120)] {
-    match trouble {
-      0 => draw = F64.nan()
-      1 => draw = shift
-      2 | 3 => draw += shift
-      else => {}
-    }
+  edit start = chains[0][..rng.below(120)]
+  match trouble {
+    0 => start.fill(F64.nan())
+    1 => start.fill(shift)
+    2 | 3 => lift(edit start, shift)
+    else => {}
   }
 
   chains
@@ -223,7 +209,8 @@ test "the advice is the plain version's" {
 test "also watching a parameter that's ready throughout never costs me a discard" {
   var rng = random.new(each(0..4)), tried = 0
   for _ in 0..100 {
-    first = late_starters(rng.below(200), 0.5 + 1.5 * rng.float())
+    (count, shift) = (rng.below(200), 0.5 + 1.5 * rng.float())
+    first = lifted(noise(), shift, count)
     second = walks(rng.below(1_000_000), 1 + rng.below(4), 1000, 0.5 + 0.4 * rng.float())
     both = [first, second].map(chains => Parameter("x", chains, scoring: Scoring.all[rng.below(2)]))
     size = smallest_size(diagnose(both[1..]).parameters)
