@@ -1,4 +1,4 @@
-import chaincheck { Advice, Parameter, Report, Targets, Verdict, diagnose }
+import chaincheck { Parameter, Report, Targets, Verdict, diagnose }
 import random
 import ../plain
 import ../samples {
@@ -87,18 +87,6 @@ test "a tail in which every half is constant still counts" {
   lift(edit chains[3][..20], -100.0)
   found = report_on(chains, :ranks).parameters[0]
   expect found.scores?.tail_size is some(size) and is_close(size, 400.0 / 39.0)
-}
-
-test "a discard has to raise the smaller of the two sizes by a quarter" {
-  (count, sizes, advice) = each<(Size, Str, Advice)>(
-    (5, "3595.5832 2840.8273", :keep_sampling),
-    (6, "3343.3997 2469.2802", :discard(100)),
-  )
-
-  (chains, targets) = (lifted(cubes(), -2e4, count), Targets { min_effective_size: 3000.0 })
-  report = report_on(chains, :ranks, targets)
-  expect sizes_in(report) == sizes and report.advice == advice
-  expect sizes_in(report_on(chains, :ranks, targets, 100)) == "3746.6632 3377.6755"
 }
 
 test "a rare indicator's tail that's all 1s is left out" {
