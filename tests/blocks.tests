@@ -1,3 +1,5 @@
+// How a discard is rounded up to whole blocks.
+
 import chaincheck { Advice, BlockSize, Parameter, Report, Scoring, Targets, diagnose }
 import ../samples { cubes, cubes_with_a_narrow_chain, late_cubes, lifted }
 import ./reports { report_on, scores_in }

@@ -1,3 +1,5 @@
+// One chain's counts and health.
+
 import chaincheck { Health, Parameter, diagnose, summarize }
 import random
 import ../plain

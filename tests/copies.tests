@@ -1,3 +1,5 @@
+// Chains that are copies of one another.
+
 import chaincheck { Copies, Parameter, diagnose, summarize }
 import random
 import ../plain

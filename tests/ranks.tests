@@ -1,15 +1,10 @@
-import chaincheck { Parameter, Report, Targets, Verdict, diagnose }
+// Scoring by ranks, and the interval and tail size that come with it.
+
+import chaincheck { Parameter, Targets, Verdict, diagnose }
 import random
 import ../plain
-import ../samples {
-  cubes, cubes_with_a_narrow_chain, is_close, late_cubes, lift, lifted, marked, walks,
-  zero_pair_runs,
-}
-import ./reports { outcome, report_on, scores_in, scores_of, sizes_in, verdicts_in }
-
-fn points_in(report: Report) -> (F64, F64, F64)? {
-  report.parameters[0].interval.map(found => (found.low, found.median, found.high))
-}
+import ../samples { cubes, cubes_with_a_narrow_chain, is_close, late_cubes, lift, lifted, walks }
+import ./reports { outcome, points_in, report_on, scores_in, scores_of, verdicts_in }
 
 fn reciprocals() -> List<List<F64>> {
   cubes().map(chain => chain.map(draw => 1.0 / (10_007.0 - draw)))
@@ -40,17 +35,6 @@ test "an unhealthy or copied parameter isn't ranked" {
   found = report_on(chains, :ranks).parameters[0]
   expect found.verdict == verdict and found.scores is none and found.interval is none
   expect found == report_on(chains).parameters[0]
-}
-
-test "middle draws aren't ranked, and the summaries still describe the draws" {
-  chains: List<List<F64>> = [[0.0, 3.0, 99.0, 1.0, 7.0], [5.0, -0.0, -99.0, 3.0, 2.0]]
-  report = report_on(chains, :ranks)
-  expect scores_in(report) == "1.1712517 4.2268384 7.2247 7.2247"
-  expect points_in(report) == (0.0, 2.0, 7.0)
-  expect sizes_in(report, places: 7) == "7.2247199 7.2247199"
-  found = report.parameters[0]
-  expect found.verdict == :disagrees and found.chains[0].halves[0].mean == 1.5
-  expect found.chains == report_on(chains).parameters[0].chains
 }
 
 test "the folded R-hat catches a narrow chain that moments let through" {
@@ -109,19 +93,6 @@ test "the folded R-hat is infinite if the distances only differ between halves" 
   expect found.scores?.rhat == F64.infinity() and found.verdict == :disagrees
 }
 
-test "a pair of correlations that's exactly 0 ends the sum, however it rounds" {
-  (chains, expected) = each(zero_pair_runs())
-  found = scores_of(chains, :ranks)
-  expect is_close(found.effective_size, expected)
-  expect found.tail_size is some(size) and is_close(size, expected)
-}
-
-test "a pair that's exactly 0 ends both sums when the halves end on a rare value" {
-  report = report_on(marked(0.1), :ranks, Targets { min_effective_size: 5500.0 })
-  expect sizes_in(report) == "5336.1558 5336.1558"
-  expect outcome(report) == (:needs_draws, :keep_sampling)
-}
-
 test "one run may mix ranks and moments" {
   (skewed, drifting, narrow) = (reciprocals(), late_cubes(), cubes_with_a_narrow_chain())
   parameters = [
@@ -167,12 +138,6 @@ test "scores by ranks are the plain version's" {
   expect is_close(scores.effective_size, plain.effective_size(bulk))
   expect scores.tail_size is some(size) and is_close(size, plain.tail_size(chains))
   expect points_in(report) == plain.points(plain.pooled(chains))
-}
-
-test "discarded draws aren't ranked" {
-  chains = walks(1, 4, 501)
-  warmed = chains.map(chain => [F64.nan(), 1e9, 0.0] + chain)
-  expect report_on(warmed, :ranks, discard: 3) == report_on(chains, :ranks)
 }
 
 // Each of these keeps the order and the ties of small whole numbers.

@@ -39,3 +39,8 @@ pub fn sizes_in(report: Report, parameter: Size = 0, places: Size = 4) -> Text {
   found = report.parameters[parameter].scores else return "none"
   "{found.effective_size.to_fixed(places)} {found.tail_size?.to_fixed(places) else "none"}"
 }
+
+// The first parameter's low point, median and high point.
+pub fn points_in(report: Report) -> (F64, F64, F64)? {
+  report.parameters[0].interval.map(found => (found.low, found.median, found.high))
+}
