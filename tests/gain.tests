@@ -99,6 +99,17 @@ test "it doesn't block a discard by ranks" {
   expect sizes_in(after, 1) == "455.8289 497.9510" and after.advice == :stop
 }
 
+test "it doesn't block a discard in whole blocks when only it is scored by ranks" {
+  (early, slow) = (lifted(cubes(), 3400.0), held(cubes(), 7))
+  both = [Parameter("drifting", early), Parameter("slow", slow, scoring: :ranks)]
+  before = diagnose(both, block_size: 64)
+  expect verdicts_in(before) == [:needs_draws, :ready] and before.advice == :discard(128)
+
+  after = diagnose(both, discard: 128, block_size: 64)
+  expect sizes_in(after, 0) == "3705.6745 none" and sizes_in(after, 1) == "447.7366 475.1125"
+  expect after.advice == :stop
+}
+
 // The slow one is worth 436 after a discard of 100, and the bars are 457 and 325.
 test "one that's only ready before a discard has to clear the bar" {
   (shift, size, advice) = each<(F64, Str, Advice)>(
@@ -121,6 +132,34 @@ test "so does one that's only ready after it, even beside one that's excused" {
   expect verdicts_in(diagnose(both, targets)) == [:needs_draws, :ready]
   expect diagnose(both, targets, 100).advice == :stop
   expect diagnose(both[..each(1, 2)], targets).advice == :keep_sampling
+}
+
+test "a parameter that's ready still lowers the bar" {
+  (early, slow) = (lifted(held(cubes(), 4), 2800.0), held(cubes(), 7))
+  both = [Parameter("drifting", early), Parameter("slow", slow)]
+  targets = Targets { max_rhat: 1.005 }
+  expect diagnose(both[..1], targets).advice == :keep_sampling
+
+  before = diagnose(both, targets)
+  expect scores_in(before, 0) == "1.0064687 1.1659680 751.6568 none"
+  expect sizes_in(before, 1) == "440.3178 none"
+  expect verdicts_in(before) == [:disagrees, :ready] and before.advice == :discard(100)
+
+  after = diagnose(both, targets, 100)
+  expect sizes_in(after, 0) == "867.5084 none" and sizes_in(after, 1) == "436.2886 none"
+  expect after.advice == :stop
+}
+
+test "only a watched parameter lowers the bar, by a small size or by having no scores" {
+  var with_nan = cubes()
+  with_nan[0][0] = F64.nan()
+  (other, size) = each((lifted(cubes(), 4000.0), "259.8267 none"), (with_nan, "none"))
+  (slow, is_watched) = (held(cubes(), 7), each(true, false))
+  both = [Parameter("slow", slow, scoring: :ranks), Parameter("other", other, is_watched)]
+  report = diagnose(both, Targets { min_effective_size: 450.0 })
+  expect scores_in(report, 0) == "1.0045823 1.1383965 435.4838 528.6927"
+  expect report.parameters[0].verdict == :needs_draws and sizes_in(report, 1) == size
+  expect report.advice == if is_watched { :discard(100) } else { :keep_sampling }
 }
 
 // The size target is drawn near the second parameter's size, so that it's often only just ready.

@@ -1,7 +1,7 @@
 // Which draws are scored: neither those that are discarded, nor the middle one of an odd number.
 
-import chaincheck { Parameter, diagnose }
-import ../samples { walks }
+import chaincheck { Parameter, Scoring, diagnose }
+import ../samples { cubes, walks }
 import ./reports { points_in, report_on, scores_in, sizes_in }
 
 test "discarded draws are left out of everything" {
@@ -31,4 +31,16 @@ test "middle draws aren't ranked, and the summaries still describe the draws" {
   found = report.parameters[0]
   expect found.verdict == :disagrees and found.chains[0].halves[0].mean == 1.5
   expect found.chains == report_on(chains).parameters[0].chains
+}
+
+test "a wild middle draw changes no score" {
+  (scoring, scores) = each(
+    (Scoring.moments, "0.9994784 1.0404411 4188.8913 none"),
+    (Scoring.ranks, "0.9994760 1.0553670 4108.9967 3678.9187"),
+  )
+
+  var chains = cubes(1001)
+  chains[0][500] = each(chains[0][500], 1e300)
+  report = report_on(chains, scoring)
+  expect scores_in(report) == scores and report.advice == :stop
 }

@@ -4,6 +4,13 @@ import chaincheck {
   Advice, BlockSize, Parameter, Report, Scores, Scoring, Targets, Verdict, diagnose,
 }
 
+// Any scores at all meet these.
+pub const loosest = Targets {
+  max_rhat: F64.infinity(),
+  max_spread_ratio: F64.infinity(),
+  min_effective_size: 0.0,
+}
+
 // The report on a run of one parameter.
 pub fn report_on(
   chains: [List<F64>],

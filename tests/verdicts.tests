@@ -1,8 +1,8 @@
 // Each parameter's verdict, and when a run is told to stop.
 
-import chaincheck { Parameter, Targets, Verdict, diagnose }
-import ../samples { cubes, walk, walks }
-import ./reports { scores_of }
+import chaincheck { Parameter, Scoring, Targets, Verdict, diagnose }
+import ../samples { cubes, lift, walk, walks }
+import ./reports { loosest, outcome, report_on, scores_of }
 
 test "chains that mix well can stop" {
   report = diagnose([Parameter("a", walks(1, 4, 1000)), Parameter("b", walks(2, 4, 1000, 0.5))])
@@ -71,6 +71,17 @@ test "a chain that's stuck for its last 300 of 1,000 draws doesn't stop the run"
   expect report.advice == :keep_sampling and report.parameters[0].verdict == :unhealthy
   stuck = report.parameters[0].chains[0]
   expect stuck.health == :frozen and stuck.repeats == 299
+}
+
+test "the loosest targets pass a chain that's far away, but not one that's frozen or copied" {
+  scoring = each(Scoring.all)
+  var apart = cubes(), frozen = cubes()
+  lift(edit apart[0], 1e6)
+  frozen[0][700..].fill(5000.0)
+  copied = List.filled(2, cubes()[0])
+  expect outcome(report_on(apart, scoring, loosest)) == (:ready, :stop)
+  expect outcome(report_on(frozen, scoring, loosest)) == (:unhealthy, :keep_sampling)
+  expect outcome(report_on(copied, scoring, loosest)) == (:copied, :keep_sampling)
 }
 
 test "a nonfinite draw is found anywhere in a run" {

@@ -4,7 +4,7 @@ import chaincheck { Parameter, Targets, diagnose }
 import random
 import ../samples { cubes, lift, lifted, noise, walks }
 import ./plain_advice
-import ./reports { report_on }
+import ./reports { loosest, report_on, scores_in }
 
 test "a drift at the start is discarded, and then the run can stop" {
   chains = lifted(noise(), 3.0, count: 290)
@@ -32,6 +32,17 @@ test "a NaN or a frozen stretch at the start is discarded" {
   var chains = noise()
   chains[0][..500].fill(5.0)
   expect report_on(chains).advice == :discard(500)
+}
+
+test "a single draw is discarded from a very short run, if that leaves enough" {
+  var chains = cubes(5)
+  chains[0][0] = F64.nan()
+  expect report_on(chains, targets: loosest).advice == :discard(1)
+  after = report_on(chains, targets: loosest, discard: 1)
+  expect scores_in(after) == "1.0966291 19.0000000 17.3693 none" and after.advice == :stop
+
+  shorter = chains.map(chain => copy chain[..4])
+  expect report_on(shorter, targets: loosest).advice == :keep_sampling
 }
 
 test "a chain that's stuck for its first tenth has that discarded, and is then healthy" {
