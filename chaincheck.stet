@@ -2,7 +2,7 @@
 
 pub module
 
-part chains, copies, parameters, rank_scores, warm_up, proofs/order, proofs/ready
+part chains, copies, parameters, rank_scores, warm_up, proofs/order, proofs/ready, proofs/warm_up
 
 import parallel
 import cpu/simd512
@@ -79,7 +79,7 @@ pub fn diagnose(
   claim if succeeds and result.advice is :stop { are_watched_sound(parameters, discard) }
 
   claim if succeeds and result.advice is :discard(total) {
-    is_fair_discard(discard, parameters[0].chains[0].size, total)
+    is_fair_cut(total, discard, parameters[0].chains[0].size)
       and are_watched_sound(parameters, total)
   }
 
@@ -104,14 +104,8 @@ pub fn diagnose(
   }
 
   // With this one, it shows that only the order of a ranked parameter's draws affects the advice.
-  claim if succeeds and result.advice is not :stop and trials_return(parameters, targets) {
-    found: Size? = if result.advice is :discard(total) { total } else { none }
-    min_sizes = sizes_to_reach(result.parameters, targets)
-    size = parameters[0].chains[0].size
-    any chosen: Size? {
-      is_first_to_pass(chosen, parameters, targets, min_sizes, discard, size)
-        and is_rounding_of(found, chosen, block_size, parameters, targets, discard, size)
-    }
+  claim if succeeds and result.advice is not :stop and can_try_cuts(parameters, targets) {
+    search_for(parameters, result.parameters, targets, discard).leads_to(result.advice, block_size)
   }
 
   length = chain_length(parameters)
@@ -119,11 +113,8 @@ pub fn diagnose(
   is_done = diagnoses.all(diagnosis => not diagnosis.is_watched or diagnosis.verdict is :ready)
   advice: Advice = if is_done {
     :stop
-  } else if helpful_discard(parameters, diagnoses, targets, discard, length) is some(chosen)
-      and in_whole_blocks(chosen, block_size, parameters, targets, discard, length) is some(total) {
-    :discard(total)
   } else {
-    :keep_sampling
+    Search { parameters, diagnoses, targets, discard, length }.advice(block_size)
   }
 
   Report { advice, parameters: diagnoses }

@@ -35,7 +35,7 @@ spec fn shows_agreement(diagnosis: Diagnosis, targets: Targets) -> Bool {
 }
 
 // If I'm advised a discard, and also watch parameters that are ready both with and without it, I'm
-// still advised it, or a smaller one. This supposes that no trial runs out of memory.
+// still advised it, or a smaller one. This supposes enough memory to try any cut.
 pub proof fn ready_parameters_block_no_discard(
   given: [Parameter],
   more: [Parameter],
@@ -43,7 +43,7 @@ pub proof fn ready_parameters_block_no_discard(
   discard: Size,
   total: Size,
 ) {
-  require chaincheck.trials_return(given, targets), chaincheck.trials_return(more, targets)
+  require chaincheck.can_try_cuts(given, targets), chaincheck.can_try_cuts(more, targets)
   claim if diagnose(given, targets, discard) returns alone
       and alone.advice == :discard(total)
       and diagnose(more, targets, discard) returns before
@@ -52,16 +52,7 @@ pub proof fn ready_parameters_block_no_discard(
     before.advice is :discard(advised) and advised <= total
   }
 
-  if diagnose(given, targets, discard) returns alone
-      and alone.advice == :discard(total)
-      and diagnose(more, targets, discard) returns before
-      and diagnose(more, targets, total) returns after
-      and chaincheck.only_adds_ready(given, more, before.parameters, after.parameters) {
-    prove given[0].chains[0].size == more[0].chains[0].size
-    chaincheck.still_passes(
-      given, more, targets, discard, total, alone.parameters, before.parameters, after.parameters,
-    )
-  }
+  chaincheck.still_advised(given, more, targets, discard, total)
 }
 
 // By ranks, only order matters. If I replace the finite draws of any ranked parameters with others
@@ -86,7 +77,7 @@ pub proof fn only_order_matters(
   chaincheck.same_diagnoses(given, replaced, targets, discard, block_size)
 }
 
-// So is the advice, unless trying a discard would run out of memory.
+// So is the advice, unless trying a cut would run out of memory.
 pub proof fn only_order_affects_advice(
   given: [Parameter],
   replaced: [Parameter],
@@ -96,7 +87,7 @@ pub proof fn only_order_affects_advice(
 ) {
   require given.size == replaced.size,
     every i, parameter in given { parameter.is_like(replaced[i]) }
-  require chaincheck.trials_return(given, targets), chaincheck.trials_return(replaced, targets)
+  require chaincheck.can_try_cuts(given, targets), chaincheck.can_try_cuts(replaced, targets)
   claim if diagnose(given, targets, discard, block_size) returns before
       and diagnose(replaced, targets, discard, block_size) returns after {
     before.advice == after.advice
@@ -120,14 +111,14 @@ pub proof fn blocks_only_affect_advice(
 }
 
 // A discard in blocks is the one that I'd get without them, and less than a block more. If that one
-// is whole blocks already, I still get it. Both suppose that no trial runs out of memory.
+// is whole blocks already, I still get it. Both suppose enough memory to try any cut.
 pub proof fn blocks_round_the_discard_up(
   parameters: [Parameter],
   targets: Targets,
   discard: Size,
   block_size: BlockSize,
 ) {
-  require chaincheck.trials_return(parameters, targets)
+  require chaincheck.can_try_cuts(parameters, targets)
   claim if diagnose(parameters, targets, discard) returns without
       and diagnose(parameters, targets, discard, block_size) returns in_blocks
       and in_blocks.advice is :discard(total) {

@@ -172,94 +172,95 @@ proof fn same_answer(
   a: Parameter,
   b: Parameter,
   answer: Bool,
-  targets: Targets,
+  cut: Int,
   min_size: F64,
-  discard: Int,
+  targets: Targets,
 ) {
   require a.is_like(b)
-  claim not (a.answers(answer, targets, min_size, discard)
-    and b.answers(not answer, targets, min_size, discard))
+  claim not (a.has_answer(answer, cut, min_size, targets)
+    and b.has_answer(not answer, cut, min_size, targets))
 
-  if 0 <= discard <= 1 << 56 {
+  if 0 <= cut <= 1 << 56 {
     prove every x: Scores? {
       every y: Scores? {
-        if a.has_scores(discard, x) and b.has_scores(discard, y) { identical(x, y) }
+        if a.has_scores(cut, x) and b.has_scores(cut, y) { identical(x, y) }
       }
     } by {
-      same_scores(a, b, discard, x, y)
+      same_scores(a, b, cut, x, y)
     }
   }
 }
 
-proof fn same_trial(
-  a: [Parameter],
-  b: [Parameter],
-  targets: Targets,
-  min_sizes: [F64],
-  total: Int,
-) {
-  require a.size == b.size, every i, parameter in a { parameter.is_like(b[i]) }
-  require min_sizes.size == a.size
-  claim if passes(a, targets, min_sizes, total) { not is_ruled_out(b, targets, min_sizes, total) }
-  claim if passes(b, targets, min_sizes, total) { not is_ruled_out(a, targets, min_sizes, total) }
+// Their parameters are alike, and have the same scores and verdicts.
+spec fn Search.is_like(self, other: Search) -> Bool {
+  identical(@targets, other.targets)
+    and @discard == other.discard
+    and @length == other.length
+    and @parameters.size == other.parameters.size
+    and every i in 0..@parameters.size {
+      @parameters[i].is_like(other.parameters[i])
+        and @diagnoses[i].is_watched == other.diagnoses[i].is_watched
+        and @diagnoses[i].verdict == other.diagnoses[i].verdict
+        and identical(@diagnoses[i].scores, other.diagnoses[i].scores)
+    }
+}
 
-  prove every i in 0..a.size {
-    not (a[i].answers(true, targets, min_sizes[i], total)
-        and b[i].answers(false, targets, min_sizes[i], total))
-      and not (a[i].answers(false, targets, min_sizes[i], total)
-        and b[i].answers(true, targets, min_sizes[i], total))
+spec fn differ_on(a: Search, b: Search, cut: Int, bar: F64) -> Bool {
+  (a.is_accepted(cut, bar) and b.is_rejected(cut, bar))
+    or (b.is_accepted(cut, bar) and a.is_rejected(cut, bar))
+}
+
+proof fn same_acceptance(a: Search, b: Search, cut: Int, bar: F64) {
+  require a.is_like(b)
+  claim not differ_on(a, b, cut, bar)
+
+  prove every i in 0..a.parameters.size {
+    not (a.has_answer(i, true, cut, bar) and b.has_answer(i, false, cut, bar))
+      and not (a.has_answer(i, false, cut, bar) and b.has_answer(i, true, cut, bar))
   } by {
-    same_answer(a[i], b[i], true, targets, min_sizes[i], total)
-    same_answer(a[i], b[i], false, targets, min_sizes[i], total)
+    min_size = a.size_to_reach(i, bar)
+    same_answer(a.parameters[i], b.parameters[i], true, cut, min_size, a.targets)
+    same_answer(a.parameters[i], b.parameters[i], false, cut, min_size, a.targets)
   }
 }
 
-proof fn same_trusted_size(x: [Diagnosis], y: [Diagnosis], targets: Targets) {
+proof fn same_bar(x: [Diagnosis], y: [Diagnosis], targets: Targets) {
   require x.size == y.size
   require every i in 0..x.size {
     x[i].is_watched == y[i].is_watched and identical(x[i].scores, y[i].scores)
   }
 
-  claim identical(trusted_size(x, targets), trusted_size(y, targets))
+  claim identical(bar_for(x, targets), bar_for(y, targets))
 
   prove every n in 0..=x.size {
-    trusted_size.given(x, targets).reaches(n) == trusted_size.given(y, targets).reaches(n)
-      and if trusted_size.given(x, targets).reaches(n) {
-        identical(
-          trusted_size.given(x, targets).after(n).smallest,
-          trusted_size.given(y, targets).after(n).smallest,
-        )
-      } else {
-        true
-      }
+    identical(
+      smallest_watched_size.given(x).after(n).smallest,
+      smallest_watched_size.given(y).after(n).smallest,
+    )
   }
 }
 
-proof fn same_choice(
-  a: [Parameter],
-  b: [Parameter],
-  targets: Targets,
-  min_sizes: [F64],
-  discard: Size,
-  length: Size,
-) {
-  require a.size == b.size, every i, parameter in a { parameter.is_like(b[i]) }
-  require min_sizes.size == a.size
+proof fn same_choice(a: Search, b: Search) {
+  require a.is_like(b)
   claim every x: Size? {
     every y: Size? {
-      if is_first_to_pass(x, a, targets, min_sizes, discard, length)
-          and is_first_to_pass(y, b, targets, min_sizes, discard, length) {
-        x == y
-      }
+      if a.is_first_accepted(x) and b.is_first_accepted(y) { x == y }
     }
   }
 
-  prove every tenths in 1..=5 {
-    cut = cut_at(tenths, discard, length)
-    not (passes(a, targets, min_sizes, cut) and is_ruled_out(b, targets, min_sizes, cut))
-      and not (passes(b, targets, min_sizes, cut) and is_ruled_out(a, targets, min_sizes, cut))
+  bar = bar_for(a.diagnoses, a.targets)
+  same_bar(a.diagnoses, b.diagnoses, a.targets)
+  prove every tenths in 1..=5 { not differ_on(a, b, a.cut_at(tenths), bar) } by {
+    same_acceptance(a, b, a.cut_at(tenths), bar)
+  }
+}
+
+proof fn same_rounding(a: Search, b: Search, block_size: BlockSize) {
+  require a.is_like(b)
+  claim every chosen: Size {
+    not differ_on(a, b, next_multiple(chosen, block_size), no_bar)
   } by {
-    same_trial(a, b, targets, min_sizes, cut_at(tenths, discard, length))
+    same_acceptance(a, b, next_multiple(chosen, block_size), no_bar)
   }
 }
 
@@ -271,7 +272,7 @@ internal proof fn same_advice(
   block_size: BlockSize,
 ) {
   require a.size == b.size, every i, parameter in a { parameter.is_like(b[i]) }
-  require trials_return(a, targets), trials_return(b, targets)
+  require can_try_cuts(a, targets), can_try_cuts(b, targets)
   claim if diagnose(a, targets, discard, block_size) returns x
       and diagnose(b, targets, discard, block_size) returns y {
     x.advice == y.advice
@@ -280,40 +281,28 @@ internal proof fn same_advice(
   if diagnose(a, targets, discard, block_size) returns x
       and diagnose(b, targets, discard, block_size) returns y {
     same_diagnoses(a, b, targets, discard, block_size)
-    same_trusted_size(x.parameters, y.parameters, targets)
-    prove identical(sizes_to_reach(x.parameters, targets), sizes_to_reach(y.parameters, targets))
-    prove identical(no_sizes(a), no_sizes(b))
-    length = a[0].chains[0].size
-    prove length == b[0].chains[0].size
-    same_choice(a, b, targets, sizes_to_reach(x.parameters, targets), discard, length)
-    prove every chosen: Size {
-      total = next_multiple(chosen, block_size)
-      not (passes(a, targets, no_sizes(a), total) and is_ruled_out(b, targets, no_sizes(a), total))
-        and not (passes(b, targets, no_sizes(a), total)
-          and is_ruled_out(a, targets, no_sizes(a), total))
-    } by {
-      same_trial(a, b, targets, no_sizes(a), next_multiple(chosen, block_size))
-    }
+    of_a = search_for(a, x.parameters, targets, discard)
+    of_b = search_for(b, y.parameters, targets, discard)
+    prove a[0].chains[0].size == b[0].chains[0].size
+    prove of_a.is_like(of_b)
+    same_choice(of_a, of_b)
+    same_rounding(of_a, of_b, block_size)
   }
 }
 
-// A run is like itself, so only one discard can be the first to pass.
+// A search is like itself, so only one cut can be the first that's accepted.
 internal proof fn only_one_choice(parameters: [Parameter], targets: Targets, discard: Size) {
   claim if diagnose(parameters, targets, discard) returns report {
-    min_sizes = sizes_to_reach(report.parameters, targets)
-    length = parameters[0].chains[0].size
+    search = search_for(parameters, report.parameters, targets, discard)
     every x: Size? {
       every y: Size? {
-        if is_first_to_pass(x, parameters, targets, min_sizes, discard, length)
-            and is_first_to_pass(y, parameters, targets, min_sizes, discard, length) {
-          x == y
-        }
+        if search.is_first_accepted(x) and search.is_first_accepted(y) { x == y }
       }
     }
   }
 
   if diagnose(parameters, targets, discard) returns report {
-    min_sizes = sizes_to_reach(report.parameters, targets)
-    same_choice(parameters, parameters, targets, min_sizes, discard, parameters[0].chains[0].size)
+    search = search_for(parameters, report.parameters, targets, discard)
+    same_choice(search, search)
   }
 }

@@ -1,7 +1,28 @@
 // Why watching parameters that are ready never costs a discard. They can only lower the bar, and
-// they pass the discard's trial themselves.
+// they accept the cut themselves.
 
 part of chaincheck
+
+// `more` watches all that `given` does, and any others are ready in both of its reports.
+internal spec fn only_adds_ready(
+  given: [Parameter],
+  more: [Parameter],
+  before: [Diagnosis],
+  after: [Diagnosis],
+) -> Bool {
+  require before.size == more.size, after.size == more.size
+
+  (every parameter in given { not parameter.is_watched or is_among(parameter, more) })
+    and every i, parameter in more {
+      not parameter.is_watched
+        or is_among(parameter, given)
+        or (before[i].verdict is :ready and after[i].verdict is :ready)
+    }
+}
+
+spec fn is_among(parameter: Parameter, parameters: [Parameter]) -> Bool {
+  any other in parameters { identical(other, parameter) }
+}
 
 // A tally's sums are fixed to the last bit, so a half reads the same by itself as in a survey.
 proof fn same_reading(chains: [[F64]], number: Size) {
@@ -27,19 +48,19 @@ proof fn same_summaries(parameter: Parameter, discard: Size) {
   }
 }
 
-// The quick look only dismisses a discard that a whole diagnosis would.
-proof fn agreement_is_not_dismissed(
+// The quick look only rejects a cut that a whole diagnosis would.
+proof fn agreement_is_not_rejected_early(
   parameter: Parameter,
+  cut: Size,
   targets: Targets,
-  discard: Size,
   scores: Scores?,
 ) {
-  require parameter.has_scores(discard, scores), agree(scores, targets)
-  claim not parameter.is_dismissed_early(targets, discard)
+  require parameter.has_scores(cut, scores), agree(scores, targets)
+  claim not parameter.rejects_early(cut, targets)
 
-  same_summaries(parameter, discard)
-  if parameter.is_dismissed_early(targets, discard) {
-    prove identical(parameter.examine(discard).chains, parameter.summaries(discard))
+  same_summaries(parameter, cut)
+  if parameter.rejects_early(cut, targets) {
+    prove identical(parameter.examine(cut).chains, parameter.summaries(cut))
   }
 }
 
@@ -55,37 +76,37 @@ proof fn bar_is_no_higher(given: [Diagnosis], more: [Diagnosis], targets: Target
     not found.is_watched or is_watched_in(found, given) or meets(found.scores, targets)
   }
 
-  claim trusted_size(given, targets).is_nan()
-    or min_gain * trusted_size(more, targets) <= min_gain * trusted_size(given, targets)
+  claim bar_for(given, targets).is_nan() or bar_for(more, targets) <= bar_for(given, targets)
 
-  prove trusted_size(given, targets).is_nan()
-    or trusted_size(more, targets) <= trusted_size(given, targets)
+  prove needs_gain(given, targets) == needs_gain(more, targets)
+  prove smallest_watched_size(given).is_nan()
+    or smallest_watched_size(more) <= smallest_watched_size(given)
 }
 
-proof fn passes_a_lower_size(
+proof fn accepts_with_a_lower_size(
   parameter: Parameter,
-  targets: Targets,
+  cut: Size,
   high: F64,
   low: F64,
-  total: Size,
+  targets: Targets,
 ) {
-  require parameter.answers(true, targets, high, total)
+  require parameter.has_answer(true, cut, high, targets)
   claim not high.is_nan()
-  claim if low <= high { not parameter.answers(false, targets, low, total) }
+  claim if low <= high { not parameter.has_answer(false, cut, low, targets) }
 }
 
-proof fn ready_passes(
+proof fn ready_accepts(
   parameter: Parameter,
-  targets: Targets,
+  cut: Size,
   min_size: F64,
-  total: Size,
+  targets: Targets,
   scores: Scores?,
 ) {
-  require parameter.has_scores(total, scores), meets(scores, targets)
+  require parameter.has_scores(cut, scores), meets(scores, targets)
   require min_size <= targets.min_effective_size
-  claim not parameter.answers(false, targets, min_size, total)
+  claim not parameter.has_answer(false, cut, min_size, targets)
 
-  agreement_is_not_dismissed(parameter, targets, total, scores)
+  agreement_is_not_rejected_early(parameter, cut, targets, scores)
 }
 
 spec fn are_diagnoses_of(
@@ -101,46 +122,91 @@ spec fn are_diagnoses_of(
   }
 }
 
-// The run with more parameters can't stop either, and none of them rules the discard out.
-internal proof fn still_passes(
+// The run with more parameters can't stop either, and none of them rejects the cut.
+proof fn still_accepted(
   given: [Parameter],
   more: [Parameter],
   targets: Targets,
   discard: Size,
-  total: Size,
+  cut: Size,
   alone: [Diagnosis],
   before: [Diagnosis],
   after: [Diagnosis],
 ) {
+  require is_one_run(given), is_one_run(more)
   require are_diagnoses_of(alone, given, targets, discard),
     are_diagnoses_of(before, more, targets, discard),
-    are_diagnoses_of(after, more, targets, total)
+    are_diagnoses_of(after, more, targets, cut)
   require only_adds_ready(given, more, before, after)
   require any found in alone { found.is_watched and found.verdict is not :ready }
-  require sizes_to_reach(alone, targets) returns _, sizes_to_reach(before, targets) returns _
-  require passes(given, targets, sizes_to_reach(alone, targets), total)
+  require search_for(given, alone, targets, discard).is_accepted(cut, bar_for(alone, targets))
   claim any found in before { found.is_watched and found.verdict is not :ready }
-  claim not is_ruled_out(more, targets, sizes_to_reach(before, targets), total)
+  claim not search_for(more, before, targets, discard).is_rejected(cut, bar_for(before, targets))
 
-  (high, low) = (sizes_to_reach(alone, targets), sizes_to_reach(before, targets))
-
+  (high, low) = (bar_for(alone, targets), bar_for(before, targets))
+  search = search_for(more, before, targets, discard)
   bar_is_no_higher(alone, before, targets)
 
   prove every i in 0..given.size {
     every j in 0..more.size {
       if given[i].is_watched and identical(given[i], more[j]) {
-        not more[j].answers(false, targets, low[j], total)
+        not search.has_answer(j, false, cut, low)
       }
     }
   } by {
-    passes_a_lower_size(given[i], targets, high[i], low[j], total)
+    high_size = search_for(given, alone, targets, discard).size_to_reach(i, high)
+    accepts_with_a_lower_size(given[i], cut, high_size, search.size_to_reach(j, low), targets)
   }
 
   prove every j in 0..more.size {
     if before[j].verdict is :ready and after[j].verdict is :ready {
-      not more[j].answers(false, targets, low[j], total)
+      not search.has_answer(j, false, cut, low)
     }
   } by {
-    ready_passes(more[j], targets, low[j], total, after[j].scores)
+    ready_accepts(more[j], cut, search.size_to_reach(j, low), targets, after[j].scores)
+  }
+}
+
+proof fn advised_cut_is_first(search: Search, advice: Advice, cut: Size) {
+  require search.leads_to(advice, 1), advice == :discard(cut)
+  claim search.is_first_accepted(cut)
+}
+
+// One search's choice is among the cuts that the other tries.
+proof fn goes_no_further(given: Search, more: Search, cut: Size, advice: Advice) {
+  require given.discard == more.discard, given.length == more.length, given.is_first_accepted(cut)
+  require more.leads_to(advice, 1), not more.is_rejected(cut, bar_for(more.diagnoses, more.targets))
+  claim advice is :discard(advised) and advised <= cut
+}
+
+internal proof fn still_advised(
+  given: [Parameter],
+  more: [Parameter],
+  targets: Targets,
+  discard: Size,
+  cut: Size,
+) {
+  require can_try_cuts(given, targets), can_try_cuts(more, targets)
+  claim if diagnose(given, targets, discard) returns alone
+      and alone.advice == :discard(cut)
+      and diagnose(more, targets, discard) returns before
+      and diagnose(more, targets, cut) returns after
+      and only_adds_ready(given, more, before.parameters, after.parameters) {
+    before.advice is :discard(advised) and advised <= cut
+  }
+
+  if diagnose(given, targets, discard) returns alone
+      and alone.advice == :discard(cut)
+      and diagnose(more, targets, discard) returns before
+      and diagnose(more, targets, cut) returns after
+      and only_adds_ready(given, more, before.parameters, after.parameters) {
+    prove given[0].chains[0].size == more[0].chains[0].size
+    of_given = search_for(given, alone.parameters, targets, discard)
+    of_more = search_for(more, before.parameters, targets, discard)
+    advised_cut_is_first(of_given, alone.advice, cut)
+    still_accepted(
+      given, more, targets, discard, cut, alone.parameters, before.parameters, after.parameters,
+    )
+    goes_no_further(of_given, of_more, cut, before.advice)
   }
 }
