@@ -2,7 +2,8 @@
 
 pub module
 
-part chains, copies, parameters, rank_scores, warm_up, proofs/order, proofs/ready, proofs/warm_up
+part chains, copies, parameters, rank_scores, warm_up
+part proofs/blocks, proofs/order, proofs/ready, proofs/report, proofs/warm_up
 
 import parallel
 import cpu/simd512
@@ -63,49 +64,34 @@ pub fn diagnose(
 ) -> Report fails Problem {
   claim succeeds == is_one_run(parameters)
   claim if fails problem { problem.is_true_of(parameters) }
+
+  // Each parameter's counts, health, copies, interval and verdict are right.
   claim if succeeds {
     result.parameters.size == parameters.size and every i, parameter in parameters {
       describes(result.parameters[i], parameter, targets, discard)
     }
   }
 
+  // The advice is to stop exactly when every watched parameter meets every target.
   claim if succeeds {
     (result.advice is :stop) == every i, parameter in parameters {
-      if parameter.is_watched { meets(result.parameters[i].scores, targets) }
+      if parameter.is_watched { meets_every_target(result.parameters[i].scores, targets) }
     }
   }
 
   // The harm: a run never ends on a watched chain that is frozen, nonfinite or a copy of another.
   claim if succeeds and result.advice is :stop { are_watched_sound(parameters, discard) }
 
+  // An advised discard is whole blocks, drops at most half, and leaves sound chains that agree.
   claim if succeeds and result.advice is :discard(total) {
-    is_fair_cut(total, discard, parameters[0].chains[0].size)
-      and are_watched_sound(parameters, total)
+    total % block_size == 0
+      and is_fair_cut(total, discard, parameters[0].chains[0].size)
+      and watched_agree_after(parameters, total, targets)
   }
 
-  claim if succeeds and result.advice is :discard(total) { total % block_size == 0 }
-
-  // With this one, proved.stet shows that the block size only affects the advice.
+  // This one isn't for users. It's the stepping stone for all the rules in proved.stet.
   claim if succeeds {
-    every i, parameter in parameters {
-      parameter.has_diagnosis(targets, discard, result.parameters[i])
-    }
-  }
-
-  // With these two, proved.stet shows that the report after a discard meets the agreement targets.
-  claim if succeeds {
-    every i, parameter in parameters { parameter.has_scores(discard, result.parameters[i].scores) }
-  }
-
-  claim if succeeds and result.advice is :discard(total) {
-    every parameter in parameters {
-      if parameter.is_watched { parameter.agrees(targets, total) }
-    }
-  }
-
-  // With this one, it shows that only the order of a ranked parameter's draws affects the advice.
-  claim if succeeds and result.advice is not :stop and can_try_cuts(parameters, targets) {
-    search_for(parameters, result.parameters, targets, discard).leads_to(result.advice, block_size)
+    result.is_exactly_for(parameters, targets, discard, block_size)
   }
 
   length = chain_length(parameters)

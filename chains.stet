@@ -38,9 +38,8 @@ pub fn summarize(chain: [F64]) -> ChainSummary {
   claim is_summary_of(result, chain)
   claim (result.health is :healthy) == is_sound(chain)
 
-  // The harm: however the halves are cut, a chain that never moved isn't healthy, and nor is one
-  // that stood still for half of its draws or more.
-  claim if every draw in chain { draw == chain[0] } { result.health is not :healthy }
+  // The harm: however the halves are cut, a chain that stood still for half of its draws or more
+  // isn't healthy. That includes one that never moved.
   claim every from in 0..chain.size {
     every to in from..=chain.size {
       if 2 * (to - from) >= chain.size and stands_still(chain, from, to) {
@@ -58,11 +57,6 @@ pub fn summarize(chain: [F64]) -> ChainSummary {
         result.health is not :healthy
       }
     }
-  }
-
-  // A chain that never moved is one stay.
-  prove if chain.size > 0 and every draw in chain { draw == chain[0] } {
-    stands_still(chain, 0, chain.size)
   }
 
   summary_from(chain, tally.read(first_half(chain)), tally.read(second_half(chain)))

@@ -180,14 +180,16 @@ fn Targets.are_agreed(self, rhat: F64, spread_ratio: F64) -> Bool {
   rhat <= @max_rhat and spread_ratio <= @max_spread_ratio
 }
 
-spec fn agree(scores: Scores?, targets: Targets) -> Bool {
+// There are scores, and neither R-hat nor the spread ratio is over its target.
+spec fn meets_agreement_targets(scores: Scores?, targets: Targets) -> Bool {
   scores is some(found)
     and found.rhat <= targets.max_rhat
     and found.spread_ratio <= targets.max_spread_ratio
 }
 
-spec fn meets(scores: Scores?, targets: Targets) -> Bool {
-  agree(scores, targets)
+// Nor is either size under the size target.
+spec fn meets_every_target(scores: Scores?, targets: Targets) -> Bool {
+  meets_agreement_targets(scores, targets)
     and scores is some(found)
     and found.effective_size >= targets.min_effective_size
     and if found.tail_size is some(size) { size >= targets.min_effective_size } else { true }
@@ -215,9 +217,11 @@ spec fn has_right_verdict(diagnosis: Diagnosis, targets: Targets) -> Bool {
   match diagnosis.verdict {
     :unhealthy => diagnosis.scores is none and diagnosis.copies is none
     :copied => diagnosis.scores is none and diagnosis.copies is not none
-    :disagrees => diagnosis.scores is not none and not agree(diagnosis.scores, targets)
-    :needs_draws => agree(diagnosis.scores, targets) and not meets(diagnosis.scores, targets)
-    :ready => meets(diagnosis.scores, targets)
+    :disagrees =>
+      diagnosis.scores is not none and not meets_agreement_targets(diagnosis.scores, targets)
+    :needs_draws => meets_agreement_targets(diagnosis.scores, targets)
+      and not meets_every_target(diagnosis.scores, targets)
+    :ready => meets_every_target(diagnosis.scores, targets)
   }
 }
 
@@ -228,20 +232,6 @@ spec fn Parameter.has_scores(self, discard: Size, scores: Scores?) -> Bool {
   are_chains(@chains)
     and @examine(discard) returns _
     and identical(@examine(discard).scores, scores)
-}
-
-// This is its whole diagnosis, to the last bit.
-spec fn Parameter.has_diagnosis(
-  self,
-  targets: Targets,
-  discard: Size,
-  diagnosis: Diagnosis,
-) -> Bool {
-  opaque
-
-  are_chains(@chains)
-    and @diagnose(targets, discard) returns _
-    and identical(@diagnose(targets, discard), diagnosis)
 }
 
 // There's a tail size and an interval just when there are scores by ranks, and the interval is that
@@ -263,9 +253,9 @@ spec fn Parameter.has_rank_numbers(
 
 // Without the first `discard` draws, its chains are sound and its scores meet the agreement
 // targets.
-spec fn Parameter.agrees(self, targets: Targets, discard: Size) -> Bool {
+spec fn Parameter.agrees_after(self, discard: Size, targets: Targets) -> Bool {
   @is_sound(discard) and every scores: Scores? {
-    if @has_scores(discard, scores) { agree(scores, targets) }
+    if @has_scores(discard, scores) { meets_agreement_targets(scores, targets) }
   }
 }
 
@@ -304,5 +294,11 @@ spec fn Parameter.has_copies_at(self, discard: Size, earlier: Int, later: Int) -
 spec fn are_watched_sound(parameters: [Parameter], discard: Size) -> Bool {
   every parameter in parameters {
     if parameter.is_watched { parameter.is_sound(discard) }
+  }
+}
+
+spec fn watched_agree_after(parameters: [Parameter], discard: Size, targets: Targets) -> Bool {
+  every parameter in parameters {
+    if parameter.is_watched { parameter.agrees_after(discard, targets) }
   }
 }

@@ -1,4 +1,10 @@
-// Rules about the whole package, stated with only what its users can see.
+// Rules that compare two calls of `diagnose`. Their conclusions only use what a user can see. Some
+// of their conditions are internal terms, which live beside the lemmas that need them too:
+// - `only_adds_ready`, in proofs/ready.stet: a run also watches some parameters that are ready.
+// - `is_like`, in proofs/order.stet: a parameter is the same, or is ranked and has the same order.
+// - `can_try_cuts`, in proofs/warm_up.stet: there's enough memory to try any discard.
+//
+// A call at the end of a rule is the lemma that proves it, and is no part of what it says.
 
 // These cover every module that chaincheck.stet imports. If they stood in that file, each user's
 // release would have to prove the package again.

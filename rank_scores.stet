@@ -149,38 +149,6 @@ spec fn Interval.is_of(self, draws: [F64]) -> Bool {
     and is_nth_smallest(@high, draws, draws.size + 1 - k)
 }
 
-// It's the same parameter, or both are scored by ranks and their finite draws have the same order.
-internal spec fn Parameter.is_like(self, other: Parameter) -> Bool {
-  identical(self, other)
-    or (@scoring is :ranks
-      and other.scoring is :ranks
-      and @is_watched == other.is_watched
-      and have_one_order(@chains, other.chains))
-}
-
-spec fn have_one_order(a: [[F64]], b: [[F64]]) -> Bool {
-  a.size == b.size
-    and (every c in 0..a.size { are_finite_alike(a[c], b[c]) })
-    and every c in 0..a.size {
-      every d in 0..a.size { compare_alike(a[c], a[d], b[c], b[d]) }
-    }
-}
-
-spec fn are_finite_alike(a: [F64], b: [F64]) -> Bool {
-  a.size == b.size and every i in 0..a.size { a[i].is_finite() == b[i].is_finite() }
-}
-
-// The finite draws of the first two chains compare as those of the last two do.
-spec fn compare_alike(a: [F64], other_a: [F64], b: [F64], other_b: [F64]) -> Bool {
-  a.size == b.size and other_a.size == other_b.size and every i in 0..a.size {
-    every j in 0..other_a.size {
-      if a[i].is_finite() and other_a[j].is_finite() {
-        (a[i] < other_a[j]) == (b[i] < other_b[j]) and (a[i] == other_a[j]) == (b[i] == other_b[j])
-      }
-    }
-  }
-}
-
 proof fn pool_can_be_ranked(chains: [[F64]]) {
   require can_be_ranked(chains)
   claim plain_pool(chains).size == 2 * chains.size * (chains[0].size / 2)

@@ -117,7 +117,7 @@ fn Search.size_to_reach(self, i: Int, bar: F64) -> F64 {
 fn Search.all_accept(self, cut: Size, bar: F64, order: [Int]) -> Bool {
   proved require @lists_watched(order)
   claim if result {
-    all_agree(@parameters, @targets, cut) and @is_accepted(cut, bar)
+    watched_agree_after(@parameters, cut, @targets) and @is_accepted(cut, bar)
   }
 
   claim if not result and can_try_cuts(@parameters, @targets) { @is_rejected(cut, bar) }
@@ -139,7 +139,7 @@ fn Search.all_accept(self, cut: Size, bar: F64, order: [Int]) -> Bool {
   // Without these, the claim about a cut that's accepted takes a long search.
   prove every at in 0..rest.size {
     if rejecter is none {
-      @has_answer(rest[at], true, cut, bar) and @parameters[rest[at]].agrees(@targets, cut)
+      @has_answer(rest[at], true, cut, bar) and @parameters[rest[at]].agrees_after(cut, @targets)
     }
   } by {
     prove @parameters[rest[at]].accepts(cut, @size_to_reach(rest[at], bar), @targets)
@@ -158,7 +158,7 @@ fn Search.watched(self) -> List<Int> {
 // Whether its draws after the cut agree, and are worth this many.
 fn Parameter.accepts(self, cut: Size, min_size: F64, targets: Targets) -> Bool {
   proved require are_chains(@chains)
-  claim if result { @agrees(targets, cut) }
+  claim if result { @agrees_after(cut, targets) }
   claim @has_answer(result, cut, min_size, targets)
 
   if @scoring is :moments and not @seems_to_agree(cut, targets) { return false }
@@ -185,16 +185,10 @@ fn Parameter.summaries(self, cut: Size) -> List<ChainSummary> {
 }
 
 spec fn Search.is_safe(self, cut: Size) -> Bool {
-  is_fair_cut(cut, @discard, @length) and all_agree(@parameters, @targets, cut)
+  is_fair_cut(cut, @discard, @length) and watched_agree_after(@parameters, cut, @targets)
 }
 
 // It drops at least one more draw, and at most half of those that are kept.
 spec fn is_fair_cut(cut: Size, discard: Size, length: Size) -> Bool {
   discard < cut and 2 * (cut - discard) <= length - discard
-}
-
-spec fn all_agree(parameters: [Parameter], targets: Targets, cut: Size) -> Bool {
-  every parameter in parameters {
-    if parameter.is_watched { parameter.agrees(targets, cut) }
-  }
 }

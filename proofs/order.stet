@@ -3,6 +3,38 @@
 
 part of chaincheck
 
+// It's the same parameter, or both are scored by ranks and their finite draws have the same order.
+internal spec fn Parameter.is_like(self, other: Parameter) -> Bool {
+  identical(self, other)
+    or (@scoring is :ranks
+      and other.scoring is :ranks
+      and @is_watched == other.is_watched
+      and have_one_order(@chains, other.chains))
+}
+
+spec fn have_one_order(a: [[F64]], b: [[F64]]) -> Bool {
+  a.size == b.size
+    and (every c in 0..a.size { are_finite_alike(a[c], b[c]) })
+    and every c in 0..a.size {
+      every d in 0..a.size { compare_alike(a[c], a[d], b[c], b[d]) }
+    }
+}
+
+spec fn are_finite_alike(a: [F64], b: [F64]) -> Bool {
+  a.size == b.size and every i in 0..a.size { a[i].is_finite() == b[i].is_finite() }
+}
+
+// The finite draws of the first two chains compare as those of the last two do.
+spec fn compare_alike(a: [F64], other_a: [F64], b: [F64], other_b: [F64]) -> Bool {
+  a.size == b.size and other_a.size == other_b.size and every i in 0..a.size {
+    every j in 0..other_a.size {
+      if a[i].is_finite() and other_a[j].is_finite() {
+        (a[i] < other_a[j]) == (b[i] < other_b[j]) and (a[i] == other_a[j]) == (b[i] == other_b[j])
+      }
+    }
+  }
+}
+
 // Where a pooled draw came from: its chain's number, and its place there.
 spec fn source_of(chains: [[F64]], at: Int) -> (Int, Int) {
   last = chains.last() else return (0, 0)
@@ -287,22 +319,5 @@ internal proof fn same_advice(
     prove of_a.is_like(of_b)
     same_choice(of_a, of_b)
     same_rounding(of_a, of_b, block_size)
-  }
-}
-
-// A search is like itself, so only one cut can be the first that's accepted.
-internal proof fn only_one_choice(parameters: [Parameter], targets: Targets, discard: Size) {
-  claim if diagnose(parameters, targets, discard) returns report {
-    search = search_for(parameters, report.parameters, targets, discard)
-    every x: Size? {
-      every y: Size? {
-        if search.is_first_accepted(x) and search.is_first_accepted(y) { x == y }
-      }
-    }
-  }
-
-  if diagnose(parameters, targets, discard) returns report {
-    search = search_for(parameters, report.parameters, targets, discard)
-    same_choice(search, search)
   }
 }

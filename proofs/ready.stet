@@ -55,7 +55,7 @@ proof fn agreement_is_not_rejected_early(
   targets: Targets,
   scores: Scores?,
 ) {
-  require parameter.has_scores(cut, scores), agree(scores, targets)
+  require parameter.has_scores(cut, scores), meets_agreement_targets(scores, targets)
   claim not parameter.rejects_early(cut, targets)
 
   same_summaries(parameter, cut)
@@ -73,7 +73,7 @@ spec fn is_watched_in(diagnosis: Diagnosis, diagnoses: [Diagnosis]) -> Bool {
 proof fn bar_is_no_higher(given: [Diagnosis], more: [Diagnosis], targets: Targets) {
   require every found in given { not found.is_watched or is_watched_in(found, more) }
   require every found in more {
-    not found.is_watched or is_watched_in(found, given) or meets(found.scores, targets)
+    not found.is_watched or is_watched_in(found, given) or meets_every_target(found.scores, targets)
   }
 
   claim bar_for(given, targets).is_nan() or bar_for(more, targets) <= bar_for(given, targets)
@@ -102,7 +102,7 @@ proof fn ready_accepts(
   targets: Targets,
   scores: Scores?,
 ) {
-  require parameter.has_scores(cut, scores), meets(scores, targets)
+  require parameter.has_scores(cut, scores), meets_every_target(scores, targets)
   require min_size <= targets.min_effective_size
   claim not parameter.has_answer(false, cut, min_size, targets)
 
@@ -118,7 +118,7 @@ spec fn are_diagnoses_of(
   diagnoses.size == parameters.size and every i, parameter in parameters {
     diagnoses[i].is_watched == parameter.is_watched
       and parameter.has_scores(discard, diagnoses[i].scores)
-      and (diagnoses[i].verdict is :ready) == meets(diagnoses[i].scores, targets)
+      and (diagnoses[i].verdict is :ready) == meets_every_target(diagnoses[i].scores, targets)
   }
 }
 

@@ -40,7 +40,9 @@ spec fn Parameter.has_answer(
   any scores: Scores? {
     @has_scores(cut, scores)
       and answer
-        == (agree(scores, targets) and scores is some(found) and found.smaller_size() >= min_size)
+        == (meets_agreement_targets(scores, targets)
+          and scores is some(found)
+          and found.smaller_size() >= min_size)
   }
 }
 
