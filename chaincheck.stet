@@ -10,7 +10,7 @@ import cpu/simd512
 import ./centered { Centered }
 import ./counts { Counts }
 import ./effective_size
-import ./halves { Pool, are_chains, first_half, second_half }
+import ./halves { Comparison, are_chains, first_half, second_half }
 import ./moments { Moments }
 import ./ranks { Rank, Ranking, is_nth_smallest }
 import ./rows { lanes }

@@ -5,7 +5,7 @@
 
 import ./centered { Centered, are_halves }
 import ./fourier { min_points }
-import ./halves { Pool }
+import ./halves { Comparison }
 import ./lagged { Pairs, lags_per_pass }
 import ./shifts { Shifts }
 import ./spectrum { Products, points_for }
@@ -28,26 +28,26 @@ const apart = 0.05
 // error may grow much past that with the size of a run, which test/zero_pairs.stet checks.
 const negligible = 1e-9
 
-internal fn estimate(take survey: Survey, pool: Pool) -> F64 {
-  require pool.halves.size == survey.halves.size
-  proved require survey.fits(pool.half_length), pool.half_length > 0
+internal fn estimate(take survey: Survey, comparison: Comparison) -> F64 {
+  require comparison.halves.size == survey.halves.size
+  proved require survey.fits(comparison.half_length), comparison.half_length > 0
 
-  draws = F64(pool.halves.size) * F64(pool.half_length)
+  draws = F64(comparison.halves.size) * F64(comparison.half_length)
 
   // Draws that alternate can make the time 0 or less. The floor is the one that Stan uses.
-  draws / max(correlation_time(in_terms_of(pool, survey), pool), 1.0 / draws.log10())
+  draws / max(correlation_time(in_terms_of(comparison, survey), comparison), 1.0 / draws.log10())
 }
 
-// A survey's products are of use only if its guesses were good, and the pool has kept them.
-fn in_terms_of(pool: Pool, take survey: Survey) -> Survey {
-  proved require survey.fits(pool.half_length), pool.halves.size == survey.halves.size
-  claim result.fits(pool.half_length) and result.halves.size == pool.halves.size
+// A survey's products are of use only if its guesses were good, and the comparison has kept them.
+fn in_terms_of(comparison: Comparison, take survey: Survey) -> Survey {
+  proved require survey.fits(comparison.half_length), comparison.halves.size == survey.halves.size
+  claim result.fits(comparison.half_length) and result.halves.size == comparison.halves.size
 
-  scale = pool.halves[0].scale()
+  scale = comparison.halves[0].scale()
   for i, half in survey.halves {
-    if half.scale != scale or half.center != pool.halves[i].center {
-      return Survey.new(List.filled_by(pool.halves.size, k => {
-        Centered { draws: survey.halves[k].draws, scale, center: pool.halves[k].center }
+    if half.scale != scale or half.center != comparison.halves[i].center {
+      return Survey.new(List.filled_by(comparison.halves.size, k => {
+        Centered { draws: survey.halves[k].draws, scale, center: comparison.halves[k].center }
       }))
     }
   }
@@ -57,12 +57,12 @@ fn in_terms_of(pool: Pool, take survey: Survey) -> Survey {
 
 // The number of draws that is worth one independent draw. Most sums end within a few lags, so
 // products are only worked out as they're needed.
-fn correlation_time(take survey: Survey, pool: Pool) -> F64 {
-  proved require survey.fits(pool.half_length), pool.halves.size == survey.halves.size
-  proved require pool.half_length > 0
+fn correlation_time(take survey: Survey, comparison: Comparison) -> F64 {
+  proved require survey.fits(comparison.half_length), comparison.halves.size == survey.halves.size
+  proved require comparison.half_length > 0
 
   Survey { halves, start, .. } = take survey
-  var sum = Sum.new(halves, pool), points = min(points_for(pool.half_length), block)
+  var sum = Sum.new(halves, comparison), points = min(points_for(comparison.half_length), block)
   match take start {
     :pairs(first) => {
       if sum.try_pairs(first) is some(time) { return time }
@@ -80,7 +80,7 @@ fn correlation_time(take survey: Survey, pool: Pool) -> F64 {
     }
   }
 
-  for_every_lag = points_for(2 * pool.half_length)
+  for_every_lag = points_for(2 * comparison.half_length)
   if sum.base > apart { points = for_every_lag }
   loop {
     invariant points >= min_points and points.is_power_of_two()
@@ -110,18 +110,19 @@ type Sum {
   claim are_halves(@halves) and @lag <= @half_length == @halves[0].draws.size
   claim every method { @half_length == old @half_length and @lag >= old @lag }
 
-fn Sum.new(halves: [Centered], pool: Pool) -> Sum {
+fn Sum.new(halves: [Centered], comparison: Comparison) -> Sum {
   proved require are_halves(halves),
-    halves.size == pool.halves.size,
-    halves[0].draws.size == pool.half_length
-  claim result.half_length == pool.half_length
+    halves.size == comparison.halves.size,
+    halves[0].draws.size == comparison.half_length
+  claim result.half_length == comparison.half_length
 
   Sum {
     halves,
-    half_length: pool.half_length,
-    shifts: Shifts(halves, pool.halves.map(half => half.offset)),
-    base: 1.0 - pool.within / pool.total_variance(),
-    per_product: 1.0 / (F64(pool.halves.size) * F64(pool.half_length) * pool.total_variance()),
+    half_length: comparison.half_length,
+    shifts: Shifts(halves, comparison.halves.map(half => half.offset)),
+    base: 1.0 - comparison.within / comparison.total_variance(),
+    per_product: 1.0
+      / (F64(comparison.halves.size) * F64(comparison.half_length) * comparison.total_variance()),
   }
 }
 

@@ -1,8 +1,8 @@
 import ./plain
-import ./samples { borrowed, is_close, pool_of, walks }
+import ./samples { borrowed, is_close, compare_halves, walks }
 
 fn size_of(chains: [List<F64>]) -> F64 {
-  estimate(Survey.of_chains(borrowed(chains)), pool_of(chains))
+  estimate(Survey.of_chains(borrowed(chains)), compare_halves(chains))
 }
 
 test "the size is the plain version's" (seed: u16, more_chains: u8, more_draws: u8, pull: i8) {

@@ -27,8 +27,8 @@ pub spec fn are_chains(chains: [[F64]]) -> Bool {
 // variances. Past this total, which takes over 30,000 chains, the centers move to the means.
 const max_squared_offsets = 2e6
 
-// All the halves of one parameter, in the same units.
-pub type Pool {
+// The moments of all the halves of one parameter, in the same units, and how they differ.
+pub type Comparison {
   pub readonly half_length: Size,
   // Each chain's first half and then its second.
   pub readonly halves: List<Moments>,
@@ -43,7 +43,7 @@ pub type Pool {
 
 // The values have to be finite and not all equal, or the scores mean nothing. Nor does the spread
 // ratio if a half is constant.
-pub fn Pool.new(measured: [Moments], half_length: Size) -> Pool {
+pub fn Comparison.new(measured: [Moments], half_length: Size) -> Comparison {
   require measured.size >= 2, half_length >= 2
   claim result.halves.size == measured.size and result.half_length == half_length
 
@@ -65,18 +65,18 @@ pub fn Pool.new(measured: [Moments], half_length: Size) -> Pool {
     halves = halves.map(half => half.recentered())
   }
 
-  Pool { half_length, halves, within, between, spread_ratio: spread_ratio_of(measured) }
+  Comparison { half_length, halves, within, between, spread_ratio: spread_ratio_of(measured) }
 }
 
 // Estimates the variance of the distribution, from both kinds of variation.
-pub fn Pool.total_variance(self) -> F64 {
+pub fn Comparison.total_variance(self) -> F64 {
   @within * F64(@half_length - 1) / F64(@half_length) + @between
 }
 
 // Split R-hat, from Gelman and others, Bayesian Data Analysis, third edition, section 11.4.
-pub fn Pool.rhat(self) -> F64 { (@total_variance() / @within).sqrt() }
+pub fn Comparison.rhat(self) -> F64 { (@total_variance() / @within).sqrt() }
 
-// Each half is left in its own units, since a narrow one's variance could vanish in the pool's.
+// Each half is left in its own units, since a narrow one's variance could vanish in shared ones.
 fn spread_ratio_of(measured: [Moments]) -> F64 {
   require measured.size > 0
 

@@ -1,12 +1,15 @@
 // The mean and variance of a run of finite draws.
 
-import ./plain_sums { deviations_before, deviations_of_blocks, slot_totals, stream_totals }
+import ./plain_sums {
+  deviations_before, deviations_of_blocks, accumulated_lane, totals_of_accumulators,
+}
 import ./rows { lanes }
 import ./tally { block }
 
-// Each sum is kept in this many rows, so that an addition doesn't wait for the one before it.
-const streams = 4
-const step = streams * lanes
+// Each sum is kept in this many rows, so that an addition doesn't wait for the one before it. A
+// round deals one row of draws to each.
+const accumulators = 4
+const round_size = accumulators * lanes
 
 // Beyond these, 2^-exponent would overflow or vanish.
 const lowest_exponent = -1023
@@ -92,23 +95,23 @@ simd fn sum_and_largest(draws: [F64], scale: F64) -> (F64, F64) {
   require draws.size >= 1
 
   origin = draws[0] * scale
-  var sums = [rows.zeros; streams], peaks = [rows.zeros; streams], at: Size = 0
-  while at + step <= draws.size {
-    for stream in 0..streams {
-      row = rows.load(draws, at + stream * lanes)
+  var sums = [rows.zeros; accumulators], peaks = [rows.zeros; accumulators], at: Size = 0
+  while at + round_size <= draws.size {
+    for i in 0..accumulators {
+      row = rows.load(draws, at + i * lanes)
       for k in 0..lanes {
-        sums[stream][k] += row[k].mul_add(scale, -origin)
-        peaks[stream][k] = larger(row[k].abs(), peaks[stream][k])
+        sums[i][k] += row[k].mul_add(scale, -origin)
+        peaks[i][k] = larger(row[k].abs(), peaks[i][k])
       }
     }
 
-    at += step
+    at += round_size
   }
 
   var sum = 0.0, largest = 0.0
-  for stream in 0..streams {
-    sum += rows.total(sums[stream])
-    for k in 0..lanes { largest = larger(peaks[stream][k], largest) }
+  for i in 0..accumulators {
+    sum += rows.total(sums[i])
+    for k in 0..lanes { largest = larger(peaks[i][k], largest) }
   }
 
   for draw in draws[at..] {
@@ -143,34 +146,34 @@ fn sum_in_blocks(draws: [F64], scale: F64, center: F64) -> (F64, F64) {
 simd fn sum_deviations(draws: [F64], scale: F64, center: F64) -> (F64, F64) {
   claim deviations_before(draws, scale, center, draws.size).are(result.0, result.1)
 
-  var sums = [rows.zeros; streams], square_sums = [rows.zeros; streams], at: Size = 0
-  while at + step <= draws.size {
-    invariant at % step == 0 and at <= draws.size
-    invariant every stream in 0..streams {
+  var sums = [rows.zeros; accumulators], square_sums = [rows.zeros; accumulators], at: Size = 0
+  while at + round_size <= draws.size {
+    invariant at % round_size == 0 and at <= draws.size
+    invariant every i in 0..accumulators {
       every k in 0..lanes {
-        slot_totals(draws, scale, center, at / step, stream * lanes + k)
-          .are(sums[stream][k], square_sums[stream][k])
+        accumulated_lane(draws, scale, center, at / round_size, i * lanes + k)
+          .are(sums[i][k], square_sums[i][k])
       }
     }
 
-    for stream in 0..streams {
-      row = rows.load(draws, at + stream * lanes)
+    for i in 0..accumulators {
+      row = rows.load(draws, at + i * lanes)
       for k in 0..lanes {
         deviation = row[k].mul_add(scale, -center)
-        sums[stream][k] += deviation
-        square_sums[stream][k] = deviation.mul_add(deviation, square_sums[stream][k])
+        sums[i][k] += deviation
+        square_sums[i][k] = deviation.mul_add(deviation, square_sums[i][k])
       }
     }
 
-    at += step
+    at += round_size
   }
 
   var sum = 0.0, squares = 0.0
-  for stream in 0..streams {
-    invariant stream_totals(draws, scale, center, stream).are(sum, squares)
+  for i in 0..accumulators {
+    invariant totals_of_accumulators(draws, scale, center, i).are(sum, squares)
 
-    sum += rows.total(sums[stream])
-    squares += rows.total(square_sums[stream])
+    sum += rows.total(sums[i])
+    squares += rows.total(square_sums[i])
   }
 
   for draw in draws[at..] {

@@ -41,7 +41,7 @@ test "one huge draw sets the units, wherever it is" {
   expect is_close(found.scaled_variance.sqrt() / found.scale(), 1e300 / F64(37).sqrt())
 }
 
-// A short cycle gives each slot equal draws, which round the same way every time.
+// A short cycle gives each lane equal draws, which round the same way every time.
 test "the moments of millions of draws are right to thirteen digits" {
   unit = each(1.0, 0.1, 9.81)
   cycle = [0.0, 0.15, 0.7, 1.0].map(draw => draw * unit)

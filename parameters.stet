@@ -124,7 +124,11 @@ fn Parameter.examine(self, discard: Size) -> Findings {
   if not are_healthy or copies is not none { return Findings { copies, chains: summaries } }
 
   match @scoring {
-    :moments => Findings { scores: score(survey, pool_of(summaries)), copies, chains: summaries }
+    :moments => Findings {
+      scores: score(survey, compare_halves(summaries)),
+      copies,
+      chains: summaries,
+    }
     :ranks => {
       (scores, interval) = score_by_ranks(chains)
       Findings { scores, interval, copies, chains: summaries }
@@ -149,23 +153,23 @@ fn kept(chain: [F64], discard: Size) -> [F64] {
   chain[min(discard, chain.size)..]
 }
 
-fn pool_of(summaries: [ChainSummary]) -> Pool {
+fn compare_halves(summaries: [ChainSummary]) -> Comparison {
   proved require summaries.size > 0, summaries[0].draws >= min_draws
   proved require every summary in summaries { summary.halves.size == 2 }
   claim result.halves.size == 2 * summaries.size and result.half_length == summaries[0].draws / 2
 
   measured = summaries.flat_map(summary => summary.halves.map(half => half.measured))
-  Pool.new(measured, summaries[0].draws / 2)
+  Comparison.new(measured, summaries[0].draws / 2)
 }
 
-fn score(take survey: Survey, pool: Pool) -> Scores {
-  proved require survey.fits(pool.half_length), pool.halves.size == survey.halves.size
-  proved require pool.half_length > 0
+fn score(take survey: Survey, comparison: Comparison) -> Scores {
+  proved require survey.fits(comparison.half_length), comparison.halves.size == survey.halves.size
+  proved require comparison.half_length > 0
 
   Scores {
-    rhat: pool.rhat(),
-    spread_ratio: pool.spread_ratio,
-    effective_size: effective_size.estimate(survey, pool),
+    rhat: comparison.rhat(),
+    spread_ratio: comparison.spread_ratio,
+    effective_size: effective_size.estimate(survey, comparison),
   }
 }
 

@@ -3,6 +3,8 @@
 //
 // Rounding depends on the order, so each sum follows its kernel's: a total for each lane, which are
 // added at the end. A position outside a half has a deviation of 0.
+//
+// After the terms that they share, each section describes the kernel that it names.
 
 import ./centered { Centered }
 import ./rows { lanes }
@@ -18,6 +20,19 @@ pub spec fn rows_for(draws: Int) -> Int {
 
   max((draws + lanes - 1) / lanes, 1)
 }
+
+// The sum of some deviations, and of their squares.
+pub spec data Totals { sum: F64, squares: F64 }
+
+pub spec fn Totals.are(self, sum: F64, squares: F64) -> Bool {
+  identical(@sum, sum) and identical(@squares, squares)
+}
+
+spec fn Totals.with_deviation(self, deviation: F64) -> Totals {
+  Totals { sum: @sum + deviation, squares: deviation.mul_add(deviation, @squares) }
+}
+
+// ---- tally.stet: a half's deviations and their squares, as it's first read ----
 
 // The order in which a tally takes its rows: one after another, or one from each stream in turn.
 pub spec type Walk = straight(Int) | streamed(Int)
@@ -39,17 +54,6 @@ pub proof fn streams_take_each_draw_once(start: Int, at: Int) {
   claim every step in 0..block / lanes {
     (0 <= at - Walk.streamed(start).row_start(step) < lanes) == (is_inside and step == its_step)
   }
-}
-
-// The sum of some deviations, and of their squares.
-pub spec data Totals { sum: F64, squares: F64 }
-
-pub spec fn Totals.are(self, sum: F64, squares: F64) -> Bool {
-  identical(@sum, sum) and identical(@squares, squares)
-}
-
-spec fn Totals.with_deviation(self, deviation: F64) -> Totals {
-  Totals { sum: @sum + deviation, squares: deviation.mul_add(deviation, @squares) }
 }
 
 pub spec fn lane_totals(half: Centered, walk: Walk, steps: Int, lane: Int) -> Totals {
@@ -90,6 +94,8 @@ pub spec fn half_totals(half: Centered) -> Totals {
   size = half.draws.size
   if size > 2 * block { totals_of_blocks(half, size.ceil_div(block)) } else { rest_totals(half, 0) }
 }
+
+// ---- `pairs` and `first_pairs` in lagged.stet: the products for two lags at a time ----
 
 // One lane's products for `lag` and `lag + 1`. Each step multiplies one late draw, starting from
 // the row at `from`, by the two draws that are those lags before it.
@@ -136,6 +142,8 @@ pub spec fn pairs_of_halves(
     + half_pairs(halves[count - 1], first_lag, pair, lane)
 }
 
+// ---- `products` in lagged.stet: the products for one lag ----
+
 // One lag's products are shared among four slots. The first `dealt` rows go to each in turn, and
 // the rest to the first, so each row is in just one.
 pub spec fn slot_products(
@@ -171,64 +179,83 @@ pub spec fn products_of_halves(halves: [Centered], count: Int, lag: Int, lane: I
     + half_products(half, lag, 3, lane)
 }
 
-// The draw that's `at` from each end of the first `count` halves, times that half's mean.
-pub spec fn weighted_ends(halves: [Centered], means: [F64], count: Int, at: Int) -> F64 {
-  require count <= halves.size, count <= means.size
+// ---- shifts.stet: the correction from the halves' centers to their means ----
+
+// The draw that's `at` from each end of the first `count` halves, times that half's offset.
+pub spec fn weighted_ends(halves: [Centered], offsets: [F64], count: Int, at: Int) -> F64 {
+  require count <= halves.size, count <= offsets.size
 
   if count <= 0 { return 0.0 }
   half = halves[count - 1]
   both = half.padded(at) + half.padded(half.draws.size - 1 - at)
-  both.mul_add(means[count - 1], weighted_ends(halves, means, count - 1, at))
+  both.mul_add(offsets[count - 1], weighted_ends(halves, offsets, count - 1, at))
 }
 
 // The total of those for the first and the last `lag` draws of every half.
-pub spec fn ends_before(halves: [Centered], means: [F64], lag: Int) -> F64 {
-  require halves.size == means.size
+pub spec fn ends_before(halves: [Centered], offsets: [F64], lag: Int) -> F64 {
+  require halves.size == offsets.size
 
   if lag <= 0 { return 0.0 }
-  ends_before(halves, means, lag - 1) + weighted_ends(halves, means, halves.size, lag - 1)
+  ends_before(halves, offsets, lag - 1) + weighted_ends(halves, offsets, halves.size, lag - 1)
 }
 
 // What the additions in that total have dropped.
-pub spec fn lost_before(halves: [Centered], means: [F64], lag: Int) -> F64 {
-  require halves.size == means.size
+pub spec fn lost_before(halves: [Centered], offsets: [F64], lag: Int) -> F64 {
+  require halves.size == offsets.size
 
   if lag <= 0 { return 0.0 }
-  (before, after) = (ends_before(halves, means, lag - 1), ends_before(halves, means, lag))
-  (step, added) = (weighted_ends(halves, means, halves.size, lag - 1), after - before)
-  lost_before(halves, means, lag - 1) + ((before - (after - added)) + (step - added))
+  (before, after) = (ends_before(halves, offsets, lag - 1), ends_before(halves, offsets, lag))
+  (step, added) = (weighted_ends(halves, offsets, halves.size, lag - 1), after - before)
+  lost_before(halves, offsets, lag - 1) + ((before - (after - added)) + (step - added))
 }
 
-pub spec fn squared_means(means: [F64], count: Int) -> F64 {
-  require count <= means.size
+pub spec fn squared_offsets(offsets: [F64], count: Int) -> F64 {
+  require count <= offsets.size
 
   if count <= 0 {
     0.0
   } else {
-    squared_means(means, count - 1) + means[count - 1] * means[count - 1]
+    squared_offsets(offsets, count - 1) + offsets[count - 1] * offsets[count - 1]
   }
 }
 
-// Each block of a half that's read again is dealt to 32 slots, for as many whole rounds as it has.
-pub spec fn slot_totals(draws: [F64], scale: F64, center: F64, rounds: Int, slot: Int) -> Totals {
-  require rounds * 32 <= draws.size, 0 <= slot < 32
+// ---- moments.stet: a half's deviations and their squares, if it's read again ----
+
+// Each block is dealt to this many rows of totals, for as many whole rounds as it has. These repeat
+// the kernel's numbers, so that a change to those doesn't pass unnoticed.
+const accumulators = 4
+const round_size = accumulators * lanes
+
+// One lane of one accumulator, which takes the draw at this place in each round.
+pub spec fn accumulated_lane(
+  draws: [F64],
+  scale: F64,
+  center: F64,
+  rounds: Int,
+  place: Int,
+) -> Totals {
+  require rounds * round_size <= draws.size, 0 <= place < round_size
 
   if rounds <= 0 { return Totals { sum: 0.0, squares: 0.0 } }
-  before = slot_totals(draws, scale, center, rounds - 1, slot)
-  before.with_deviation(draws[(rounds - 1) * 32 + slot].mul_add(scale, -center))
+  before = accumulated_lane(draws, scale, center, rounds - 1, place)
+  before.with_deviation(draws[(rounds - 1) * round_size + place].mul_add(scale, -center))
 }
 
-// The totals of the first `count` rows of those slots.
-pub spec fn stream_totals(draws: [F64], scale: F64, center: F64, count: Int) -> Totals {
-  require count <= 4
+// The totals of the first `count` accumulators.
+pub spec fn totals_of_accumulators(draws: [F64], scale: F64, center: F64, count: Int) -> Totals {
+  require count <= accumulators
 
   if count <= 0 { return Totals { sum: 0.0, squares: 0.0 } }
-  (before, rounds, first) =
-    (stream_totals(draws, scale, center, count - 1), draws.size / 32, (count - 1) * lanes)
+  (before, rounds, first) = (
+    totals_of_accumulators(draws, scale, center, count - 1),
+    draws.size / round_size,
+    (count - 1) * lanes,
+  )
   Totals {
-    sum: before.sum + across_lanes(k => slot_totals(draws, scale, center, rounds, first + k).sum),
+    sum: before.sum
+      + across_lanes(k => accumulated_lane(draws, scale, center, rounds, first + k).sum),
     squares: before.squares
-      + across_lanes(k => slot_totals(draws, scale, center, rounds, first + k).squares),
+      + across_lanes(k => accumulated_lane(draws, scale, center, rounds, first + k).squares),
   }
 }
 
@@ -236,7 +263,10 @@ pub spec fn stream_totals(draws: [F64], scale: F64, center: F64, count: Int) -> 
 pub spec fn deviations_before(draws: [F64], scale: F64, center: F64, end: Int) -> Totals {
   require end <= draws.size
 
-  if end <= draws.size / 32 * 32 { return stream_totals(draws, scale, center, 4) }
+  if end <= draws.size / round_size * round_size {
+    return totals_of_accumulators(draws, scale, center, accumulators)
+  }
+
   deviations_before(draws, scale, center, end - 1)
     .with_deviation(draws[end - 1].mul_add(scale, -center))
 }

@@ -53,11 +53,11 @@ fn score_ranks(pooled: [Rank], layout: Layout) -> Scores {
   folded = folded_rhat(pooled, layout)
   tail_size = smaller_tail_size(pooled, layout)
   bulk = normal_scores(pooled)
-  pool = layout.pool(bulk)
+  comparison = layout.compare_halves(bulk)
   Scores {
-    rhat: if folded is some(rhat) { max(pool.rhat(), rhat) } else { pool.rhat() },
-    spread_ratio: pool.spread_ratio,
-    effective_size: layout.effective_size(bulk, pool),
+    rhat: if folded is some(rhat) { max(comparison.rhat(), rhat) } else { comparison.rhat() },
+    spread_ratio: comparison.spread_ratio,
+    effective_size: layout.effective_size(bulk, comparison),
     tail_size,
   }
 }
@@ -72,7 +72,7 @@ fn folded_rhat(pooled: [Rank], layout: Layout) -> F64? {
   proved require layout.fits(pooled.size), ranks.are_in_range(pooled)
 
   if pooled.all(rank => rank.distance() == pooled[0].distance()) { return none }
-  layout.pool(ranks.folded_scores(pooled)).rhat()
+  layout.compare_halves(ranks.folded_scores(pooled)).rhat()
 }
 
 // A draw is at or below the kth smallest exactly when fewer than k are smaller.
@@ -91,7 +91,7 @@ fn size_of_tail(marks: [F64], layout: Layout) -> F64 {
   proved require layout.fits(marks.size)
 
   if marks.all(mark => mark == 1.0) { return F64.infinity() }
-  layout.effective_size(marks, layout.pool(marks))
+  layout.effective_size(marks, layout.compare_halves(marks))
 }
 
 // How a pooled list divides into halves.
@@ -104,26 +104,26 @@ fn Layout.half(self, pooled: [F64], number: Size) -> [F64] {
   pooled[number * @half_length..(number + 1) * @half_length]
 }
 
-fn Layout.pool(self, pooled: [F64]) -> Pool {
+fn Layout.compare_halves(self, pooled: [F64]) -> Comparison {
   proved require @fits(pooled.size)
   claim result.halves.size == 2 * @chains and result.half_length == @half_length
 
-  Pool.new(List.filled_by(2 * @chains, i => moments.measure(@half(pooled, i))), @half_length)
+  Comparison.new(List.filled_by(2 * @chains, i => moments.measure(@half(pooled, i))), @half_length)
 }
 
-fn Layout.effective_size(self, pooled: [F64], pool: Pool) -> F64 {
+fn Layout.effective_size(self, pooled: [F64], comparison: Comparison) -> F64 {
   proved require @fits(pooled.size)
-  proved require pool.halves.size == 2 * @chains, pool.half_length == @half_length
+  proved require comparison.halves.size == 2 * @chains, comparison.half_length == @half_length
 
-  survey = Survey.new(List.filled_by(pool.halves.size, i => {
+  survey = Survey.new(List.filled_by(comparison.halves.size, i => {
     Centered {
       draws: @half(pooled, i),
-      scale: pool.halves[i].scale(),
-      center: pool.halves[i].center,
+      scale: comparison.halves[i].scale(),
+      center: comparison.halves[i].center,
     }
   }))
 
-  effective_size.estimate(survey, pool)
+  effective_size.estimate(survey, comparison)
 }
 
 spec fn Layout.fits(self, count: Int) -> Bool {

@@ -2,7 +2,7 @@
 
 import random
 import ./centered { Centered }
-import ./halves { Pool }
+import ./halves { Comparison }
 import ./moments
 import ./plain
 
@@ -33,8 +33,8 @@ pub fn is_close(actual: F64, expected: F64) -> Bool {
 
 pub fn borrowed(chains: [List<F64>]) -> List<[F64]> { chains.map(chain => chain[..]) }
 
-pub fn pool_of(chains: [List<F64>]) -> Pool {
-  Pool.new(plain.split(chains).map(half => moments.measure(half)), chains[0].size / 2)
+pub fn compare_halves(chains: [List<F64>]) -> Comparison {
+  Comparison.new(plain.split(chains).map(half => moments.measure(half)), chains[0].size / 2)
 }
 
 pub fn centered_on_mean(draws: [F64]) -> Centered {

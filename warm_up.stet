@@ -173,8 +173,8 @@ fn Parameter.seems_to_agree(self, cut: Size, targets: Targets) -> Bool {
 
   summaries = @summaries(cut)
   if not summaries.all(summary => summary.health is :healthy) { return false }
-  pool = pool_of(summaries)
-  targets.are_agreed(pool.rhat(), pool.spread_ratio)
+  comparison = compare_halves(summaries)
+  targets.are_agreed(comparison.rhat(), comparison.spread_ratio)
 }
 
 fn Parameter.summaries(self, cut: Size) -> List<ChainSummary> {
