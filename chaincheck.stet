@@ -7,7 +7,6 @@ part proofs/blocks, proofs/order, proofs/ready, proofs/report, proofs/warm_up
 
 import parallel
 import cpu/simd512
-import ./centered { Centered }
 import ./counts { Counts }
 import ./effective_size
 import ./halves { Comparison, are_chains, first_half, second_half }

@@ -3,6 +3,7 @@
 // This is the estimate in Vehtari and others (2021), section 3.2, on the draws or whatever stands
 // in for them. It adds up correlations in pairs of lags, by Geyer's initial monotone sequence.
 
+import math
 import ./centered { Centered, are_halves }
 import ./fourier { min_points }
 import ./halves { Comparison }
@@ -28,38 +29,51 @@ const apart = 0.05
 // error may grow much past that with the size of a run, which test/zero_pairs.stet checks.
 const negligible = 1e-9
 
-internal fn estimate(take survey: Survey, comparison: Comparison) -> F64 {
-  require comparison.halves.size == survey.halves.size
-  proved require survey.fits(comparison.half_length), comparison.half_length > 0
+// Lagged products are taken around the halves' centers, and added up one half after another. That
+// can put a pair of correlations off by 2e-16 times the total of the centers' squared offsets, in
+// variances. Past this total, which takes over 30,000 chains, the centers move to the means.
+const max_squared_offsets = 2e6
+
+// For halves that have been surveyed. That's done again if its guesses were poor, or if the centers
+// have to move.
+internal fn of_survey(take survey: Survey, take comparison: Comparison) -> F64 {
+  proved require survey.is_shaped_like(comparison), comparison.half_length > 0
+
+  settled = with_near_centers(comparison)
+  estimate(survey.moved_to(settled), settled)
+}
+
+// For halves that haven't been.
+internal fn of_halves(take halves: List<[F64]>, take comparison: Comparison) -> F64 {
+  proved require comparison.is_shaped_like(halves), comparison.half_length > 0
+
+  settled = with_near_centers(comparison)
+  estimate(Survey.around(settled, halves), settled)
+}
+
+fn with_near_centers(take comparison: Comparison) -> Comparison {
+  claim result.halves.size == (old comparison).halves.size
+  claim result.half_length == (old comparison).half_length
+
+  squared_offsets = math.sum_of(comparison.halves, half => half.offset * half.offset)
+  are_far = squared_offsets > max_squared_offsets * comparison.within
+  if are_far { comparison.recentered() } else { comparison }
+}
+
+// The survey has to be in the comparison's units, and around its centers.
+fn estimate(take survey: Survey, comparison: Comparison) -> F64 {
+  proved require survey.is_shaped_like(comparison), comparison.half_length > 0
 
   draws = F64(comparison.halves.size) * F64(comparison.half_length)
 
   // Draws that alternate can make the time 0 or less. The floor is the one that Stan uses.
-  draws / max(correlation_time(in_terms_of(comparison, survey), comparison), 1.0 / draws.log10())
-}
-
-// A survey's products are of use only if its guesses were good, and the comparison has kept them.
-fn in_terms_of(comparison: Comparison, take survey: Survey) -> Survey {
-  proved require survey.fits(comparison.half_length), comparison.halves.size == survey.halves.size
-  claim result.fits(comparison.half_length) and result.halves.size == comparison.halves.size
-
-  scale = comparison.halves[0].scale()
-  for i, half in survey.halves {
-    if half.scale != scale or half.center != comparison.halves[i].center {
-      return Survey.new(List.filled_by(comparison.halves.size, k => {
-        Centered { draws: survey.halves[k].draws, scale, center: comparison.halves[k].center }
-      }))
-    }
-  }
-
-  survey
+  draws / max(correlation_time(survey, comparison), 1.0 / draws.log10())
 }
 
 // The number of draws that is worth one independent draw. Most sums end within a few lags, so
 // products are only worked out as they're needed.
 fn correlation_time(take survey: Survey, comparison: Comparison) -> F64 {
-  proved require survey.fits(comparison.half_length), comparison.halves.size == survey.halves.size
-  proved require comparison.half_length > 0
+  proved require survey.is_shaped_like(comparison), comparison.half_length > 0
 
   Survey { halves, start, .. } = take survey
   var sum = Sum.new(halves, comparison), points = min(points_for(comparison.half_length), block)

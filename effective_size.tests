@@ -2,7 +2,7 @@ import ./plain
 import ./samples { borrowed, is_close, compare_halves, walks }
 
 fn size_of(chains: [List<F64>]) -> F64 {
-  estimate(Survey.of_chains(borrowed(chains)), compare_halves(chains))
+  of_survey(Survey.of_chains(borrowed(chains)), compare_halves(chains))
 }
 
 test "the size is the plain version's" (seed: u16, more_chains: u8, more_draws: u8, pull: i8) {

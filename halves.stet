@@ -22,11 +22,6 @@ pub spec fn are_chains(chains: [[F64]]) -> Bool {
   chains.size > 0 and every chain in chains { chain.size == chains[0].size }
 }
 
-// Lagged products are taken around the halves' centers, and added up one half after another. That
-// can put a pair of correlations off by 2e-16 times the total of the centers' squared offsets, in
-// variances. Past this total, which takes over 30,000 chains, the centers move to the means.
-const max_squared_offsets = 2e6
-
 // The moments of all the halves of one parameter, in the same units, and how they differ.
 pub type Comparison {
   pub readonly half_length: Size,
@@ -53,7 +48,7 @@ pub fn Comparison.new(measured: [Moments], half_length: Size) -> Comparison {
     for half in measured { exponent = max(exponent, half.natural_exponent()) }
   }
 
-  var halves = measured.map(half => half.in_units(exponent))
+  halves = measured.map(half => half.in_units(exponent))
 
   // Subtracting the first center keeps the digits in which the means differ.
   means = halves.map(half => (half.center - halves[0].center) + half.offset)
@@ -61,11 +56,14 @@ pub fn Comparison.new(measured: [Moments], half_length: Size) -> Comparison {
   grand_mean = math.sum(means) / count
   between = math.sum_of(means, mean => (mean - grand_mean) * (mean - grand_mean)) / (count - 1.0)
   within = math.sum_of(halves, half => half.scaled_variance) / count
-  if math.sum_of(halves, half => half.offset * half.offset) > max_squared_offsets * within {
-    halves = halves.map(half => half.recentered())
-  }
-
   Comparison { half_length, halves, within, between, spread_ratio: spread_ratio_of(measured) }
+}
+
+// The same comparison, with each half's center moved to its mean.
+pub fn Comparison.recentered(self) -> Comparison {
+  claim result.halves.size == @halves.size and result.half_length == @half_length
+
+  Comparison { ..self, halves: @halves.map(half => half.recentered()) }
 }
 
 // Estimates the variance of the distribution, from both kinds of variation.
@@ -89,4 +87,11 @@ fn spread_ratio_of(measured: [Moments]) -> F64 {
   // The roots come first, since the ratio may fit in a float when its square doesn't.
   ratio = widest.scaled_variance.sqrt() / narrowest.scaled_variance.sqrt()
   ratio.ldexp(widest.exponent - narrowest.exponent)
+}
+
+// These are whole chains' halves, as many and as long as those that it compares.
+pub spec fn Comparison.is_shaped_like(self, halves: [[F64]]) -> Bool {
+  halves.size == @halves.size >= 2
+    and halves.size % 2 == 0
+    and every half in halves { half.size == @half_length }
 }

@@ -162,14 +162,13 @@ fn compare_halves(summaries: [ChainSummary]) -> Comparison {
   Comparison.new(measured, summaries[0].draws / 2)
 }
 
-fn score(take survey: Survey, comparison: Comparison) -> Scores {
-  proved require survey.fits(comparison.half_length), comparison.halves.size == survey.halves.size
-  proved require comparison.half_length > 0
+fn score(take survey: Survey, take comparison: Comparison) -> Scores {
+  proved require survey.is_shaped_like(comparison), comparison.half_length > 0
 
   Scores {
     rhat: comparison.rhat(),
     spread_ratio: comparison.spread_ratio,
-    effective_size: effective_size.estimate(survey, comparison),
+    effective_size: effective_size.of_survey(survey, comparison),
   }
 }
 

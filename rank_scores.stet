@@ -57,7 +57,7 @@ fn score_ranks(pooled: [Rank], layout: Layout) -> Scores {
   Scores {
     rhat: if folded is some(rhat) { max(comparison.rhat(), rhat) } else { comparison.rhat() },
     spread_ratio: comparison.spread_ratio,
-    effective_size: layout.effective_size(bulk, comparison),
+    effective_size: effective_size.of_halves(layout.halves(bulk), comparison),
     tail_size,
   }
 }
@@ -91,7 +91,7 @@ fn size_of_tail(marks: [F64], layout: Layout) -> F64 {
   proved require layout.fits(marks.size)
 
   if marks.all(mark => mark == 1.0) { return F64.infinity() }
-  layout.effective_size(marks, layout.compare_halves(marks))
+  effective_size.of_halves(layout.halves(marks), layout.compare_halves(marks))
 }
 
 // How a pooled list divides into halves.
@@ -104,26 +104,18 @@ fn Layout.half(self, pooled: [F64], number: Size) -> [F64] {
   pooled[number * @half_length..(number + 1) * @half_length]
 }
 
+fn Layout.halves(self, pooled: [F64]) -> List<[F64]> {
+  proved require @fits(pooled.size)
+  claim result.size == 2 * @chains and every half in result { half.size == @half_length }
+
+  List.filled_by(2 * @chains, i => @half(pooled, i))
+}
+
 fn Layout.compare_halves(self, pooled: [F64]) -> Comparison {
   proved require @fits(pooled.size)
   claim result.halves.size == 2 * @chains and result.half_length == @half_length
 
   Comparison.new(List.filled_by(2 * @chains, i => moments.measure(@half(pooled, i))), @half_length)
-}
-
-fn Layout.effective_size(self, pooled: [F64], comparison: Comparison) -> F64 {
-  proved require @fits(pooled.size)
-  proved require comparison.halves.size == 2 * @chains, comparison.half_length == @half_length
-
-  survey = Survey.new(List.filled_by(comparison.halves.size, i => {
-    Centered {
-      draws: @half(pooled, i),
-      scale: comparison.halves[i].scale(),
-      center: comparison.halves[i].center,
-    }
-  }))
-
-  effective_size.estimate(survey, comparison)
 }
 
 spec fn Layout.fits(self, count: Int) -> Bool {

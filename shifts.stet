@@ -1,7 +1,7 @@
 // The kernels multiply deviations from each half's center. This gives what to add to a lag's total
-// of products, to get that of deviations from the means. If a half's mean is an offset d from its
-// center, that's d * (the sum of its first `lag` and last `lag` deviations) - d * d * (length +
-// lag).
+// of products, to get that of deviations from the means. For a half whose mean is its center plus
+// an offset d, that's:
+//   d * (the sum of the first `lag` and the last `lag` deviations) - d * d * (length + lag)
 
 import ./centered { Centered }
 import ./plain_sums { ends_before, lost_before, squared_offsets, weighted_ends }

@@ -2,7 +2,7 @@
 // tallies each half, and makes a start on the lagged products, in case the chains are healthy.
 
 import ./centered { Centered, are_halves }
-import ./halves { are_chains, first_half, half_of, second_half }
+import ./halves { Comparison, are_chains, first_half, half_of, second_half }
 import ./lagged { Pairs }
 import ./spectrum { Products }
 import ./tally { Reading, Tally }
@@ -26,7 +26,33 @@ internal fn Survey.of_chains(chains: [[F64]]) -> Survey {
   Survey.new(List.filled_by(2 * chains.size, i => tally.guess(half_of(chains, i))))
 }
 
-internal fn Survey.new(take halves: List<Centered>) -> Survey {
+// Surveys halves whose moments are known, in the comparison's units and around its centers.
+internal fn Survey.around(comparison: Comparison, take halves: List<[F64]>) -> Survey {
+  proved require comparison.is_shaped_like(halves)
+  claim result.is_shaped_like(comparison)
+
+  scale = comparison.halves[0].scale()
+  Survey.new(List.filled_by(halves.size, i => {
+    Centered { draws: halves[i], scale, center: comparison.halves[i].center }
+  }))
+}
+
+// Returns this survey if its guesses are the comparison's units and centers, or else a new one.
+internal fn Survey.moved_to(take self, comparison: Comparison) -> Survey {
+  proved require @is_shaped_like(comparison)
+  claim result.is_shaped_like(comparison)
+
+  scale = comparison.halves[0].scale()
+  for i, half in @halves {
+    if half.scale != scale or half.center != comparison.halves[i].center {
+      return Survey.around(comparison, @halves.map(other => other.draws))
+    }
+  }
+
+  self
+}
+
+fn Survey.new(take halves: List<Centered>) -> Survey {
   proved require are_halves(halves)
   claim identical(result.halves, halves) and tally.cover_halves(result.tallies, halves)
   claim result.fits(halves[0].draws.size)
@@ -52,6 +78,11 @@ pub spec fn Survey.fits(self, length: Int) -> Bool {
     :pairs(_) => true
     :spectrum(products) => products.sums.size <= length
   }
+}
+
+// It has as many halves as the comparison, and they're as long.
+pub spec fn Survey.is_shaped_like(self, comparison: Comparison) -> Bool {
+  @fits(comparison.half_length) and @halves.size == comparison.halves.size
 }
 
 pub spec fn Survey.is_of(self, chains: [[F64]]) -> Bool {
