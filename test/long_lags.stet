@@ -1,12 +1,11 @@
-// Compares long chains' answers with a plain version's, on sums that run to thousands of lags. That
-// would be too slow without an optimized build.
+// Compares long chains' answers with a plain version's, on sums that run to thousands of lags.
+// That's too slow for a plain test. It takes about half a minute in the gate's unoptimized build.
 
-import chaincheck { Parameter, Scores, diagnose, summarize }
+import chaincheck { Diagnosis, Parameter, diagnose, summarize }
 import math
 import parallel
 import random
-
-data Wrong { what: Text }
+import ./checks { check, check_close, scores_in }
 
 fn mean(values: [F64]) -> F64 { math.sum(values) / F64(values.size) }
 
@@ -49,12 +48,10 @@ fn covariance(halves: [List<F64>], lag: Size) -> F64 {
   mean(halves.map(half => math.dot(half[lag..], half[..half.size - lag]) / F64(half.size)))
 }
 
-fn compare(name: Str, scores: Scores, expected: (F64, F64)) {
+fn check_scores(found: Diagnosis, expected: (F64, F64)) {
   (rhat, size) = expected
-  errors = [scores.rhat / rhat - 1.0, scores.effective_size / size - 1.0]
-  if not errors.all(error => error.abs() < 1e-10) {
-    fail Wrong { what: "{name}: {scores.rhat} and {scores.effective_size}, not {rhat} and {size}" }
-  }
+  check_close(scores_in(found).rhat, rhat, 1e-10, "{found.name}, R-hat")
+  check_close(scores_in(found).effective_size, size, 1e-10, "{found.name}, the size")
 }
 
 // Draws with few values round the same way again and again, so their errors add up.
@@ -77,9 +74,8 @@ fn check_many_chains() {
   var chains = List.filled(copies, chain)
   for i, edit draws in chains { draws[50_000 + i] = draws[50_000 + i].nextafter(1.0) }
 
-  found = diagnose([Parameter("x", chains)]).parameters[0]
-  scores = found.scores else fail Wrong { what: "many chains: the health" }
-  compare("many chains", scores, plain_scores([chain], copies))
+  found = diagnose([Parameter("many chains", chains)]).parameters[0]
+  check_scores(found, plain_scores([chain], copies))
 }
 
 data Case {
@@ -109,12 +105,9 @@ fn Case.check(self) {
   })
 
   in_units = chains.map(chain => chain.map(draw => draw * @unit))
-  found = diagnose([Parameter("x", in_units)]).parameters[0]
-  scores = found.scores else fail Wrong { what: "{@name}: the health" }
-  compare(@name, scores, plain_scores(chains))
-  if found.chains != in_units.map(chain => summarize(chain)) {
-    fail Wrong { what: "{@name}: the summaries" }
-  }
+  found = diagnose([Parameter(@name, in_units)]).parameters[0]
+  check_scores(found, plain_scores(chains))
+  check(found.chains == in_units.map(chain => summarize(chain)), "{@name}: the summaries")
 }
 
 fn main() {

@@ -2,15 +2,14 @@
 // have such a pair, so these runs are tuned until exact sums show one. They have few values, which
 // round the same way again and again, so that their errors add up.
 
-import chaincheck { Parameter, Scoring, diagnose }
+import chaincheck { Scoring, diagnose }
 import math
 import parallel
 import random
-
-data Wrong { what: Text }
+import ./checks { Wrong, check, check_close, from_buffer, scores_in }
 
 // The draws are those of all the halves, one after another.
-fn compare(
+fn check_in_units(
   name: Str,
   draws: [F64],
   half_length: Size,
@@ -21,14 +20,11 @@ fn compare(
   drawn = List.filled_by(3, _ => rng.normal().ldexp(rng.below(1800) - 900))
   for unit in drawn + [1.0, 0.1, 9.81] {
     in_units = draws.map(draw => draw * unit)
-    parameter = Parameter { name, chains: in_units.chunks(2 * half_length).list(), scoring }
-    found = diagnose([parameter]).parameters[0]
-    scores = found.scores else fail Wrong { what: "{name}: the health" }
-    for size in [scores.effective_size, scores.tail_size else expected] {
-      if not ((size / expected - 1.0).abs() < 1e-9) {
-        fail Wrong { what: "{name}, by {scoring} in units of {unit}: {size}, not {expected}" }
-      }
-    }
+    what = "{name}, by {scoring} in units of {unit}"
+    found = diagnose([from_buffer(what, in_units, 2 * half_length, scoring)]).parameters[0]
+    scores = scores_in(found)
+    check_close(scores.effective_size, expected, 1e-9, "{what}, the size")
+    if scores.tail_size is some(size) { check_close(size, expected, 1e-9, "{what}, the tail size") }
   }
 }
 
@@ -111,8 +107,8 @@ fn Run.check(self, edit rng: random.Rng) {
   }
 
   // Otherwise the size wouldn't show where the sum ended.
-  if smallest < 1e-3 or by_lag[@lag] < 1e-3 { fail Wrong { what: "{self}: the tuning" } }
-  compare("{self}", draws, @half_length, F64(draws.size) / time, edit rng)
+  check(smallest >= 1e-3 and by_lag[@lag] >= 1e-3, "{self}: the tuning")
+  check_in_units("{self}", draws, @half_length, F64(draws.size) / time, edit rng)
 }
 
 // Ranks can't be tuned like that. These 0s and 1s were found by a search, and their size is from
@@ -129,12 +125,12 @@ fn check_two_values(edit rng: random.Rng) {
   }
 
   for scoring in Scoring.all {
-    compare("two values", draws, n, 1_668_932.049_693_494, edit rng, scoring)
+    check_in_units("two values", draws, n, 1_668_932.049_693_494, edit rng, scoring)
   }
 }
 
 fn main() {
-  // slow/zero_pairs.sh asks for this, which takes minutes in the build that the gate makes.
+  // slow/zero_pairs.sh asks for this, and optimizes it. The gate's build would take minutes.
   scale = if Env.args().is_empty() { 1 } else { 10 }
   var rng = random.new(1)
   for _ in 0..20 * scale {
