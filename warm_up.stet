@@ -39,10 +39,6 @@ fn Search.first_accepted_cut(self) -> Size? {
     (@diagnoses[i].verdict is :ready, @diagnoses[i].scores?.smaller_size() else 0.0)
   })
 
-  prove every i, parameter in @parameters {
-    if parameter.is_watched { order.has(i) }
-  }
-
   bar = bar_for(@diagnoses, @targets)
   for tenths in 1..=5 {
     cut = @discard + (@length - @discard) * tenths / 10

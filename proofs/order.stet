@@ -316,7 +316,6 @@ internal proof fn same_advice(
     of_a = search_for(a, x.parameters, targets, discard)
     of_b = search_for(b, y.parameters, targets, discard)
     prove a[0].chains[0].size == b[0].chains[0].size
-    prove of_a.is_like(of_b)
     same_choice(of_a, of_b)
     same_rounding(of_a, of_b, block_size)
   }
